@@ -3,5 +3,8 @@
 pub module
 
 import ./src/complex
+import ./src/samples
 
 pub type Complex = complex.Complex
+pub type Sample = samples.Sample
+pub type Problem = samples.Problem
