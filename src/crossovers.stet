@@ -1,0 +1,46 @@
+// The frequencies at which a change of gain or phase would put the curve on -1.
+
+import ./samples { Sample, wrapped }
+import ./steps { Step }
+
+// A frequency at which the gain is 1.
+pub data GainCrossover {
+  frequency: F64,
+  // The degrees of extra lag that would reach -1. It's negative if -1 is nearer by way of lead.
+  phase_margin: F64,
+  // The least extra delay that would reach -1.
+  delay_margin: F64,
+}
+
+// A frequency at which the curve is on the negative real axis.
+pub data PhaseCrossover {
+  frequency: F64,
+  // Multiplying the loop's gain by this would reach -1. It's below 1 if that takes less gain.
+  gain_margin: F64,
+}
+
+pub fn GainCrossover.at(point: Sample) -> GainCrossover {
+  // A delay only ever adds lag, so it may have to go the long way round.
+  lag = (point.angle() + 180.0).floor_mod(360.0)
+  GainCrossover {
+    frequency: point.frequency,
+    phase_margin: wrapped(lag),
+    delay_margin: lag.to_radians() / point.frequency,
+  }
+}
+
+pub fn PhaseCrossover.at(point: Sample) -> PhaseCrossover {
+  PhaseCrossover { frequency: point.frequency, gain_margin: 1.0 / point.gain }
+}
+
+// Returns the gain crossovers that are on these samples or inside these steps, lowest first.
+pub fn gain_crossovers(samples: [Sample], steps: [Step]) -> List<GainCrossover> {
+  points = samples.filter(sample => sample.gain == 1.0) + steps.filter_map(Step.at_unit_gain)
+  points.sorted_by(point => point.frequency).map(GainCrossover.at)
+}
+
+// Returns the phase crossovers that are on these samples or inside these steps, lowest first.
+pub fn phase_crossovers(samples: [Sample], steps: [Step]) -> List<PhaseCrossover> {
+  points = samples.filter(sample => sample.angle() == 180.0) + steps.filter_map(Step.at_half_turn)
+  points.sorted_by(point => point.frequency).map(PhaseCrossover.at)
+}

@@ -1,0 +1,35 @@
+import math { pi }
+import ./helpers { by_octaves, steps_of }
+
+test "a gain crossover has a phase margin and a delay margin" {
+  samples = by_octaves([(2.0, -110.0), (0.5, -130.0)])
+  [crossover] = gain_crossovers(samples, steps_of(samples)) else panic("there's one")
+  expect crossover.frequency.is_near(2.0.sqrt(), 1e-12)
+  expect crossover.phase_margin.is_near(60.0, 1e-12)
+  expect crossover.delay_margin.is_near(pi / 3.0 / 2.0.sqrt(), 1e-12)
+}
+
+test "a delay goes the long way round when -1 is nearer by lead" {
+  crossover = GainCrossover.at(Sample { frequency: 3.0, gain: 1.0, phase: 90.0 })
+  expect crossover.phase_margin == -90.0
+  expect crossover.delay_margin.is_near(pi / 2.0, 1e-12)
+}
+
+test "a sample with a gain of exactly 1 is one crossover, whether it crosses or touches" {
+  samples = by_octaves([(each(0.5, 2.0), -90.0), (1.0, -90.0), (each(0.5, 2.0), -90.0)])
+  expect gain_crossovers(samples, steps_of(samples)).map(found => found.frequency) == [2.0]
+}
+
+test "a sample at exactly -180° is one crossover, whether it crosses or touches" {
+  samples = by_octaves([(0.5, each(-170.0, 170.0)), (0.25, -180.0), (0.1, each(-170.0, 170.0))])
+  expect phase_crossovers(samples, steps_of(samples))
+    == [PhaseCrossover { frequency: 2.0, gain_margin: 4.0 }]
+}
+
+test "every crossover is found, lowest first" {
+  samples = by_octaves([(2.0, -170.0), (0.5, -190.0), (1.0, -180.0), (2.0, -170.0), (0.5, -190.0)])
+  expected = [1.414, 4.0, 11.314].list()
+  steps = steps_of(samples)
+  expect gain_crossovers(samples, steps).map(found => found.frequency.round_to(3)) == expected
+  expect phase_crossovers(samples, steps).map(found => found.frequency.round_to(3)) == expected
+}

@@ -1,0 +1,66 @@
+// The curve between two neighboring samples. It's taken to be a straight line on a Bode plot, and
+// to turn the short way round.
+
+import ./samples { Sample, wrapped }
+
+pub data Step { from: Sample, to: Sample }
+
+// Returns the degrees that the curve turns around the origin. Clockwise is negative.
+pub fn Step.turn(self) -> F64 { wrapped(@to.angle() - @from.angle()) }
+
+// Returns the degrees that the curve turns around -1. Clockwise is negative.
+pub fn Step.turn_around_minus_one(self) -> F64 {
+  wrapped(@to.seen_from_minus_one().degrees() - @from.seen_from_minus_one().degrees())
+}
+
+// Says whether the gain rises or falls by more than this factor.
+pub fn Step.changes_gain_by(self, factor: F64) -> Bool {
+  @to.gain > @from.gain * factor or @from.gain > @to.gain * factor
+}
+
+// Returns the point at this fraction of the way along. Both gains have to be above 0.
+pub fn Step.at(self, fraction: F64) -> Sample {
+  Sample {
+    frequency: between(@from.frequency, @to.frequency, fraction),
+    gain: between(@from.gain, @to.gain, fraction),
+    phase: @from.angle() + fraction * @turn(),
+  }
+}
+
+// Interpolates on a logarithmic scale.
+fn between(from: F64, to: F64, fraction: F64) -> F64 { from * (to / from).pow(fraction) }
+
+// Returns the point strictly inside this step at which the gain is 1.
+pub fn Step.at_unit_gain(self) -> Sample? {
+  if not (@from.gain < 1.0 < @to.gain or @to.gain < 1.0 < @from.gain) { return none }
+  @at(@from.gain.ln() / (@from.gain.ln() - @to.gain.ln()))
+}
+
+// The way that the curve goes round -1, when it crosses the real axis to the left of it.
+pub table Direction | sign: Int {
+  clockwise         | 1
+  counterclockwise  | -1
+}
+
+pub data Passage { point: Sample, direction: Direction }
+
+// Returns where the curve passes from one side of the negative real axis to the other. A sample
+// that's exactly on the axis counts as above it, so a passage through one belongs to just one step.
+pub fn Step.passage(self) -> Passage? {
+  from = @from.angle()
+  to = @to.angle()
+  if (to - from).abs() <= 180.0 { return none }
+
+  before = 180.0 - from.abs()
+  after = 180.0 - to.abs()
+  Passage {
+    point: @at(before / (before + after)),
+    direction: if from < to { :clockwise } else { :counterclockwise },
+  }
+}
+
+// Returns the point strictly inside this step at which the phase is -180°.
+pub fn Step.at_half_turn(self) -> Sample? {
+  if @from.angle() == 180.0 or @to.angle() == 180.0 { return none }
+  @passage()?.point
+}
