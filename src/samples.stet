@@ -69,6 +69,10 @@ pub fn Sample.check(self) fails Problem {
   }
 }
 
+pub spec fn is_ascending(samples: [Sample]) -> Bool {
+  every i in 1..samples.size { samples[i - 1].frequency < samples[i].frequency }
+}
+
 // Checks a table, and returns its rows by rising frequency, each of them once.
 pub fn in_order(rows: [Sample]) -> List<Sample> fails Problem {
   claim if succeeds {
@@ -82,7 +86,7 @@ pub fn in_order(rows: [Sample]) -> List<Sample> fails Problem {
   if samples.size < 2 { fail :too_few_samples }
   for i in 1..samples.size {
     frequency = samples[i].frequency
-    if frequency == samples[i - 1].frequency { fail :conflicting_samples(frequency) }
+    if not (samples[i - 1].frequency < frequency) { fail :conflicting_samples(frequency) }
   }
 
   samples

@@ -1,0 +1,123 @@
+// Decides which steps can be followed, and names the bands that can't.
+
+import ./samples { Sample, is_ascending }
+import ./steps { Step }
+
+pub type Turn = F64 where 0.0 < it <= 90.0
+pub type SmallGain = F64 where 0.0 <= it < 1.0
+
+pub data Limits {
+  // The most degrees that neighboring samples may turn, around the origin or around -1.
+  max_turn: Turn = 60.0,
+  // A gain at or below this is taken to be nothing, and its phase to be noise.
+  noise_floor: SmallGain = 1e-6,
+}
+
+// A whole extra turn between two samples can't be seen in their phases. These two limits refuse the
+// steps that have the most room to hide one.
+const max_gain_factor = 10.0
+const max_frequency_factor = 4.0
+
+// Any nearer than this, rounding could decide which side of -1 a sample is on.
+const min_distance = 1e-9
+
+pub table Reason | description: Str {
+  turns_too_far  | "neighboring samples turn too far to follow"
+  near_minus_one | "the curve passes too near to -1 to tell on which side"
+  gain_jumps     | "the gain changes by more than 20 dB between neighboring samples"
+  wide_gap       | "neighboring samples are more than two octaves apart"
+}
+
+// A band of frequencies that stands in the way of a verdict.
+pub data Doubt { low: F64, high: F64, reason: Reason }
+
+pub fn Limits.is_quiet(self, sample: Sample) -> Bool { sample.gain <= @noise_floor }
+
+pub fn Limits.is_quiet_step(self, step: Step) -> Bool {
+  @is_quiet(step.from) and @is_quiet(step.to)
+}
+
+pub fn is_on_minus_one(sample: Sample) -> Bool { sample.seen_from_minus_one().abs() < min_distance }
+
+// Wrapped phases stay within one turn. Any others say how far the curve really went between
+// samples, so a jump of 350° in them isn't a turn of 10° the other way.
+pub fn has_unwrapped_phases(samples: [Sample]) -> Bool {
+  phases = samples.map(sample => sample.phase)
+  phases.max() is some(most) and phases.min() is some(least) and most - least > 360.0
+}
+
+// Returns why a step can't be followed, or none if it can.
+pub fn reason_to_doubt(step: Step, limits: Limits, is_unwrapped: Bool) -> Reason? {
+  claim if turns_too_far(step, limits) { result is not none }
+
+  if not limits.is_quiet_step(step) {
+    if step.turn().abs() > limits.max_turn { return :turns_too_far }
+    if is_unwrapped and (step.to.phase - step.from.phase).abs() > limits.max_turn {
+      return :turns_too_far
+    }
+
+    if step.turn_around_minus_one().abs() > limits.max_turn { return :near_minus_one }
+    if is_on_minus_one(step.from) or is_on_minus_one(step.to) { return :near_minus_one }
+    if step.changes_gain_by(max_gain_factor) { return :gain_jumps }
+  }
+
+  if step.to.frequency > step.from.frequency * max_frequency_factor { :wide_gap } else { none }
+}
+
+pub spec fn turns_too_far(step: Step, limits: Limits) -> Bool {
+  (step.from.gain > limits.noise_floor or step.to.gain > limits.noise_floor)
+    and (step.turn().abs() > limits.max_turn
+      or step.turn_around_minus_one().abs() > limits.max_turn)
+}
+
+// Says that wherever neighboring samples turn too far, one of the doubts has both in its band.
+pub spec fn names_each_far_turn(doubts: [Doubt], samples: [Sample], limits: Limits) -> Bool {
+  every i in 1..samples.size {
+    if turns_too_far(Step { from: samples[i - 1], to: samples[i] }, limits) {
+      any doubt in doubts {
+        doubt.low <= samples[i - 1].frequency and samples[i].frequency <= doubt.high
+      }
+    }
+  }
+}
+
+// The steps that can be followed, apart from those in the noise, and the bands that can't.
+pub data Trail { steps: List<Step>, doubts: List<Doubt> }
+
+pub fn follow(samples: [Sample], limits: Limits) -> Trail {
+  proved require is_ascending(samples)
+  claim names_each_far_turn(result.doubts, samples, limits)
+
+  is_unwrapped = has_unwrapped_phases(samples)
+  var steps = List<Step>(), doubts = List<Doubt>()
+  for i in 1..samples.size {
+    invariant every doubt in doubts { doubt.low < doubt.high }
+    invariant names_each_far_turn(doubts, samples.first_items(i), limits)
+
+    step = Step { from: samples[i - 1], to: samples[i] }
+    if reason_to_doubt(step, limits, is_unwrapped) is some(reason) {
+      add_band(edit doubts, Doubt { low: step.from.frequency, high: step.to.frequency, reason })
+    } else if not limits.is_quiet_step(step) {
+      steps.push(step)
+    }
+  }
+
+  Trail { steps, doubts }
+}
+
+// Adds a band, or widens the last one if the new one carries on from it for the same reason.
+fn add_band(edit doubts: List<Doubt>, band: Doubt) {
+  proved require band.low < band.high, every doubt in doubts { doubt.low < doubt.high }
+  claim every doubt in doubts { doubt.low < doubt.high }
+  claim doubts.size >= max(old doubts.size, 1)
+  claim doubts[doubts.size - 1].low <= band.low and doubts[doubts.size - 1].high == band.high
+  claim every i, before in old doubts {
+    doubts[i].low == before.low and doubts[i].high >= before.high
+  }
+
+  if edit doubts.last() is some(last) and last.reason == band.reason and last.high == band.low {
+    last.high = band.high
+  } else {
+    doubts.push(band)
+  }
+}
