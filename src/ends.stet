@@ -1,0 +1,80 @@
+// Completes the curve below the first sample and above the last, where the samples allow that.
+
+import ./doubts { Limits, is_on_minus_one }
+import ./samples { Sample }
+import ./steps { Step }
+
+// How near to its asymptote the curve has to start, in degrees and in powers of the frequency.
+const max_start_error = 15.0
+const max_slope_error = 0.25
+
+// A gain that's still rising at the last sample is taken to rise for this much longer.
+const octaves_past_the_end = 3
+
+// At low frequencies a loop with n integrators tends to K / s^n, for some real K.
+pub data Start {
+  // The curve's net number of clockwise passages through the negative real axis, on its way from
+  // the first sample's mirror image to the first sample. On that way each integrator adds half a
+  // clockwise turn. The number is odd if K is negative.
+  passages: Int,
+  // The gain as the frequency goes to 0.
+  gain: F64,
+}
+
+// Returns how the curve starts, or none if the first octave doesn't look like K / s^integrators.
+pub fn start(samples: [Sample], integrators: Int, limits: Limits) -> Start? {
+  first = samples[0]
+  if integrators <= 0 and limits.is_quiet(first) { return Start { passages: 0, gain: 0.0 } }
+
+  end = try samples.find_where(sample => sample.frequency >= 2.0 * first.frequency)
+  octave = samples[..end + 1]
+
+  // The phase can't tell n integrators from n + 2, but the slope can.
+  if not slope(octave, sample => sample.gain).is_near(-F64(integrators), max_slope_error) {
+    return none
+  }
+
+  if octave.any(to => Step { from: first, to }.turn().abs() > 2.0 * max_start_error) { return none }
+
+  phase_of_k = first.angle() + 90.0 * F64(integrators)
+  if not is_nearly_real(phase_of_k) or is_on_minus_one(first) { return none }
+
+  passages = try (phase_of_k / 180.0).round().to_int()
+  if integrators == 0 {
+    // With K near -1, the curve can look settled while it has yet to pass -1.
+    is_settled = is_nearly_real(first.seen_from_minus_one().degrees())
+      and slope(octave, sample => sample.seen_from_minus_one().abs()).is_near(0.0, max_slope_error)
+    return if is_settled { Start { passages, gain: first.gain } } else { none }
+  }
+
+  // A gain that's on the wrong side of 1 has a crossover below the first sample.
+  if integrators > 0 and first.gain > 1.0 { return Start { passages, gain: F64.infinity() } }
+  if integrators < 0 and first.gain < 1.0 { return Start { passages, gain: 0.0 } }
+  none
+}
+
+fn is_nearly_real(degrees: F64) -> Bool {
+  degrees.is_near((degrees / 180.0).round() * 180.0, max_start_error)
+}
+
+// Returns the power of the frequency by which a size goes, from the first sample to the last.
+fn slope(samples: [Sample], size: fn(Sample) -> F64) -> F64 {
+  first = samples[0]
+  last = samples[samples.size - 1]
+  (size(last) / size(first)).ln() / (last.frequency / first.frequency).ln()
+}
+
+// Returns the most gain that's expected above the last sample. That's the last gain, unless it rose
+// in the last octave, and then the rise is taken to go on for a while.
+pub fn gain_past_the_end(samples: [Sample], limits: Limits) -> F64 {
+  last = samples[samples.size - 1]
+  if limits.is_quiet(last) { return limits.noise_floor }
+
+  var least = last.gain
+  for sample in reverse samples {
+    least = min(least, max(sample.gain, limits.noise_floor))
+    if sample.frequency <= last.frequency / 2.0 { break }
+  }
+
+  last.gain * (last.gain / least).powi(octaves_past_the_end)
+}
