@@ -1,10 +1,39 @@
 // Finds the stability and the margins of a feedback loop from its frequency response.
+//
+// The response is that of the open loop L, in a loop with negative feedback, so that the closed
+// loop is L / (1 + L).
 
 pub module
 
 import ./src/complex
+import ./src/count
+import ./src/crossovers
+import ./src/doubts
+import ./src/report { is_backed }
 import ./src/samples
+import ./src/steps
 
 pub type Complex = complex.Complex
 pub type Sample = samples.Sample
+pub type Poles = report.Poles
+pub type Limits = doubts.Limits
+pub type Turn = doubts.Turn
+pub type SmallGain = doubts.SmallGain
 pub type Problem = samples.Problem
+
+pub type Report = report.Report
+pub type Verdict = report.Verdict
+pub type Doubt = doubts.Doubt
+pub type Reason = doubts.Reason
+pub type Crossing = count.Crossing
+pub type Direction = steps.Direction
+pub type GainCrossover = crossovers.GainCrossover
+pub type PhaseCrossover = crossovers.PhaseCrossover
+
+// Judges a loop by a table of its response, whose rows may be in any order.
+pub fn of_table(rows: [Sample], poles: Poles, limits: Limits = Limits {}) -> Report fails Problem {
+  claim if succeeds { is_backed(result, poles) }
+  claim if rows.any(row => not samples.is_sound(row)) { fails }
+
+  report.judge(samples.in_order(rows), poles, limits)
+}

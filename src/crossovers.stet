@@ -19,7 +19,7 @@ pub data PhaseCrossover {
   gain_margin: F64,
 }
 
-pub fn GainCrossover.at(point: Sample) -> GainCrossover {
+internal fn GainCrossover.at(point: Sample) -> GainCrossover {
   // A delay only ever adds lag, so it may have to go the long way round.
   lag = (point.angle() + 180.0).floor_mod(360.0)
   GainCrossover {
@@ -29,7 +29,7 @@ pub fn GainCrossover.at(point: Sample) -> GainCrossover {
   }
 }
 
-pub fn PhaseCrossover.at(point: Sample) -> PhaseCrossover {
+internal fn PhaseCrossover.at(point: Sample) -> PhaseCrossover {
   PhaseCrossover { frequency: point.frequency, gain_margin: 1.0 / point.gain }
 }
 

@@ -13,27 +13,35 @@ pub data Limits {
   noise_floor: SmallGain = 1e-6,
 }
 
-// A whole extra turn between two samples can't be seen in their phases. These two limits refuse the
+// A whole extra turn between two samples can't be seen in their phases. These limits refuse the
 // steps that have the most room to hide one.
 const max_gain_factor = 10.0
-const max_frequency_factor = 4.0
+const max_spacing = 2.01  // This is an octave, with room for frequencies that were rounded.
+
+// Below about ten samples to a decade, two ordinary resonances fit in one step and leave only a
+// little of their turn showing. So a step that's wider than this gets a share of the usual limit.
+const close_spacing = 1.3
+const wide_share = 0.25
 
 // Any nearer than this, rounding could decide which side of -1 a sample is on.
 const min_distance = 1e-9
 
-pub table Reason | description: Str {
-  turns_too_far  | "neighboring samples turn too far to follow"
-  near_minus_one | "the curve passes too near to -1 to tell on which side"
-  gain_jumps     | "the gain changes by more than 20 dB between neighboring samples"
-  wide_gap       | "neighboring samples are more than two octaves apart"
+pub table Reason   | description: Str {
+  turns_too_far    | "neighboring samples turn too far to follow"
+  near_minus_one   | "the curve passes too near to -1 to tell on which side"
+  gain_jumps       | "the gain changes by more than 20 dB between neighboring samples"
+  wide_gap         | "neighboring samples are too far apart in frequency"
+  unsettled_start  | "the samples start too high, or don't match the stated integrators"
+  unsettled_end    | "the gain isn't yet below 1 for good at the highest sample"
+  impossible_count | "the curve shows more unstable poles than were stated"
 }
 
 // A band of frequencies that stands in the way of a verdict.
 pub data Doubt { low: F64, high: F64, reason: Reason }
 
-pub fn Limits.is_quiet(self, sample: Sample) -> Bool { sample.gain <= @noise_floor }
+internal fn Limits.is_quiet(self, sample: Sample) -> Bool { sample.gain <= @noise_floor }
 
-pub fn Limits.is_quiet_step(self, step: Step) -> Bool {
+internal fn Limits.is_quiet_step(self, step: Step) -> Bool {
   @is_quiet(step.from) and @is_quiet(step.to)
 }
 
@@ -59,9 +67,12 @@ pub fn reason_to_doubt(step: Step, limits: Limits, is_unwrapped: Bool) -> Reason
     if step.turn_around_minus_one().abs() > limits.max_turn { return :near_minus_one }
     if is_on_minus_one(step.from) or is_on_minus_one(step.to) { return :near_minus_one }
     if step.changes_gain_by(max_gain_factor) { return :gain_jumps }
+    if step.spacing() > close_spacing and step.most_turn() > wide_share * limits.max_turn {
+      return :wide_gap
+    }
   }
 
-  if step.to.frequency > step.from.frequency * max_frequency_factor { :wide_gap } else { none }
+  if step.spacing() > max_spacing { :wide_gap } else { none }
 }
 
 pub spec fn turns_too_far(step: Step, limits: Limits) -> Bool {

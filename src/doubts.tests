@@ -1,28 +1,33 @@
 import ./helpers { by_octaves }
 
+// Makes samples from (gain, phase) pairs, at the frequencies 10, 11, 12 and so on.
+fn closely(rows: [(F64, F64)]) -> List<Sample> {
+  by_octaves(rows).map(sample => Sample { ..sample, frequency: 10.0 + sample.frequency.log2() })
+}
+
 fn doubts_of(rows: [(F64, F64)], limits: Limits = Limits {}) -> List<Doubt> {
-  follow(by_octaves(rows), limits).doubts
+  follow(closely(rows), limits).doubts
 }
 
 test "a turn of up to the limit is followed, and one past it names its band" {
   expect doubts_of([(0.1, 0.0), (0.1, -60.0), (0.1, -121.0), (0.1, -130.0)])
-    == [Doubt { low: 2.0, high: 4.0, reason: :turns_too_far }]
+    == [Doubt { low: 11.0, high: 12.0, reason: :turns_too_far }]
 
   expect doubts_of([(0.1, 0.0), (0.1, 31.0)], Limits { max_turn: 30.0 })
-    == [Doubt { low: 1.0, high: 2.0, reason: :turns_too_far }]
+    == [Doubt { low: 10.0, high: 11.0, reason: :turns_too_far }]
 }
 
 test "bands that meet are joined, and others aren't" {
   expect doubts_of([(0.1, 0.0), (0.1, 90.0), (0.1, 0.0), (0.1, 0.0), (0.1, 90.0), (2.0, 90.0)]) == [
-    Doubt { low: 1.0, high: 4.0, reason: :turns_too_far },
-    Doubt { low: 8.0, high: 16.0, reason: :turns_too_far },
-    Doubt { low: 16.0, high: 32.0, reason: :gain_jumps },
+    Doubt { low: 10.0, high: 12.0, reason: :turns_too_far },
+    Doubt { low: 13.0, high: 14.0, reason: :turns_too_far },
+    Doubt { low: 14.0, high: 15.0, reason: :gain_jumps },
   ]
 }
 
 test "a small step that could pass on either side of -1 isn't followed" {
   expect doubts_of([(1.1, -175.0), (0.9, -185.0)])
-    == [Doubt { low: 1.0, high: 2.0, reason: :near_minus_one }]
+    == [Doubt { low: 10.0, high: 11.0, reason: :near_minus_one }]
 }
 
 test "a sample on -1 isn't followed" {
@@ -33,21 +38,26 @@ test "a sample on -1 isn't followed" {
 test "a wrap isn't a turn, but a lap in unwrapped phases is" {
   expect doubts_of([(0.1, -170.0), (0.1, 170.0)]).is_empty()
   expect doubts_of([(0.1, 0.0), (0.1, -50.0), (0.1, -400.0)])
-    == [Doubt { low: 2.0, high: 4.0, reason: :turns_too_far }]
+    == [Doubt { low: 11.0, high: 12.0, reason: :turns_too_far }]
 }
 
 test "a wide gap isn't followed, even if its ends agree" {
   sample = Sample { frequency: 1.0, gain: each(0.0, 0.5), phase: 0.0 }
-  expect follow([sample, Sample { ..sample, frequency: 4.0 }], Limits {}).doubts.is_empty()
-  expect follow([sample, Sample { ..sample, frequency: 4.1 }], Limits {}).doubts
-    == [Doubt { low: 1.0, high: 4.1, reason: :wide_gap }]
+  expect follow([sample, Sample { ..sample, frequency: 2.0 }], Limits {}).doubts.is_empty()
+  expect follow([sample, Sample { ..sample, frequency: 2.1 }], Limits {}).doubts
+    == [Doubt { low: 1.0, high: 2.1, reason: :wide_gap }]
+}
+
+test "a wide step may only turn a little" {
+  expect follow(by_octaves([(0.1, 0.0), (0.1, -15.0), (0.1, -31.0)]), Limits {}).doubts
+    == [Doubt { low: 2.0, high: 4.0, reason: :wide_gap }]
 }
 
 test "phases in the noise are neither doubted nor followed" {
-  samples = by_octaves([(0.02, 0.0), (0.01, -10.0), (0.001, 170.0), (0.0, -100.0)])
+  samples = closely([(0.02, 0.0), (0.01, -10.0), (0.001, 170.0), (0.0, -100.0)])
   trail = follow(samples, Limits { noise_floor: 0.01 })
   expect trail.doubts.is_empty()
   expect trail.steps == [Step { from: samples[0], to: samples[1] }]
   expect follow(samples, Limits {}).doubts
-    == [Doubt { low: 2.0, high: 8.0, reason: :turns_too_far }]
+    == [Doubt { low: 11.0, high: 13.0, reason: :turns_too_far }]
 }

@@ -1,5 +1,6 @@
 // Completes the curve below the first sample and above the last, where the samples allow that.
 
+import ./crossovers { PhaseCrossover }
 import ./doubts { Limits, is_on_minus_one }
 import ./samples { Sample }
 import ./steps { Step }
@@ -19,6 +20,12 @@ pub data Start {
   passages: Int,
   // The gain as the frequency goes to 0.
   gain: F64,
+}
+
+// A curve that starts on the negative real axis has a phase crossover at frequency 0.
+pub fn Start.phase_crossovers(self) -> List<PhaseCrossover> {
+  if @passages == 0 or not (0.0 < @gain < F64.infinity()) { return [] }
+  [PhaseCrossover { frequency: 0.0, gain_margin: 1.0 / @gain }]
 }
 
 // Returns how the curve starts, or none if the first octave doesn't look like K / s^integrators.

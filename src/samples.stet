@@ -18,10 +18,10 @@ pub fn Sample.from_decibels(frequency: F64, decibels: F64, phase: F64) -> Sample
 }
 
 // Returns the phase as an angle above -180 and up to 180.
-pub fn Sample.angle(self) -> F64 { wrapped(@phase) }
+internal fn Sample.angle(self) -> F64 { wrapped(@phase) }
 
 // Returns the arrow from -1 to this point of the curve.
-pub fn Sample.seen_from_minus_one(self) -> Complex { Complex.from_polar(@gain, @angle()) + 1 }
+internal fn Sample.seen_from_minus_one(self) -> Complex { Complex.from_polar(@gain, @angle()) + 1 }
 
 // Returns the same direction as an angle above -180 and up to 180.
 pub fn wrapped(degrees: F64) -> F64 {
@@ -60,7 +60,7 @@ pub spec fn is_sound(sample: Sample) -> Bool {
     and sample.phase.is_finite()
 }
 
-pub fn Sample.check(self) fails Problem {
+internal fn Sample.check(self) fails Problem {
   claim succeeds == is_sound(self)
 
   check_frequency(@frequency)

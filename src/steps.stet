@@ -13,6 +13,11 @@ pub fn Step.turn_around_minus_one(self) -> F64 {
   wrapped(@to.seen_from_minus_one().degrees() - @from.seen_from_minus_one().degrees())
 }
 
+// Returns the size of the larger of the two turns.
+pub fn Step.most_turn(self) -> F64 { max(@turn().abs(), @turn_around_minus_one().abs()) }
+
+pub fn Step.spacing(self) -> F64 { @to.frequency / @from.frequency }
+
 // Says whether the gain rises or falls by more than this factor.
 pub fn Step.changes_gain_by(self, factor: F64) -> Bool {
   @to.gain > @from.gain * factor or @from.gain > @to.gain * factor

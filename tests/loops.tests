@@ -1,0 +1,74 @@
+// Loops whose stability is known without a Nyquist plot.
+import margins { Complex, Poles, Sample }
+
+// Samples a response evenly on a logarithmic scale, from 10^low to 10^high.
+pub fn table_of(
+  low: Int,
+  high: Int,
+  per_decade: Int,
+  response: fn(Complex) -> Complex,
+) -> List<Sample> {
+  List.filled_by((high - low) * per_decade + 1, i => {
+    frequency = 10.0.pow(F64(low) + F64(i) / F64(per_decade))
+    Sample.from_complex(frequency, response(Complex.at_frequency(frequency)))
+  })
+}
+
+// A real pole or a complex pair, of about this size.
+pub type Root = Int where 1 <= it <= 12
+pub data Mode { is_unstable: Bool, decay: Root, ringing: Root? }
+pub type Modes = List<Mode> where 1 <= it.size <= 3
+pub type Integrators = Int where 0 <= it <= 3
+
+// The poles of an open loop, and those that it has once it's closed.
+pub data Design { open: Modes, integrators: Integrators, closed: Modes }
+
+// Polynomials have their highest power first. Their coefficients here are exact whole numbers.
+pub data Loop { numerator: List<F64>, denominator: List<F64>, poles: Poles, closed_unstable: Int }
+
+// If the open loop's poles are the roots of D and the closed loop's those of C, then L = (C - D) /
+// D.
+pub fn Design.loop_of(self) -> Loop {
+  var open = with_roots(@open) + List.filled(@integrators, 0.0), closed = with_roots(@closed)
+  while open.size < closed.size { open = product(open, [1.0, 5.0]) }
+  while closed.size < open.size { closed = product(closed, [1.0, 7.0]) }
+  numerator = List.filled_by(open.size, i => closed[i] - open[i])
+  zeros_at_origin = numerator.reversed().find_where(coefficient => coefficient != 0.0) else 0
+  Loop {
+    numerator,
+    denominator: open,
+    poles: Poles { unstable: unstable_in(@open), integrators: @integrators - zeros_at_origin },
+    closed_unstable: unstable_in(@closed),
+  }
+}
+
+pub fn Loop.at(self, s: Complex) -> Complex {
+  s.polynomial(@numerator) / s.polynomial(@denominator)
+}
+
+fn unstable_in(modes: [Mode]) -> Int {
+  modes.sum(mode => if not mode.is_unstable { 0 } else if mode.ringing is none { 1 } else { 2 })
+}
+
+fn with_roots(modes: [Mode]) -> List<F64> {
+  var polynomial: List<F64> = [1.0]
+  for mode in modes {
+    decay = if mode.is_unstable { -F64(mode.decay) } else { F64(mode.decay) }
+    polynomial = match mode.ringing {
+      some(ringing) =>
+        product(polynomial, [1.0, 2.0 * decay, decay * decay + F64(ringing * ringing)])
+      none => product(polynomial, [1.0, decay])
+    }
+  }
+
+  polynomial
+}
+
+fn product(left: [F64], right: [F64]) -> List<F64> {
+  var out = List.filled(left.size + right.size - 1, 0.0)
+  for i, a in left {
+    for j, b in right { out[i + j] += a * b }
+  }
+
+  out
+}

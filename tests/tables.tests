@@ -1,0 +1,97 @@
+import margins { Complex, Doubt, Poles, Report, Sample }
+import ./loops { Design, Mode, table_of }
+
+const no_poles = Poles { unstable: 0 }
+
+// This is stable for gains up to 8.
+fn three_lags(gain: F64, s: Complex) -> Complex { gain / s.polynomial([1.0, 3.0, 3.0, 1.0]) }
+
+fn doubts_in(report: Report) -> List<Doubt> {
+  if report.verdict is :undecided(doubts) { doubts } else { [] }
+}
+
+test "too much gain makes three lags circle -1 twice" {
+  calm = margins.of_table(table_of(-2, 2, 50, s => three_lags(4.0, s)), no_poles)
+  expect calm.verdict is :stable and calm.encirclements == 0 and calm.crossings.is_empty()
+
+  wild = margins.of_table(table_of(-2, 2, 50, s => three_lags(16.0, s)), no_poles)
+  expect wild.verdict is :unstable(2) and wild.encirclements == 2
+  expect wild.crossings.map(crossing => crossing.frequency.round_to(2)) == [-1.73, 1.73]
+}
+
+test "an unstable plant needs a counterclockwise turn" {
+  held = margins.of_table(table_of(-2, 2, 20, s => 2 / (s - 1)), Poles { unstable: 1 })
+  expect held.verdict is :stable and held.encirclements == -1
+  expect held.phase_crossovers.map(found => (found.frequency, found.gain_margin.round_to(3)))
+    == [(0.0, 0.5)]
+
+  weak = margins.of_table(table_of(-2, 2, 20, s => 0.5 / (s - 1)), Poles { unstable: 1 })
+  expect weak.verdict is :unstable(1) and weak.encirclements == 0
+}
+
+test "a count that the stated poles can't explain gives no verdict" {
+  report = margins.of_table(table_of(-2, 2, 20, s => 2 / (s - 1)), no_poles)
+  expect doubts_in(report) == [Doubt { low: 0.01, high: 100.0, reason: :impossible_count }]
+  expect report.encirclements is none
+}
+
+test "a table that stops short says which end to extend" {
+  expect doubts_in(margins.of_table(table_of(0, 2, 50, s => three_lags(4.0, s)), no_poles))
+    == [Doubt { low: 0.0, high: 1.0, reason: :unsettled_start }]
+  expect doubts_in(margins.of_table(table_of(-2, 0, 50, s => three_lags(16.0, s)), no_poles))
+    == [Doubt { low: 1.0, high: F64.infinity(), reason: :unsettled_end }]
+}
+
+test "a resonance between two samples is named, and measuring there decides it" {
+  coarse = table_of(-2, 2, 10, s => ringing(s))
+  [doubt] = doubts_in(margins.of_table(coarse, no_poles)) else panic("there's one doubt")
+  expect doubt.reason == :turns_too_far and 2.5 < doubt.low < 3.0 < doubt.high < 3.2
+
+  extra = table_of(0, 1, 1000, s => ringing(s)).filter(row => 2.52 < row.frequency < 3.16)
+  expect margins.of_table(coarse + extra, no_poles).verdict is :unstable(2)
+}
+
+fn ringing(s: Complex) -> Complex { 0.9 / ((s + 1) * s.polynomial([1.0, 0.03, 9.0])) }
+
+test "a lap that falls between two far samples doesn't pass for no turn" {
+  rows = table_of(-3, 3, 20, s => 100 / s.polynomial([1.0, 4.0, 6.0, 4.0, 1.0]))
+  expect margins.of_table(rows, no_poles).verdict is :unstable(2)
+  ends = rows.filter(row => not (0.02 < row.frequency < 50.0))
+  expect margins.of_table(ends, no_poles).verdict is :undecided(_)
+}
+
+test "two resonances inside one wide step don't give a wrong verdict" {
+  model = Design {
+    open: [
+      Mode { is_unstable: true, decay: 2, ringing: 5 },
+      Mode { is_unstable: true, decay: 1, ringing: 11 },
+    ],
+    integrators: 1,
+    closed: [
+      Mode { is_unstable: false, decay: 1, ringing: 7 },
+      Mode { is_unstable: false, decay: 1, ringing: 12 },
+    ],
+  }.loop_of()
+
+  expect margins.of_table(table_of(-5, 5, 2, s => model.at(s)), model.poles).verdict
+    is :undecided(_)
+  expect margins.of_table(table_of(-5, 5, 200, s => model.at(s)), model.poles).verdict is :stable
+}
+
+type Density = Int where 1 <= it <= 30
+
+test "a table of any density gives the true verdict or none" (design: Design, density: Density) {
+  model = design.loop_of()
+  report = margins.of_table(table_of(-5, 5, density, s => model.at(s)), model.poles)
+  match report.verdict {
+    :stable => expect model.closed_unstable == 0
+    :unstable(closed) => expect closed == model.closed_unstable
+    :undecided(doubts) => expect doubts.all(doubt => doubt.reason != :impossible_count)
+  }
+}
+
+test "any numbers at all are judged or refused" (rows: List<Sample>, poles: Poles) {
+  report = margins.of_table(rows, poles) catch _ { return }
+  expect rows.all(row => row.frequency > 0.0 and row.gain >= 0.0 and row.phase.is_finite())
+  expect report.phase_crossovers.all(found => found.gain_margin > 0.0)
+}
