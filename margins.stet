@@ -9,8 +9,9 @@ import ./src/complex
 import ./src/count
 import ./src/crossovers
 import ./src/doubts
-import ./src/report { is_backed }
+import ./src/report { has_smallest_margins, is_backed }
 import ./src/samples
+import ./src/smallest
 import ./src/steps
 
 pub type Complex = complex.Complex
@@ -23,6 +24,8 @@ pub type Problem = samples.Problem
 
 pub type Report = report.Report
 pub type Verdict = report.Verdict
+pub type Margins = smallest.Margins
+pub type Tolerance = smallest.Tolerance
 pub type Doubt = doubts.Doubt
 pub type Reason = doubts.Reason
 pub type Crossing = count.Crossing
@@ -32,7 +35,7 @@ pub type PhaseCrossover = crossovers.PhaseCrossover
 
 // Judges a loop by a table of its response, whose rows may be in any order.
 pub fn of_table(rows: [Sample], poles: Poles, limits: Limits = Limits {}) -> Report fails Problem {
-  claim if succeeds { is_backed(result, poles) }
+  claim if succeeds { is_backed(result, poles) and has_smallest_margins(result) }
   claim if rows.any(row => not samples.is_sound(row)) { fails }
 
   report.judge(samples.in_order(rows), poles, limits)

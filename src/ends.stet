@@ -3,11 +3,15 @@
 import ./crossovers { PhaseCrossover }
 import ./doubts { Limits, is_on_minus_one }
 import ./samples { Sample }
+import ./smallest { Tolerance }
 import ./steps { Step }
 
 // How near to its asymptote the curve has to start, in degrees and in powers of the frequency.
 const max_start_error = 15.0
 const max_slope_error = 0.25
+
+// A settled start with more gain than this may have had a gain above 1 at lower frequencies.
+const near_unit_gain = 0.9
 
 // A gain that's still rising at the last sample is taken to rise for this much longer.
 const octaves_past_the_end = 3
@@ -84,4 +88,24 @@ pub fn gain_past_the_end(samples: [Sample], limits: Limits) -> F64 {
   }
 
   last.gain * (last.gain / least).powi(octaves_past_the_end)
+}
+
+// Returns how far the loop can change before a part of the curve that wasn't followed could reach
+// -1. Those parts are the two ends and whatever is in the noise.
+pub fn seen_tolerance(samples: [Sample], integrators: Int, limits: Limits) -> Tolerance {
+  first = samples[0]
+  var unseen_gain = gain_past_the_end(samples, limits)
+  if integrators < 0 { unseen_gain = max(unseen_gain, first.gain) }
+  if samples.any(sample => limits.is_quiet(sample)) {
+    unseen_gain = max(unseen_gain, limits.noise_floor)
+  }
+
+  // A gain crossover below the first sample would be nearly half a turn from -1.
+  may_cross_below = integrators == 0 and near_unit_gain < first.gain <= 1.0
+  least_lag = (180.0 - max_start_error).to_radians()
+  Tolerance {
+    least_gain: if integrators > 0 { 1.0 / first.gain } else { 0.0 },
+    most_gain: 1.0 / unseen_gain,
+    most_delay: if may_cross_below { least_lag / first.frequency } else { F64.infinity() },
+  }
 }

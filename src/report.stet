@@ -5,6 +5,7 @@ import ./crossovers { GainCrossover, PhaseCrossover }
 import ./doubts { Doubt, Limits, follow, names_each_far_turn }
 import ./ends { Start }
 import ./samples { Sample, is_ascending }
+import ./smallest { Margins, are_smallest, margins_of, stops_short }
 
 // What the response can't show about the open loop.
 pub data Poles {
@@ -15,7 +16,7 @@ pub data Poles {
 }
 
 pub type Verdict =
-  | stable
+  | stable(Margins)
   | unstable(Int)  // This holds the number of unstable poles that the closed loop has.
   | undecided(List<Doubt>)
 
@@ -34,23 +35,30 @@ pub spec fn is_backed(report: Report, poles: Poles) -> Bool {
   turns = net_clockwise(report.crossings)
   is_counted = report.encirclements is some(counted) and counted == turns
   match report.verdict {
-    :stable => is_counted and turns + poles.unstable == 0
+    :stable(_) => is_counted and turns + poles.unstable == 0
     :unstable(closed) => is_counted and closed == turns + poles.unstable and closed > 0
     :undecided(doubts) => report.encirclements is none and doubts.size > 0
   }
+}
+
+// Says that a stable loop's margins are the smallest over the crossovers in its report.
+pub spec fn has_smallest_margins(report: Report) -> Bool {
+  :stable(margins) = report.verdict else return true
+  are_smallest(margins, report.gain_crossovers, report.phase_crossovers)
+    and stops_short(margins.tolerance, report.gain_crossovers, report.phase_crossovers)
 }
 
 // Says that there's no verdict if neighboring samples turn too far, and that their band is named.
 pub spec fn refuses_far_turns(verdict: Verdict, samples: [Sample], limits: Limits) -> Bool {
   match verdict {
     :undecided(doubts) => names_each_far_turn(doubts, samples, limits)
-    :stable | :unstable(_) => names_each_far_turn([], samples, limits)
+    :stable(_) | :unstable(_) => names_each_far_turn([], samples, limits)
   }
 }
 
 pub fn judge(samples: [Sample], poles: Poles, limits: Limits) -> Report {
   proved require samples.size >= 2, is_ascending(samples)
-  claim is_backed(result, poles)
+  claim is_backed(result, poles), has_smallest_margins(result)
   claim refuses_far_turns(result.verdict, samples, limits)
 
   low = samples[0].frequency
@@ -87,7 +95,8 @@ pub fn judge(samples: [Sample], poles: Poles, limits: Limits) -> Report {
   } else if closed_poles > 0 {
     :unstable(closed_poles)
   } else {
-    :stable
+    seen = ends.seen_tolerance(samples, poles.integrators, limits)
+    :stable(margins_of(gain_crossovers, phase_crossovers, seen))
   }
 
   Report { verdict, encirclements, crossings, gain_crossovers, phase_crossovers }

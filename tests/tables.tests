@@ -12,7 +12,7 @@ fn doubts_in(report: Report) -> List<Doubt> {
 
 test "too much gain makes three lags circle -1 twice" {
   calm = margins.of_table(table_of(-2, 2, 50, s => three_lags(4.0, s)), no_poles)
-  expect calm.verdict is :stable and calm.encirclements == 0 and calm.crossings.is_empty()
+  expect calm.verdict is :stable(_) and calm.encirclements == 0 and calm.crossings.is_empty()
 
   wild = margins.of_table(table_of(-2, 2, 50, s => three_lags(16.0, s)), no_poles)
   expect wild.verdict is :unstable(2) and wild.encirclements == 2
@@ -21,7 +21,7 @@ test "too much gain makes three lags circle -1 twice" {
 
 test "an unstable plant needs a counterclockwise turn" {
   held = margins.of_table(table_of(-2, 2, 20, s => 2 / (s - 1)), Poles { unstable: 1 })
-  expect held.verdict is :stable and held.encirclements == -1
+  expect held.verdict is :stable(_) and held.encirclements == -1
   expect held.phase_crossovers.map(found => (found.frequency, found.gain_margin.round_to(3)))
     == [(0.0, 0.5)]
 
@@ -75,7 +75,7 @@ test "two resonances inside one wide step don't give a wrong verdict" {
 
   expect margins.of_table(table_of(-5, 5, 2, s => model.at(s)), model.poles).verdict
     is :undecided(_)
-  expect margins.of_table(table_of(-5, 5, 200, s => model.at(s)), model.poles).verdict is :stable
+  expect margins.of_table(table_of(-5, 5, 200, s => model.at(s)), model.poles).verdict is :stable(_)
 }
 
 type Density = Int where 1 <= it <= 30
@@ -84,7 +84,7 @@ test "a table of any density gives the true verdict or none" (design: Design, de
   model = design.loop_of()
   report = margins.of_table(table_of(-5, 5, density, s => model.at(s)), model.poles)
   match report.verdict {
-    :stable => expect model.closed_unstable == 0
+    :stable(_) => expect model.closed_unstable == 0
     :unstable(closed) => expect closed == model.closed_unstable
     :undecided(doubts) => expect doubts.all(doubt => doubt.reason != :impossible_count)
   }
