@@ -13,9 +13,12 @@ import ./src/report { has_smallest_margins, is_backed }
 import ./src/samples
 import ./src/smallest
 import ./src/steps
+import ./src/sweep as sweeps
 
 pub type Complex = complex.Complex
 pub type Sample = samples.Sample
+pub type Sweep = sweeps.Sweep
+pub type Count = sweeps.Count
 pub type Poles = report.Poles
 pub type Limits = doubts.Limits
 pub type Turn = doubts.Turn
@@ -39,4 +42,20 @@ pub fn of_table(rows: [Sample], poles: Poles, limits: Limits = Limits {}) -> Rep
   claim if rows.any(row => not samples.is_sound(row)) { fails }
 
   report.judge(samples.in_order(rows), poles, limits)
+}
+
+// Judges a loop by its transfer function, which is called with s = jω for each frequency ω that's
+// needed. A failure of `response` is passed on.
+pub fn of_function<E>(
+  response: fn(Complex) -> Complex fails E,
+  poles: Poles,
+  sweep: Sweep,
+  limits: Limits = Limits {},
+) -> Report fails Problem | E {
+  claim if succeeds { is_backed(result, poles) and has_smallest_margins(result) }
+
+  rows = sweeps.sample(response, sweep, limits)
+  found = of_table(rows, poles, limits)
+  reached = rows[rows.size - 1].frequency
+  if reached < sweep.high { report.cut_short(found, reached, sweep.high) } else { found }
 }

@@ -33,6 +33,7 @@ pub table Reason   | description: Str {
   wide_gap         | "neighboring samples are too far apart in frequency"
   unsettled_start  | "the samples start too high, or don't match the stated integrators"
   unsettled_end    | "the gain isn't yet below 1 for good at the highest sample"
+  out_of_samples   | "the sweep used up its max_samples before it got here"
   impossible_count | "the curve shows more unstable poles than were stated"
 }
 

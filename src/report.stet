@@ -101,3 +101,18 @@ pub fn judge(samples: [Sample], poles: Poles, limits: Limits) -> Report {
 
   Report { verdict, encirclements, crossings, gain_crossovers, phase_crossovers }
 }
+
+// Withdraws any verdict, since a sweep stopped at `reached` and has yet to see the rest of its
+// band.
+pub fn cut_short(report: Report, reached: F64, high: F64) -> Report {
+  claim result.verdict is :undecided(doubts) and doubts.size > 0 and result.encirclements is none
+
+  var doubts = List<Doubt>()
+  if report.verdict is :undecided(found) {
+    // These two are about a curve that has come to its end.
+    doubts = found.filter(doubt => doubt.reason is not :unsettled_end | :impossible_count)
+  }
+
+  doubts.push(Doubt { low: reached, high, reason: :out_of_samples })
+  Report { ..report, verdict: :undecided(doubts), encirclements: none }
+}

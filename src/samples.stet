@@ -36,6 +36,7 @@ pub type Problem =
   | bad_frequency(F64)
   | bad_response(F64)
   | conflicting_samples(F64)
+  | empty_band
 
 pub Problem is Shown {
   fn text(self) -> Text {
@@ -44,6 +45,7 @@ pub Problem is Shown {
       :bad_frequency(at) => "a frequency has to be finite and above 0, and {at} isn't"
       :bad_response(at) => "the response at frequency {at} isn't finite, or has a negative gain"
       :conflicting_samples(at) => "there are two different samples at frequency {at}"
+      :empty_band => "a sweep's low frequency has to be below its high one"
     }
   }
 }

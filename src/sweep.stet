@@ -1,0 +1,73 @@
+// Samples a response that's given as a function, closely wherever its curve calls for that.
+
+import ./complex { Complex }
+import ./doubts { Limits }
+import ./samples { Problem, Sample, check_frequency }
+import ./steps { Step }
+
+pub type Count = Int where it >= 2
+
+// The band to sample, which has to reach well past the loop's poles and zeros at both ends.
+pub data Sweep {
+  low: F64,
+  high: F64,
+  // The fewest samples to a decade. A feature that's much narrower than their spacing can be
+  // missed.
+  per_decade: Count = 200,
+  // A long delay spins the curve without end. The sweep stops once it has this many samples.
+  max_samples: Count = 1_000_000,
+}
+
+// A step is halved until it's this smooth.
+const smooth_turn = 5.0
+const smooth_gain_factor = 1.1
+
+// These are widths of a step, as the logarithm of its spacing. The first pins a crossover down, and
+// the second is where the halving gives up, as it must at a jump or on -1.
+const crossover_width = 1e-6
+const least_width = 1e-12
+
+// Returns samples by rising frequency. They end at `sweep.high`, unless `max_samples` ran out.
+pub fn sample<E>(
+  response: fn(Complex) -> Complex fails E,
+  sweep: Sweep,
+  limits: Limits,
+) -> List<Sample> fails Problem | E {
+  check_frequency(sweep.low)
+  check_frequency(sweep.high)
+  if sweep.low >= sweep.high { fail Problem.empty_band }
+
+  most_width = 10.0.ln() / F64(sweep.per_decade)
+  var last = sample_at(response, sweep.low), width = crossover_width
+  var samples: List<Sample> = [last]
+  while last.frequency < sweep.high and samples.size < sweep.max_samples {
+    frequency = max(last.frequency * width.exp(), last.frequency.nextafter(sweep.high))
+    next = sample_at(response, min(frequency, sweep.high))
+    if width > least_width and is_too_wide(Step { from: last, to: next }, width, limits) {
+      width /= 2.0
+    } else {
+      samples.push(next)
+      last = next
+
+      // A step is at most twice the one before it. On a fixed grid, a delay could turn the curve by
+      // a whole lap at each step, and look as if it stood still.
+      width = min(2.0 * width, most_width)
+    }
+  }
+
+  samples
+}
+
+fn sample_at<E>(response: fn(Complex) -> Complex fails E, frequency: F64) -> Sample
+    fails Problem | E {
+  found = Sample.from_complex(frequency, response(Complex.at_frequency(frequency)))
+  found.check()
+  found
+}
+
+fn is_too_wide(step: Step, width: F64, limits: Limits) -> Bool {
+  if limits.is_quiet_step(step) { return false }
+  if step.most_turn() > min(smooth_turn, limits.max_turn) { return true }
+  if step.changes_gain_by(smooth_gain_factor) { return true }
+  width > crossover_width and (step.at_unit_gain() is not none or step.at_half_turn() is not none)
+}

@@ -1,0 +1,119 @@
+import margins { Doubt, Margins, Poles, Report, Sweep }
+import math { pi }
+
+const no_poles = Poles { unstable: 0 }
+const one_integrator = Poles { unstable: 0, integrators: 1 }
+const band = Sweep { low: 1e-3, high: 1e2 }
+
+fn margins_in(report: Report) -> Margins {
+  :stable(found) = report.verdict else panic("the loop is stable")
+  found
+}
+
+fn doubts_in(report: Report) -> List<Doubt> {
+  if report.verdict is :undecided(doubts) { doubts } else { [] }
+}
+
+fn is_about(found: F64?, exact: F64) -> Bool {
+  found is some(value) and value.is_near(exact, 1e-9 * exact.abs())
+}
+
+test "an integrator with a delay has its exact margins, and every crossover" {
+  report = margins.of_function(s => 0.5 * (-s).exp() / s, one_integrator, band)
+  found = margins_in(report)
+  expect is_about(found.gain_up?.gain_margin, pi)
+  expect is_about(found.phase?.phase_margin, 90.0 - 0.5.to_degrees())
+  expect is_about(found.delay?.delay_margin, pi - 1.0)
+  expect report.phase_crossovers.size == 16
+  for lap, crossover in report.phase_crossovers {
+    expect is_about(crossover.frequency, pi / 2.0 + 2.0 * pi * F64(lap))
+  }
+}
+
+test "each lap of a delay outside -1 is two more unstable poles" {
+  laps = each(1, 2, 10)
+  report = margins.of_function(s => 2.0 * pi * F64(laps) * (-s).exp() / s, one_integrator, band)
+  expect report.verdict == :unstable(2 * laps) and report.crossings.size == 2 * laps
+}
+
+test "a long delay is followed where an even grid would skip whole laps" {
+  // From a frequency of 135 up, a hundredth of a decade holds more than a lap.
+  report = margins.of_function(s => 400 * (-2 * s).exp() / s, one_integrator, Sweep {
+    low: 0.01,
+    high: 500.0,
+    per_decade: 100,
+  })
+
+  expect report.verdict == :unstable(256)
+}
+
+test "a gain that's a millionth from the limit is decided, and the limit itself isn't" {
+  expect three_lags(8.0 - 8e-6).verdict is :stable(_)
+  expect three_lags(8.0 + 8e-6).verdict is :unstable(2)
+  [doubt] = doubts_in(three_lags(8.0)) else panic("there's one doubt")
+  expect doubt.reason == :near_minus_one
+  expect doubt.low < 3.0.sqrt() < doubt.high and doubt.high - doubt.low < 1e-7
+}
+
+fn three_lags(gain: F64) -> Report {
+  margins.of_function(s => gain / s.polynomial([1.0, 3.0, 3.0, 1.0]), no_poles, band)
+}
+
+test "a sharp resonance is found, and sets the delay margin" {
+  report =
+    margins.of_function(s => 0.1 / s + 0.01 * s / (s * s + 0.002 * s + 100), one_integrator, band)
+  found = margins_in(report)
+  expect report.gain_crossovers.size == 3
+  expect found.phase?.frequency.round_to(3) == 0.1
+  expect found.delay?.frequency.round_to(1) == 10.0 and found.tolerance.most_delay < 0.2
+}
+
+test "a notch may pass through the origin" {
+  report =
+    margins.of_function(s => (s * s + 9) / s.polynomial([1.0, 7.0, 15.0, 9.0]), no_poles, band)
+  expect report.verdict is :stable(_)
+}
+
+test "an undamped pole is named" {
+  [doubt] = doubts_in(margins.of_function(s => 1 / ((s * s + 2) * (s + 1)), no_poles, band))
+    else panic("there's one doubt")
+  expect doubt.reason == :turns_too_far and doubt.low < 2.0.sqrt() < doubt.high
+}
+
+test "a sweep that runs out of samples names the band that's left" {
+  report = margins.of_function(s => 0.5 / (s + 1), no_poles, Sweep { ..band, max_samples: 500 })
+  [doubt] = doubts_in(report) else panic("there's one doubt")
+  expect doubt.reason == :out_of_samples and 0.1 < doubt.low < 1.0 and doubt.high == 100.0
+  expect report.encirclements is none
+}
+
+type NoData {}
+
+test "bad bands and responses are refused, and a response's own failure is passed on" {
+  expect margins.of_function(s => s, no_poles, Sweep {
+    low: 2.0,
+    high: each(1.0, 2.0),
+  }) fails :empty_band
+
+  expect margins.of_function(s => s, no_poles, Sweep {
+    ..band,
+    low: each(0.0, F64.nan()),
+  }) fails :bad_frequency(_)
+
+  expect margins.of_function(s => s, no_poles, Sweep {
+    ..band,
+    high: F64.infinity(),
+  }) fails :bad_frequency(_)
+
+  expect margins.of_function(s => s / (s - s), no_poles, band) fails :bad_response(_)
+  expect margins.of_function(
+    s => if s.im < 1.0 { s } else { fail NoData {} },
+    no_poles,
+    band,
+  ) fails NoData {}
+}
+
+test "a sweep may span every frequency that a float can hold" {
+  everything = Sweep { low: 5e-324, high: F64.max_value(), per_decade: 10 }
+  expect margins.of_function(s => 2 / (s + 1), no_poles, everything).verdict is :stable(_)
+}
