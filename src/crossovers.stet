@@ -36,7 +36,17 @@ internal fn PhaseCrossover.at(point: Sample) -> PhaseCrossover {
 // Returns the gain crossovers that are on these samples or inside these steps, lowest first.
 pub fn gain_crossovers(samples: [Sample], steps: [Step]) -> List<GainCrossover> {
   points = samples.filter(sample => sample.gain == 1.0) + steps.filter_map(Step.at_unit_gain)
-  points.sorted_by(point => point.frequency).map(GainCrossover.at)
+  found = points.sorted_by(point => point.frequency).map(GainCrossover.at)
+
+  // A gain that tends to exactly 1 at low frequencies is rounded to each side of 1 at random. The
+  // last of those crossovers has the smallest margins, and stands for them all.
+  flat_end = samples.first_where(sample => not is_near_plus_one(sample))?.frequency else 0.0
+  in_flat_start = found.count(crossover => crossover.frequency < flat_end)
+  found[max(in_flat_start - 1, 0)..]
+}
+
+fn is_near_plus_one(sample: Sample) -> Bool {
+  sample.gain.is_near(1.0, 1e-12) and sample.angle().abs() < 15.0
 }
 
 // Returns the phase crossovers that are on these samples or inside these steps, lowest first.

@@ -117,3 +117,16 @@ test "a sweep may span every frequency that a float can hold" {
   everything = Sweep { low: 5e-324, high: F64.max_value(), per_decade: 10 }
   expect margins.of_function(s => 2 / (s + 1), no_poles, everything).verdict is :stable(_)
 }
+
+test "a gain that starts at exactly 1 isn't a crossover at each sample" {
+  lags = margins.of_function(s => 1 / ((s + 1) * (s + 1)), no_poles, Sweep { ..band, low: 1e-10 })
+  expect lags.gain_crossovers.size == 1 and margins_in(lags).tolerance.most_delay > 1e7
+
+  butterworth = margins.of_function(s => 1 / s.polynomial([1.0, 2.0, 2.0, 1.0]), no_poles, Sweep {
+    ..band,
+    low: 1e-5,
+  })
+
+  expect butterworth.gain_crossovers.size == 1
+    and margins_in(butterworth).tolerance.most_delay > 500.0
+}
