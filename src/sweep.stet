@@ -43,7 +43,8 @@ pub fn sample<E>(
   while last.frequency < sweep.high and samples.size < sweep.max_samples {
     frequency = max(last.frequency * width.exp(), last.frequency.nextafter(sweep.high))
     next = sample_at(response, min(frequency, sweep.high))
-    if width > least_width and is_too_wide(Step { from: last, to: next }, width, limits) {
+    previous = Step { from: samples[max(samples.size - 2, 0)], to: last }
+    if width > least_width and is_too_wide(Step { from: last, to: next }, previous, width, limits) {
       width /= 2.0
     } else {
       samples.push(next)
@@ -65,9 +66,19 @@ fn sample_at<E>(response: fn(Complex) -> Complex fails E, frequency: F64) -> Sam
   found
 }
 
-fn is_too_wide(step: Step, width: F64, limits: Limits) -> Bool {
+fn is_too_wide(step: Step, previous: Step, width: F64, limits: Limits) -> Bool {
   if limits.is_quiet_step(step) { return false }
   if step.most_turn() > min(smooth_turn, limits.max_turn) { return true }
   if step.changes_gain_by(smooth_gain_factor) { return true }
-  width > crossover_width and (step.at_unit_gain() is not none or step.at_half_turn() is not none)
+  if width <= crossover_width { return false }
+
+  // A curve that dips across a crossover and back inside one step was heading for it beforehand.
+  heading = Step { from: step.from, to: previous.at(1.0 + width / previous.spacing().ln()) }
+  has_crossover(step) or has_crossover(heading)
+}
+
+// A step that's on a crossover to within rounding doesn't count, since halving it finds only noise.
+fn has_crossover(step: Step) -> Bool {
+  (step.at_unit_gain() is not none and step.changes_gain_by(1.0 + 1e-14))
+    or (step.at_half_turn() is not none and step.turn().abs() > 1e-12)
 }

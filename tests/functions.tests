@@ -1,5 +1,6 @@
 import margins { Doubt, Margins, Poles, Report, Sweep }
 import math { pi }
+import ./loops { Design, Mode }
 
 const no_poles = Poles { unstable: 0 }
 const one_integrator = Poles { unstable: 0, integrators: 1 }
@@ -129,4 +130,31 @@ test "a gain that starts at exactly 1 isn't a crossover at each sample" {
 
   expect butterworth.gain_crossovers.size == 1
     and margins_in(butterworth).tolerance.most_delay > 500.0
+}
+
+test "a phase that only just dips past -180° between two samples is found" {
+  model = Design {
+    open: [
+      Mode { is_unstable: true, decay: 1, ringing: none },
+      Mode { is_unstable: false, decay: 2, ringing: 9 },
+      Mode { is_unstable: true, decay: 10, ringing: none },
+    ],
+    integrators: 1,
+    closed: [Mode { is_unstable: false, decay: 9, ringing: 5 }],
+  }.loop_of()
+
+  sweep = Sweep { low: 1e-10, high: 1e5, per_decade: each(40, 2000) }
+  limit = margins_in(margins.of_function(s => model.at(s), model.poles, sweep)).tolerance.least_gain
+  expect model.passes_routh(limit * 1.000001) and not model.passes_routh(limit * 0.999999)
+}
+
+test "a gain that only just peaks above 1 between two samples is found" {
+  // The peak is at a frequency of 3, and is a billionth above 1.
+  report = margins.of_function(
+    s => (1.0 + 1e-9) * s / (s * s + s + 9),
+    Poles { unstable: 0, integrators: -1 },
+    band,
+  )
+  expect report.gain_crossovers.size == 2
+  expect margins_in(report).tolerance.most_delay.is_near(pi / 3.0, 1e-4)
 }

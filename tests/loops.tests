@@ -72,3 +72,27 @@ fn product(left: [F64], right: [F64]) -> List<F64> {
 
   out
 }
+
+// Says whether the loop is stable with its gain multiplied by a factor, by Routh's test.
+pub fn Loop.passes_routh(self, factor: F64) -> Bool {
+  closed = List.filled_by(@denominator.size, i => @denominator[i] + factor * @numerator[i])
+  var upper = List<F64>(), lower = List<F64>()
+  for i, coefficient in closed {
+    if i % 2 == 0 { upper.push(coefficient) } else { lower.push(coefficient) }
+  }
+
+  for _ in 1..closed.size {
+    if lower[0] <= 0.0 { return false }
+    lower.grow_to(upper.size, 0.0)
+    next = List.filled_by(upper.size - 1, i => upper[i + 1] - upper[0] * lower[i + 1] / lower[0])
+    upper = lower
+    lower = next
+  }
+
+  true
+}
+
+// Returns the same open loop with a controller that makes it stable.
+pub fn Design.stabilized(self) -> Design {
+  Design { ..self, closed: @closed.map(mode => Mode { ..mode, is_unstable: false }) }
+}

@@ -1,0 +1,75 @@
+// Checks generated loops against answers that don't come from their Nyquist plots.
+import margins { Limits, Margins, Sample, Sweep, Verdict }
+import random
+import ./loops { Design, Loop, table_of }
+
+const wide = Sweep { low: 1e-10, high: 1e5, per_decade: 40 }
+
+fn margins_of(model: Loop) -> Margins {
+  :stable(found) = margins.of_function(s => model.at(s), model.poles, wide).verdict
+    else panic("the loop is stable")
+  found
+}
+
+test "a function gets a verdict, with the closed loop's true number of unstable poles" (
+  design: Design,
+) {
+  model = design.loop_of()
+  expect model.passes_routh(1.0) == (model.closed_unstable == 0)
+  verdict = margins.of_function(s => model.at(s), model.poles, wide).verdict
+  if model.closed_unstable == 0 {
+    expect verdict is :stable(_)
+  } else {
+    expect verdict == :unstable(model.closed_unstable)
+  }
+}
+
+test "Routh's test passes at each tolerable gain, and fails just past a margin" (design: Design) {
+  model = design.stabilized().loop_of()
+  found = margins_of(model)
+  for share in [0.25, 0.5, 0.75, 0.9999] {
+    expect model.passes_routh(found.tolerance.most_gain.pow(share))
+    expect model.passes_routh(max(found.tolerance.least_gain, 1e-9).pow(share))
+  }
+
+  if found.gain_up is some(limit) { expect not model.passes_routh(limit.gain_margin.pow(1.0001)) }
+  limit = found.gain_down else return
+
+  // Two integrators can hold the curve on the axis to within rounding, without its crossing.
+  if model.poles.integrators == 2 and limit.frequency < 1e-3 { return }
+
+  expect not model.passes_routh(limit.gain_margin.pow(1.0001))
+}
+
+fn verdict_with_delay(model: Loop, delay: F64) -> Verdict {
+  // The floor saves following the delay's endless spin near the origin.
+  limits = Limits { noise_floor: 0.5 }
+  margins.of_function(s => model.at(s) * (-delay * s).exp(), model.poles, wide, limits).verdict
+}
+
+test "a loop is stable just short of its delay margin, and unstable just past it" (design: Design) {
+  model = design.stabilized().loop_of()
+  limit = margins_of(model).delay else return
+
+  // A gain of exactly 1 at frequency 0 gives a crossover that's only there to within rounding.
+  if model.numerator.last() == model.denominator.last() and limit.frequency < 1e-3 { return }
+
+  // This is small, since another crossover's margin may be nearly the same. But it has to move the
+  // curve far enough from -1 to get a verdict.
+  delay = limit.delay_margin
+  nudge = min(max(1e-5 * delay, 1e-6 / limit.frequency), 0.5 * delay)
+  expect verdict_with_delay(model, delay - nudge) is :stable(_)
+  expect verdict_with_delay(model, delay + nudge) is :unstable(2)
+}
+
+test "noise in a measurement adds crossovers, and doesn't change the count" (seed: Int) {
+  var rng = random.new(seed)
+  rows = table_of(-3, 2, 40, s => 0.1 * (10 * s + 1) / (s * s * (0.1 * s + 1))).map(row => Sample {
+    ..row,
+    gain: row.gain * (0.97 + 0.06 * rng.float()),
+    phase: row.phase + 6.0 * rng.float() - 3.0,
+  })
+
+  report = margins.of_table(rows, margins.Poles { unstable: 0, integrators: 2 })
+  expect report.verdict is :stable(found) and found.phase?.phase_margin.is_near(78.6, 3.5) == true
+}
