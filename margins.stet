@@ -18,6 +18,7 @@ import ./src/sweep as sweeps
 pub type Complex = complex.Complex
 pub type Sample = samples.Sample
 pub type Sweep = sweeps.Sweep
+pub type Density = sweeps.Density
 pub type Count = sweeps.Count
 pub type Poles = report.Poles
 pub type Limits = doubts.Limits

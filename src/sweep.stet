@@ -5,6 +5,8 @@ import ./doubts { Limits }
 import ./samples { Problem, Sample, check_frequency }
 import ./steps { Step }
 
+// Samples that are sparser than this would be doubted for their spacing alone.
+pub type Density = Int where it >= 10
 pub type Count = Int where it >= 2
 
 // The band to sample, which has to reach well past the loop's poles and zeros at both ends.
@@ -13,7 +15,7 @@ pub data Sweep {
   high: F64,
   // The fewest samples to a decade. A feature that's much narrower than their spacing can be
   // missed.
-  per_decade: Count = 200,
+  per_decade: Density = 200,
   // A long delay spins the curve without end. The sweep stops once it has this many samples.
   max_samples: Count = 1_000_000,
 }

@@ -78,9 +78,9 @@ test "two resonances inside one wide step don't give a wrong verdict" {
   expect margins.of_table(table_of(-5, 5, 200, s => model.at(s)), model.poles).verdict is :stable(_)
 }
 
-type Density = Int where 1 <= it <= 30
+type PerDecade = Int where 1 <= it <= 30
 
-test "a table of any density gives the true verdict or none" (design: Design, density: Density) {
+test "a table of any density gives the true verdict or none" (design: Design, density: PerDecade) {
   model = design.loop_of()
   report = margins.of_table(table_of(-5, 5, density, s => model.at(s)), model.poles)
   match report.verdict {
