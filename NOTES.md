@@ -15,5 +15,27 @@
 2. If neighboring samples turn too far to follow, there's no verdict, and I'm told which band.
 3. The encirclement count is a whole number, and the signed crossings that I'm shown add up to it.
 4. A reported margin is the smallest over all the crossovers that were found.
-5. Gain or delay that I'm told is tolerable doesn't make my loop unstable.
+5. Gain or delay that I'm told is tolerable doesn't make my loop unstable, to within the accuracy of
+   the samples.
 6. Bad numbers are refused, and never turn into a verdict.
+
+## Other rules
+- Rows may come in any order, and an exact repeat is ignored. A row at frequency 0 is refused.
+- Between samples, the curve is a straight line on a Bode plot.
+- Phases that span more than 360° are taken as unwrapped, so a jump of 350° in them is too far.
+- Neighbors may differ by at most 20 dB and an octave. If they're more than a factor of 1.3 apart,
+  they may only turn by a quarter of `max_turn`. In the noise, only the octave applies.
+- A sample within 1e-9 of -1 gives no verdict.
+- The start has settled if its phase is within 15° of K / s^n for a real K, and over the first octave
+  its slope is within 1.5 dB of that and it turns by at most 30°. With no integrator, the same 15° and
+  1.5 dB apply as seen from -1. With integrators its gain has to be above 1, and with zeros at the
+  origin below 1. A start that's in the noise has settled, unless there are integrators.
+- The end has settled if its gain is below 1, and would still be after three more octaves of whatever
+  rise the last octave had. So a loop whose gain never falls below 1 gets no verdict.
+- A loop with a negative gain at frequency 0 has a phase crossover there, with the first sample's
+  gain. Crossings on the integrators' arc are listed at frequency 0, with an infinite gain.
+- A sample exactly at a gain of 1 or a phase of -180° is a crossover, even if the curve only touches.
+  A gain that starts at exactly 1 may get one crossover from rounding, with a very long delay margin.
+- A phase margin is negative if -1 is nearer by lead, and the smallest is the one nearest to 0.
+- Crossovers in the noise, or in a step that couldn't be followed, aren't listed.
+- Undecided bands that meet are joined if they have the same reason.
