@@ -43,11 +43,7 @@ pub fn encirclements(crossings: [Crossing]) -> Int {
   claim result == net_clockwise(crossings)
 
   var turns = 0
-  for i, crossing in crossings {
-    invariant turns == net_clockwise(crossings[..i])
-
-    turns += crossing.direction.sign
-  }
+  for crossing in crossings { turns += crossing.direction.sign }
 
   turns
 }

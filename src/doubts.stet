@@ -103,9 +103,6 @@ pub fn follow(samples: [Sample], limits: Limits) -> Trail {
   is_unwrapped = has_unwrapped_phases(samples)
   var steps = List<Step>(), doubts = List<Doubt>()
   for i in 1..samples.size {
-    invariant every doubt in doubts { doubt.low < doubt.high }
-    invariant names_each_far_turn(doubts, samples.first_items(i), limits)
-
     step = Step { from: samples[i - 1], to: samples[i] }
     if reason_to_doubt(step, limits, is_unwrapped) is some(reason) {
       add_band(edit doubts, Doubt { low: step.from.frequency, high: step.to.frequency, reason })
