@@ -158,3 +158,9 @@ test "a gain that only just peaks above 1 between two samples is found" {
   expect report.gain_crossovers.size == 2
   expect margins_in(report).tolerance.most_delay.is_near(pi / 3.0, 1e-4)
 }
+
+test "a sweep that's cut short keeps its other doubts, and doesn't blame its end" {
+  sweep = Sweep { ..band, max_samples: 100 }
+  expect doubts_in(margins.of_function(s => 1 / s, no_poles, sweep)).map(doubt => doubt.reason)
+    == [:unsettled_start, :out_of_samples]
+}
