@@ -84,7 +84,7 @@ lags at 50 rows a decade. A peak that passes a gain of 1 only between two rows i
 found, and its delay margin may be much smaller than the one reported.
 
 ## What's proved
-For both calls:
+For any table, and for the functions that the demo passes:
 - The encirclement count is the listed clockwise crossings less the counterclockwise ones.
 - A loop is called stable only if that count and its unstable poles add up to 0, and unstable only if
   they add up to more. An undecided loop has no count, and at least one doubt.
