@@ -40,7 +40,7 @@ pub type PhaseCrossover = crossovers.PhaseCrossover
 // Judges a loop by a table of its response, whose rows may be in any order.
 pub fn of_table(rows: [Sample], poles: Poles, limits: Limits = Limits {}) -> Report fails Problem {
   claim if succeeds { is_backed(result, poles) and has_smallest_margins(result) }
-  claim if rows.any(row => not samples.is_sound(row)) { fails }
+  claim succeeds == samples.is_table(rows)
 
   report.judge(samples.in_order(rows), poles, limits)
 }

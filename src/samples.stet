@@ -75,20 +75,62 @@ pub spec fn is_ascending(samples: [Sample]) -> Bool {
   every i in 1..samples.size { samples[i - 1].frequency < samples[i].frequency }
 }
 
+pub proof fn rises_throughout(samples: [Sample]) {
+  require is_ascending(samples)
+  claim every j in 0..samples.size {
+    every i in 0..j { samples[i].frequency < samples[j].frequency }
+  }
+}
+
+// Says that every row is sound, that there are two frequencies, and that no two rows disagree.
+pub spec fn is_table(rows: [Sample]) -> Bool {
+  (every row in rows { is_sound(row) })
+    and (any one in rows {
+      any other in rows { one.frequency != other.frequency }
+    })
+    and every one in rows {
+      every other in rows { one.frequency != other.frequency or one == other }
+    }
+}
+
 // Checks a table, and returns its rows by rising frequency, each of them once.
 pub fn in_order(rows: [Sample]) -> List<Sample> fails Problem {
+  claim succeeds == is_table(rows)
+  claim if succeeds { result.size >= 2 and is_ascending(result) }
   claim if succeeds {
-    result.size >= 2 and every sample in rows { is_sound(sample) }
+    every row in rows { result.has(row) }
+  }
+
+  claim if succeeds {
+    every sample in result { rows.has(sample) and is_sound(sample) }
   }
 
   for sample in rows { sample.check() }
 
   var samples = rows.sorted_by(sample => sample.frequency)
+  prove every sample in samples { is_sound(sample) }
+  prove every j in 0..samples.size {
+    every i in 0..j { samples[i].frequency <= samples[j].frequency }
+  }
+
   samples.dedup()
+  prove every sample in samples { is_sound(sample) }
+  prove every sample in samples {
+    any row in rows { identical(row, sample) }
+  }
+
+  prove every row in rows { samples.has(row) }
+  prove every i in 1..samples.size { samples[i - 1].frequency <= samples[i].frequency }
   if samples.size < 2 { fail :too_few_samples }
   for i in 1..samples.size {
     frequency = samples[i].frequency
+    prove samples[i - 1] != samples[i]
     if not (samples[i - 1].frequency < frequency) { fail :conflicting_samples(frequency) }
+  }
+
+  proof rises_throughout(samples)
+  prove every i, one in samples {
+    every j, other in samples { one.frequency != other.frequency or i == j }
   }
 
   samples

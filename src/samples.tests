@@ -30,6 +30,11 @@ test "rows may come in any order, and may be repeated exactly" {
   expect in_order([high, low, high]) == [low, high]
 }
 
+test "rows that are as close as floats can be are both kept" {
+  next = Sample { ..low, frequency: low.frequency.nextafter(2.0) }
+  expect in_order([high, next, low]) == [low, next, high]
+}
+
 test "a table needs two frequencies" {
   expect in_order([]) fails :too_few_samples
   expect in_order([low, low]) fails :too_few_samples
@@ -37,6 +42,7 @@ test "a table needs two frequencies" {
 
 test "rows that disagree are refused" {
   expect refusal([low, high, Sample { ..low, gain: 3.0 }]) == :conflicting_samples(1.0)
+  expect refusal([low, high, Sample { ..high, phase: 340.0 }, high]) == :conflicting_samples(2.0)
 }
 
 test "bad numbers are refused" {
@@ -50,4 +56,8 @@ test "bad numbers are refused" {
 
 test "a problem names its frequency" {
   expect "{Problem.conflicting_samples(2.5)}" == "there are two different samples at frequency 2.5"
+  expect "{Problem.bad_frequency(-2.5)}"
+    == "a frequency has to be finite and above 0, and -2.5 isn't"
+  expect "{Problem.bad_response(2.5)}"
+    == "the response at frequency 2.5 isn't finite, or has a negative gain"
 }
