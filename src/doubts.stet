@@ -1,7 +1,7 @@
 // Decides which steps can be followed, and names the bands that can't.
 
-import ./samples { Sample, is_ascending }
-import ./steps { Step }
+import ./samples { Sample, is_ascending, rises_throughout }
+import ./steps { Step, steps_between }
 
 pub type Turn = F64 where 0.0 < it <= 90.0
 pub type SmallGain = F64 where 0.0 <= it < 1.0
@@ -58,6 +58,8 @@ pub fn has_unwrapped_phases(samples: [Sample]) -> Bool {
 // Returns why a step can't be followed, or none if it can.
 pub fn reason_to_doubt(step: Step, limits: Limits, is_unwrapped: Bool) -> Reason? {
   claim if turns_too_far(step, limits) { result is not none }
+  claim (result is none) == is_faultless(step, limits, is_unwrapped)
+  claim if result is some(reason) { has_fault(step, reason, limits, is_unwrapped) }
 
   if not limits.is_quiet_step(step) {
     if step.turn().abs() > limits.max_turn { return :turns_too_far }
@@ -82,6 +84,78 @@ pub spec fn turns_too_far(step: Step, limits: Limits) -> Bool {
       or step.turn_around_minus_one().abs() > limits.max_turn)
 }
 
+// Says that this reason is true of a step. The numbers are those of NOTES.md, and are written out
+// so that a change to one of the constants above doesn't change the rule too.
+pub spec fn has_fault(step: Step, reason: Reason, limits: Limits, is_unwrapped: Bool) -> Bool {
+  Step { from, to } = step
+  spacing = to.frequency / from.frequency
+  if not is_audible(step, limits) { return reason is :wide_gap and spacing > 2.01 }
+
+  turn = step.turn().abs()
+  turn_around_minus_one = step.turn_around_minus_one().abs()
+  match reason {
+    :turns_too_far =>
+      turn > limits.max_turn or (is_unwrapped and (to.phase - from.phase).abs() > limits.max_turn)
+    :near_minus_one => turn_around_minus_one > limits.max_turn
+      or from.seen_from_minus_one().abs() < 1e-9
+      or to.seen_from_minus_one().abs() < 1e-9
+    :gain_jumps => to.gain > from.gain * 10.0 or from.gain > to.gain * 10.0
+    :wide_gap => spacing > 2.01
+      or (spacing > 1.3 and max(turn, turn_around_minus_one) > 0.25 * limits.max_turn)
+    :unsettled_start | :unsettled_end | :out_of_samples | :impossible_count => false
+  }
+}
+
+pub spec fn is_faultless(step: Step, limits: Limits, is_unwrapped: Bool) -> Bool {
+  not (has_fault(step, :turns_too_far, limits, is_unwrapped)
+    or has_fault(step, :near_minus_one, limits, is_unwrapped)
+    or has_fault(step, :gain_jumps, limits, is_unwrapped)
+    or has_fault(step, :wide_gap, limits, is_unwrapped))
+}
+
+spec fn is_audible(step: Step, limits: Limits) -> Bool {
+  not (step.from.gain <= limits.noise_floor and step.to.gain <= limits.noise_floor)
+}
+
+// Says that a band runs from one sample to a later one, and that its reason is true of every step
+// on the way.
+pub spec fn is_deserved(doubt: Doubt, samples: [Sample], limits: Limits) -> Bool {
+  doubt.low < doubt.high
+    and (any sample in samples { sample.frequency == doubt.low })
+    and (any sample in samples { sample.frequency == doubt.high })
+    and every i in 1..samples.size {
+      if doubt.low < samples[i].frequency <= doubt.high {
+        has_fault(
+          Step { from: samples[i - 1], to: samples[i] },
+          doubt.reason,
+          limits,
+          has_unwrapped_phases(samples),
+        )
+      }
+    }
+}
+
+// Says that each step that has a fault of any kind is inside one of the bands.
+pub spec fn names_each_fault(doubts: [Doubt], samples: [Sample], limits: Limits) -> Bool {
+  every i in 1..samples.size {
+    is_faultless(
+      Step { from: samples[i - 1], to: samples[i] },
+      limits,
+      has_unwrapped_phases(samples),
+    )
+      or any doubt in doubts {
+        doubt.low <= samples[i - 1].frequency and samples[i].frequency <= doubt.high
+      }
+  }
+}
+
+// Returns the steps between neighbors that have no fault and aren't in the noise.
+pub spec fn clear_steps(samples: [Sample], limits: Limits) -> [Step] {
+  is_unwrapped = has_unwrapped_phases(samples)
+  steps_between(samples)
+    .filter(step => is_audible(step, limits) and is_faultless(step, limits, is_unwrapped))
+}
+
 // Says that wherever neighboring samples turn too far, one of the doubts has both in its band.
 pub spec fn names_each_far_turn(doubts: [Doubt], samples: [Sample], limits: Limits) -> Bool {
   every i in 1..samples.size {
@@ -97,12 +171,30 @@ pub spec fn names_each_far_turn(doubts: [Doubt], samples: [Sample], limits: Limi
 pub data Trail { steps: List<Step>, doubts: List<Doubt> }
 
 pub fn follow(samples: [Sample], limits: Limits) -> Trail {
-  proved require is_ascending(samples)
+  proved require samples.size >= 2, is_ascending(samples)
   claim names_each_far_turn(result.doubts, samples, limits)
+  claim names_each_fault(result.doubts, samples, limits)
+  claim every doubt in result.doubts { is_deserved(doubt, samples, limits) }
+  claim identical(result.steps, clear_steps(samples, limits))
 
+  proof rises_throughout(samples)
   is_unwrapped = has_unwrapped_phases(samples)
   var steps = List<Step>(), doubts = List<Doubt>()
   for i in 1..samples.size {
+    invariant every j in 1..i {
+      is_faultless(Step { from: samples[j - 1], to: samples[j] }, limits, is_unwrapped)
+        or any doubt in doubts {
+          doubt.low <= samples[j - 1].frequency and samples[j].frequency <= doubt.high
+        }
+    }
+
+    invariant every doubt in doubts { is_deserved(doubt, samples, limits) }
+    invariant identical(
+      steps,
+      steps_between(samples)[..i - 1]
+        .filter(step => is_audible(step, limits) and is_faultless(step, limits, is_unwrapped)),
+    )
+
     step = Step { from: samples[i - 1], to: samples[i] }
     if reason_to_doubt(step, limits, is_unwrapped) is some(reason) {
       add_band(edit doubts, Doubt { low: step.from.frequency, high: step.to.frequency, reason })

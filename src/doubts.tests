@@ -61,3 +61,37 @@ test "phases in the noise are neither doubted nor followed" {
   expect follow(samples, Limits {}).doubts
     == [Doubt { low: 11.0, high: 13.0, reason: :turns_too_far }]
 }
+
+// Judges a step that starts at a frequency of 1, a gain of 1/16 and a phase of 0.
+fn reason_for(frequency: F64, gain: F64, phase: F64, limits: Limits = Limits {}) -> Reason? {
+  from = Sample { frequency: 1.0, gain: 0.0625, phase: 0.0 }
+  reason_to_doubt(Step { from, to: Sample { frequency, gain, phase } }, limits, false)
+}
+
+test "a step is wide once it spans more than a factor of 1.3" {
+  expect reason_for(1.3, 0.0625, -60.0) is none
+  expect reason_for(1.301, 0.0625, -15.0) is none
+  expect reason_for(1.301, 0.0625, -15.1) == :wide_gap
+  expect reason_for(1.301, 0.0625, -5.1, Limits { max_turn: 20.0 }) == :wide_gap
+}
+
+test "a wide step may only turn a little around -1 too" {
+  expect follow(by_octaves([(0.8, -170.0), (0.8, -176.0)]), Limits {}).doubts
+    == [Doubt { low: 1.0, high: 2.0, reason: :wide_gap }]
+}
+
+test "the gain may change by 20 dB either way, and no more" {
+  expect reason_for(1.1, each(0.00625, 0.625), 0.0) is none
+  expect reason_for(1.1, each(0.0, 0.00624, 0.626), 0.0) == :gain_jumps
+}
+
+test "a sample is on -1 if it's within 1e-9 of it, at either end of a step" {
+  expect doubts_of([(1.5, 180.0), (1.0 + 1.1e-9, 180.0), (1.5, 180.0)]).is_empty()
+  expect doubts_of([(1.5, 180.0), (1.0 + 0.9e-9, 180.0), (1.5, 180.0)])
+    == [Doubt { low: 10.0, high: 12.0, reason: :near_minus_one }]
+}
+
+test "phases are unwrapped once they span more than 360°" {
+  expect not has_unwrapped_phases(closely([(0.1, 0.0), (0.1, -180.0), (0.1, 180.0), (0.1, 0.0)]))
+  expect has_unwrapped_phases(closely([(0.1, 0.0), (0.1, -180.1), (0.1, 180.0), (0.1, 0.0)]))
+}

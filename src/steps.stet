@@ -5,6 +5,17 @@ import ./samples { Sample, wrapped }
 
 pub data Step { from: Sample, to: Sample }
 
+pub spec fn steps_between(samples: [Sample]) -> [Step] {
+  claim result.size == max(samples.size - 1, 0)
+  claim every i, step in result {
+    identical(step, Step { from: samples[i], to: samples[i + 1] })
+  }
+
+  last = samples.size - 1
+  if last < 1 { return [] }
+  steps_between(samples[..last]) + [Step { from: samples[last - 1], to: samples[last] }]
+}
+
 // Returns the degrees that the curve turns around the origin. Clockwise is negative.
 pub fn Step.turn(self) -> F64 { wrapped(@to.angle() - @from.angle()) }
 
