@@ -36,6 +36,7 @@
   gain. Crossings on the integrators' arc are listed at frequency 0, with an infinite gain.
 - A sample exactly at a gain of 1 or a phase of -180° is a crossover, even if the curve only touches.
   A gain that starts at exactly 1 may get one crossover from rounding, with a very long delay margin.
+  Earlier crossovers in that flat start are listed only if one of their margins is smaller.
 - A phase margin is negative if -1 is nearer by lead, and the smallest is the one nearest to 0.
 - Crossovers in the noise, or in a step that couldn't be followed, aren't listed.
 - Undecided bands that meet are joined if they have the same reason.

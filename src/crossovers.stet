@@ -39,10 +39,17 @@ pub fn gain_crossovers(samples: [Sample], steps: [Step]) -> List<GainCrossover> 
   found = points.sorted_by(point => point.frequency).map(GainCrossover.at)
 
   // A gain that tends to exactly 1 at low frequencies is rounded to each side of 1 at random. The
-  // last of those crossovers has the smallest margins, and stands for them all.
-  flat_end = samples.first_where(sample => not is_near_plus_one(sample))?.frequency else 0.0
-  in_flat_start = found.count(crossover => crossover.frequency < flat_end)
-  found[max(in_flat_start - 1, 0)..]
+  // last of those crossovers stands for the others, unless a wobble in the phase gave one of them a
+  // smaller margin.
+  flat_end = samples.first_where(sample => not is_near_plus_one(sample)) else return found
+  last = found.last_where(crossover => crossover.frequency < flat_end.frequency) else return found
+  found.filter(crossover => not last.stands_for(crossover))
+}
+
+fn GainCrossover.stands_for(self, other: GainCrossover) -> Bool {
+  other.frequency < @frequency
+    and @phase_margin.abs() <= other.phase_margin.abs()
+    and @delay_margin <= other.delay_margin
 }
 
 fn is_near_plus_one(sample: Sample) -> Bool {

@@ -33,3 +33,28 @@ test "every crossover is found, lowest first" {
   expect gain_crossovers(samples, steps).map(found => found.frequency.round_to(3)) == expected
   expect phase_crossovers(samples, steps).map(found => found.frequency.round_to(3)) == expected
 }
+
+fn crossover_frequencies(rows: [(F64, F64)]) -> List<F64> {
+  samples = by_octaves(rows)
+  gain_crossovers(samples, steps_of(samples)).map(found => found.frequency)
+}
+
+test "a start is flat while it's within 1e-12 of a gain of 1 and 15° of no phase" {
+  expect crossover_frequencies([(1.0, 0.0), (1.0, -14.9), (0.5, -20.0)]) == [2.0]
+  expect crossover_frequencies([(1.0, 0.0), (1.0, -15.1), (0.5, -20.0)]) == [1.0, 2.0]
+  expect crossover_frequencies([(1.0, 0.0), (1.0 + 0.9e-12, -1.0), (1.0, -2.0), (0.5, -20.0)])
+    == [4.0]
+  expect crossover_frequencies([(1.0, 0.0), (1.0 + 1.1e-12, -1.0), (1.0, -2.0), (0.5, -20.0)])
+    == [1.0, 4.0]
+}
+
+test "a crossover in a flat start is kept if either of its margins is smaller" {
+  expect crossover_frequencies([(1.0, -9.0), (1.0, -2.0), (0.5, -20.0)]) == [1.0, 2.0]
+
+  lagging = Sample { frequency: 1.0, gain: 1.0, phase: -9.0 }
+  leading = Sample { frequency: 1.01, gain: 1.0, phase: 10.0 }
+  expect gain_crossovers(
+    [lagging, leading, Sample { frequency: 2.0, gain: 0.5, phase: 0.0 }],
+    [],
+  ).size == 2
+}

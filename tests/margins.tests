@@ -1,4 +1,4 @@
-import margins { Limits, Margins, Poles, Report }
+import margins { Limits, Margins, Poles, Report, Sample }
 import math { pi }
 import ./loops { table_of }
 
@@ -53,4 +53,20 @@ test "a gain crossover just below the table doesn't leave the delay unlimited" {
   // The crossover is at 0.045, and its delay margin is 69.
   found = margins_in(margins.of_table(table_of(-1, 2, 50, s => 1.001 / (s + 1)), no_poles))
   expect found.delay is none and 20.0 < found.tolerance.most_delay < 69.0
+}
+
+test "a table that starts at 0 dB keeps the crossover with the smallest margins" {
+  rows = [
+    (1.0, 0.0, -2.0),
+    (1.5, 0.0, -4.0),
+    (2.0, 0.0, -14.0),
+    (2.02, 0.0, -5.0),
+    (2.5, -2.0, -20.0),
+    (3.0, -6.0, -40.0),
+  ].map(((frequency, decibels, phase)) => Sample.from_decibels(frequency, decibels, phase))
+
+  report = margins.of_table(rows, no_poles)
+  expect report.gain_crossovers.map(found => found.frequency) == [2.0, 2.02]
+  expect margins_in(report).phase?.phase_margin == 166.0
+  expect is_about(margins_in(report).tolerance.most_delay, 166.0.to_radians() / 2.0)
 }
