@@ -48,6 +48,9 @@ fn between(from: F64, to: F64, fraction: F64) -> F64 { from * (to / from).pow(fr
 
 // Returns the point strictly inside this step at which the gain is 1.
 pub fn Step.at_unit_gain(self) -> Sample? {
+  claim (result is not none)
+    == ((@from.gain < 1.0 or @to.gain < 1.0) and (@from.gain > 1.0 or @to.gain > 1.0))
+
   if not (@from.gain < 1.0 < @to.gain or @to.gain < 1.0 < @from.gain) { return none }
   @at(@from.gain.ln() / (@from.gain.ln() - @to.gain.ln()))
 }
@@ -60,9 +63,19 @@ pub table Direction | sign: Int {
 
 pub data Passage { point: Sample, direction: Direction }
 
+// Returns 1 if a step passes the negative real axis clockwise, -1 if counterclockwise, and
+// otherwise 0. Only there does the angle jump by more than half a turn.
+pub spec fn clockwise_passages(step: Step) -> Int {
+  from = step.from.angle()
+  to = step.to.angle()
+  if (to - from).abs() <= 180.0 { 0 } else if from < to { 1 } else { -1 }
+}
+
 // Returns where the curve passes from one side of the negative real axis to the other. A sample
 // that's exactly on the axis counts as above it, so a passage through one belongs to just one step.
 pub fn Step.passage(self) -> Passage? {
+  claim (result?.direction.sign else 0) == clockwise_passages(self)
+
   from = @from.angle()
   to = @to.angle()
   if (to - from).abs() <= 180.0 { return none }
@@ -77,6 +90,9 @@ pub fn Step.passage(self) -> Passage? {
 
 // Returns the point strictly inside this step at which the phase is -180°.
 pub fn Step.at_half_turn(self) -> Sample? {
+  claim (result is not none)
+    == (clockwise_passages(self) != 0 and @from.angle() != 180.0 and @to.angle() != 180.0)
+
   if @from.angle() == 180.0 or @to.angle() == 180.0 { return none }
   @passage()?.point
 }
