@@ -43,8 +43,12 @@ pub fn Step.at(self, fraction: F64) -> Sample {
   }
 }
 
-// Interpolates on a logarithmic scale.
-fn between(from: F64, to: F64, fraction: F64) -> F64 { from * (to / from).pow(fraction) }
+// Interpolates on a logarithmic scale. It starts from the nearer end, so that rounding can't carry
+// it past that end.
+fn between(from: F64, to: F64, fraction: F64) -> F64 {
+  ratio = to / from
+  if fraction <= 0.5 { from * ratio.pow(fraction) } else { to * ratio.pow(fraction - 1.0) }
+}
 
 // Returns the point strictly inside this step at which the gain is 1.
 pub fn Step.at_unit_gain(self) -> Sample? {

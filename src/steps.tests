@@ -38,3 +38,10 @@ test "passages add up to the change of side, however often samples land on the a
   signs = steps.filter_map(Step.passage).map(passage => passage.direction.sign)
   expect signs.sum() == is_above[is_above.size - 1] - is_above[0]
 }
+
+test "a passage that's on a sample has exactly that sample's frequency" {
+  // 25 * (28 / 25) is rounded to just above 28.
+  from = Sample { frequency: 25.0, gain: 2.0, phase: -170.0 }
+  to = Sample { frequency: 28.0, gain: 2.0, phase: -180.0 }
+  expect Step { from, to }.passage()?.point.frequency == 28.0
+}
