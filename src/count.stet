@@ -1,7 +1,7 @@
 // Counts the curve's turns around -1, by where it crosses the real axis to the left of that point.
 
 import ./ends { Start }
-import ./steps { Direction, Step }
+import ./steps { Direction, Passage, Step, clockwise_passages }
 
 // A crossing of the real axis to the left of -1.
 pub data Crossing {
@@ -12,10 +12,50 @@ pub data Crossing {
   direction: Direction,
 }
 
+// Says that each passage to the left of -1 is listed on both halves of the curve, and that the only
+// other crossings are those of the start.
+pub spec fn are_the_crossings(listed: [Crossing], start: Start, steps: [Step]) -> Bool {
+  at_zero = if start.gain <= 1.0 { 0 } else { start.passages }
+  listed.size == 2 * steps.count(step => clockwise_crossings(step) != 0) + max(at_zero, -at_zero)
+    and net_clockwise(listed) == 2 * steps.sum(step => clockwise_crossings(step)) + at_zero
+    and every step in steps {
+      if step.passage() is some(Passage { point, direction }) and point.gain > 1.0 {
+        is_listed(listed, Crossing { frequency: point.frequency, gain: point.gain, direction })
+          and is_listed(listed, Crossing {
+            frequency: -point.frequency,
+            gain: point.gain,
+            direction,
+          })
+      }
+    }
+}
+
+spec fn clockwise_crossings(step: Step) -> Int {
+  if step.passage() is some(passage) and passage.point.gain > 1.0 {
+    clockwise_passages(step)
+  } else {
+    0
+  }
+}
+
+spec fn is_listed(listed: [Crossing], crossing: Crossing) -> Bool {
+  any found in listed { identical(found, crossing) }
+}
+
 // Returns the crossings of the whole curve, from the most negative frequency to the most positive.
 pub fn crossings(start: Start, steps: [Step]) -> List<Crossing> {
+  claim are_the_crossings(result, start, steps)
+
   var positive = List<Crossing>()
-  for step in steps {
+  for at, step in steps {
+    invariant positive.size == steps[..at].count(step => clockwise_crossings(step) != 0)
+    invariant net_clockwise(positive) == steps[..at].sum(step => clockwise_crossings(step))
+    invariant every done in steps[..at] {
+      if done.passage() is some(Passage { point, direction }) and point.gain > 1.0 {
+        is_listed(positive, Crossing { frequency: point.frequency, gain: point.gain, direction })
+      }
+    }
+
     if step.passage() is some(passage) and passage.point.gain > 1.0 {
       point = passage.point
       positive.push(Crossing {
@@ -29,6 +69,11 @@ pub fn crossings(start: Start, steps: [Step]) -> List<Crossing> {
   // The mirror image is flipped and also runs backward, so it goes round the same way.
   negative =
     positive.reversed().map(crossing => Crossing { ..crossing, frequency: -crossing.frequency })
+  prove net_clockwise(negative) == net_clockwise(positive)
+  prove every crossing in positive {
+    is_listed(negative, Crossing { ..crossing, frequency: -crossing.frequency })
+  }
+
   negative + crossings_at_zero(start) + positive
 }
 
