@@ -75,14 +75,38 @@ fn slope(samples: [Sample], size: fn(Sample) -> F64) -> F64 {
   (size(last) / size(first)).ln() / (last.frequency / first.frequency).ln()
 }
 
+// This is the rule for the end, as NOTES.md gives it.
+pub spec fn expected_past_the_end(samples: [Sample], limits: Limits) -> F64 {
+  last = samples.last() else return F64.infinity()
+  if last.gain <= limits.noise_floor { return limits.noise_floor }
+
+  rise = last.gain / least_gain_back_to(last.frequency / 2.0, samples, limits)
+  last.gain * rise.powi(3)
+}
+
+// This goes back as far as the last sample that's at or below the frequency.
+spec fn least_gain_back_to(frequency: F64, samples: [Sample], limits: Limits) -> F64 {
+  last = samples.last() else return F64.infinity()
+  gain = max(last.gain, limits.noise_floor)
+  if last.frequency <= frequency { return gain }
+  min(gain, least_gain_back_to(frequency, samples[..samples.size - 1], limits))
+}
+
 // Returns the most gain that's expected above the last sample. That's the last gain, unless it rose
 // in the last octave, and then the rise is taken to go on for a while.
 pub fn gain_past_the_end(samples: [Sample], limits: Limits) -> F64 {
+  claim identical(result, expected_past_the_end(samples, limits))
+
   last = samples[samples.size - 1]
   if limits.is_quiet(last) { return limits.noise_floor }
 
   var least = last.gain
-  for sample in reverse samples {
+  for at, sample in reverse samples {
+    invariant identical(
+      min(least, least_gain_back_to(last.frequency / 2.0, samples[..at], limits)),
+      least_gain_back_to(last.frequency / 2.0, samples, limits),
+    )
+
     least = min(least, max(sample.gain, limits.noise_floor))
     if sample.frequency <= last.frequency / 2.0 { break }
   }
@@ -90,9 +114,33 @@ pub fn gain_past_the_end(samples: [Sample], limits: Limits) -> F64 {
   last.gain * (last.gain / least).powi(octaves_past_the_end)
 }
 
+// Says that no tolerable gain takes a part of the curve that wasn't followed past a gain of 1, and
+// that the delay is limited if there may be a gain crossover just below the first sample.
+pub spec fn allows_for_the_unseen(
+  tolerance: Tolerance,
+  samples: [Sample],
+  integrators: Int,
+  limits: Limits,
+) -> Bool {
+  first = samples.first() else return false
+  has_noise = any sample in samples { sample.gain <= limits.noise_floor }
+  may_cross_below = integrators == 0 and 0.9 < first.gain <= 1.0
+  not (lifts_past_one(tolerance, expected_past_the_end(samples, limits))
+    or (has_noise and lifts_past_one(tolerance, limits.noise_floor))
+    or (integrators < 0 and lifts_past_one(tolerance, first.gain))
+    or (integrators > 0 and tolerance.least_gain < 1.0 / first.gain)
+    or (may_cross_below and tolerance.most_delay > 165.0.to_radians() / first.frequency))
+}
+
+spec fn lifts_past_one(tolerance: Tolerance, gain: F64) -> Bool {
+  gain > 0.0 and tolerance.most_gain > 1.0 / gain
+}
+
 // Returns how far the loop can change before a part of the curve that wasn't followed could reach
 // -1. Those parts are the two ends and whatever is in the noise.
 pub fn seen_tolerance(samples: [Sample], integrators: Int, limits: Limits) -> Tolerance {
+  claim allows_for_the_unseen(result, samples, integrators, limits)
+
   first = samples[0]
   var unseen_gain = gain_past_the_end(samples, limits)
   if integrators < 0 { unseen_gain = max(unseen_gain, first.gain) }
@@ -105,7 +153,7 @@ pub fn seen_tolerance(samples: [Sample], integrators: Int, limits: Limits) -> To
   least_lag = (180.0 - max_start_error).to_radians()
   Tolerance {
     least_gain: if integrators > 0 { 1.0 / first.gain } else { 0.0 },
-    most_gain: 1.0 / unseen_gain,
+    most_gain: 1.0 / unseen_gain.abs(),  // A noise floor may be -0.
     most_delay: if may_cross_below { least_lag / first.frequency } else { F64.infinity() },
   }
 }

@@ -48,3 +48,48 @@ test "a falling gain is expected to stay down, and a rising one to go on rising"
   expect gain_past_the_end(by_octaves([(0.4, 0.0), (0.1, 0.0), (0.2, 0.0)]), Limits {}) == 1.6
   expect gain_past_the_end(by_octaves([(1e-9, 0.0), (1e-7, 0.0)]), Limits {}) == 1e-6
 }
+
+test "a rise at the end is measured from the lowest point of the last octave" {
+  samples = [(0.9, 0.01), (1.0, 0.1), (1.4, 0.4), (1.9, 0.3), (2.0, 0.2)].map(
+    ((frequency, gain)) => Sample { frequency, gain, phase: 0.0 }
+  )
+  expect gain_past_the_end(samples, Limits {}) == 1.6
+}
+
+test "a rise out of the noise is measured from the floor" {
+  expect gain_past_the_end(by_octaves([(0.0, 0.0), (0.2, 0.0)]), Limits { noise_floor: 0.1 }) == 1.6
+}
+
+test "a start may be 15° and 1.5 dB off, and turn by 30°" {
+  expect start_of(0, [(3.0, each(-14.9, 14.9)), (3.0, 0.0)]) is not none
+  expect start_of(0, [(3.0, each(-15.1, 15.1)), (3.0, 0.0)]) is none
+  expect start_of(0, [(3.0, 0.0), (3.0, -30.0)]) is not none
+  expect start_of(0, [(3.0, 0.0), (3.0, 30.1)]) is none
+  expect start_of(0, [(1.0, 0.0), (each(0.85, 1.18), 0.0)]) is not none
+  expect start_of(0, [(1.0, 0.0), (each(0.84, 1.19), 0.0)]) is none
+}
+
+test "a turn inside the first octave unsettles the start, even if it comes back" {
+  samples = [(1.0, 0.0), (1.4, 31.0), (2.0, 0.0)].map(((frequency, phase)) => Sample {
+    frequency,
+    gain: 3.0,
+    phase,
+  })
+
+  expect start(samples, 0, Limits {}) is none
+}
+
+test "a start isn't completed if it's on -1, or if an integrator starts in the noise" {
+  expect start_of(0, [(1.0 + 1e-10, 180.0), (1.0 + 1e-10, 180.0)]) is none
+  expect start_of(1, [(1e-7, -90.0), (0.5e-7, -90.0)]) is none
+}
+
+fn most_delay_from(gain: F64, integrators: Int) -> F64 {
+  seen_tolerance(by_octaves([(gain, 0.0), (0.1, 0.0)]), integrators, Limits {}).most_delay
+}
+
+test "only a level start that's just below a gain of 1 limits the delay" {
+  expect most_delay_from(each(0.91, 1.0), 0) == 165.0.to_radians()
+  expect most_delay_from(each(0.9, 1.01), 0) == F64.infinity()
+  expect most_delay_from(0.95, -1) == F64.infinity()
+}

@@ -70,3 +70,26 @@ test "a table that starts at 0 dB keeps the crossover with the smallest margins"
   expect margins_in(report).phase?.phase_margin == 166.0
   expect is_about(margins_in(report).tolerance.most_delay, 166.0.to_radians() / 2.0)
 }
+
+test "a zero at the origin doesn't promise a gain that would lift the first sample past 1" {
+  rows = table_of(-2, 4, 50, s => s / ((s + 1) * (s + 1)))
+  found = margins_in(margins.of_table(rows, Poles { unstable: 0, integrators: -1 }))
+  expect found.gain_up is none and is_about(found.tolerance.most_gain, 100.0)
+}
+
+test "a phase crossover that's hidden in the noise doesn't leave the gain unlimited" {
+  // The zeros make a notch at 3, where the curve passes just to the left of the origin.
+  rows = table_of(-2, 3, 2000, s => (s * s - 0.06 * s + 9) / ((s + 3) * (s + 3) * (s + 1)))
+  true_limit = margins_in(margins.of_table(rows, no_poles)).gain_up?.gain_margin else 0.0
+  found = margins_in(margins.of_table(rows.filter(row => row.frequency < 10.0), no_poles, Limits {
+    noise_floor: 0.02,
+  }))
+
+  expect found.gain_up is none and found.tolerance.most_gain < true_limit
+}
+
+test "a loop with no response can take any gain, if there's no noise" {
+  rows = table_of(0, 1, 10, s => 0 * s)
+  found = margins_in(margins.of_table(rows, no_poles, Limits { noise_floor: each(0.0, -0.0) }))
+  expect found.tolerance.most_gain == F64.infinity()
+}

@@ -42,6 +42,17 @@ test "a table that stops short says which end to extend" {
     == [Doubt { low: 1.0, high: F64.infinity(), reason: :unsettled_end }]
 }
 
+test "a table that ends below a gain of 1, on the way up to a resonance, gets no verdict" {
+  whole = table_of(-2, 2, 1000, s => ringing(s))
+  expect margins.of_table(whole, no_poles).verdict is :unstable(2)
+
+  rows = whole.filter(row => row.frequency < 2.9)
+  last = rows[rows.size - 1]
+  expect last.gain < 0.5
+  expect doubts_in(margins.of_table(rows, no_poles))
+    == [Doubt { low: last.frequency, high: F64.infinity(), reason: :unsettled_end }]
+}
+
 test "a resonance between two samples is named, and measuring there decides it" {
   coarse = table_of(-2, 2, 10, s => ringing(s))
   [doubt] = doubts_in(margins.of_table(coarse, no_poles)) else panic("there's one doubt")
