@@ -9,8 +9,11 @@ import ./src/complex
 import ./src/count
 import ./src/crossovers
 import ./src/doubts
-import ./src/report { has_smallest_margins, is_backed }
-import ./src/samples
+import ./src/report {
+  has_smallest_margins, has_the_right_doubts, is_backed, lists_all_it_can, promises_only_the_seen,
+  refuses_far_turns,
+}
+import ./src/samples { in_order, is_table }
 import ./src/smallest
 import ./src/steps
 import ./src/sweep as sweeps
@@ -40,9 +43,15 @@ pub type PhaseCrossover = crossovers.PhaseCrossover
 // Judges a loop by a table of its response, whose rows may be in any order.
 pub fn of_table(rows: [Sample], poles: Poles, limits: Limits = Limits {}) -> Report fails Problem {
   claim if succeeds { is_backed(result, poles) and has_smallest_margins(result) }
-  claim succeeds == samples.is_table(rows)
+  claim succeeds == is_table(rows)
+  claim if succeeds { refuses_far_turns(result.verdict, in_order(rows), limits) }
+  claim if succeeds { has_the_right_doubts(result, in_order(rows), poles, limits) }
+  claim if succeeds { lists_all_it_can(result, in_order(rows), poles, limits) }
+  claim if succeeds {
+    promises_only_the_seen(result.verdict, in_order(rows), poles, limits)
+  }
 
-  report.judge(samples.in_order(rows), poles, limits)
+  report.judge(in_order(rows), poles, limits)
 }
 
 // Judges a loop by its transfer function, which is called with s = jω for each frequency ω that's

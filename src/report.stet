@@ -1,9 +1,13 @@
 // Applies the Nyquist criterion to samples.
 
-import ./count { Crossing, net_clockwise }
-import ./crossovers { GainCrossover, PhaseCrossover }
-import ./doubts { Doubt, Limits, follow, names_each_far_turn }
-import ./ends { Start }
+import ./count { Crossing, are_the_crossings, net_clockwise }
+import ./crossovers {
+  GainCrossover, PhaseCrossover, are_the_gain_crossovers, are_the_phase_crossovers,
+}
+import ./doubts {
+  Doubt, Limits, clear_steps, follow, is_deserved, names_each_far_turn, names_each_fault,
+}
+import ./ends { Start, allows_for_the_unseen, expected_past_the_end }
 import ./samples { Sample, is_ascending }
 import ./smallest { Margins, are_smallest, margins_of, stops_short }
 
@@ -56,10 +60,80 @@ pub spec fn refuses_far_turns(verdict: Verdict, samples: [Sample], limits: Limit
   }
 }
 
+// Says that there's a doubt for each step that's at fault and each end that hasn't settled, and
+// that every doubt is true of its whole band. So samples with no such fault get a verdict, if their
+// count is possible.
+pub spec fn has_the_right_doubts(
+  report: Report,
+  samples: [Sample],
+  poles: Poles,
+  limits: Limits,
+) -> Bool {
+  low = samples.first()?.frequency else return false
+  high = samples.last()?.frequency else return false
+  doubts: [Doubt] = if report.verdict is :undecided(found) { found } else { [] }
+  is_start_open = ends.start(samples, poles.integrators, limits) is none
+  is_end_open = expected_past_the_end(samples, limits) >= 1.0
+  names_each_fault(doubts, samples, limits)
+    and (if is_start_open {
+      any doubt in doubts { doubt.reason is :unsettled_start }
+    })
+    and (if is_end_open {
+      any doubt in doubts { doubt.reason is :unsettled_end }
+    })
+    and every doubt in doubts {
+      match doubt.reason {
+        :turns_too_far | :near_minus_one | :gain_jumps | :wide_gap =>
+          is_deserved(doubt, samples, limits)
+        :unsettled_start => is_start_open and doubt.low == 0.0 and doubt.high == low
+        :unsettled_end => is_end_open and doubt.low == high and doubt.high == F64.infinity()
+        :impossible_count => doubts.size == 1
+          and names_each_fault([], samples, limits)
+          and net_clockwise(report.crossings) + poles.unstable < 0
+          and doubt.low == low
+          and doubt.high == high
+        :out_of_samples => false
+      }
+    }
+}
+
+// Says that the report lists what the curve does at its start, at each sample that's above the
+// noise, and in each step that can be followed.
+pub spec fn lists_all_it_can(
+  report: Report,
+  samples: [Sample],
+  poles: Poles,
+  limits: Limits,
+) -> Bool {
+  start = ends.start(samples, poles.integrators, limits) else Start { passages: 0, gain: 0.0 }
+  audible = samples.filter(sample => not (sample.gain <= limits.noise_floor))
+  steps = clear_steps(samples, limits)
+  at_zero = start.phase_crossovers()
+  are_the_crossings(report.crossings, start, steps)
+    and are_the_gain_crossovers(report.gain_crossovers, audible, steps)
+    and at_zero.size <= report.phase_crossovers.size
+    and identical(report.phase_crossovers[..at_zero.size], at_zero)
+    and are_the_phase_crossovers(report.phase_crossovers[at_zero.size..], audible, steps)
+}
+
+// Says that a stable loop's tolerance goes no further than the samples can show.
+pub spec fn promises_only_the_seen(
+  verdict: Verdict,
+  samples: [Sample],
+  poles: Poles,
+  limits: Limits,
+) -> Bool {
+  :stable(margins) = verdict else return true
+  allows_for_the_unseen(margins.tolerance, samples, poles.integrators, limits)
+}
+
 pub fn judge(samples: [Sample], poles: Poles, limits: Limits) -> Report {
   proved require samples.size >= 2, is_ascending(samples)
   claim is_backed(result, poles), has_smallest_margins(result)
   claim refuses_far_turns(result.verdict, samples, limits)
+  claim has_the_right_doubts(result, samples, poles, limits)
+  claim lists_all_it_can(result, samples, poles, limits)
+  claim promises_only_the_seen(result.verdict, samples, poles, limits)
 
   low = samples[0].frequency
   high = samples[samples.size - 1].frequency

@@ -1,4 +1,4 @@
-import margins { Complex, Doubt, Poles, Report, Sample }
+import margins { Complex, Doubt, Limits, Poles, Report, Sample }
 import ./loops { Design, Mode, table_of }
 
 const no_poles = Poles { unstable: 0 }
@@ -63,6 +63,24 @@ test "a resonance between two samples is named, and measuring there decides it" 
 }
 
 fn ringing(s: Complex) -> Complex { 0.9 / ((s + 1) * s.polynomial([1.0, 0.03, 9.0])) }
+
+test "a table is judged by the caller's max_turn" {
+  // The phase falls by 70° between the frequencies 13 and 14.
+  rows = List.filled_by(20, i => Sample {
+    frequency: F64(i + 4),
+    gain: 0.1,
+    phase: if i < 10 { 0.0 } else { -70.0 },
+  })
+
+  expect margins.of_table(rows, no_poles, Limits { max_turn: 70.0 }).verdict is :stable(_)
+  expect doubts_in(margins.of_table(rows, no_poles, Limits { max_turn: 69.9 }))
+    == [Doubt { low: 13.0, high: 14.0, reason: :turns_too_far }]
+
+  gentle = rows.map(row => Sample { ..row, phase: row.phase / 10.0 })
+  expect margins.of_table(gentle, no_poles).verdict is :stable(_)
+  expect doubts_in(margins.of_table(gentle, no_poles, Limits { max_turn: 6.9 }))
+    == [Doubt { low: 13.0, high: 14.0, reason: :turns_too_far }]
+}
 
 test "a lap that falls between two far samples doesn't pass for no turn" {
   rows = table_of(-3, 3, 20, s => 100 / s.polynomial([1.0, 4.0, 6.0, 4.0, 1.0]))
