@@ -63,9 +63,25 @@ pub fn of_function<E>(
   limits: Limits = Limits {},
 ) -> Report fails Problem | E {
   claim if succeeds { is_backed(result, poles) and has_smallest_margins(result) }
+  claim if succeeds and sweeps.sample(response, sweep, limits) returns swept {
+    refuses_far_turns(result.verdict, in_order(swept), limits)
+  }
+
+  // A sweep that gets to the end of its band is judged just as a table of its samples is.
+  claim if succeeds and sweeps.sample(response, sweep, limits) returns swept {
+    if swept[swept.size - 1].frequency < sweep.high {
+      result.verdict is :undecided(_)
+    } else {
+      identical(result, of_table(swept, poles, limits))
+    }
+  }
 
   rows = sweeps.sample(response, sweep, limits)
   found = of_table(rows, poles, limits)
   reached = rows[rows.size - 1].frequency
-  if reached < sweep.high { report.cut_short(found, reached, sweep.high) } else { found }
+  if reached >= sweep.high { return found }
+
+  cut = report.cut_short(found, reached, sweep.high)
+  proof report.cutting_keeps_far_turns(found, cut, in_order(rows), poles, limits)
+  cut
 }

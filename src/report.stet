@@ -5,11 +5,13 @@ import ./crossovers {
   GainCrossover, PhaseCrossover, are_the_gain_crossovers, are_the_phase_crossovers,
 }
 import ./doubts {
-  Doubt, Limits, clear_steps, follow, is_deserved, names_each_far_turn, names_each_fault,
+  Doubt, Limits, clear_steps, follow, has_unwrapped_phases, is_faultless, turns_too_far,
+  is_deserved, names_each_far_turn, names_each_fault,
 }
 import ./ends { Start, allows_for_the_unseen, expected_past_the_end }
-import ./samples { Sample, is_ascending }
+import ./samples { Sample, is_ascending, rises_throughout }
 import ./smallest { Margins, are_smallest, margins_of, stops_short }
+import ./steps { Step }
 
 // What the response can't show about the open loop.
 pub data Poles {
@@ -176,10 +178,24 @@ pub fn judge(samples: [Sample], poles: Poles, limits: Limits) -> Report {
   Report { verdict, encirclements, crossings, gain_crossovers, phase_crossovers }
 }
 
+pub spec fn keeps_step_doubts(before: Verdict, after: Verdict) -> Bool {
+  :undecided(kept) = after else return false
+  :undecided(found) = before else return true
+  every doubt in found {
+    doubt.reason is :unsettled_end | :impossible_count
+      or any same in kept { identical(same, doubt) }
+  }
+}
+
 // Withdraws any verdict, since a sweep stopped at `reached` and has yet to see the rest of its
 // band.
 pub fn cut_short(report: Report, reached: F64, high: F64) -> Report {
   claim result.verdict is :undecided(doubts) and doubts.size > 0 and result.encirclements is none
+  claim result.verdict is :undecided(doubts) and any doubt in doubts {
+    identical(doubt, Doubt { low: reached, high, reason: :out_of_samples })
+  }
+
+  claim keeps_step_doubts(report.verdict, result.verdict)
 
   var doubts = List<Doubt>()
   if report.verdict is :undecided(found) {
@@ -189,4 +205,36 @@ pub fn cut_short(report: Report, reached: F64, high: F64) -> Report {
 
   doubts.push(Doubt { low: reached, high, reason: :out_of_samples })
   Report { ..report, verdict: :undecided(doubts), encirclements: none }
+}
+
+// The doubts that `cut_short` drops are never the ones that name a step.
+pub proof fn cutting_keeps_far_turns(
+  report: Report,
+  cut: Report,
+  samples: [Sample],
+  poles: Poles,
+  limits: Limits,
+) {
+  require is_ascending(samples), keeps_step_doubts(report.verdict, cut.verdict)
+  require has_the_right_doubts(report, samples, poles, limits)
+  claim refuses_far_turns(cut.verdict, samples, limits)
+
+  rises_throughout(samples)
+  found: [Doubt] = if report.verdict is :undecided(doubts) { doubts } else { [] }
+  prove every i in 1..samples.size {
+    if turns_too_far(Step { from: samples[i - 1], to: samples[i] }, limits) {
+      any doubt in found {
+        doubt.reason is not :unsettled_end | :impossible_count
+          and doubt.low <= samples[i - 1].frequency
+          and samples[i].frequency <= doubt.high
+      }
+    }
+  } by {
+    prove not is_faultless(
+      Step { from: samples[i - 1], to: samples[i] },
+      limits,
+      has_unwrapped_phases(samples),
+    )
+    prove samples[i - 1].frequency < samples[samples.size - 1].frequency
+  }
 }

@@ -29,12 +29,41 @@ const smooth_gain_factor = 1.1
 const crossover_width = 1e-6
 const least_width = 1e-12
 
+// Says that a step is in the noise, or turns by at most 5° and `max_turn` and changes the gain by
+// at most 1.1 times, or is too narrow to halve.
+spec fn is_fine_enough(step: Step, sweep: Sweep, limits: Limits) -> Bool {
+  Step { from, to } = step
+  is_rough = step.most_turn() > 5.0
+    or step.most_turn() > limits.max_turn
+    or to.gain > from.gain * 1.1
+    or from.gain > to.gain * 1.1
+  not is_rough
+    or (from.gain <= limits.noise_floor and to.gain <= limits.noise_floor)
+    or any width: F64 {
+      not (width > 1e-12) and identical(to.frequency, next_frequency(from.frequency, width, sweep))
+    }
+}
+
 // Returns samples by rising frequency. They end at `sweep.high`, unless `max_samples` ran out.
 pub fn sample<E>(
   response: fn(Complex) -> Complex fails E,
   sweep: Sweep,
   limits: Limits,
 ) -> List<Sample> fails Problem | E {
+  claim if succeeds {
+    2 <= result.size <= sweep.max_samples and result[0].frequency == sweep.low
+  }
+
+  claim if succeeds {
+    result[result.size - 1].frequency == sweep.high or result.size == sweep.max_samples
+  }
+
+  claim if succeeds {
+    every i in 1..result.size {
+      is_fine_enough(Step { from: result[i - 1], to: result[i] }, sweep, limits)
+    }
+  }
+
   check_frequency(sweep.low)
   check_frequency(sweep.high)
   if sweep.low >= sweep.high { fail Problem.empty_band }
@@ -43,8 +72,13 @@ pub fn sample<E>(
   var last = sample_at(response, sweep.low), width = crossover_width
   var samples: List<Sample> = [last]
   while last.frequency < sweep.high and samples.size < sweep.max_samples {
-    frequency = max(last.frequency * width.exp(), last.frequency.nextafter(sweep.high))
-    next = sample_at(response, min(frequency, sweep.high))
+    invariant 1 <= samples.size <= sweep.max_samples and identical(samples[samples.size - 1], last)
+    invariant samples[0].frequency == sweep.low and last.frequency <= sweep.high
+    invariant every i in 1..samples.size {
+      is_fine_enough(Step { from: samples[i - 1], to: samples[i] }, sweep, limits)
+    }
+
+    next = sample_at(response, next_frequency(last.frequency, width, sweep))
     previous = Step { from: samples[max(samples.size - 2, 0)], to: last }
     if width > least_width and is_too_wide(Step { from: last, to: next }, previous, width, limits) {
       width /= 2.0
@@ -59,6 +93,10 @@ pub fn sample<E>(
   }
 
   samples
+}
+
+fn next_frequency(from: F64, width: F64, sweep: Sweep) -> F64 {
+  min(max(from * width.exp(), from.nextafter(sweep.high)), sweep.high)
 }
 
 fn sample_at<E>(response: fn(Complex) -> Complex fails E, frequency: F64) -> Sample

@@ -1,4 +1,4 @@
-import margins { Doubt, Margins, Poles, Report, Sweep }
+import margins { Complex, Doubt, Limits, Margins, Poles, Report, Sweep, Turn }
 import math { pi }
 import ./loops { Design, Mode }
 
@@ -163,4 +163,35 @@ test "a sweep that's cut short keeps its other doubts, and doesn't blame its end
   sweep = Sweep { ..band, max_samples: 100 }
   expect doubts_in(margins.of_function(s => 1 / s, no_poles, sweep)).map(doubt => doubt.reason)
     == [:unsettled_start, :out_of_samples]
+}
+
+test "a smooth function gets a verdict however small max_turn is" {
+  limits = Limits { max_turn: each(0.1, 1.0, 4.0) }
+  report = margins.of_function(
+    s => 0.5 * (-s).exp() / s,
+    one_integrator,
+    Sweep { ..band, high: 10.0 },
+    limits,
+  )
+  expect is_about(margins_in(report).gain_up?.gain_margin, pi)
+}
+
+// The phase falls by 70° at a frequency of 0.003.
+fn with_jump(max_turn: Turn, sweep: Sweep) -> Report {
+  margins.of_function(
+    s => Complex.from_polar(0.1, if s.im < 0.003 { 0.0 } else { -70.0 }),
+    no_poles,
+    sweep,
+    Limits { max_turn },
+  )
+}
+
+test "a jump is judged by the caller's max_turn, and its band is tiny" {
+  expect with_jump(70.1, band).verdict is :stable(_)
+  [doubt] = doubts_in(with_jump(69.9, band)) else panic("there's one doubt")
+  expect doubt.reason == :turns_too_far
+  expect doubt.low < 0.003 <= doubt.high and doubt.high / doubt.low < 1.0 + 1.001e-12
+
+  cut_short = doubts_in(with_jump(69.9, Sweep { ..band, max_samples: 500 }))
+  expect cut_short.size == 2 and cut_short[0] == doubt and cut_short[1].reason == :out_of_samples
 }

@@ -1,0 +1,41 @@
+import ./helpers { steps_of }
+
+const coarse = Sweep { low: 0.01, high: 100.0, per_decade: 10 }
+
+test "no step turns by more than 5°, or by more than a smaller max_turn" {
+  max_turn = each(0.5, 4.0, 5.0, 90.0)
+  steps = steps_of(sample(s => 1.4 * (-s).exp() / s, coarse, Limits { max_turn }))
+  limit = min(max_turn, 5.0)
+  expect steps.all(
+    step => step.turn().abs() <= limit and step.turn_around_minus_one().abs() <= limit
+  )
+  expect steps.any(step => step.turn().abs() > 0.9 * limit)
+}
+
+test "no step changes the gain by more than 1.1 times, even where the phase stands still" {
+  power = each(-3.5, 3.5, 20.0)
+  samples =
+    sample(s => Complex { re: s.im.pow(power), im: 0.0 }, coarse, Limits { noise_floor: 0.0 })
+  expect steps_of(samples).all(step => 1.0 / 1.1 <= step.to.gain / step.from.gain <= 1.1)
+}
+
+test "a flat response is sampled from one end of the band to the other, at the stated density" {
+  per_decade = each(10, 33, 500)
+  gain = each(0.0, 0.5)
+  samples = sample(_ => Complex { re: gain, im: 0.0 }, Sweep { ..coarse, per_decade }, Limits {})
+  expect samples.first()?.frequency == 0.01 and samples.last()?.frequency == 100.0
+
+  widest = steps_of(samples).map(Step.spacing).max() else panic("there are steps")
+  expect widest.log10().is_near(1.0 / F64(per_decade), 1e-12)
+}
+
+test "a spin that's in the noise takes no more samples than a flat response" {
+  spinning = sample(s => 0.01 * (-s).exp(), coarse, Limits { noise_floor: 0.1 })
+  expect spinning.size == sample(_ => Complex { re: 0.5, im: 0.0 }, coarse, Limits {}).size
+}
+
+test "a crossover is pinned down to a millionth of its frequency" {
+  steps = steps_of(sample(s => 0.5 * (-s).exp() / s, coarse, Limits {}))
+  crossing = steps.filter(step => step.at_unit_gain() is not none or step.passage() is not none)
+  expect crossing.size == 17 and crossing.all(step => step.spacing().ln() < 1.000001e-6)
+}
