@@ -29,6 +29,9 @@ const smooth_gain_factor = 1.1
 const crossover_width = 1e-6
 const least_width = 1e-12
 
+// Rounding alone can change a gain by this factor.
+const rounding_factor = 1.0 + 1e-14
+
 // Says that a step is in the noise, or turns by at most 5° and `max_turn` and changes the gain by
 // at most 1.1 times, or is too narrow to halve.
 spec fn is_fine_enough(step: Step, sweep: Sweep, limits: Limits) -> Bool {
@@ -112,6 +115,10 @@ fn is_too_wide(step: Step, previous: Step, width: F64, limits: Limits) -> Bool {
   if step.changes_gain_by(smooth_gain_factor) { return true }
   if width <= crossover_width { return false }
 
+  // Steps grow unchecked in the noise, so the one that leaves it could hold whole laps of a delay.
+  // The sweep starts small again there, unless the gain only left the floor by rounding.
+  if limits.is_quiet(step.from) and step.changes_gain_by(rounding_factor) { return true }
+
   // A curve that dips across a crossover and back inside one step was heading for it beforehand.
   heading = Step { from: step.from, to: previous.at(1.0 + width / previous.spacing().ln()) }
   has_crossover(step) or has_crossover(heading)
@@ -119,6 +126,6 @@ fn is_too_wide(step: Step, previous: Step, width: F64, limits: Limits) -> Bool {
 
 // A step that's on a crossover to within rounding doesn't count, since halving it finds only noise.
 fn has_crossover(step: Step) -> Bool {
-  (step.at_unit_gain() is not none and step.changes_gain_by(1.0 + 1e-14))
+  (step.at_unit_gain() is not none and step.changes_gain_by(rounding_factor))
     or (step.at_half_turn() is not none and step.turn().abs() > 1e-12)
 }

@@ -39,3 +39,10 @@ test "a crossover is pinned down to a millionth of its frequency" {
   crossing = steps.filter(step => step.at_unit_gain() is not none or step.passage() is not none)
   expect crossing.size == 17 and crossing.all(step => step.spacing().ln() < 1.000001e-6)
 }
+
+test "a gain that's rounded to each side of the noise floor takes no more samples" {
+  limits = Limits { noise_floor: 0.5 }
+  on_floor = sample(s => 0.5 * (-0.001 * s).exp() * (s + 1) / (s + 1), coarse, limits)
+  expect on_floor.any(found => found.gain > 0.5) and on_floor.any(found => found.gain < 0.5)
+  expect on_floor.size == sample(_ => Complex { re: 0.5, im: 0.0 }, coarse, limits).size
+}

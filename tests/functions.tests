@@ -195,3 +195,15 @@ test "a jump is judged by the caller's max_turn, and its band is tiny" {
   cut_short = doubts_in(with_jump(69.9, Sweep { ..band, max_samples: 500 }))
   expect cut_short.size == 2 and cut_short[0] == doubt and cut_short[1].reason == :out_of_samples
 }
+
+test "a long delay is followed where the curve comes out of the noise" {
+  // The peak's gain is 0.9. Each of these delays once turned it by a whole lap at every step.
+  delay = each(8630.0, 17400.0)
+  report = margins.of_function(
+    s => 0.009 * s / (s * s + 0.01 * s + 1) * (-delay * s).exp(),
+    Poles { unstable: 0, integrators: -1 },
+    Sweep { low: 0.01, high: 100.0 },
+    Limits { noise_floor: 0.5 },
+  )
+  expect margins_in(report).tolerance.most_gain.is_near(1.0 / 0.9, 0.005)
+}
