@@ -58,3 +58,12 @@ test "a crossover in a flat start is kept if either of its margins is smaller" {
     [],
   ).size == 2
 }
+
+test "a flat start is thinned if its phase is level or leads, too" {
+  expect crossover_frequencies([(1.0, 2.0), (1.0, each(2.0, 4.0)), (0.5, 0.0)]) == [2.0]
+}
+
+test "a crossover on -1 has no margin" {
+  expect GainCrossover.at(Sample { frequency: 3.0, gain: 1.0, phase: each(-180.0, 180.0) })
+    == GainCrossover { frequency: 3.0, phase_margin: 0.0, delay_margin: 0.0 }
+}

@@ -95,3 +95,8 @@ test "phases are unwrapped once they span more than 360°" {
   expect not has_unwrapped_phases(closely([(0.1, 0.0), (0.1, -180.0), (0.1, 180.0), (0.1, 0.0)]))
   expect has_unwrapped_phases(closely([(0.1, 0.0), (0.1, -180.1), (0.1, 180.0), (0.1, 0.0)]))
 }
+
+test "limits that could hide a turn around -1 can't be chosen" {
+  expect Turn.of(90.0) is not none and Turn.of(each(0.0, 90.1, F64.nan())) is none
+  expect SmallGain.of(each(-0.1, 1.0, F64.nan())) is none
+}

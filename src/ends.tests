@@ -41,6 +41,17 @@ test "a start that hasn't settled isn't completed" {
 test "a start past a gain crossover isn't completed" {
   expect start_of(1, [(0.8, -90.0), (0.4, -90.0)]) is none
   expect start_of(-1, [(2.0, 90.0), (4.0, 90.0)]) is none
+  expect start_of(1, [(1.0, -90.0), (0.5, -90.0)]) is none
+  expect start_of(-1, [(1.0, 90.0), (2.0, 90.0)]) is none
+}
+
+test "a start just short of a gain crossover is completed" {
+  expect start_of(1, [(1.01, -90.0), (0.5, -90.0)]) is not none
+  expect start_of(-1, [(0.99, 90.0), (2.0, 90.0)]) is not none
+}
+
+test "a start at the origin or at infinity has no phase crossover" {
+  expect Start { passages: 1, gain: each(0.0, F64.infinity()) }.phase_crossovers().is_empty()
 }
 
 test "a falling gain is expected to stay down, and a rising one to go on rising" {

@@ -45,3 +45,9 @@ test "a passage that's on a sample has exactly that sample's frequency" {
   to = Sample { frequency: 28.0, gain: 2.0, phase: -180.0 }
   expect Step { from, to }.passage()?.point.frequency == 28.0
 }
+
+test "a passage is at the same point whichever way it's walked" {
+  passage = step((1.0, -210.0), (16.0, -170.0)).passage() else panic("it crosses")
+  expect passage.point.frequency.is_near(2.0.pow(0.75), 1e-12)
+  expect passage.point.gain.is_near(8.0, 1e-12)
+}

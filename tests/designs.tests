@@ -41,6 +41,28 @@ test "Routh's test passes at each tolerable gain, and fails just past a margin" 
   expect not model.passes_routh(limit.gain_margin.pow(1.0001))
 }
 
+type Decades = Int where 2 <= it <= 5
+
+test "Routh's test passes at each gain that a table calls tolerable, wherever it starts and ends" (
+  design: Design,
+  below: Decades,
+  above: Decades,
+) {
+  model = design.stabilized().loop_of()
+  match margins.of_table(table_of(-below, above, 200, s => model.at(s)), model.poles).verdict {
+    :stable(found) => {
+      tolerance = found.tolerance
+      expect 0.0 <= tolerance.least_gain < 1.0 < tolerance.most_gain and tolerance.most_delay > 0.0
+      for share in [0.25, 0.5, 0.75, 0.9] {
+        expect model.passes_routh(tolerance.most_gain.pow(share))
+        expect model.passes_routh(max(tolerance.least_gain, 1e-9).pow(share))
+      }
+    }
+    :unstable(_) => panic("the loop is stable")
+    :undecided(doubts) => expect doubts.all(doubt => doubt.reason != :impossible_count)
+  }
+}
+
 fn verdict_with_delay(model: Loop, delay: F64) -> Verdict {
   // The floor saves following the delay's endless spin near the origin.
   limits = Limits { noise_floor: 0.5 }

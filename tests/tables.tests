@@ -29,6 +29,20 @@ test "an unstable plant needs a counterclockwise turn" {
   expect weak.verdict is :unstable(1) and weak.encirclements == 0
 }
 
+test "any number of integrators is counted, with a gain of either sign" {
+  // The closed loop's poles are the roots of (s + pole)(s + 1)^(integrators - 1).
+  integrators = each(1..=8)
+  pole = each(0.5, -0.5)
+  rows = table_of(-3, 3, 100, s => {
+    var closed_over_open = (s + pole) / s
+    for _ in 1..integrators { closed_over_open = closed_over_open * (s + 1) / s }
+    closed_over_open - 1
+  })
+
+  report = margins.of_table(rows, Poles { unstable: 0, integrators })
+  expect report.encirclements == if pole > 0.0 { 0 } else { 1 }
+}
+
 test "a count that the stated poles can't explain gives no verdict" {
   report = margins.of_table(table_of(-2, 2, 20, s => 2 / (s - 1)), no_poles)
   expect doubts_in(report) == [Doubt { low: 0.01, high: 100.0, reason: :impossible_count }]
