@@ -123,10 +123,9 @@ pub spec fn allows_for_the_unseen(
   limits: Limits,
 ) -> Bool {
   first = samples.first() else return false
-  has_noise = any sample in samples { sample.gain <= limits.noise_floor }
   may_cross_below = integrators == 0 and 0.9 < first.gain <= 1.0
   not (lifts_past_one(tolerance, expected_past_the_end(samples, limits))
-    or (has_noise and lifts_past_one(tolerance, limits.noise_floor))
+    or lifts_past_one(tolerance, limits.noise_floor)
     or (integrators < 0 and lifts_past_one(tolerance, first.gain))
     or (integrators > 0 and tolerance.least_gain < 1.0 / first.gain)
     or (may_cross_below and tolerance.most_delay > 165.0.to_radians() / first.frequency))
@@ -142,11 +141,8 @@ pub fn seen_tolerance(samples: [Sample], integrators: Int, limits: Limits) -> To
   claim allows_for_the_unseen(result, samples, integrators, limits)
 
   first = samples[0]
-  var unseen_gain = gain_past_the_end(samples, limits)
+  var unseen_gain = max(gain_past_the_end(samples, limits), limits.noise_floor)
   if integrators < 0 { unseen_gain = max(unseen_gain, first.gain) }
-  if samples.any(sample => limits.is_quiet(sample)) {
-    unseen_gain = max(unseen_gain, limits.noise_floor)
-  }
 
   // A gain crossover below the first sample would be nearly half a turn from -1.
   may_cross_below = integrators == 0 and near_unit_gain < first.gain <= 1.0

@@ -81,11 +81,9 @@ test "a phase crossover that's hidden in the noise doesn't leave the gain unlimi
   // The zeros make a notch at 3, where the curve passes just to the left of the origin.
   rows = table_of(-2, 3, 2000, s => (s * s - 0.06 * s + 9) / ((s + 3) * (s + 3) * (s + 1)))
   true_limit = margins_in(margins.of_table(rows, no_poles)).gain_up?.gain_margin else 0.0
-  found = margins_in(margins.of_table(rows.filter(row => row.frequency < 10.0), no_poles, Limits {
-    noise_floor: 0.02,
-  }))
+  found = margins_in(margins.of_table(rows, no_poles, Limits { noise_floor: 0.02 }))
 
-  expect found.gain_up is none and found.tolerance.most_gain < true_limit
+  expect found.gain_up is none and found.tolerance.most_gain == 50.0 and true_limit > 50.0
 }
 
 test "a loop with no response can take any gain, if there's no noise" {
