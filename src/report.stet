@@ -5,13 +5,11 @@ import ./crossovers {
   GainCrossover, PhaseCrossover, are_the_gain_crossovers, are_the_phase_crossovers,
 }
 import ./doubts {
-  Doubt, Limits, clear_steps, follow, has_unwrapped_phases, is_faultless, turns_too_far,
-  is_deserved, names_each_far_turn, names_each_fault,
+  Doubt, Limits, clear_steps, follow, is_deserved, names_each_far_turn, names_each_fault,
 }
 import ./ends { Start, allows_for_the_unseen, expected_past_the_end }
 import ./samples { Sample, is_ascending, rises_throughout }
 import ./smallest { Margins, are_smallest, margins_of, stops_short }
-import ./steps { Step }
 
 // What the response can't show about the open loop.
 pub data Poles {
@@ -148,6 +146,7 @@ pub fn judge(samples: [Sample], poles: Poles, limits: Limits) -> Report {
   turns = count.encirclements(crossings)
   closed_poles = turns + poles.unstable
 
+  spec step_doubts = trail.doubts
   var doubts = trail.doubts
   if found_start is none {
     doubts.push(Doubt { low: 0.0, high: low, reason: :unsettled_start })
@@ -160,6 +159,11 @@ pub fn judge(samples: [Sample], poles: Poles, limits: Limits) -> Report {
   if doubts.is_empty() and closed_poles < 0 {
     doubts.push(Doubt { low, high, reason: :impossible_count })
   }
+
+  // The steps' doubts are all still there. Saying so keeps the proof quick.
+  prove doubts.size >= step_doubts.size
+  prove every i, doubt in step_doubts { identical(doubts[i], doubt) }
+  prove names_each_fault(doubts, samples, limits)
 
   audible = samples.filter(sample => not limits.is_quiet(sample))
   gain_crossovers = crossovers.gain_crossovers(audible, trail.steps)
@@ -220,21 +224,4 @@ pub proof fn cutting_keeps_far_turns(
   claim refuses_far_turns(cut.verdict, samples, limits)
 
   rises_throughout(samples)
-  found: [Doubt] = if report.verdict is :undecided(doubts) { doubts } else { [] }
-  prove every i in 1..samples.size {
-    if turns_too_far(Step { from: samples[i - 1], to: samples[i] }, limits) {
-      any doubt in found {
-        doubt.reason is not :unsettled_end | :impossible_count
-          and doubt.low <= samples[i - 1].frequency
-          and samples[i].frequency <= doubt.high
-      }
-    }
-  } by {
-    prove not is_faultless(
-      Step { from: samples[i - 1], to: samples[i] },
-      limits,
-      has_unwrapped_phases(samples),
-    )
-    prove samples[i - 1].frequency < samples[samples.size - 1].frequency
-  }
 }

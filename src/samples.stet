@@ -124,7 +124,6 @@ pub fn in_order(rows: [Sample]) -> List<Sample> fails Problem {
   if samples.size < 2 { fail :too_few_samples }
   for i in 1..samples.size {
     frequency = samples[i].frequency
-    prove samples[i - 1] != samples[i]
     if not (samples[i - 1].frequency < frequency) { fail :conflicting_samples(frequency) }
   }
 
