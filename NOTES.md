@@ -25,6 +25,11 @@
 - Phases that span more than 360° are taken as unwrapped, so a jump of 350° in them is too far.
 - Neighbors may differ by at most 20 dB and an octave. If they're more than a factor of 1.3 apart,
   they may only turn by a quarter of `max_turn`. In the noise, only the octave applies.
+- A sweep's steps turn by at most 5°, or `max_turn` if that's less, and change the gain by at most 1.1
+  times, except in the noise and at a jump.
+- No tolerable gain lifts the noise floor or the expected gain past the end above 1. With integrators
+  or zeros at the origin, none takes the first sample across 1. With neither, a first gain above 0.9
+  and up to 1 limits the delay to 165° at that frequency.
 - A sample within 1e-9 of -1 gives no verdict.
 - The start has settled if its phase is within 15° of K / s^n for a real K, and over the first octave
   its slope is within 1.5 dB of that and it turns by at most 30°. With no integrator, the same 15° and

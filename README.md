@@ -84,21 +84,53 @@ lags at 50 rows a decade. A peak that passes a gain of 1 only between two rows i
 found, and its delay margin may be much smaller than the one reported.
 
 ## What's proved
-For any table, and for the functions that the demo passes:
-- The encirclement count is the listed clockwise crossings less the counterclockwise ones.
-- A loop is called stable only if that count and its unstable poles add up to 0, and unstable only if
-  they add up to more. An undecided loop has no count, and at least one doubt.
-- Each margin belongs to a listed crossover, and no listed crossover has a smaller one. No listed
-  crossover's margin is inside the tolerance.
+Of `of_table`, for any rows and limits. A *step* is the curve between two neighboring samples.
+- **Input.** A table is refused just if it has a bad number, fewer than two frequencies, or two rows
+  that disagree. Otherwise every row is judged, and none is made up.
+- **The count** is the listed clockwise crossings less the counterclockwise ones. A loop is called
+  stable only if that count and its unstable poles add up to 0, and unstable only if they add up to
+  more. An undecided loop has no count, and at least one doubt.
+- **Sparse samples.** If two neighbors turn by more than your `max_turn` and aren't both in the noise,
+  the verdict is undecided and one of its bands covers both. The same goes for each of the other
+  limits on a step in NOTES.md.
+- **The end.** There's no verdict if the last gain is 1 or more, or would be after three more octaves
+  of its rise.
+- **No needless doubts.** A band that blames steps runs from one sample to another, and its reason is
+  true of every step in it. A table gets a verdict if no step is at fault, both ends are found to
+  have settled, and the count is possible.
+- **The lists** have each crossing and crossover that's found in a step that can be followed, and each
+  crossover on a sample above the noise. The only others are those at frequency 0. A gain crossover
+  may be left out only where the gain starts flat at 1, and then one that's listed has margins that
+  are no larger.
+- **Each margin** belongs to a listed crossover, and no listed crossover has a smaller one.
+- **The tolerance** has no listed crossover's margin inside it. It allows no gain that would lift the
+  noise floor, the gain expected past the end, or the first sample after a zero at the origin past 1,
+  or drop an integrator's first sample below 1. A level start with a gain above 0.9 and up to 1 limits
+  the delay to 165° at the first sample.
 
-And for samples:
-- Once they're in order, if two neighbors turn by more than `max_turn` and aren't both in the noise,
-  the verdict is undecided and one of its bands covers both. Working out the angle is only tested.
-- A table with a number that isn't finite, a negative gain or a frequency that isn't above 0 is
-  refused.
+Of `of_function`, but only for the functions that the demo passes:
+- The rules on the count, the margins and `max_turn` hold for the sweep's samples. If the sweep reaches
+  `high`, the report is that of `of_table` for those samples, so all of the above holds. If it
+  doesn't, there's no verdict.
+- A sweep starts at `low`, and stops only at `high` or at `max_samples`. No step turns by more than 5°
+  or `max_turn`, or changes the gain by more than 1.1 times, unless it's in the noise or is only about
+  1e-12 of its frequency wide.
+
+These are about calls that return. That none panics or runs forever is only tested. The ranges of
+`max_turn`, `noise_floor`, `per_decade` and `max_samples` are in their types, and are checked at run
+time where your program doesn't prove them.
 
 ## What's only tested
-Finding the crossings and crossovers, each crossover's margins, completing the curve's ends, the
-sweep, and that good input gets a verdict at all. So the truth of a verdict is tested and not proved.
+The proofs take the geometry as the code works it out, so **the truth of a verdict, and of a margin's
+figure, is tested and not proved.** That covers:
+- Angles, the distance from -1, and telling whether phases are unwrapped or a start is flat.
+- Where in a step a crossing or a crossover falls, and so on which side of -1, and each crossover's
+  margins. Also that the lists are in order, with each crossover once.
+- Whether the start has settled, and the crossings and the crossover at frequency 0.
+- That a sweep's samples are the function's values, that it keeps to `per_decade`, and that it finds
+  crossovers and follows a delay's laps. Also which bands and functions are refused.
+- That the tolerance is no smaller than it has to be, and that bands which meet are joined.
+
 The tests use textbook loops with exact margins, and generated loops whose closed-loop poles are
-known, with Routh's test to check their gain margins.
+known, with Routh's test to check their gain margins. Tables that wander at random check the count
+against the curve's total swing around -1.
