@@ -81,6 +81,16 @@ test "an undamped pole is named" {
   expect doubt.reason == :turns_too_far and doubt.low < 2.0.sqrt() < doubt.high
 }
 
+test "a repeated undamped pole is named, though the phase is the same on both sides" {
+  at = each(2.0, 3.0, 4.0)
+  report = margins.of_function(
+    s => 0.5 * at.powi(4) / (s * s + at * at) / (s * s + at * at) / (s + 1),
+    no_poles,
+    band,
+  )
+  expect doubts_in(report).any(doubt => doubt.low < at < doubt.high)
+}
+
 test "a sweep that runs out of samples names the band that's left" {
   report = margins.of_function(s => 0.5 / (s + 1), no_poles, Sweep { ..band, max_samples: 500 })
   [doubt] = doubts_in(report) else panic("there's one doubt")

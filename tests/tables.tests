@@ -138,3 +138,18 @@ test "any numbers at all are judged or refused" (rows: List<Sample>, poles: Pole
   expect rows.all(row => row.frequency > 0.0 and row.gain >= 0.0 and row.phase.is_finite())
   expect report.phase_crossovers.all(found => found.gain_margin > 0.0)
 }
+
+test "two resonances between rows aren't taken for no turn at all" {
+  outside = table_of(-2, 2, 200, twins).filter(row => not (2.86 < row.frequency < 3.15))
+  [doubt] = doubts_in(margins.of_table(outside, no_poles)) else panic("there's one doubt")
+  expect 2.8 < doubt.low < 3.0 < doubt.high < 3.2
+
+  inside = table_of(0, 1, 5000, twins).filter(row => 2.86 < row.frequency < 3.15)
+  expect margins.of_table(outside + inside, no_poles).verdict is :unstable(2)
+}
+
+// The closed loop's poles solve s² + 0.012s + 9 = ±0.4j, so two of them are unstable.
+fn twins(s: Complex) -> Complex {
+  mode = s * s + 0.012 * s + 9
+  0.16 / (mode * mode)
+}
