@@ -15,12 +15,12 @@ test "a function gets a verdict, with the closed loop's true number of unstable 
   design: Design,
 ) {
   model = design.loop_of()
-  expect model.passes_routh(1.0) == (model.closed_unstable == 0)
+  expect model.passes_routh(1.0) == (design.closed_unstable() == 0)
   verdict = margins.of_function(s => model.at(s), model.poles, wide).verdict
-  if model.closed_unstable == 0 {
+  if design.closed_unstable() == 0 {
     expect verdict is :stable(_)
   } else {
-    expect verdict == :unstable(model.closed_unstable)
+    expect verdict == :unstable(design.closed_unstable())
   }
 }
 

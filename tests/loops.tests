@@ -23,8 +23,16 @@ pub type Integrators = Int where 0 <= it <= 3
 // The poles of an open loop, and those that it has once it's closed.
 pub data Design { open: Modes, integrators: Integrators, closed: Modes }
 
-// Polynomials have their highest power first. Their coefficients here are exact whole numbers.
-pub data Loop { numerator: List<F64>, denominator: List<F64>, poles: Poles, closed_unstable: Int }
+// Polynomials have their highest power first. A design's coefficients are exact whole numbers.
+pub data Loop { numerator: List<F64>, denominator: List<F64>, poles: Poles }
+
+pub fn Loop.of(numerator: [F64], denominator: [F64], poles: Poles) -> Loop {
+  Loop {
+    numerator: List.filled(denominator.size - numerator.size, 0.0) + numerator,
+    denominator,
+    poles,
+  }
+}
 
 // If the open loop's poles are the roots of D and the closed loop's those of C, then L = (C - D) /
 // D.
@@ -38,9 +46,10 @@ pub fn Design.loop_of(self) -> Loop {
     numerator,
     denominator: open,
     poles: Poles { unstable: unstable_in(@open), integrators: @integrators - zeros_at_origin },
-    closed_unstable: unstable_in(@closed),
   }
 }
+
+pub fn Design.closed_unstable(self) -> Int { unstable_in(@closed) }
 
 pub fn Loop.at(self, s: Complex) -> Complex {
   s.polynomial(@numerator) / s.polynomial(@denominator)
@@ -64,7 +73,7 @@ fn with_roots(modes: [Mode]) -> List<F64> {
   polynomial
 }
 
-fn product(left: [F64], right: [F64]) -> List<F64> {
+pub fn product(left: [F64], right: [F64]) -> List<F64> {
   var out = List.filled(left.size + right.size - 1, 0.0)
   for i, a in left {
     for j, b in right { out[i + j] += a * b }

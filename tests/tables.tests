@@ -127,8 +127,8 @@ test "a table of any density gives the true verdict or none" (design: Design, de
   model = design.loop_of()
   report = margins.of_table(table_of(-5, 5, density, s => model.at(s)), model.poles)
   match report.verdict {
-    :stable(_) => expect model.closed_unstable == 0
-    :unstable(closed) => expect closed == model.closed_unstable
+    :stable(_) => expect design.closed_unstable() == 0
+    :unstable(closed) => expect closed == design.closed_unstable()
     :undecided(doubts) => expect doubts.all(doubt => doubt.reason != :impossible_count)
   }
 }
