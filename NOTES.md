@@ -25,6 +25,9 @@
 - Phases that span more than 360° are taken as unwrapped, so a jump of 350° in them is too far.
 - Neighbors may differ by at most 20 dB and an octave. If they're more than a factor of 1.3 apart,
   they may only turn by a quarter of `max_turn`. In the noise, only the octave applies.
+- A step is a sharp peak or dip if the gain's changes just before it and just after it, each over the
+  step's own width, differ by more than 20 dB. Unless the step spans more than a factor of 1.3, they
+  also have to go opposite ways, by more than 2 dB each. Gains in the noise count as the floor.
 - A sweep's steps turn by at most 5°, or `max_turn` if that's less, and change the gain by at most 1.1
   times, except in the noise and at a jump.
 - No tolerable gain lifts the noise floor or the expected gain past the end above 1. With integrators

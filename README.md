@@ -68,7 +68,7 @@ A doubt has a band, `low` to `high`, and a reason:
 
 | Reason | What to do |
 |-|-|
-| `turns_too_far`, `gain_jumps`, `wide_gap` | Measure more closely in that band. If a function gets this, it has a jump or an undamped pole there |
+| `turns_too_far`, `gain_jumps`, `sharp_peak`, `wide_gap` | Measure more closely in that band. If a function gets this, it has a jump or an undamped pole there |
 | `near_minus_one` | The same. If the band is already tiny, the loop is on the edge of stability |
 | `unsettled_start` | Start lower, or correct `integrators` |
 | `unsettled_end` | Go on to higher frequencies |
@@ -123,7 +123,7 @@ time where your program doesn't prove them.
 ## What's only tested
 The proofs take the geometry as the code works it out, so **the truth of a verdict, and of a margin's
 figure, is tested and not proved.** That covers:
-- Angles, the distance from -1, and telling whether phases are unwrapped or a start is flat.
+- Angles, the distance from -1, the height of a peak, and telling whether phases are unwrapped or a start is flat.
 - Where in a step a crossing or a crossover falls, and so on which side of -1, and each crossover's
   margins. Also that the lists are in order, with each crossover once.
 - Whether the start has settled, and the crossings and the crossover at frequency 0.

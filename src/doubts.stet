@@ -1,5 +1,6 @@
 // Decides which steps can be followed, and names the bands that can't.
 
+import ./bends
 import ./samples { Sample, is_ascending, rises_throughout }
 import ./steps { Step, steps_between }
 
@@ -23,6 +24,15 @@ const max_spacing = 2.01  // This is an octave, with room for frequencies that w
 const close_spacing = 1.3
 const wide_share = 0.25
 
+// Two resonances in one step turn the curve by a whole lap, which only shows as a peak in the gain.
+// Such a peak is over 30 dB high, counting both sides, and one resonance that can be followed makes
+// at most 14 dB.
+const max_peak_decibels = 20.0
+
+// A change on just one side comes from a feature outside the step. But a step that's wide isn't let
+// off for that, since the loop's own slope can cancel one side of its peak.
+const peak_side_decibels = 2.0
+
 // Any nearer than this, rounding could decide which side of -1 a sample is on.
 const min_distance = 1e-9
 
@@ -31,6 +41,7 @@ pub table Reason   | description: Str {
   near_minus_one   | "the curve passes too near to -1 to tell on which side"
   gain_jumps       | "the gain changes by more than 20 dB between neighboring samples"
   wide_gap         | "neighboring samples are too far apart in frequency"
+  sharp_peak       | "the gain peaks or dips too sharply between neighboring samples"
   unsettled_start  | "the samples start too high, or don't match the stated integrators"
   unsettled_end    | "the gain isn't yet below 1 for good at the highest sample"
   out_of_samples   | "the sweep used up its max_samples before it got here"
@@ -55,11 +66,17 @@ pub fn has_unwrapped_phases(samples: [Sample]) -> Bool {
   phases.max() is some(most) and phases.min() is some(least) and most - least > 360.0
 }
 
-// Returns why a step can't be followed, or none if it can.
-pub fn reason_to_doubt(step: Step, limits: Limits, is_unwrapped: Bool) -> Reason? {
+// Returns why a step between two of these samples can't be followed, or none if it can.
+pub fn reason_to_doubt(
+  step: Step,
+  samples: [Sample],
+  limits: Limits,
+  is_unwrapped: Bool,
+) -> Reason? {
+  proved require is_unwrapped == has_unwrapped_phases(samples)
   claim if turns_too_far(step, limits) { result is not none }
-  claim (result is none) == is_faultless(step, limits, is_unwrapped)
-  claim if result is some(reason) { has_fault(step, reason, limits, is_unwrapped) }
+  claim (result is none) == is_faultless(step, samples, limits)
+  claim if result is some(reason) { has_fault(step, reason, samples, limits) }
 
   if not limits.is_quiet_step(step) {
     if step.turn().abs() > limits.max_turn { return :turns_too_far }
@@ -70,8 +87,14 @@ pub fn reason_to_doubt(step: Step, limits: Limits, is_unwrapped: Bool) -> Reason
     if step.turn_around_minus_one().abs() > limits.max_turn { return :near_minus_one }
     if is_on_minus_one(step.from) or is_on_minus_one(step.to) { return :near_minus_one }
     if step.changes_gain_by(max_gain_factor) { return :gain_jumps }
-    if step.spacing() > close_spacing and step.most_turn() > wide_share * limits.max_turn {
-      return :wide_gap
+
+    is_wide = step.spacing() > close_spacing
+    if is_wide and step.most_turn() > wide_share * limits.max_turn { return :wide_gap }
+
+    bend = bends.of_gain(step, samples, limits.noise_floor)
+    if bend.height().abs() > max_peak_decibels
+        and (is_wide or bend.reverses_by(peak_side_decibels)) {
+      return :sharp_peak
     }
   }
 
@@ -86,7 +109,7 @@ pub spec fn turns_too_far(step: Step, limits: Limits) -> Bool {
 
 // Says that this reason is true of a step. The numbers are those of NOTES.md, and are written out
 // so that a change to one of the constants above doesn't change the rule too.
-pub spec fn has_fault(step: Step, reason: Reason, limits: Limits, is_unwrapped: Bool) -> Bool {
+pub spec fn has_fault(step: Step, reason: Reason, samples: [Sample], limits: Limits) -> Bool {
   Step { from, to } = step
   spacing = to.frequency / from.frequency
   if not is_audible(step, limits) { return reason is :wide_gap and spacing > 2.01 }
@@ -94,23 +117,28 @@ pub spec fn has_fault(step: Step, reason: Reason, limits: Limits, is_unwrapped: 
   turn = step.turn().abs()
   turn_around_minus_one = step.turn_around_minus_one().abs()
   match reason {
-    :turns_too_far =>
-      turn > limits.max_turn or (is_unwrapped and (to.phase - from.phase).abs() > limits.max_turn)
+    :turns_too_far => turn > limits.max_turn
+      or (has_unwrapped_phases(samples) and (to.phase - from.phase).abs() > limits.max_turn)
     :near_minus_one => turn_around_minus_one > limits.max_turn
       or from.seen_from_minus_one().abs() < 1e-9
       or to.seen_from_minus_one().abs() < 1e-9
     :gain_jumps => to.gain > from.gain * 10.0 or from.gain > to.gain * 10.0
     :wide_gap => spacing > 2.01
       or (spacing > 1.3 and max(turn, turn_around_minus_one) > 0.25 * limits.max_turn)
+    :sharp_peak => {
+      bend = bends.of_gain(step, samples, limits.noise_floor)
+      bend.height().abs() > 20.0 and (spacing > 1.3 or bend.reverses_by(2.0))
+    }
     :unsettled_start | :unsettled_end | :out_of_samples | :impossible_count => false
   }
 }
 
-pub spec fn is_faultless(step: Step, limits: Limits, is_unwrapped: Bool) -> Bool {
-  not (has_fault(step, :turns_too_far, limits, is_unwrapped)
-    or has_fault(step, :near_minus_one, limits, is_unwrapped)
-    or has_fault(step, :gain_jumps, limits, is_unwrapped)
-    or has_fault(step, :wide_gap, limits, is_unwrapped))
+pub spec fn is_faultless(step: Step, samples: [Sample], limits: Limits) -> Bool {
+  not (has_fault(step, :turns_too_far, samples, limits)
+    or has_fault(step, :near_minus_one, samples, limits)
+    or has_fault(step, :gain_jumps, samples, limits)
+    or has_fault(step, :wide_gap, samples, limits)
+    or has_fault(step, :sharp_peak, samples, limits))
 }
 
 spec fn is_audible(step: Step, limits: Limits) -> Bool {
@@ -120,17 +148,13 @@ spec fn is_audible(step: Step, limits: Limits) -> Bool {
 // Says that a band runs from one sample to a later one, and that its reason is true of every step
 // on the way.
 pub spec fn is_deserved(doubt: Doubt, samples: [Sample], limits: Limits) -> Bool {
+  opaque
   doubt.low < doubt.high
     and (any sample in samples { sample.frequency == doubt.low })
     and (any sample in samples { sample.frequency == doubt.high })
     and every i in 1..samples.size {
       if doubt.low < samples[i].frequency <= doubt.high {
-        has_fault(
-          Step { from: samples[i - 1], to: samples[i] },
-          doubt.reason,
-          limits,
-          has_unwrapped_phases(samples),
-        )
+        has_fault(Step { from: samples[i - 1], to: samples[i] }, doubt.reason, samples, limits)
       }
     }
 }
@@ -138,11 +162,7 @@ pub spec fn is_deserved(doubt: Doubt, samples: [Sample], limits: Limits) -> Bool
 // Says that each step that has a fault of any kind is inside one of the bands.
 pub spec fn names_each_fault(doubts: [Doubt], samples: [Sample], limits: Limits) -> Bool {
   every i in 1..samples.size {
-    is_faultless(
-      Step { from: samples[i - 1], to: samples[i] },
-      limits,
-      has_unwrapped_phases(samples),
-    )
+    is_faultless(Step { from: samples[i - 1], to: samples[i] }, samples, limits)
       or any doubt in doubts {
         doubt.low <= samples[i - 1].frequency and samples[i].frequency <= doubt.high
       }
@@ -151,9 +171,8 @@ pub spec fn names_each_fault(doubts: [Doubt], samples: [Sample], limits: Limits)
 
 // Returns the steps between neighbors that have no fault and aren't in the noise.
 pub spec fn clear_steps(samples: [Sample], limits: Limits) -> [Step] {
-  is_unwrapped = has_unwrapped_phases(samples)
   steps_between(samples)
-    .filter(step => is_audible(step, limits) and is_faultless(step, limits, is_unwrapped))
+    .filter(step => is_audible(step, limits) and is_faultless(step, samples, limits))
 }
 
 // Says that wherever neighboring samples turn too far, one of the doubts has both in its band.
@@ -182,7 +201,7 @@ pub fn follow(samples: [Sample], limits: Limits) -> Trail {
   var steps = List<Step>(), doubts = List<Doubt>()
   for i in 1..samples.size {
     invariant every j in 1..i {
-      is_faultless(Step { from: samples[j - 1], to: samples[j] }, limits, is_unwrapped)
+      is_faultless(Step { from: samples[j - 1], to: samples[j] }, samples, limits)
         or any doubt in doubts {
           doubt.low <= samples[j - 1].frequency and samples[j].frequency <= doubt.high
         }
@@ -192,11 +211,11 @@ pub fn follow(samples: [Sample], limits: Limits) -> Trail {
     invariant identical(
       steps,
       steps_between(samples)[..i - 1]
-        .filter(step => is_audible(step, limits) and is_faultless(step, limits, is_unwrapped)),
+        .filter(step => is_audible(step, limits) and is_faultless(step, samples, limits)),
     )
 
     step = Step { from: samples[i - 1], to: samples[i] }
-    if reason_to_doubt(step, limits, is_unwrapped) is some(reason) {
+    if reason_to_doubt(step, samples, limits, is_unwrapped) is some(reason) {
       add_band(edit doubts, Doubt { low: step.from.frequency, high: step.to.frequency, reason })
     } else if not limits.is_quiet_step(step) {
       steps.push(step)

@@ -65,7 +65,8 @@ test "phases in the noise are neither doubted nor followed" {
 // Judges a step that starts at a frequency of 1, a gain of 1/16 and a phase of 0.
 fn reason_for(frequency: F64, gain: F64, phase: F64, limits: Limits = Limits {}) -> Reason? {
   from = Sample { frequency: 1.0, gain: 0.0625, phase: 0.0 }
-  reason_to_doubt(Step { from, to: Sample { frequency, gain, phase } }, limits, false)
+  to = Sample { frequency, gain, phase }
+  reason_to_doubt(Step { from, to }, [from, to], limits, false)
 }
 
 test "a step is wide once it spans more than a factor of 1.3" {
@@ -83,6 +84,37 @@ test "a wide step may only turn a little around -1 too" {
 test "the gain may change by 20 dB either way, and no more" {
   expect reason_for(1.1, each(0.00625, 0.625), 0.0) is none
   expect reason_for(1.1, each(0.0, 0.00624, 0.626), 0.0) == :gain_jumps
+}
+
+// Judges the step from a frequency of 1 to `spacing`, between two others that are as wide. The gain
+// changes by these decibels in those two.
+fn reason_between(before: F64, after: F64, spacing: F64, limits: Limits = Limits {}) -> Reason? {
+  samples = List.filled_by(4, i => {
+    Sample.from_decibels(spacing.powi(i - 1), [-before, 0.0, 0.0, after][i] - 40.0, 0.0)
+  })
+
+  reason_to_doubt(Step { from: samples[1], to: samples[2] }, samples, limits, false)
+}
+
+test "a peak or a dip may be 20 dB high, counting both sides" {
+  sign = each(1.0, -1.0)
+  expect reason_between(sign * 10.0, -sign * 9.9, 1.1) is none
+  expect reason_between(sign * 10.0, -sign * 10.1, 1.1) == :sharp_peak
+  expect reason_between(sign * 19.0, sign * 19.0, 1.1) is none
+}
+
+test "a peak needs 2 dB on each side, unless its step is wide" {
+  sign = each(1.0, -1.0)
+  expect reason_between(sign * 1.9, -sign * 19.0, 1.3) is none
+  expect reason_between(sign * 19.0, -sign * 1.9, 1.3) is none
+  expect reason_between(sign * 2.1, -sign * 19.0, 1.3) == :sharp_peak
+  expect reason_between(sign * 19.0, -sign * 2.1, 1.3) == :sharp_peak
+  expect reason_between(-sign * 1.0, -sign * 22.0, 1.301) == :sharp_peak
+}
+
+test "the part of a peak or a dip that's in the noise doesn't count" {
+  expect reason_between(15.0, -15.0, 1.1, Limits { noise_floor: 0.005 }) is none
+  expect reason_between(-15.0, 15.0, 1.1, Limits { noise_floor: 0.02 }) is none
 }
 
 test "a sample is on -1 if it's within 1e-9 of it, at either end of a step" {

@@ -83,7 +83,7 @@ pub spec fn has_the_right_doubts(
     })
     and every doubt in doubts {
       match doubt.reason {
-        :turns_too_far | :near_minus_one | :gain_jumps | :wide_gap =>
+        :turns_too_far | :near_minus_one | :gain_jumps | :wide_gap | :sharp_peak =>
           is_deserved(doubt, samples, limits)
         :unsettled_start => is_start_open and doubt.low == 0.0 and doubt.high == low
         :unsettled_end => is_end_open and doubt.low == high and doubt.high == F64.infinity()
@@ -147,6 +147,10 @@ pub fn judge(samples: [Sample], poles: Poles, limits: Limits) -> Report {
   closed_poles = turns + poles.unstable
 
   spec step_doubts = trail.doubts
+  prove every doubt in step_doubts {
+    doubt.reason is :turns_too_far | :near_minus_one | :gain_jumps | :wide_gap | :sharp_peak
+  }
+
   var doubts = trail.doubts
   if found_start is none {
     doubts.push(Doubt { low: 0.0, high: low, reason: :unsettled_start })

@@ -23,7 +23,7 @@ test "a table with a gap at its resonances gets the true verdict or none, until 
 ) {
   var rng = random.new(seed)
   at = draw(edit rng, 1.0, 9.0)
-  gap = draw(edit rng, 1.02, 1.25)
+  gap = draw(edit rng, 1.02, 1.9)
   var denominator: List<F64> = [draw(edit rng, 0.01, 1.0), 1.0]
   for _ in 0..2 {
     frequency = draw(edit rng, at / gap.pow(0.25), at * gap.pow(0.25))
@@ -37,7 +37,7 @@ test "a table with a gap at its resonances gets the true verdict or none, until 
   expect is_true_or_none(margins.of_table(outside, model.poles).verdict, is_stable)
 
   inside = List.filled_by(4000, i => {
-    frequency = at * 1.0001.powi(i - 2000)
+    frequency = at * 1.0002.powi(i - 2000)
     Sample.from_complex(frequency, model.at(Complex.at_frequency(frequency)))
   })
 

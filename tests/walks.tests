@@ -23,7 +23,7 @@ fn swing(from: Point, to: Point) -> F64 {
   (b * c - a * d).atan2(a * c + b * d).to_degrees()
 }
 
-// A walk starts on the real axis, keeps clear of -1, and ends near the origin.
+// A walk starts on the real axis, keeps clear of -1, has no sharp peak, and ends near the origin.
 fn walk(seed: Int) -> List<Point> {
   var rng = random.new(seed)
   var at = Point { level: 2 * rng.below(2) - 1, phase: 180 * rng.below(2) }
@@ -32,6 +32,11 @@ fn walk(seed: Int) -> List<Point> {
     next = Point { level: at.level + rng.below(5) - 2, phase: at.phase + 20 * (rng.below(9) - 4) }
     is_minus_one = next.level == 0 and next.is_on_axis()
     if next.level.abs() > 3 or is_minus_one or swing(at, next).abs() > 89.0 { continue }
+
+    // Each level is 6 dB, so four of them are too many for the two sides of the last step.
+    rise = points[points.size - 2].level - points[points.size - 3].level
+    if (rise + at.level - next.level).abs() == 4 { continue }
+
     points.push(next)
     at = next
   }
