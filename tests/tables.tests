@@ -153,3 +153,12 @@ fn twins(s: Complex) -> Complex {
   mode = s * s + 0.012 * s + 9
   0.16 / (mode * mode)
 }
+
+test "a lap in unwrapped phases is named, even if they span less than 360°" {
+  // The gain shows nothing of this lap. By Routh's test, the closed loop has two unstable poles.
+  rows = table_of(-2, 2, 20, s => 9 / s * (s * s - 0.012 * s + 9) / (s * s + 0.012 * s + 9))
+    .map(row => if row.frequency > 3.0 { Sample { ..row, phase: row.phase - 360.0 } } else { row })
+  [doubt] = doubts_in(margins.of_table(rows, Poles { unstable: 0, integrators: 1 }))
+    else panic("there's one doubt")
+  expect doubt.reason == :turns_too_far and 2.8 < doubt.low < 3.0 < doubt.high < 3.2
+}
