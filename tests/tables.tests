@@ -162,3 +162,23 @@ test "a lap in unwrapped phases is named, even if they span less than 360°" {
     else panic("there's one doubt")
   expect doubt.reason == :turns_too_far and 2.8 < doubt.low < 3.0 < doubt.high < 3.2
 }
+
+// Returns a level table with these phases before and after the step from 13 to 14.
+fn with_jump(before: F64, after: F64) -> List<Sample> {
+  List.filled_by(20, i => Sample {
+    frequency: F64(i + 4),
+    gain: 0.1,
+    phase: if i < 10 { before } else { after },
+  })
+}
+
+test "a far jump in the phases is named, unless it could be a wrap" {
+  before = 180 * each(-3..=3) + each(-10, 0, 10)
+  jump = each(61, 180, 299, 300, 350, 360, 361, 362, 720)
+  after = before + each(-jump, jump)
+
+  // Wrapped phases lie in one range of 360°, which holds 0 and may have been rounded outward.
+  could_wrap = 300 <= jump <= 360 and before.abs() <= 361 and after.abs() <= 361
+  expect doubts_in(margins.of_table(with_jump(F64(before), F64(after)), no_poles))
+    == if could_wrap { [] } else { [Doubt { low: 13.0, high: 14.0, reason: :turns_too_far }] }
+}
