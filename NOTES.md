@@ -22,7 +22,8 @@
 ## Other rules
 - Rows may come in any order, and an exact repeat is ignored. A row at frequency 0 is refused.
 - Between samples, the curve is a straight line on a Bode plot.
-- Phases that span more than 360° are taken as unwrapped, so a jump of 350° in them is too far.
+- Phases that span more than 360°, or go past ±361°, are taken as unwrapped, so a jump of 350° in them
+  is too far.
 - Neighbors may differ by at most 20 dB and an octave. If they're more than a factor of 1.3 apart,
   they may only turn by a quarter of `max_turn`. In the noise, only the octave applies.
 - A step is a sharp peak or dip if the gain's changes just before it and just after it, each over the

@@ -33,6 +33,8 @@ const max_peak_decibels = 20.0
 // off for that, since the loop's own slope can cancel one side of its peak.
 const peak_side_decibels = 2.0
 
+const max_wrapped_phase = 361.0  // This is one turn, with room for phases that were rounded.
+
 // Any nearer than this, rounding could decide which side of -1 a sample is on.
 const min_distance = 1e-9
 
@@ -59,11 +61,13 @@ internal fn Limits.is_quiet_step(self, step: Step) -> Bool {
 
 pub fn is_on_minus_one(sample: Sample) -> Bool { sample.seen_from_minus_one().abs() < min_distance }
 
-// Wrapped phases stay within one turn. Any others say how far the curve really went between
-// samples, so a jump of 350° in them isn't a turn of 10° the other way.
+// Wrapped phases stay within one turn, which has 0 in it. Any others say how far the curve really
+// went between samples, so a jump of 350° in them isn't a turn of 10° the other way.
 pub fn has_unwrapped_phases(samples: [Sample]) -> Bool {
   phases = samples.map(sample => sample.phase)
-  phases.max() is some(most) and phases.min() is some(least) and most - least > 360.0
+  phases.max() is some(most)
+    and phases.min() is some(least)
+    and (most - least > 360.0 or most > max_wrapped_phase or least < -max_wrapped_phase)
 }
 
 // Returns why a step between two of these samples can't be followed, or none if it can.

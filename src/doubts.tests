@@ -128,6 +128,12 @@ test "phases are unwrapped once they span more than 360°" {
   expect has_unwrapped_phases(closely([(0.1, 0.0), (0.1, -180.1), (0.1, 180.0), (0.1, 0.0)]))
 }
 
+test "phases are unwrapped once one is more than 361° from 0" {
+  sign = each(1.0, -1.0)
+  expect not has_unwrapped_phases(closely([(0.1, sign * 90.0), (0.1, sign * 361.0)]))
+  expect has_unwrapped_phases(closely([(0.1, sign * 90.0), (0.1, sign * 361.1)]))
+}
+
 test "limits that could hide a turn around -1 can't be chosen" {
   expect Turn.of(90.0) is not none and Turn.of(each(0.0, 90.1, F64.nan())) is none
   expect SmallGain.of(each(-0.1, 1.0, F64.nan())) is none
