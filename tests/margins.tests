@@ -91,3 +91,22 @@ test "a loop with no response can take any gain, if there's no noise" {
   found = margins_in(margins.of_table(rows, no_poles, Limits { noise_floor: each(0.0, -0.0) }))
   expect found.tolerance.most_gain == F64.infinity()
 }
+
+test "a gain that passes 1 only between two rows doesn't leave the delay unlimited" {
+  // The peak is at 1.03, and a delay of 0.461 is too much.
+  rows = table_of(-2, 2, 50, s => 0.103 * 8.7 / (s * s + 0.295 * s + 8.7))
+  found = margins_in(margins.of_table(rows, no_poles))
+  expect found.delay is none and 0.3 < found.tolerance.most_delay < 0.461
+}
+
+test "a phase that passes -180° only between two rows doesn't leave the gain unlimited" {
+  // By Routh's test, the loop is unstable with 600 times its gain.
+  rows = table_of(
+    -3,
+    3,
+    10,
+    s => 0.06 / s * (s / 17.55 + 1) * (s / 17.55 + 1) / ((s / 3 + 1) * (s / 3 + 1)),
+  )
+  found = margins_in(margins.of_table(rows, Poles { unstable: 0, integrators: 1 }))
+  expect found.gain_up is none and 300.0 < found.tolerance.most_gain < 600.0
+}
