@@ -1,5 +1,6 @@
-// Checks lightly damped loops, whose features are narrower than their samples, by Routh's test.
+// Checks generated loops that do something important between two samples.
 import margins { Complex, Poles, Sample, Sweep, Verdict }
+import math { pi }
 import random { Rng }
 import ./loops { Loop, product, table_of }
 
@@ -16,6 +17,10 @@ fn is_true_or_none(verdict: Verdict, is_stable: Bool) -> Bool {
     :unstable(_) => not is_stable
     :undecided(_) => true
   }
+}
+
+fn is_on_the_edge(verdict: Verdict) -> Bool {
+  verdict is :undecided(doubts) and doubts.all(doubt => doubt.reason is :near_minus_one)
 }
 
 test "a table with a gap at its resonances gets the true verdict or none, until it's filled" (
@@ -43,7 +48,7 @@ test "a table with a gap at its resonances gets the true verdict or none, until 
 
   verdict = margins.of_table(outside + inside, model.poles).verdict
   expect is_true_or_none(verdict, is_stable)
-  if verdict is :undecided(doubts) { expect doubts.all(doubt => doubt.reason is :near_minus_one) }
+  expect verdict is not :undecided(_) or is_on_the_edge(verdict)
 }
 
 type Repeats = Int where 1 <= it <= 4
@@ -67,4 +72,53 @@ test "a function with an undamped pole gets no verdict, however often the pole i
   }  // A sample fell on the pole itself.
 
   expect report.verdict is :undecided(doubts) and doubts.any(doubt => doubt.low < at < doubt.high)
+}
+
+test "a table allows no more delay than a resonance that just passes a gain of 1 can take" (
+  seed: Int,
+) {
+  var rng = random.new(seed)
+  at = draw(edit rng, 0.1, 10.0)
+  damping = draw(edit rng, 0.05, 0.5)
+  peak = 1.0 + draw(edit rng, 1e-5, 0.05)
+  rows = table_of(-3, 3, 50, s => peak * 2.0 * damping * s / at / s.polynomial(mode(at, damping)))
+  :stable(found) = margins.of_table(rows, Poles { unstable: 0, integrators: -1 }).verdict
+    else panic("the loop is stable")
+
+  // The gain is the peak's times the cosine of the phase.
+  lag = (1.0 / peak).acos()
+  offset = damping * lag.tan()
+  limit = (pi - lag) / (at * (offset + offset.hypot(1.0)))
+  expect 0.6 * limit < found.tolerance.most_delay < 1.05 * limit
+}
+
+test "a table allows no gain, up or down, at which a phase that just passes -180° is unstable" (
+  seed: Int,
+  is_gain_high: Bool,
+) {
+  var rng = random.new(seed)
+  at = draw(edit rng, 0.1, 10.0)
+
+  // The phase passes -180° if the zeros are more than 3 + √8 times as high as the poles.
+  spread = 3.0 + 8.0.sqrt() + draw(edit rng, 1e-5, 0.05)
+  gain = if is_gain_high { 100.0 * at } else { at }
+  model = Loop.of(
+    mode(at * spread, 1.0).map(coefficient => gain * coefficient),
+    mode(at, 1.0) + [0.0],
+    Poles { unstable: 0, integrators: 1 },
+  )
+
+  :stable(found) = margins.of_table(table_of(-3, 4, 20, s => model.at(s)), model.poles).verdict
+    else panic("the loop is stable")
+
+  // The phase is lowest midway between the poles and the zeros.
+  unstable = 1.0 / model.at(Complex.at_frequency(at * spread.sqrt())).abs()
+  expect not model.passes_routh(unstable)
+  if is_gain_high {
+    expect unstable < found.tolerance.least_gain < 2.0 * unstable
+    expect model.passes_routh(1.05 * found.tolerance.least_gain)
+  } else {
+    expect unstable / 2.0 < found.tolerance.most_gain < unstable
+    expect model.passes_routh(found.tolerance.most_gain / 1.05)
+  }
 }
