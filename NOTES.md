@@ -34,6 +34,9 @@
 - No tolerable gain lifts the noise floor or the expected gain past the end above 1. With integrators
   or zeros at the origin, none takes the first sample across 1. With neither, a first gain above 0.9
   and up to 1 limits the delay to 165° at that frequency.
+- A peak or a dip in the gain or the phase is taken to bulge past its step's ends by a quarter of its
+  changes on the two sides together. If it may then pass a gain of 1 or -180°, both ends of the step
+  limit the tolerance as crossovers would. They aren't listed, and don't change the margins.
 - A sample within 1e-9 of -1 gives no verdict.
 - The start has settled if its phase is within 15° of K / s^n for a real K, and over the first octave
   its slope is within 1.5 dB of that and it turns by at most 30°. With no integrator, the same 15° and

@@ -44,7 +44,7 @@ demo/main.stet is a program that uses both calls.
 - **The band** should reach a decade or two past every pole, zero and crossover.
 - **`Limits`** is an optional last argument. `max_turn` is 60°. A gain at or below `noise_floor`,
   which is 1e-6, is taken to be nothing. Raise it if your measurements end in noise.
-- **`Sweep`** also has `per_decade` (200), and `max_samples` (a million, which takes under a second
+- **`Sweep`** also has `per_decade` (200), and `max_samples` (a million, which takes a second or two
   and about 140 MB). A sweep adds samples wherever the curve turns fast or nears a crossover.
 
 Both calls fail with a `Problem` for a number that isn't finite, a frequency that isn't above 0, a
@@ -62,7 +62,8 @@ negative gain, fewer than two frequencies, or two rows that disagree about one.
 A stable loop's `gain_up`, `gain_down`, `phase` and `delay` are the crossovers with the smallest
 margins, or none if there's no such crossover in the band. **Design by `tolerance`,** which has
 `least_gain`, `most_gain` and `most_delay`. It also allows for where the samples end, so a table that
-stops early doesn't promise unlimited gain. Each figure is for changing that one thing.
+stops early doesn't promise unlimited gain, and for a curve that may pass a gain of 1 or -180° and come
+back between two rows. Each figure is for changing that one thing.
 
 A doubt has a band, `low` to `high`, and a reason:
 
@@ -80,8 +81,8 @@ A resonance that fits between two samples and leaves no trace in them is missed,
 new outside the band. Either can make a verdict wrong, as can a wrong number of unstable poles.
 
 A table's margins are interpolated, and may be a little high or low: by about 0.1% for three equal
-lags at 50 rows a decade. A peak that passes a gain of 1 only between two rows isn't a crossover that's
-found, and its delay margin may be much smaller than the one reported.
+lags at 50 rows a decade. A crossover that's passed only between two rows isn't listed, so only
+`tolerance` allows for it.
 
 ## What's proved
 Of `of_table`, for any rows and limits. A *step* is the curve between two neighboring samples.
@@ -129,6 +130,7 @@ figure, is tested and not proved.** That covers:
 - Whether the start has settled, and the crossings and the crossover at frequency 0.
 - That a sweep's samples are the function's values, that it keeps to `per_decade`, and that it finds
   crossovers and follows a delay's laps. Also which bands and functions are refused.
+- That the tolerance allows for a crossover that's passed only between two rows.
 - That the tolerance is no smaller than it has to be, and that bands which meet are joined.
 
 The tests use textbook loops with exact margins, and generated loops whose closed-loop poles are

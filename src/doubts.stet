@@ -80,7 +80,9 @@ pub fn reason_to_doubt(
   proved require is_unwrapped == has_unwrapped_phases(samples)
   claim if turns_too_far(step, limits) { result is not none }
   claim (result is none) == is_faultless(step, samples, limits)
-  claim if result is some(reason) { has_fault(step, reason, samples, limits) }
+  claim if result is some(reason) {
+    blames_a_step(reason) and has_fault(step, reason, samples, limits)
+  }
 
   if not limits.is_quiet_step(step) {
     if step.turn().abs() > limits.max_turn { return :turns_too_far }
@@ -95,7 +97,7 @@ pub fn reason_to_doubt(
     is_wide = step.spacing() > close_spacing
     if is_wide and step.most_turn() > wide_share * limits.max_turn { return :wide_gap }
 
-    bend = bends.of_gain(step, samples, limits.noise_floor)
+    bend = bends.around(step, samples, limits.noise_floor).gain()
     if bend.height().abs() > max_peak_decibels
         and (is_wide or bend.reverses_by(peak_side_decibels)) {
       return :sharp_peak
@@ -109,6 +111,10 @@ pub spec fn turns_too_far(step: Step, limits: Limits) -> Bool {
   (step.from.gain > limits.noise_floor or step.to.gain > limits.noise_floor)
     and (step.turn().abs() > limits.max_turn
       or step.turn_around_minus_one().abs() > limits.max_turn)
+}
+
+spec fn blames_a_step(reason: Reason) -> Bool {
+  reason is :turns_too_far | :near_minus_one | :gain_jumps | :wide_gap | :sharp_peak
 }
 
 // Says that this reason is true of a step. The numbers are those of NOTES.md, and are written out
@@ -130,7 +136,7 @@ pub spec fn has_fault(step: Step, reason: Reason, samples: [Sample], limits: Lim
     :wide_gap => spacing > 2.01
       or (spacing > 1.3 and max(turn, turn_around_minus_one) > 0.25 * limits.max_turn)
     :sharp_peak => {
-      bend = bends.of_gain(step, samples, limits.noise_floor)
+      bend = bends.around(step, samples, limits.noise_floor).gain()
       bend.height().abs() > 20.0 and (spacing > 1.3 or bend.reverses_by(2.0))
     }
     :unsettled_start | :unsettled_end | :out_of_samples | :impossible_count => false
@@ -198,6 +204,7 @@ pub fn follow(samples: [Sample], limits: Limits) -> Trail {
   claim names_each_far_turn(result.doubts, samples, limits)
   claim names_each_fault(result.doubts, samples, limits)
   claim every doubt in result.doubts { is_deserved(doubt, samples, limits) }
+  claim every doubt in result.doubts { blames_a_step(doubt.reason) }
   claim identical(result.steps, clear_steps(samples, limits))
 
   proof rises_throughout(samples)
@@ -211,6 +218,7 @@ pub fn follow(samples: [Sample], limits: Limits) -> Trail {
         }
     }
 
+    invariant every doubt in doubts { blames_a_step(doubt.reason) }
     invariant every doubt in doubts { is_deserved(doubt, samples, limits) }
     invariant identical(
       steps,
@@ -220,7 +228,9 @@ pub fn follow(samples: [Sample], limits: Limits) -> Trail {
 
     step = Step { from: samples[i - 1], to: samples[i] }
     if reason_to_doubt(step, samples, limits, is_unwrapped) is some(reason) {
-      add_band(edit doubts, Doubt { low: step.from.frequency, high: step.to.frequency, reason })
+      band = Doubt { low: step.from.frequency, high: step.to.frequency, reason }
+      proof deserves_its_band(band, i, doubts, samples, limits)
+      add_band(edit doubts, band)
     } else if not limits.is_quiet_step(step) {
       steps.push(step)
     }
@@ -244,4 +254,25 @@ fn add_band(edit doubts: List<Doubt>, band: Doubt) {
   } else {
     doubts.push(band)
   }
+}
+
+// A step at fault deserves a band of its own, and so does one that carries on an earlier band.
+proof fn deserves_its_band(
+  band: Doubt,
+  i: Int,
+  doubts: [Doubt],
+  samples: [Sample],
+  limits: Limits,
+) {
+  require is_ascending(samples), 1 <= i < samples.size <= Size.max_items()
+  require band.low == samples[i - 1].frequency and band.high == samples[i].frequency
+  require has_fault(Step { from: samples[i - 1], to: samples[i] }, band.reason, samples, limits)
+  require every doubt in doubts { is_deserved(doubt, samples, limits) }
+  claim is_deserved(band, samples, limits)
+  claim if doubts.last() is some(last) and last.reason == band.reason and last.high == band.low {
+    is_deserved(Doubt { ..last, high: band.high }, samples, limits)
+  }
+
+  rises_throughout(samples)
+  prove every j in 1..samples.size { (band.low < samples[j].frequency <= band.high) == (j == i) }
 }

@@ -1,5 +1,6 @@
 // Applies the Nyquist criterion to samples.
 
+import ./bends
 import ./count { Crossing, are_the_crossings, net_clockwise }
 import ./crossovers {
   GainCrossover, PhaseCrossover, are_the_gain_crossovers, are_the_phase_crossovers,
@@ -147,10 +148,6 @@ pub fn judge(samples: [Sample], poles: Poles, limits: Limits) -> Report {
   closed_poles = turns + poles.unstable
 
   spec step_doubts = trail.doubts
-  prove every doubt in step_doubts {
-    doubt.reason is :turns_too_far | :near_minus_one | :gain_jumps | :wide_gap | :sharp_peak
-  }
-
   var doubts = trail.doubts
   if found_start is none {
     doubts.push(Doubt { low: 0.0, high: low, reason: :unsettled_start })
@@ -180,7 +177,9 @@ pub fn judge(samples: [Sample], poles: Poles, limits: Limits) -> Report {
     :unstable(closed_poles)
   } else {
     seen = ends.seen_tolerance(samples, poles.integrators, limits)
-    :stable(margins_of(gain_crossovers, phase_crossovers, seen))
+    grazes = bends.grazes(trail.steps, samples, limits.noise_floor)
+    clear = margins_of(grazes.gains, grazes.phases, seen).tolerance
+    :stable(margins_of(gain_crossovers, phase_crossovers, clear))
   }
 
   Report { verdict, encirclements, crossings, gain_crossovers, phase_crossovers }

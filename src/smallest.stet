@@ -18,7 +18,8 @@ pub data Margins {
   phase: GainCrossover?,       // This has the smallest phase margin, whether by lag or by lead.
   delay: GainCrossover?,       // More delay reaches this one first.
 
-  // The margins as plain numbers, cut back where a crossover could lie outside the samples.
+  // The margins as plain numbers, cut back where a crossover could lie outside the samples or
+  // between them.
   tolerance: Tolerance,
 }
 
