@@ -217,3 +217,9 @@ test "a long delay is followed where the curve comes out of the noise" {
   )
   expect margins_in(report).tolerance.most_gain.is_near(1.0 / 0.9, 0.005)
 }
+
+test "a negative gain that's still falling at the first sample doesn't allow too much gain" {
+  // With k times the gain, the closed loop's pole is at 0.1k - 1.
+  report = margins.of_function(s => -0.1 / (s + 1), no_poles, Sweep { ..band, low: 0.25 })
+  expect 9.0 < margins_in(report).tolerance.most_gain <= 10.0
+}
