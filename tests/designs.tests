@@ -1,7 +1,7 @@
 // Checks generated loops against answers that don't come from their Nyquist plots.
-import margins { Limits, Margins, Sample, Sweep, Verdict }
+import margins { Limits, Margins, Poles, Sample, Sweep, Verdict }
 import random
-import ./loops { Design, Loop, table_of }
+import ./loops { Design, Loop, product, table_of }
 
 const wide = Sweep { low: 1e-10, high: 1e5, per_decade: 40 }
 
@@ -92,6 +92,40 @@ test "noise in a measurement adds crossovers, and doesn't change the count" (see
     phase: row.phase + 6.0 * rng.float() - 3.0,
   })
 
-  report = margins.of_table(rows, margins.Poles { unstable: 0, integrators: 2 })
+  report = margins.of_table(rows, Poles { unstable: 0, integrators: 2 })
   expect report.verdict is :stable(found) and found.phase?.phase_margin.is_near(78.6, 3.5) == true
+}
+
+type Lags = Int where 1 <= it <= 3
+
+test "Routh's test passes at a negative loop's tolerable gains, however late its sweep starts" (
+  seed: Int,
+  lags: Lags,
+  is_held: Bool,
+) {
+  var rng = random.new(seed)
+  var denominator: List<F64> = [1.0]
+  for _ in 0..lags {
+    denominator = product(denominator, [if is_held { 0.01 } else { 1.0 }, 1.0])
+  }
+
+  // One loop's gain falls from below 1. The other holds an unstable pole, and its gain rises.
+  gain = 0.01 + 0.3 * rng.float()
+  model = if is_held {
+    Loop.of([2.0 + 10.0 * gain, 1.5], product(denominator, [1.0, -1.0]), Poles { unstable: 1 })
+  } else {
+    Loop.of([-gain], denominator, Poles { unstable: 0 })
+  }
+
+  low = 0.001 * 300.0.pow(rng.float())
+  match margins.of_function(s => model.at(s), model.poles, Sweep { low, high: 1e5 }).verdict {
+    :stable(found) => {
+      limit = if is_held { found.tolerance.least_gain } else { found.tolerance.most_gain }
+      expect model.passes_routh(limit.pow(0.999999))
+      expect not model.passes_routh(limit * if is_held { 0.8 } else { 1.2 })
+    }
+    :unstable(_) => panic("the loop is stable")
+    :undecided(doubts) =>
+      expect low > 0.01 and doubts.all(doubt => doubt.reason is :unsettled_start)
+  }
 }
