@@ -45,7 +45,8 @@
 - The end has settled if its gain is below 1, and would still be after three more octaves of whatever
   rise the last octave had. So a loop whose gain never falls below 1 gets no verdict.
 - A loop with a negative gain at frequency 0 has a phase crossover there, with the first sample's
-  gain. Crossings on the integrators' arc are listed at frequency 0, with an infinite gain.
+  gain. The tolerance also allows for that gain changing as much again, below the first sample, as it
+  does over the first octave. Crossings on the integrators' arc are listed at frequency 0, with an infinite gain.
 - A sample exactly at a gain of 1 or a phase of -180° is a crossover, even if the curve only touches.
   A gain that starts at exactly 1 may get one crossover from rounding, with a very long delay margin.
   Earlier crossovers in that flat start are listed only if one of their margins is smaller.

@@ -32,13 +32,23 @@ pub fn Start.phase_crossovers(self) -> List<PhaseCrossover> {
   [PhaseCrossover { frequency: 0.0, gain_margin: 1.0 / @gain }]
 }
 
+// Returns those crossovers with the gain that's expected at frequency 0. Below the first sample,
+// the gain is taken to change as much as it does over the first octave. That's about three times
+// what a simple lag has left.
+pub fn Start.expected_crossovers(self, samples: [Sample]) -> List<PhaseCrossover> {
+  @phase_crossovers().map(found => {
+    octave = first_octave(samples) else panic("a start that has a crossover has settled")
+    change = octave[octave.size - 1].gain / octave[0].gain
+    PhaseCrossover { ..found, gain_margin: found.gain_margin * change }
+  })
+}
+
 // Returns how the curve starts, or none if the first octave doesn't look like K / s^integrators.
 pub fn start(samples: [Sample], integrators: Int, limits: Limits) -> Start? {
   first = samples[0]
   if integrators <= 0 and limits.is_quiet(first) { return Start { passages: 0, gain: 0.0 } }
 
-  end = try samples.find_where(sample => sample.frequency >= 2.0 * first.frequency)
-  octave = samples[..end + 1]
+  octave = try first_octave(samples)
 
   // The phase can't tell n integrators from n + 2, but the slope can.
   if not slope(octave, sample => sample.gain).is_near(-F64(integrators), max_slope_error) {
@@ -62,6 +72,11 @@ pub fn start(samples: [Sample], integrators: Int, limits: Limits) -> Start? {
   if integrators > 0 and first.gain > 1.0 { return Start { passages, gain: F64.infinity() } }
   if integrators < 0 and first.gain < 1.0 { return Start { passages, gain: 0.0 } }
   none
+}
+
+fn first_octave(samples: [Sample]) -> [Sample]? {
+  end = try samples.find_where(sample => sample.frequency >= 2.0 * samples[0].frequency)
+  samples[..end + 1]
 }
 
 fn is_nearly_real(degrees: F64) -> Bool {

@@ -178,7 +178,8 @@ pub fn judge(samples: [Sample], poles: Poles, limits: Limits) -> Report {
   } else {
     seen = ends.seen_tolerance(samples, poles.integrators, limits)
     grazes = bends.grazes(trail.steps, samples, limits.noise_floor)
-    clear = margins_of(grazes.gains, grazes.phases, seen).tolerance
+    unlisted = start.expected_crossovers(samples) + grazes.phases
+    clear = margins_of(grazes.gains, unlisted, seen).tolerance
     :stable(margins_of(gain_crossovers, phase_crossovers, clear))
   }
 
