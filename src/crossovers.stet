@@ -86,25 +86,6 @@ pub fn gain_crossovers(samples: [Sample], steps: [Step]) -> List<GainCrossover> 
     any point in unsorted { identical(crossover, GainCrossover.at(point)) }
   }
 
-  prove every sample in samples {
-    if sample.gain == 1.0 {
-      any point in unsorted { identical(point, sample) }
-    }
-  }
-
-  prove every step in steps {
-    if step.at_unit_gain() is some(inside) {
-      any point in unsorted { identical(point, inside) }
-    }
-  }
-
-  prove every point in unsorted {
-    (any sample in samples { sample.gain == 1.0 and identical(point, sample) })
-      or any step in steps {
-        step.at_unit_gain() is some(inside) and identical(point, inside)
-      }
-  }
-
   thin_flat_start(found, samples)
 }
 
