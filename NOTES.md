@@ -8,6 +8,19 @@
   look finished.
 - **Poles at the origin.** The spec only has the user give the unstable poles. An integrator changes
   the count too, so the user also says how many there are, and that's checked against the samples.
+- **Should a band that starts in the noise get a verdict?** It does, since a loop may really be that
+  small. But then 100 / (60s + 1)^4, which is unstable, is called stable if it's swept from 2. Refusing
+  would leave loops whose gain starts below the floor with no verdict.
+- **Should a function be followed below a raised `noise_floor`?** It isn't, which is what saves
+  samples. But then 0.002 / ((s² + 0.0002s + 1)(s + 1)), which is unstable, is called stable with a floor
+  of 0.5. It's judged rightly with 0.1.
+- **Should the user say where a loop's modes are?** A pole and a zero that nearly cancel can be missed,
+  and an unstable loop called stable: 1% apart in a table of 50 rows a decade, or 0.02% apart in a
+  default sweep. A sweep could take a list of frequencies to look at.
+- **Should the user say whether phases are wrapped?** It's guessed, so a table that stays between
+  -360° and 0° and jumps from -5° to -355° is read as turning by 10°, unless its gain has a sharp peak.
+- **Should a table's tolerance allow for interpolation?** It doesn't, so that it matches the margins.
+  It can be 15% too high at a resonance whose rows are as sparse as the default limits allow.
 
 ## What must always hold
 1. A loop that's unstable is never called stable, nor the other way round, if its samples show all
@@ -46,7 +59,8 @@
   rise the last octave had. So a loop whose gain never falls below 1 gets no verdict.
 - A loop with a negative gain at frequency 0 has a phase crossover there, with the first sample's
   gain. The tolerance also allows for that gain changing as much again, below the first sample, as it
-  does over the first octave. Crossings on the integrators' arc are listed at frequency 0, with an infinite gain.
+  does over the first octave.
+- Crossings on the integrators' arc are listed at frequency 0, with an infinite gain.
 - A sample exactly at a gain of 1 or a phase of -180° is a crossover, even if the curve only touches.
   A gain that starts at exactly 1 may get one crossover from rounding, with a very long delay margin.
   Earlier crossovers in that flat start are listed only if one of their margins is smaller.

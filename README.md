@@ -43,7 +43,8 @@ demo/main.stet is a program that uses both calls.
   origin is -1 integrators.
 - **The band** should reach a decade or two past every pole, zero and crossover.
 - **`Limits`** is an optional last argument. `max_turn` is 60°. A gain at or below `noise_floor`,
-  which is 1e-6, is taken to be nothing. Raise it if your measurements end in noise.
+  which is 1e-6, is taken to be nothing. Raise it if your measurements end in noise. Nothing is
+  followed below it, so a higher floor can hide a sharp resonance and make a verdict wrong.
 - **`Sweep`** also has `per_decade` (200), and `max_samples` (a million, which takes a second or two
   and about 140 MB). A sweep adds samples wherever the curve turns fast or nears a crossover.
 
@@ -61,9 +62,10 @@ negative gain, fewer than two frequencies, or two rows that disagree about one.
 
 A stable loop's `gain_up`, `gain_down`, `phase` and `delay` are the crossovers with the smallest
 margins, or none if there's no such crossover in the band. **Design by `tolerance`,** which has
-`least_gain`, `most_gain` and `most_delay`. It also allows for where the samples end, so a table that
-stops early doesn't promise unlimited gain, and for a curve that may pass a gain of 1 or -180° and come
-back between two rows. Each figure is for changing that one thing.
+`least_gain`, `most_gain` and `most_delay`. Each figure is for changing that one thing. It also allows
+for where the samples end, so a table that stops early doesn't promise unlimited gain. And it allows
+for a curve that may pass a gain of 1 or -180° and come back between two rows, so closer rows at a
+peak can raise it.
 
 A doubt has a band, `low` to `high`, and a reason:
 
@@ -71,17 +73,22 @@ A doubt has a band, `low` to `high`, and a reason:
 |-|-|
 | `turns_too_far`, `gain_jumps`, `sharp_peak`, `wide_gap` | Measure more closely in that band. If a function gets this, it has a jump or an undamped pole there |
 | `near_minus_one` | The same. If the band is already tiny, the loop is on the edge of stability |
-| `unsettled_start` | Start lower, or correct `integrators` |
+| `unsettled_start` | Start lower, or correct `integrators`. It takes an octave of samples to tell |
 | `unsettled_end` | Go on to higher frequencies |
 | `impossible_count` | Correct `unstable`, which is too low |
-| `out_of_samples` | Lower `high`, or raise `max_samples` or `noise_floor` |
+| `out_of_samples` | Lower `high`, or raise `max_samples`. Failing that, raise `noise_floor` a little |
 
 ## What samples can't show
-A resonance that fits between two samples and leaves no trace in them is missed, and so is anything
-new outside the band. Either can make a verdict wrong, as can a wrong number of unstable poles.
+Each of these can make a verdict wrong, with no warning:
+- **A resonance that fits between two samples** and leaves little trace in them. A pole and a zero that
+  are much closer together than the samples do that. Sample closely wherever you expect a mode.
+- **Anything new outside the band.** A band that starts where the gain has already fallen into the
+  noise looks like a stable loop.
+- **A wrong number of unstable poles.**
 
-A table's margins are interpolated, and may be a little high or low: by about 0.1% for three equal
-lags at 50 rows a decade. A crossover that's passed only between two rows isn't listed, so only
+A table's margins and tolerance are interpolated, and may be high or low: by about 0.1% for three
+equal lags at 50 rows a decade, but by 15% at a resonance whose rows turn by 60°. A smaller `max_turn`
+asks for closer rows there. A crossover that's passed only between two rows isn't listed, so only
 `tolerance` allows for it.
 
 ## What's proved
@@ -94,8 +101,8 @@ Of `of_table`, for any rows and limits. A *step* is the curve between two neighb
 - **Sparse samples.** If two neighbors turn by more than your `max_turn` and aren't both in the noise,
   the verdict is undecided and one of its bands covers both. The same goes for each of the other
   limits on a step in NOTES.md.
-- **The end.** There's no verdict if the last gain is 1 or more, or would be after three more octaves
-  of its rise.
+- **The end.** There's no verdict if the last gain is 1 or more, or is above the noise and would be
+  after three more octaves of its rise.
 - **No needless doubts.** A band that blames steps runs from one sample to another, and its reason is
   true of every step in it. A table gets a verdict if no step is at fault, both ends are found to
   have settled, and the count is possible.
@@ -130,9 +137,11 @@ figure, is tested and not proved.** That covers:
 - Whether the start has settled, and the crossings and the crossover at frequency 0.
 - That a sweep's samples are the function's values, that it keeps to `per_decade`, and that it finds
   crossovers and follows a delay's laps. Also which bands and functions are refused.
-- That the tolerance allows for a crossover that's passed only between two rows.
-- That the tolerance is no smaller than it has to be, and that bands which meet are joined.
+- That the tolerance allows for a crossover that's passed only between two rows, and for a negative
+  gain that's still changing at the first sample.
+- That the tolerance isn't needlessly small, and that bands which meet are joined.
 
 The tests use textbook loops with exact margins, and generated loops whose closed-loop poles are
 known, with Routh's test to check their gain margins. Tables that wander at random check the count
-against the curve's total swing around -1.
+against the curve's total swing around -1. Other generated loops hide two resonances in a gap, or only
+just pass a crossover.
