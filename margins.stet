@@ -10,8 +10,8 @@ import ./src/count
 import ./src/crossovers
 import ./src/doubts
 import ./src/report {
-  has_smallest_margins, has_the_right_doubts, is_backed, lists_all_it_can, promises_only_the_seen,
-  refuses_far_turns,
+  doubts_a_quiet_start, has_smallest_margins, has_the_right_doubts, is_backed, lists_all_it_can,
+  promises_only_the_seen, refuses_far_turns, rests_on_a_signal,
 }
 import ./src/samples { in_order, is_table }
 import ./src/smallest
@@ -46,6 +46,11 @@ pub fn of_table(rows: [Sample], poles: Poles, limits: Limits = Limits {}) -> Rep
   claim succeeds == is_table(rows)
   claim if succeeds { refuses_far_turns(result.verdict, in_order(rows), limits) }
   claim if succeeds { has_the_right_doubts(result, in_order(rows), poles, limits) }
+  claim if succeeds {
+    doubts_a_quiet_start(result.verdict, in_order(rows), poles, limits)
+  }
+
+  claim if succeeds { rests_on_a_signal(result.verdict, rows, limits) }
   claim if succeeds { lists_all_it_can(result, in_order(rows), poles, limits) }
   claim if succeeds {
     promises_only_the_seen(result.verdict, in_order(rows), poles, limits)
@@ -65,6 +70,7 @@ pub fn of_function<E>(
   claim if succeeds { is_backed(result, poles) and has_smallest_margins(result) }
   claim if succeeds and sweeps.sample(response, sweep, limits) returns swept {
     refuses_far_turns(result.verdict, in_order(swept), limits)
+      and rests_on_a_signal(result.verdict, swept, limits)
   }
 
   // A sweep that gets to the end of its band is judged just as a table of its samples is.

@@ -61,6 +61,29 @@ pub spec fn refuses_far_turns(verdict: Verdict, samples: [Sample], limits: Limit
   }
 }
 
+// Says that there's no verdict unless some sample is above the noise.
+pub spec fn rests_on_a_signal(verdict: Verdict, samples: [Sample], limits: Limits) -> Bool {
+  verdict is :undecided(_) or any sample in samples { sample.gain > limits.noise_floor }
+}
+
+// Says that a start in the noise is doubted, except where zeros at the origin are stated and the
+// curve is seen to rise out of it.
+pub spec fn doubts_a_quiet_start(
+  verdict: Verdict,
+  samples: [Sample],
+  poles: Poles,
+  limits: Limits,
+) -> Bool {
+  first = samples.first() else return false
+  if not (first.gain <= limits.noise_floor) { return true }
+
+  rises = any sample in samples { not (sample.gain <= limits.noise_floor) }
+  is_doubted = verdict is :undecided(doubts)
+    and any doubt in doubts { doubt.reason is :unsettled_start }
+
+  is_doubted == not (poles.integrators < 0 and rises)
+}
+
 // Says that there's a doubt for each step that's at fault and each end that hasn't settled, and
 // that every doubt is true of its whole band. So samples with no such fault get a verdict, if their
 // count is possible.
@@ -133,6 +156,7 @@ pub fn judge(samples: [Sample], poles: Poles, limits: Limits) -> Report {
   claim is_backed(result, poles), has_smallest_margins(result)
   claim refuses_far_turns(result.verdict, samples, limits)
   claim has_the_right_doubts(result, samples, poles, limits)
+  claim doubts_a_quiet_start(result.verdict, samples, poles, limits)
   claim lists_all_it_can(result, samples, poles, limits)
   claim promises_only_the_seen(result.verdict, samples, poles, limits)
 

@@ -1,5 +1,7 @@
 // Checks loops that are partly or wholly at or below the noise floor.
 import margins { Complex, Doubt, Limits, Poles, Sample, Sweep, Verdict }
+import random
+import ./loops { Loop, draw, is_true_or_none, product, table_of }
 
 const no_poles = Poles { unstable: 0 }
 const one_zero = Poles { unstable: 0, integrators: -1 }
@@ -35,4 +37,28 @@ test "a loop that's really below the floor is judged with a lower one" {
   lower = Limits { noise_floor: 1e-9 }
   expect margins.of_function(s => 1e-7 / (s + 1), no_poles, sweep).verdict == unsettled_below(0.001)
   expect margins.of_function(s => 1e-7 / (s + 1), no_poles, sweep, lower).verdict is :stable(_)
+}
+
+type Lags = Int where 3 <= it <= 6
+
+test "lags get the true verdict or none, wherever their band starts and whatever the floor" (
+  seed: Int,
+  lags: Lags,
+  states_a_zero: Bool,
+) {
+  var rng = random.new(seed)
+  var denominator: List<F64> = [1.0]
+  for _ in 0..lags {
+    denominator = product(denominator, [draw(edit rng, 1.0, 10.0), 1.0])
+  }
+
+  poles = if states_a_zero { one_zero } else { no_poles }
+  model = Loop.of([draw(edit rng, 1.0, 1000.0)], denominator, poles)
+  limits = Limits { noise_floor: draw(edit rng, 1e-8, 0.5) }
+  low = draw(edit rng, 1e-3, 1e3)
+  swept = margins.of_function(s => model.at(s), poles, Sweep { low, high: 1e4 }, limits)
+  expect is_true_or_none(swept.verdict, model.passes_routh(1.0))
+
+  rows = table_of(-3, 4, 50, s => model.at(s)).filter(row => row.frequency >= low)
+  expect is_true_or_none(margins.of_table(rows, poles, limits).verdict, model.passes_routh(1.0))
 }

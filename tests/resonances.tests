@@ -1,22 +1,11 @@
 // Checks generated loops that do something important between two samples.
 import margins { Complex, Poles, Sample, Sweep, Verdict }
 import math { pi }
-import random { Rng }
-import ./loops { Loop, product, table_of }
-
-// Draws evenly on a logarithmic scale.
-fn draw(edit rng: Rng, low: F64, high: F64) -> F64 { low * (high / low).pow(rng.float()) }
+import random
+import ./loops { Loop, draw, is_true_or_none, product, table_of }
 
 fn mode(frequency: F64, damping: F64) -> List<F64> {
   [1.0 / (frequency * frequency), 2.0 * damping / frequency, 1.0]
-}
-
-fn is_true_or_none(verdict: Verdict, is_stable: Bool) -> Bool {
-  match verdict {
-    :stable(_) => is_stable
-    :unstable(_) => not is_stable
-    :undecided(_) => true
-  }
 }
 
 fn is_on_the_edge(verdict: Verdict) -> Bool {
