@@ -8,9 +8,6 @@
   look finished.
 - **Poles at the origin.** The spec only has the user give the unstable poles. An integrator changes
   the count too, so the user also says how many there are, and that's checked against the samples.
-- **Should a band that starts in the noise get a verdict?** It does, since a loop may really be that
-  small. But then 100 / (60s + 1)^4, which is unstable, is called stable if it's swept from 2. Refusing
-  would leave loops whose gain starts below the floor with no verdict.
 - **Should a function be followed below a raised `noise_floor`?** It isn't, which is what saves
   samples. But then 0.002 / ((s² + 0.0002s + 1)(s + 1)), which is unstable, is called stable with a floor
   of 0.5. It's judged rightly with 0.1.
@@ -31,6 +28,7 @@
 5. Gain or delay that I'm told is tolerable doesn't make my loop unstable, to within the accuracy of
    the samples.
 6. Bad numbers are refused, and never turn into a verdict.
+7. I never get a verdict from samples that are all in the noise.
 
 ## Other rules
 - Rows may come in any order, and an exact repeat is ignored. A row at frequency 0 is refused.
@@ -54,7 +52,8 @@
 - The start has settled if its phase is within 15° of K / s^n for a real K, and over the first octave
   its slope is within 1.5 dB of that and it turns by at most 30°. With no integrator, the same 15° and
   1.5 dB apply as seen from -1. With integrators its gain has to be above 1, and with zeros at the
-  origin below 1. A start that's in the noise has settled, unless there are integrators.
+  origin below 1. A start that's in the noise has settled just if zeros at the origin are stated and
+  some sample is above the floor.
 - The end has settled if its gain is below 1, and would still be after three more octaves of whatever
   rise the last octave had. So a loop whose gain never falls below 1 gets no verdict.
 - A loop with a negative gain at frequency 0 has a phase crossover there, with the first sample's

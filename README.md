@@ -43,7 +43,8 @@ demo/main.stet is a program that uses both calls.
   origin is -1 integrators.
 - **The band** should reach a decade or two past every pole, zero and crossover.
 - **`Limits`** is an optional last argument. `max_turn` is 60°. A gain at or below `noise_floor`,
-  which is 1e-6, is taken to be nothing. Raise it if your measurements end in noise. Nothing is
+  which is 1e-6, is taken to be nothing. Raise it if your measurements end in noise, but keep it
+  below the first sample's gain, unless there are zeros at the origin. Nothing is
   followed below it, so a higher floor can hide a sharp resonance and make a verdict wrong.
 - **`Sweep`** also has `per_decade` (200), and `max_samples` (a million, which takes a second or two
   and about 140 MB). A sweep adds samples wherever the curve turns fast or nears a crossover.
@@ -73,7 +74,7 @@ A doubt has a band, `low` to `high`, and a reason:
 |-|-|
 | `turns_too_far`, `gain_jumps`, `sharp_peak`, `wide_gap` | Measure more closely in that band. If a function gets this, it has a jump or an undamped pole there |
 | `near_minus_one` | The same. If the band is already tiny, the loop is on the edge of stability |
-| `unsettled_start` | Start lower, or correct `integrators`. It takes an octave of samples to tell |
+| `unsettled_start` | Start lower, or correct `integrators`. It takes an octave of samples to tell. A first gain at or below `noise_floor` gets this too, unless you state zeros at the origin and some sample is above the floor. If your loop is really that small, lower `noise_floor` |
 | `unsettled_end` | Go on to higher frequencies |
 | `impossible_count` | Correct `unstable`, which is too low |
 | `out_of_samples` | Lower `high`, or raise `max_samples`. Failing that, raise `noise_floor` a little |
@@ -82,8 +83,8 @@ A doubt has a band, `low` to `high`, and a reason:
 Each of these can make a verdict wrong, with no warning:
 - **A resonance that fits between two samples** and leaves little trace in them. A pole and a zero that
   are much closer together than the samples do that. Sample closely wherever you expect a mode.
-- **Anything new outside the band.** A band that starts where the gain has already fallen into the
-  noise looks like a stable loop.
+- **Anything new outside the band.** If you state zeros at the origin and the curve rises out of the
+  noise, it's taken to have been in the noise at all lower frequencies.
 - **A wrong number of unstable poles.**
 
 A table's margins and tolerance are interpolated, and may be high or low: by about 0.1% for three
@@ -101,6 +102,8 @@ Of `of_table`, for any rows and limits. A *step* is the curve between two neighb
 - **Sparse samples.** If two neighbors turn by more than your `max_turn` and aren't both in the noise,
   the verdict is undecided and one of its bands covers both. The same goes for each of the other
   limits on a step in NOTES.md.
+- **The noise.** There's no verdict if every row is in the noise. A first row in the noise gets
+  `unsettled_start`, except just where zeros at the origin are stated and some row is above the floor.
 - **The end.** There's no verdict if the last gain is 1 or more, or is above the noise and would be
   after three more octaves of its rise.
 - **No needless doubts.** A band that blames steps runs from one sample to another, and its reason is
@@ -117,9 +120,9 @@ Of `of_table`, for any rows and limits. A *step* is the curve between two neighb
   the delay to 165° at the first sample.
 
 Of `of_function`, but only for the functions that the demo passes:
-- The rules on the count, the margins and `max_turn` hold for the sweep's samples. If the sweep reaches
-  `high`, the report is that of `of_table` for those samples, so all of the above holds. If it
-  doesn't, there's no verdict.
+- The rules on the count, the margins and `max_turn` hold for the sweep's samples, and there's no
+  verdict if they're all in the noise. If the sweep reaches `high`, the report is that of `of_table`
+  for those samples, so all of the above holds. If it doesn't, there's no verdict.
 - A sweep starts at `low`, and stops only at `high` or at `max_samples`. No step turns by more than 5°
   or `max_turn`, or changes the gain by more than 1.1 times, unless it's in the noise or is only about
   1e-12 of its frequency wide.
@@ -134,7 +137,7 @@ figure, is tested and not proved.** That covers:
 - Angles, the distance from -1, the height of a peak, and telling whether phases are unwrapped or a start is flat.
 - Where in a step a crossing or a crossover falls, and so on which side of -1, and each crossover's
   margins. Also that the lists are in order, with each crossover once.
-- Whether the start has settled, and the crossings and the crossover at frequency 0.
+- Whether a start above the noise has settled, and the crossings and the crossover at frequency 0.
 - That a sweep's samples are the function's values, that it keeps to `per_decade`, and that it finds
   crossovers and follows a delay's laps. Also which bands and functions are refused.
 - That the tolerance allows for a crossover that's passed only between two rows, and for a negative

@@ -46,7 +46,12 @@ pub fn Start.expected_crossovers(self, samples: [Sample]) -> List<PhaseCrossover
 // Returns how the curve starts, or none if the first octave doesn't look like K / s^integrators.
 pub fn start(samples: [Sample], integrators: Int, limits: Limits) -> Start? {
   first = samples[0]
-  if integrators <= 0 and limits.is_quiet(first) { return Start { passages: 0, gain: 0.0 } }
+  if limits.is_quiet(first) {
+    // Only zeros at the origin explain a curve that starts from nothing. Any other may have gone
+    // round -1 before it fell into the noise.
+    is_explained = integrators < 0 and samples.any(sample => not limits.is_quiet(sample))
+    return if is_explained { Start { passages: 0, gain: 0.0 } } else { none }
+  }
 
   octave = try first_octave(samples)
 

@@ -22,7 +22,14 @@ test "integrators sweep clockwise at infinite gain" {
 
 test "a zero at the origin starts the curve from nothing" {
   expect start_of(-1, [(0.1, 88.0), (0.2, 86.0)])?.gain == 0.0
-  expect start_of(each(-1, 0), [(0.0, 12.0), (1e-9, 140.0)])?.gain == 0.0
+  expect start_of(each(-1, -2), [(0.0, 12.0), (1e-9, 140.0), (1.1e-6, 0.0)])?.gain == 0.0
+}
+
+test "a start in the noise needs both a stated zero at the origin and a sample above the floor" {
+  expect start_of(each(-1, 0), [(0.0, 12.0), (1e-9, 140.0)]) is none
+  expect start_of(-1, [(0.5e-6, 90.0), (1e-6, 90.0)]) is none
+  expect start_of(0, [(1e-6, 0.0), (1.1e-6, 0.0)]) is none
+  expect start_of(0, [(1.1e-6, 0.0), (1e-6, 0.0)]) is not none
 }
 
 test "a wrong number of integrators is noticed" {
@@ -103,4 +110,9 @@ test "only a level start that's just below a gain of 1 limits the delay" {
   expect most_delay_from(each(0.91, 1.0), 0) == 165.0.to_radians()
   expect most_delay_from(each(0.9, 1.01), 0) == F64.infinity()
   expect most_delay_from(0.95, -1) == F64.infinity()
+}
+
+test "a curve that ends at 0 doesn't limit the gain, if there's no noise" {
+  limits = Limits { noise_floor: each(0.0, -0.0) }
+  expect seen_tolerance(by_octaves([(0.0, 0.0), (0.0, 0.0)]), 0, limits).most_gain == F64.infinity()
 }

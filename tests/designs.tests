@@ -1,11 +1,17 @@
 // Checks generated loops against answers that don't come from their Nyquist plots.
-import margins { Limits, Margins, Poles, Sample, Sweep, Verdict }
+import margins { Complex, Doubt, Limits, Margins, Poles, Sample, Sweep, Verdict }
 import random
 import ./loops { Design, Loop, product, table_of }
 
 const wide = Sweep { low: 1e-10, high: 1e5, per_decade: 40 }
 
-fn margins_of(model: Loop) -> Margins {
+fn first_gain(model: Loop) -> F64 { model.at(Complex.at_frequency(wide.low)).abs() }
+
+// A design whose open and closed poles are the same has no response at all.
+fn is_too_small(model: Loop) -> Bool { model.poles.integrators == 0 and first_gain(model) <= 1e-6 }
+
+fn margins_of(model: Loop) -> Margins? {
+  if is_too_small(model) { return none }
   :stable(found) = margins.of_function(s => model.at(s), model.poles, wide).verdict
     else panic("the loop is stable")
   found
@@ -17,7 +23,9 @@ test "a function gets a verdict, with the closed loop's true number of unstable 
   model = design.loop_of()
   expect model.passes_routh(1.0) == (design.closed_unstable() == 0)
   verdict = margins.of_function(s => model.at(s), model.poles, wide).verdict
-  if design.closed_unstable() == 0 {
+  if is_too_small(model) {
+    expect verdict == :undecided([Doubt { low: 0.0, high: wide.low, reason: :unsettled_start }])
+  } else if design.closed_unstable() == 0 {
     expect verdict is :stable(_)
   } else {
     expect verdict == :unstable(design.closed_unstable())
@@ -26,7 +34,7 @@ test "a function gets a verdict, with the closed loop's true number of unstable 
 
 test "Routh's test passes at each tolerable gain, and fails just past a margin" (design: Design) {
   model = design.stabilized().loop_of()
-  found = margins_of(model)
+  found = margins_of(model) else return
   for share in [0.25, 0.5, 0.75, 0.9999] {
     expect model.passes_routh(found.tolerance.most_gain.pow(share))
     expect model.passes_routh(max(found.tolerance.least_gain, 1e-9).pow(share))
@@ -65,13 +73,19 @@ test "Routh's test passes at each gain that a table calls tolerable, wherever it
 
 fn verdict_with_delay(model: Loop, delay: F64) -> Verdict {
   // The floor saves following the delay's endless spin near the origin.
-  limits = Limits { noise_floor: 0.5 }
-  margins.of_function(s => model.at(s) * (-delay * s).exp(), model.poles, wide, limits).verdict
+  var limits = Limits { noise_floor: 0.5 }, sweep = wide
+  if model.poles.integrators == 0 and first_gain(model) <= 0.5 {
+    // The floor has to be below a level start, so the band ends sooner instead.
+    limits.noise_floor = first_gain(model) / 2.0
+    sweep.high = 1e3
+  }
+
+  margins.of_function(s => model.at(s) * (-delay * s).exp(), model.poles, sweep, limits).verdict
 }
 
 test "a loop is stable just short of its delay margin, and unstable just past it" (design: Design) {
   model = design.stabilized().loop_of()
-  limit = margins_of(model).delay else return
+  limit = margins_of(model)?.delay else return
 
   // A gain of exactly 1 at frequency 0 gives a crossover that's only there to within rounding.
   if model.numerator.last() == model.denominator.last() and limit.frequency < 1e-3 { return }

@@ -86,12 +86,6 @@ test "a phase crossover that's hidden in the noise doesn't leave the gain unlimi
   expect found.gain_up is none and found.tolerance.most_gain == 50.0 and true_limit > 50.0
 }
 
-test "a loop with no response can take any gain, if there's no noise" {
-  rows = table_of(0, 1, 10, s => 0 * s)
-  found = margins_in(margins.of_table(rows, no_poles, Limits { noise_floor: each(0.0, -0.0) }))
-  expect found.tolerance.most_gain == F64.infinity()
-}
-
 test "a gain that passes 1 only between two rows doesn't leave the delay unlimited" {
   // The peak is at 1.03, and a delay of 0.461 is too much.
   rows = table_of(-2, 2, 50, s => 0.103 * 8.7 / (s * s + 0.295 * s + 8.7))

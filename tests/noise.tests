@@ -22,7 +22,8 @@ test "a band that's all in the noise gets no verdict, and one that starts lower 
 
 test "an unplugged probe's table of zeros gets no verdict" {
   rows = [1.0, 2.0, 4.0].map(frequency => Sample { frequency, gain: 0.0, phase: 0.0 })
-  expect margins.of_table(rows, no_poles).verdict == unsettled_below(1.0)
+  limits = Limits { noise_floor: each(1e-6, 0.0, -0.0) }
+  expect margins.of_table(rows, no_poles, limits).verdict == unsettled_below(1.0)
 }
 
 test "a curve may rise out of the noise only if a zero at the origin is stated" {
