@@ -1,9 +1,11 @@
 // Checks loops that are partly or wholly at or below the noise floor.
 import margins { Complex, Doubt, Limits, Poles, Sample, Sweep, Verdict }
+import math { pi }
 import random
 import ./loops { Loop, draw, is_true_or_none, product, table_of }
 
 const no_poles = Poles { unstable: 0 }
+const one_integrator = Poles { unstable: 0, integrators: 1 }
 const one_zero = Poles { unstable: 0, integrators: -1 }
 
 fn unsettled_below(frequency: F64) -> Verdict {
@@ -62,4 +64,26 @@ test "lags get the true verdict or none, wherever their band starts and whatever
 
   rows = table_of(-3, 4, 50, s => model.at(s)).filter(row => row.frequency >= low)
   expect is_true_or_none(margins.of_table(rows, poles, limits).verdict, model.passes_routh(1.0))
+}
+
+test "a raised floor doesn't hide a function's resonance" {
+  report = margins.of_function(
+    s => 0.002 / (s * (s * s + 0.0002 * s + 1)),
+    one_integrator,
+    Sweep { low: 1e-5, high: 1000.0 },
+    Limits { noise_floor: each(0.2, 0.3, 0.5) },
+  )
+  expect report.verdict == :unstable(2)
+}
+
+test "a raised floor still spares a sweep from following a delay's spin" {
+  report = margins.of_function(
+    s => 0.5 * (-s).exp() / s,
+    one_integrator,
+    Sweep { low: 0.001, high: 1e7 },
+    Limits { noise_floor: 0.001 },
+  )
+  :stable(found) = report.verdict else panic("the loop is stable")
+  expect found.tolerance.most_gain.is_near(pi, 1e-6)
+  expect found.tolerance.most_delay.is_near(pi - 1.0, 1e-6)
 }
