@@ -32,19 +32,18 @@ const least_width = 1e-12
 // Rounding alone can change a gain by this factor.
 const rounding_factor = 1.0 + 1e-14
 
-// Says that a step is in the noise, or turns by at most 5° and `max_turn` and changes the gain by
-// at most 1.1 times, or is too narrow to halve.
+// Says that a step turns by at most 5° and `max_turn` unless it's in the noise, and changes the
+// gain by at most 1.1 times unless it's also at or below 1e-6. Failing that, it's too narrow to
+// halve.
 spec fn is_fine_enough(step: Step, sweep: Sweep, limits: Limits) -> Bool {
   Step { from, to } = step
-  is_rough = step.most_turn() > 5.0
-    or step.most_turn() > limits.max_turn
-    or to.gain > from.gain * 1.1
-    or from.gain > to.gain * 1.1
-  not is_rough
-    or (from.gain <= limits.noise_floor and to.gain <= limits.noise_floor)
-    or any width: F64 {
-      not (width > 1e-12) and identical(to.frequency, next_frequency(from.frequency, width, sweep))
-    }
+  is_in_noise = from.gain <= limits.noise_floor and to.gain <= limits.noise_floor
+  is_negligible = is_in_noise and from.gain <= 1e-6 and to.gain <= 1e-6
+  turns_fast = step.most_turn() > 5.0 or step.most_turn() > limits.max_turn
+  changes_fast = to.gain > from.gain * 1.1 or from.gain > to.gain * 1.1
+  ((is_in_noise or not turns_fast) and (is_negligible or not changes_fast)) or any width: F64 {
+    not (width > 1e-12) and identical(to.frequency, next_frequency(from.frequency, width, sweep))
+  }
 }
 
 // Returns samples by rising frequency. They end at `sweep.high`, unless `max_samples` ran out.

@@ -19,6 +19,21 @@ test "no step changes the gain by more than 1.1 times, even where the phase stan
   expect steps_of(samples).all(step => 1.0 / 1.1 <= step.to.gain / step.from.gain <= 1.1)
 }
 
+test "the gain is followed down to the floor or to 1e-6, whichever is lower, and no further" {
+  noise_floor = each(1e-9, 1e-6, 1e-3, 0.5, 0.999)
+  power = each(-6.0, 6.0)
+  samples = sample(s => Complex { re: s.im.pow(power), im: 0.0 }, coarse, Limits { noise_floor })
+
+  // The largest gain in any step that changes it by more than 1.1 times is just below that level.
+  most = steps_of(samples)
+      .filter(step => not (1.0 / 1.1 <= step.to.gain / step.from.gain <= 1.1))
+      .map(step => max(step.from.gain, step.to.gain))
+      .max()
+    else panic("the smallest gains aren't followed")
+  level = min(noise_floor, 1e-6)
+  expect level / 4.0 < most <= level
+}
+
 test "a flat response is sampled from one end of the band to the other, at the stated density" {
   per_decade = each(10, 33, 500)
   gain = each(0.0, 0.5)

@@ -1,5 +1,5 @@
 // Checks generated loops that do something important between two samples.
-import margins { Complex, Poles, Sample, Sweep, Verdict }
+import margins { Complex, Limits, Poles, Sample, Sweep, Verdict }
 import math { pi }
 import random
 import ./loops { Loop, draw, is_true_or_none, product, table_of }
@@ -38,6 +38,37 @@ test "a table with a gap at its resonances gets the true verdict or none, until 
   verdict = margins.of_table(outside + inside, model.poles).verdict
   expect is_true_or_none(verdict, is_stable)
   expect verdict is not :undecided(_) or is_on_the_edge(verdict)
+}
+
+test "a sweep finds a sharp resonance that stands clear of the floor, however high that is" (
+  seed: Int,
+  has_integrator: Bool,
+) {
+  var rng = random.new(seed)
+  at = draw(edit rng, 0.1, 10.0)
+  damping = draw(edit rng, 1e-6, 1e-3)
+  peak = draw(edit rng, 0.1, 10.0)
+
+  // Below its corner, the lag is level at a gain above every floor.
+  gain = 2.0 * damping * at * peak
+  model = Loop.of(
+    [gain],
+    product([1.0, if has_integrator { 0.0 } else { gain / 2.0 }], mode(at, damping)),
+    Poles { unstable: 0, integrators: if has_integrator { 1 } else { 0 } },
+  )
+
+  sweep = Sweep { low: gain / 100.0, high: 1e3, per_decade: 10 + rng.below(200) }
+  limits = Limits { noise_floor: draw(edit rng, 1e-3, 0.99) }
+  verdict = margins.of_function(s => model.at(s), model.poles, sweep, limits).verdict
+
+  // The tip of a peak can fit between two samples, so one that barely clears the floor may be
+  // missed.
+  unseen = if 1.0 < peak / limits.noise_floor < 1.04 { 1.04 } else { 1.0 }
+  if verdict is :stable(found) {
+    expect model.passes_routh(found.tolerance.most_gain.pow(0.999) / unseen)
+  } else {
+    expect verdict == :unstable(2) and not model.passes_routh(1.0)
+  }
 }
 
 type Repeats = Int where 1 <= it <= 4
