@@ -8,9 +8,6 @@
   look finished.
 - **Poles at the origin.** The spec only has the user give the unstable poles. An integrator changes
   the count too, so the user also says how many there are, and that's checked against the samples.
-- **Should a function be followed below a raised `noise_floor`?** It isn't, which is what saves
-  samples. But then 0.002 / ((s² + 0.0002s + 1)(s + 1)), which is unstable, is called stable with a floor
-  of 0.5. It's judged rightly with 0.1.
 - **Should the user say where a loop's modes are?** A pole and a zero that nearly cancel can be missed,
   and an unstable loop called stable: 1% apart in a table of 50 rows a decade, or 0.02% apart in a
   default sweep. A sweep could take a list of frequencies to look at.
@@ -29,6 +26,8 @@
    the samples.
 6. Bad numbers are refused, and never turn into a verdict.
 7. I never get a verdict from samples that are all in the noise.
+8. Raising the noise floor never makes a sweep follow the gain less closely than the default floor
+   allows.
 
 ## Other rules
 - Rows may come in any order, and an exact repeat is ignored. A row at frequency 0 is refused.
@@ -40,8 +39,9 @@
 - A step is a sharp peak or dip if the gain's changes just before it and just after it, each over the
   step's own width, differ by more than 20 dB. Unless the step spans more than a factor of 1.3, they
   also have to go opposite ways, by more than 2 dB each. Gains in the noise count as the floor.
-- A sweep's steps turn by at most 5°, or `max_turn` if that's less, and change the gain by at most 1.1
-  times, except in the noise and at a jump.
+- A sweep's steps turn by at most 5°, or `max_turn` if that's less, except in the noise and at a jump.
+  They change the gain by at most 1.1 times, except at a jump, or where both ends are in the noise and
+  also at or below 1e-6. Its samples are then judged by the caller's floor.
 - No tolerable gain lifts the noise floor or the expected gain past the end above 1. With integrators
   or zeros at the origin, none takes the first sample across 1. With neither, a first gain above 0.9
   and up to 1 limits the delay to 165° at that frequency.

@@ -44,8 +44,9 @@ demo/main.stet is a program that uses both calls.
 - **The band** should reach a decade or two past every pole, zero and crossover.
 - **`Limits`** is an optional last argument. `max_turn` is 60°. A gain at or below `noise_floor`,
   which is 1e-6, is taken to be nothing. Raise it if your measurements end in noise, but keep it
-  below the first sample's gain, unless there are zeros at the origin. Nothing is
-  followed below it, so a higher floor can hide a sharp resonance and make a verdict wrong.
+  below the first sample's gain, unless there are zeros at the origin. Below a raised floor, a sweep
+  ignores the phase, but still follows the gain down to 1e-6. That can still hide some resonances, as
+  "What samples can't show" says.
 - **`Sweep`** also has `per_decade` (200), and `max_samples` (a million, which takes a second or two
   and about 140 MB). A sweep adds samples wherever the curve turns fast or nears a crossover.
 
@@ -77,12 +78,16 @@ A doubt has a band, `low` to `high`, and a reason:
 | `unsettled_start` | Start lower, or correct `integrators`. It takes an octave of samples to tell. A first gain at or below `noise_floor` gets this too, unless you state zeros at the origin and some sample is above the floor. If your loop is really that small, lower `noise_floor` |
 | `unsettled_end` | Go on to higher frequencies |
 | `impossible_count` | Correct `unstable`, which is too low |
-| `out_of_samples` | Lower `high`, or raise `max_samples`. Failing that, raise `noise_floor` a little |
+| `out_of_samples` | Lower `high`, or raise `max_samples`. Failing that, raise `noise_floor` a little, which helps if the phase spins, but not if the gain ripples above 1e-6 |
 
 ## What samples can't show
 Each of these can make a verdict wrong, with no warning:
 - **A resonance that fits between two samples** and leaves little trace in them. A pole and a zero that
   are much closer together than the samples do that. Sample closely wherever you expect a mode.
+- **A resonance between two samples that are both in the noise.** A table isn't checked there. A sweep
+  looks closer only if their gains differ by more than 1.1 times and one is above 1e-6. So a raised
+  floor can hide a pole and a zero that are 0.2% apart, which the default floor would show. A peak that
+  clears the floor by under about 4% can be missed too, and `most_gain` is then that much too high.
 - **Anything new outside the band.** If you state zeros at the origin and the curve rises out of the
   noise, it's taken to have been in the noise at all lower frequencies.
 - **A wrong number of unstable poles.**
@@ -124,8 +129,8 @@ Of `of_function`, but only for the functions that the demo passes:
   verdict if they're all in the noise. If the sweep reaches `high`, the report is that of `of_table`
   for those samples, so all of the above holds. If it doesn't, there's no verdict.
 - A sweep starts at `low`, and stops only at `high` or at `max_samples`. No step turns by more than 5°
-  or `max_turn`, or changes the gain by more than 1.1 times, unless it's in the noise or is only about
-  1e-12 of its frequency wide.
+  or `max_turn` unless it's in the noise. None changes the gain by more than 1.1 times unless it's in
+  the noise and at or below 1e-6. A step that's only about 1e-12 of its frequency wide may do either.
 
 These are about calls that return. That none panics or runs forever is only tested. The ranges of
 `max_turn`, `noise_floor`, `per_decade` and `max_samples` are in their types, and are checked at run

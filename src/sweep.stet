@@ -109,12 +109,17 @@ fn sample_at<E>(response: fn(Complex) -> Complex fails E, frequency: F64) -> Sam
 }
 
 fn is_too_wide(step: Step, previous: Step, width: F64, limits: Limits) -> Bool {
-  if limits.is_quiet_step(step) { return false }
+  if limits.is_quiet_step(step) {
+    // A sharp resonance can rise far above a raised floor between two samples that are below it. So
+    // the gain, which climbs toward one, is followed as far down as the default floor.
+    return step.changes_gain_by(smooth_gain_factor) and not Limits {}.is_quiet_step(step)
+  }
+
   if step.most_turn() > min(smooth_turn, limits.max_turn) { return true }
   if step.changes_gain_by(smooth_gain_factor) { return true }
   if width <= crossover_width { return false }
 
-  // Steps grow unchecked in the noise, so the one that leaves it could hold whole laps of a delay.
+  // The phase is ignored in the noise, so the step that leaves it could hold whole laps of a delay.
   // The sweep starts small again there, unless the gain only left the floor by rounding.
   if limits.is_quiet(step.from) and step.changes_gain_by(rounding_factor) { return true }
 

@@ -61,11 +61,11 @@ test "a sweep finds a sharp resonance that stands clear of the floor, however hi
   limits = Limits { noise_floor: draw(edit rng, 1e-3, 0.99) }
   verdict = margins.of_function(s => model.at(s), model.poles, sweep, limits).verdict
 
-  // The tip of a peak can fit between two samples, so one that barely clears the floor may be
-  // missed.
-  unseen = if 1.0 < peak / limits.noise_floor < 1.04 { 1.04 } else { 1.0 }
+  // A peak that barely clears the floor may fit between two samples. Any other is interpolated
+  // across a step of at most 5°, which can lower it by 1 - cos 2.5°, or nearly 0.1%.
+  error = if 1.0 < peak / limits.noise_floor < 1.04 { 1.04 } else { 1.001 }
   if verdict is :stable(found) {
-    expect model.passes_routh(found.tolerance.most_gain.pow(0.999) / unseen)
+    expect model.passes_routh(found.tolerance.most_gain / error)
   } else {
     expect verdict == :unstable(2) and not model.passes_routh(1.0)
   }
