@@ -104,3 +104,22 @@ test "a phase that passes -180° only between two rows doesn't leave the gain un
   found = margins_in(margins.of_table(rows, Poles { unstable: 0, integrators: 1 }))
   expect found.gain_up is none and 300.0 < found.tolerance.most_gain < 600.0
 }
+
+test "a dip in the gain between two rows cuts back the delay" {
+  // The true limit is 0.376, which is less than the interpolated margin.
+  rows = table_of(-2, 3, 30, s => 5 * (s * s + s + 4) / (s * s * (s + 1)))
+  found = margins_in(margins.of_table(rows, Poles { unstable: 0, integrators: 2 }))
+  expect found.delay is some(crossover) and crossover.delay_margin > 0.376
+  expect found.tolerance.most_delay.round_to(3) == 0.336
+}
+
+test "a peak in the phase between two rows cuts back the gain" {
+  // The true limit is 20.9, which is less than the interpolated margin.
+  rows = table_of(-2, 2, 20, s => {
+    (s * s + 0.3 * s + 7) / ((s + 1.3) * (s + 1.3) * (s + 1.3) * (s * s + 0.3 * s + 8))
+  })
+
+  found = margins_in(margins.of_table(rows, no_poles))
+  expect found.gain_up is some(crossover) and crossover.gain_margin > 20.9
+  expect found.tolerance.most_gain.round_to(1) == 20.0
+}
