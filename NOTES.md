@@ -1,20 +1,7 @@
 # Notes
 
 ## Open questions about the spec
-- **How far is "too far"?** The spec gives no number. It's 60° between neighbors, seen from the
-  origin or from -1, and a caller can change it.
-- **What does the curve do outside the sampled band?** A count needs the whole curve, and samples
-  can't give it. The package completes the curve from each end, and is undecided if an end doesn't
-  look finished.
-- **Poles at the origin.** The spec only has the user give the unstable poles. An integrator changes
-  the count too, so the user also says how many there are, and that's checked against the samples.
-- **Should the user say where a loop's modes are?** A pole and a zero that nearly cancel can be missed,
-  and an unstable loop called stable: 1% apart in a table of 50 rows a decade, or 0.02% apart in a
-  default sweep. A sweep could take a list of frequencies to look at.
-- **Should the user say whether phases are wrapped?** It's guessed, so a table that stays between
-  -360° and 0° and jumps from -5° to -355° is read as turning by 10°, unless its gain has a sharp peak.
-- **Should a table's tolerance allow for interpolation?** It doesn't, so that it matches the margins.
-  It can be 15% too high at a resonance whose rows are as sparse as the default limits allow.
+There are none.
 
 ## What must always hold
 1. A loop that's unstable is never called stable, nor the other way round, if its samples show all
@@ -32,6 +19,10 @@
 ## Other rules
 - Rows may come in any order, and an exact repeat is ignored. A row at frequency 0 is refused.
 - Between samples, the curve is a straight line on a Bode plot.
+- Neighbors turn too far if that's more than `max_turn`, seen from the origin or from -1. It's 60°
+  unless the caller changes it.
+- Outside the band, the curve is completed from each end. There's no verdict unless both have settled.
+- The caller states the integrators, and that's checked against the samples.
 - Phases that span more than 360°, or go past ±361°, are taken as unwrapped, so a jump of 350° in them
   is too far.
 - Neighbors may differ by at most 20 dB and an octave. If they're more than a factor of 1.3 apart,
@@ -66,3 +57,4 @@
 - A phase margin is negative if -1 is nearer by lead, and the smallest is the one nearest to 0.
 - Crossovers in the noise, or in a step that couldn't be followed, aren't listed.
 - Undecided bands that meet are joined if they have the same reason.
+- A sweep that runs out of samples in its first octave may report `unsettled_start` too.

@@ -83,13 +83,18 @@ A doubt has a band, `low` to `high`, and a reason:
 ## What samples can't show
 Each of these can make a verdict wrong, with no warning:
 - **A resonance that fits between two samples** and leaves little trace in them. A pole and a zero that
-  are much closer together than the samples do that. Sample closely wherever you expect a mode.
-- **A resonance between two samples that are both in the noise.** A table isn't checked there. A sweep
-  looks closer only if their gains differ by more than 1.1 times and one is above 1e-6. So a raised
-  floor can hide a pole and a zero that are 0.2% apart, which the default floor would show. A peak that
-  clears the floor by under about 4% can be missed too, and `most_gain` is then that much too high.
+  are much closer together than the samples do that: 1% apart in a table of 50 rows a decade, or 0.02%
+  apart in a default sweep. Sample closely wherever you expect a mode.
+- **A resonance between two samples that are both in the noise.** A table's rows there need only be
+  within an octave. A sweep looks closer only if their gains differ by more than 1.1 times and one is
+  above 1e-6. So a raised floor can hide a pole and a zero that are 0.2% apart, which the default floor
+  would show. A peak that clears the floor by under about 4% can be missed too, and `most_gain` is then
+  that much too high.
 - **Anything new outside the band.** If you state zeros at the origin and the curve rises out of the
   noise, it's taken to have been in the noise at all lower frequencies.
+- **A jump in phase that looks like a wrap.** Whether phases are wrapped is guessed. A table that stays
+  between -360° and 0° and jumps from -5° to -355° is read as turning by 10°, unless its gain has a
+  sharp peak there.
 - **A wrong number of unstable poles.**
 
 A table's margins and tolerance are interpolated, and may be high or low: by about 0.1% for three
@@ -151,5 +156,5 @@ figure, is tested and not proved.** That covers:
 
 The tests use textbook loops with exact margins, and generated loops whose closed-loop poles are
 known, with Routh's test to check their gain margins. Tables that wander at random check the count
-against the curve's total swing around -1. Other generated loops hide two resonances in a gap, or only
-just pass a crossover.
+against the curve's total swing around -1. Other generated loops hide two resonances in a gap, only
+just pass a crossover, start in the noise, or have a sharp resonance under a raised floor.
