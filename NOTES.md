@@ -15,6 +15,11 @@ There are none.
 7. I never get a verdict from samples that are all in the noise.
 8. Raising the noise floor never makes a sweep follow the gain less closely than the default floor
    allows.
+9. If I'm told that my sampled loop can take n periods of delay, it's stable with each number from 0
+   to n, to within the accuracy of the samples.
+10. No advice sends me above π/T, where a sampled loop's curve ends.
+
+These hold with or without a period.
 
 ## Other rules
 - Rows may come in any order, and an exact repeat is ignored. A row at frequency 0 is refused.
@@ -46,7 +51,8 @@ There are none.
   origin below 1. A start that's in the noise has settled just if zeros at the origin are stated and
   some sample is above the floor.
 - The end has settled if its gain is below 1, and would still be after three more octaves of whatever
-  rise the last octave had. So a loop whose gain never falls below 1 gets no verdict.
+  rise the last octave had. So a loop whose gain never falls below 1 gets no verdict, unless it's a
+  sampled loop whose samples reach π/T.
 - A loop with a negative gain at frequency 0 has a phase crossover there, with the first sample's
   gain. The tolerance also allows for that gain changing as much again, below the first sample, as it
   does over the first octave.
@@ -58,3 +64,22 @@ There are none.
 - Crossovers in the noise, or in a step that couldn't be followed, aren't listed.
 - Undecided bands that meet are joined if they have the same reason.
 - A sweep that runs out of samples in its first octave may report `unsettled_start` too.
+
+## Other rules for a loop with a period T
+The rules above apply too, except where these replace them.
+- A period has to be finite and above 0. A sweep has to start below π/T, and runs to π/T, where z is
+  exactly -1.
+- A table reaches the end if its last row is within 0.01% of π/T, and a row that's any higher is
+  refused. One that stops short is judged as if it had no period, but its `unsettled_end` runs to π/T.
+- An end that's reached has settled, whatever its gain, if it's in the noise, or within 15° of the real
+  axis as seen from both the origin and -1. Otherwise it gets `unsettled_end`, with a band that's just
+  the last frequency.
+- A settled end that's negative and above the noise is a phase crossover, and left of -1 it's a crossing
+  too. Each is listed once, at the last frequency, and not again at its negative.
+- If the last step passes -180° on its way to such an end, that's the same crossover. It isn't listed
+  again, but it does limit the tolerance.
+- The tolerance allows for no gain past an end that's reached. If the gain there is 1 or more,
+  `most_delay` is 0.
+- The whole periods of delay are the most that fall short of `most_delay` by more than a millionth of
+  it, or else 0. There's no limit if `most_delay` is infinite. A number that's too large for an Int is
+  given as the largest Int.
