@@ -9,6 +9,7 @@ import ./src/complex
 import ./src/count
 import ./src/crossovers
 import ./src/doubts
+import ./src/periods { fits_period }
 import ./src/report {
   doubts_a_quiet_start, has_smallest_margins, has_the_right_doubts, is_backed, lists_all_it_can,
   promises_only_the_seen, refuses_far_turns, rests_on_a_signal,
@@ -28,6 +29,7 @@ pub type Limits = doubts.Limits
 pub type Turn = doubts.Turn
 pub type SmallGain = doubts.SmallGain
 pub type Problem = samples.Problem
+pub type PeriodProblem = periods.PeriodProblem
 
 pub type Report = report.Report
 pub type Verdict = report.Verdict
@@ -45,7 +47,10 @@ pub fn of_table(rows: [Sample], poles: Poles, limits: Limits = Limits {}) -> Rep
   claim if succeeds { is_backed(result, poles) and has_smallest_margins(result) }
   claim succeeds == is_table(rows)
   claim if succeeds { refuses_far_turns(result.verdict, in_order(rows), limits) }
-  claim if succeeds { has_the_right_doubts(result, in_order(rows), poles, limits) }
+  claim if succeeds {
+    has_the_right_doubts(result, in_order(rows), poles, limits, none)
+  }
+
   claim if succeeds {
     doubts_a_quiet_start(result.verdict, in_order(rows), poles, limits)
   }
@@ -56,7 +61,7 @@ pub fn of_table(rows: [Sample], poles: Poles, limits: Limits = Limits {}) -> Rep
     promises_only_the_seen(result.verdict, in_order(rows), poles, limits)
   }
 
-  report.judge(in_order(rows), poles, limits)
+  report.judge(in_order(rows), poles, limits, none)
 }
 
 // Judges a loop by its transfer function, which is called with s = jω for each frequency ω that's
@@ -88,6 +93,35 @@ pub fn of_function<E>(
   if reached >= sweep.high { return found }
 
   cut = report.cut_short(found, reached, sweep.high)
-  proof report.cutting_keeps_far_turns(found, cut, in_order(rows), poles, limits)
+  proof report.cutting_keeps_far_turns(found, cut, in_order(rows), poles, limits, none)
   cut
+}
+
+// Judges a loop that acts once every `period` by a table of its response, whose rows may be in any
+// order. They may go up to π / period, where the curve ends.
+pub fn of_sampled_table(
+  rows: [Sample],
+  period: F64,
+  poles: Poles,
+  limits: Limits = Limits {},
+) -> Report fails Problem | PeriodProblem {
+  claim if succeeds { is_backed(result, poles) and has_smallest_margins(result) }
+  claim succeeds == (is_table(rows) and fits_period(rows, period))
+  claim if succeeds { refuses_far_turns(result.verdict, in_order(rows), limits) }
+  claim if succeeds {
+    has_the_right_doubts(result, in_order(rows), poles, limits, period)
+  }
+
+  claim if succeeds {
+    doubts_a_quiet_start(result.verdict, in_order(rows), poles, limits)
+  }
+
+  claim if succeeds { rests_on_a_signal(result.verdict, rows, limits) }
+  claim if succeeds { lists_all_it_can(result, in_order(rows), poles, limits) }
+  claim if succeeds {
+    promises_only_the_seen(result.verdict, in_order(rows), poles, limits)
+  }
+
+  periods.check_rows(rows, period)
+  report.judge(in_order(rows), poles, limits, period)
 }

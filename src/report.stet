@@ -9,14 +9,17 @@ import ./doubts {
   Doubt, Limits, clear_steps, follow, is_deserved, names_each_far_turn, names_each_fault,
 }
 import ./ends { Start, allows_for_the_unseen, expected_past_the_end }
+import ./periods { end_frequency }
 import ./samples { Sample, is_ascending, rises_throughout }
 import ./smallest { Margins, are_smallest, margins_of, stops_short }
 
 // What the response can't show about the open loop.
 pub data Poles {
-  // How many poles have a positive real part. A complex pair is two.
+  // How many poles have a positive real part, or for a sampled loop are outside the unit circle. A
+  // complex pair is two.
   unstable: Size,
-  // How many poles are at the origin, less any zeros there. They don't count as unstable.
+  // How many poles are at the origin, or for a sampled loop at z = 1, less any zeros there. They
+  // don't count as unstable.
   integrators: Int = 0,
 }
 
@@ -92,6 +95,7 @@ pub spec fn has_the_right_doubts(
   samples: [Sample],
   poles: Poles,
   limits: Limits,
+  period: F64?,
 ) -> Bool {
   low = samples.first()?.frequency else return false
   high = samples.last()?.frequency else return false
@@ -110,7 +114,7 @@ pub spec fn has_the_right_doubts(
         :turns_too_far | :near_minus_one | :gain_jumps | :wide_gap | :sharp_peak =>
           is_deserved(doubt, samples, limits)
         :unsettled_start => is_start_open and doubt.low == 0.0 and doubt.high == low
-        :unsettled_end => is_end_open and doubt.low == high and doubt.high == F64.infinity()
+        :unsettled_end => is_end_open and doubt.low == high and doubt.high == end_frequency(period)
         :impossible_count => doubts.size == 1
           and names_each_fault([], samples, limits)
           and net_clockwise(report.crossings) + poles.unstable < 0
@@ -151,11 +155,12 @@ pub spec fn promises_only_the_seen(
   allows_for_the_unseen(margins.tolerance, samples, poles.integrators, limits)
 }
 
-pub fn judge(samples: [Sample], poles: Poles, limits: Limits) -> Report {
+// Only a sampled loop has a period.
+pub fn judge(samples: [Sample], poles: Poles, limits: Limits, period: F64?) -> Report {
   proved require samples.size >= 2, is_ascending(samples)
   claim is_backed(result, poles), has_smallest_margins(result)
   claim refuses_far_turns(result.verdict, samples, limits)
-  claim has_the_right_doubts(result, samples, poles, limits)
+  claim has_the_right_doubts(result, samples, poles, limits, period)
   claim doubts_a_quiet_start(result.verdict, samples, poles, limits)
   claim lists_all_it_can(result, samples, poles, limits)
   claim promises_only_the_seen(result.verdict, samples, poles, limits)
@@ -178,7 +183,7 @@ pub fn judge(samples: [Sample], poles: Poles, limits: Limits) -> Report {
   }
 
   if end_gain >= 1.0 {
-    doubts.push(Doubt { low: high, high: F64.infinity(), reason: :unsettled_end })
+    doubts.push(Doubt { low: high, high: end_frequency(period), reason: :unsettled_end })
   }
 
   if doubts.is_empty() and closed_poles < 0 {
@@ -246,9 +251,10 @@ pub proof fn cutting_keeps_far_turns(
   samples: [Sample],
   poles: Poles,
   limits: Limits,
+  period: F64?,
 ) {
   require is_ascending(samples), keeps_step_doubts(report.verdict, cut.verdict)
-  require has_the_right_doubts(report, samples, poles, limits)
+  require has_the_right_doubts(report, samples, poles, limits, period)
   claim refuses_far_turns(cut.verdict, samples, limits)
 
   rises_throughout(samples)

@@ -117,3 +117,17 @@ pub fn is_true_or_none(verdict: Verdict, is_stable: Bool) -> Bool {
     :undecided(_) => true
   }
 }
+
+// Samples a loop with a period of 1 evenly on a logarithmic scale, with both ends included.
+pub fn sampled_table_of(
+  low: F64,
+  high: F64,
+  per_decade: Int,
+  response: fn(Complex) -> Complex,
+) -> List<Sample> {
+  steps = ((high / low).log10() * F64(per_decade)).round().to_int() else panic("it's finite")
+  List.filled_by(steps + 1, i => {
+    frequency = if i == steps { high } else { low * (high / low).pow(F64(i) / F64(steps)) }
+    Sample.from_complex(frequency, response(Complex.at_frequency(frequency).exp()))
+  })
+}

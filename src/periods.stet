@@ -1,0 +1,45 @@
+// Loops that act once a period. Their curves end at π / period, and only repeat above that.
+
+import math { pi }
+import ./samples { Sample }
+
+// A row's frequency may have been rounded, so the end is anywhere within 0.01% of π / period.
+const most_end_share = 1.0001
+
+// Why the input for a sampled loop was refused, apart from the problems that any loop can have.
+pub type PeriodProblem = bad_period(F64) | frequency_too_high(F64)
+
+pub PeriodProblem is Shown {
+  fn text(self) -> Text {
+    match self {
+      :bad_period(period) => "a period has to be finite and above 0, and {period} isn't"
+      :frequency_too_high(at) => "frequency {at} is too high for a curve that ends at π / period, so check the period and the units"
+    }
+  }
+}
+
+// Returns the frequency at which the curve ends.
+pub fn end_frequency(period: F64?) -> F64 {
+  if period is some(time) { pi / time } else { F64.infinity() }
+}
+
+fn check_period(period: F64) fails PeriodProblem {
+  if not (period.is_finite() and period > 0.0) { fail :bad_period(period) }
+}
+
+// Says that the period is sound, and that no row is more than 0.01% above the end.
+pub spec fn fits_period(rows: [Sample], period: F64) -> Bool {
+  period.is_finite()
+    and period > 0.0
+    and every row in rows { not (row.frequency > pi / period * 1.0001) }
+}
+
+pub fn check_rows(rows: [Sample], period: F64) fails PeriodProblem {
+  claim succeeds == fits_period(rows, period)
+
+  check_period(period)
+  highest = end_frequency(period) * most_end_share
+  if rows.first_where(row => row.frequency > highest) is some(row) {
+    fail :frequency_too_high(row.frequency)
+  }
+}
