@@ -56,9 +56,12 @@ pub fn of_table(rows: [Sample], poles: Poles, limits: Limits = Limits {}) -> Rep
   }
 
   claim if succeeds { rests_on_a_signal(result.verdict, rows, limits) }
-  claim if succeeds { lists_all_it_can(result, in_order(rows), poles, limits) }
   claim if succeeds {
-    promises_only_the_seen(result.verdict, in_order(rows), poles, limits)
+    lists_all_it_can(result, in_order(rows), poles, limits, none)
+  }
+
+  claim if succeeds {
+    promises_only_the_seen(result.verdict, in_order(rows), poles, limits, none)
   }
 
   report.judge(in_order(rows), poles, limits, none)
@@ -117,9 +120,12 @@ pub fn of_sampled_table(
   }
 
   claim if succeeds { rests_on_a_signal(result.verdict, rows, limits) }
-  claim if succeeds { lists_all_it_can(result, in_order(rows), poles, limits) }
   claim if succeeds {
-    promises_only_the_seen(result.verdict, in_order(rows), poles, limits)
+    lists_all_it_can(result, in_order(rows), poles, limits, period)
+  }
+
+  claim if succeeds {
+    promises_only_the_seen(result.verdict, in_order(rows), poles, limits, period)
   }
 
   periods.check_rows(rows, period)

@@ -5,7 +5,8 @@ import ./steps { Direction, Passage, Step, clockwise_passages }
 
 // A crossing of the real axis to the left of -1.
 pub data Crossing {
-  // This is negative on the curve's mirror image, and 0 on the part that joins the two halves.
+  // This is negative on the curve's mirror image, and 0 on the part that joins the two halves. A
+  // sampled loop's halves also join at the last frequency.
   frequency: F64,
   // The distance from the origin. It's infinite on the arc that integrators make.
   gain: F64,
@@ -13,11 +14,23 @@ pub data Crossing {
 }
 
 // Says that each passage to the left of -1 is listed on both halves of the curve, and that the only
-// other crossings are those of the start.
-pub spec fn are_the_crossings(listed: [Crossing], start: Start, steps: [Step]) -> Bool {
+// other crossings are those of the start, and one for a closing passage that's left of -1.
+pub spec fn are_the_crossings(
+  listed: [Crossing],
+  start: Start,
+  steps: [Step],
+  closing: Passage?,
+) -> Bool {
   at_zero = if start.gain <= 1.0 { 0 } else { start.passages }
-  listed.size == 2 * steps.count(step => clockwise_crossings(step) != 0) + max(at_zero, -at_zero)
-    and net_clockwise(listed) == 2 * steps.sum(step => clockwise_crossings(step)) + at_zero
+  at_end = if closing is some(last) and last.point.gain > 1.0 { last.direction.sign } else { 0 }
+  listed.size
+      == 2 * steps.count(step => clockwise_crossings(step) != 0)
+        + max(at_zero, -at_zero)
+        + max(at_end, -at_end)
+    and net_clockwise(listed) == 2 * steps.sum(step => clockwise_crossings(step)) + at_zero + at_end
+    and (if closing is some(Passage { point, direction }) and point.gain > 1.0 {
+      is_listed(listed, Crossing { frequency: point.frequency, gain: point.gain, direction })
+    })
     and every step in steps {
       if step.passage() is some(Passage { point, direction }) and point.gain > 1.0 {
         is_listed(listed, Crossing { frequency: point.frequency, gain: point.gain, direction })
@@ -43,8 +56,8 @@ spec fn is_listed(listed: [Crossing], crossing: Crossing) -> Bool {
 }
 
 // Returns the crossings of the whole curve, from the most negative frequency to the most positive.
-pub fn crossings(start: Start, steps: [Step]) -> List<Crossing> {
-  claim are_the_crossings(result, start, steps)
+pub fn crossings(start: Start, steps: [Step], closing: Passage? = none) -> List<Crossing> {
+  claim are_the_crossings(result, start, steps, closing)
 
   var positive = List<Crossing>()
   for at, step in steps {
@@ -74,7 +87,13 @@ pub fn crossings(start: Start, steps: [Step]) -> List<Crossing> {
     is_listed(negative, Crossing { ..crossing, frequency: -crossing.frequency })
   }
 
-  negative + crossings_at_zero(start) + positive
+  negative + crossings_at_zero(start) + positive + crossings_at_end(closing)
+}
+
+fn crossings_at_end(closing: Passage?) -> List<Crossing> {
+  Passage { point, direction } = closing else return []
+  if not (point.gain > 1.0) { return [] }
+  [Crossing { frequency: point.frequency, gain: point.gain, direction }]
 }
 
 fn crossings_at_zero(start: Start) -> List<Crossing> {

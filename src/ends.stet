@@ -1,12 +1,15 @@
 // Completes the curve below the first sample and above the last, where the samples allow that.
 
+import math { pi }
 import ./crossovers { PhaseCrossover }
 import ./doubts { Limits, is_on_minus_one }
+import ./periods { is_at_the_end }
 import ./samples { Sample }
 import ./smallest { Tolerance }
-import ./steps { Step }
+import ./steps { Passage, Step }
 
-// How near to its asymptote the curve has to start, in degrees and in powers of the frequency.
+// How near to its asymptote the curve has to start, in degrees and in powers of the frequency. A
+// sampled loop's curve has to end as near to the real axis.
 const max_start_error = 15.0
 const max_slope_error = 0.25
 
@@ -134,17 +137,75 @@ pub fn gain_past_the_end(samples: [Sample], limits: Limits) -> F64 {
   last.gain * (last.gain / least).powi(octaves_past_the_end)
 }
 
+// Says that these are a sampled loop's samples, and that they come within 0.01% of π / period.
+pub spec fn reaches_the_end(samples: [Sample], period: F64?) -> Bool {
+  period is some(time) and samples.last() is some(last) and last.frequency >= pi / time * 0.9999
+}
+
+// This is the rule for either kind of end, as NOTES.md gives it.
+pub spec fn is_end_settled(samples: [Sample], limits: Limits, period: F64?) -> Bool {
+  last = samples.last() else return false
+  if not reaches_the_end(samples, period) {
+    return not (expected_past_the_end(samples, limits) >= 1.0)
+  }
+
+  last.gain <= limits.noise_floor
+    or (is_by_the_axis(last.angle()) and is_by_the_axis(last.seen_from_minus_one().degrees()))
+}
+
+spec fn is_by_the_axis(degrees: F64) -> Bool {
+  (degrees - (degrees / 180.0).round() * 180.0).abs() <= 15.0
+}
+
+pub fn has_settled_end(samples: [Sample], limits: Limits, period: F64?) -> Bool {
+  claim result == is_end_settled(samples, limits, period)
+
+  last = samples[samples.size - 1]
+  if not is_at_the_end(last, period) { return not (gain_past_the_end(samples, limits) >= 1.0) }
+
+  limits.is_quiet(last)
+    or (is_nearly_real(last.angle()) and is_nearly_real(last.seen_from_minus_one().degrees()))
+}
+
+// Returns where a sampled loop's curve meets its mirror image, if that's on the negative real axis.
+pub fn closing_passage(samples: [Sample], limits: Limits, period: F64?) -> Passage? {
+  claim (result is not none)
+    == (reaches_the_end(samples, period)
+      and is_end_settled(samples, limits, period)
+      and not (samples[samples.size - 1].gain <= limits.noise_floor)
+      and samples[samples.size - 1].angle().abs() > 90.0)
+  claim if result is some(passage) { identical(passage.point, samples[samples.size - 1]) }
+
+  last = samples[samples.size - 1]
+  is_negative = not limits.is_quiet(last) and last.angle().abs() > 90.0
+  if not (is_at_the_end(last, period)
+      and is_negative
+      and has_settled_end(samples, limits, period)) {
+    return none
+  }
+
+  // Only error puts the last sample to one side of the axis, so the one before it gives the way.
+  is_from_below = samples[samples.size - 2].angle() < 0.0
+  Passage { point: last, direction: if is_from_below { :clockwise } else { :counterclockwise } }
+}
+
 // Says that no tolerable gain takes a part of the curve that wasn't followed past a gain of 1, and
-// that the delay is limited if there may be a gain crossover just below the first sample.
+// that the delay is limited if there may be a gain crossover just below the first sample. A
+// curve that has come to its end has nothing past it, but takes no delay if its gain there is 1 or
+// more.
 pub spec fn allows_for_the_unseen(
   tolerance: Tolerance,
   samples: [Sample],
   integrators: Int,
   limits: Limits,
+  period: F64?,
 ) -> Bool {
   first = samples.first() else return false
+  last = samples.last() else return false
+  is_whole = reaches_the_end(samples, period)
   may_cross_below = integrators == 0 and 0.9 < first.gain <= 1.0
-  not (lifts_past_one(tolerance, expected_past_the_end(samples, limits))
+  not ((not is_whole and lifts_past_one(tolerance, expected_past_the_end(samples, limits)))
+    or (is_whole and last.gain >= 1.0 and tolerance.most_delay > 0.0)
     or lifts_past_one(tolerance, limits.noise_floor)
     or (integrators < 0 and lifts_past_one(tolerance, first.gain))
     or (integrators > 0 and tolerance.least_gain < 1.0 / first.gain)
@@ -157,19 +218,35 @@ spec fn lifts_past_one(tolerance: Tolerance, gain: F64) -> Bool {
 
 // Returns how far the loop can change before a part of the curve that wasn't followed could reach
 // -1. Those parts are the two ends and whatever is in the noise.
-pub fn seen_tolerance(samples: [Sample], integrators: Int, limits: Limits) -> Tolerance {
-  claim allows_for_the_unseen(result, samples, integrators, limits)
+pub fn seen_tolerance(
+  samples: [Sample],
+  integrators: Int,
+  limits: Limits,
+  period: F64? = none,
+) -> Tolerance {
+  claim allows_for_the_unseen(result, samples, integrators, limits, period)
 
   first = samples[0]
-  var unseen_gain = max(gain_past_the_end(samples, limits), limits.noise_floor)
+  last = samples[samples.size - 1]
+  is_whole = is_at_the_end(last, period)
+  var unseen_gain: F64 = limits.noise_floor
+  if not is_whole {
+    unseen_gain = max(gain_past_the_end(samples, limits), unseen_gain)
+  }
+
   if integrators < 0 { unseen_gain = max(unseen_gain, first.gain) }
 
   // A gain crossover below the first sample would be nearly half a turn from -1.
   may_cross_below = integrators == 0 and near_unit_gain < first.gain <= 1.0
   least_lag = (180.0 - max_start_error).to_radians()
+  var most_delay = if may_cross_below { least_lag / first.frequency } else { F64.infinity() }
+
+  // A period of delay swings the end by half a turn, which changes the count if it's outside -1.
+  if is_whole and last.gain >= 1.0 { most_delay = min(most_delay, 0.0) }
+
   Tolerance {
     least_gain: if integrators > 0 { 1.0 / first.gain } else { 0.0 },
     most_gain: 1.0 / unseen_gain.abs(),  // A noise floor may be -0.
-    most_delay: if may_cross_below { least_lag / first.frequency } else { F64.infinity() },
+    most_delay,
   }
 }

@@ -4,6 +4,7 @@ import math { pi }
 import ./samples { Sample }
 
 // A row's frequency may have been rounded, so the end is anywhere within 0.01% of π / period.
+const least_end_share = 0.9999
 const most_end_share = 1.0001
 
 // Why the input for a sampled loop was refused, apart from the problems that any loop can have.
@@ -21,6 +22,10 @@ pub PeriodProblem is Shown {
 // Returns the frequency at which the curve ends.
 pub fn end_frequency(period: F64?) -> F64 {
   if period is some(time) { pi / time } else { F64.infinity() }
+}
+
+pub fn is_at_the_end(sample: Sample, period: F64?) -> Bool {
+  period is not none and sample.frequency >= end_frequency(period) * least_end_share
 }
 
 fn check_period(period: F64) fails PeriodProblem {

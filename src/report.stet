@@ -8,8 +8,8 @@ import ./crossovers {
 import ./doubts {
   Doubt, Limits, clear_steps, follow, is_deserved, names_each_far_turn, names_each_fault,
 }
-import ./ends { Start, allows_for_the_unseen, expected_past_the_end }
-import ./periods { end_frequency }
+import ./ends { Start, allows_for_the_unseen, is_end_settled, reaches_the_end }
+import ./periods { end_frequency, is_at_the_end }
 import ./samples { Sample, is_ascending, rises_throughout }
 import ./smallest { Margins, are_smallest, margins_of, stops_short }
 
@@ -101,7 +101,8 @@ pub spec fn has_the_right_doubts(
   high = samples.last()?.frequency else return false
   doubts: [Doubt] = if report.verdict is :undecided(found) { found } else { [] }
   is_start_open = ends.start(samples, poles.integrators, limits) is none
-  is_end_open = expected_past_the_end(samples, limits) >= 1.0
+  is_end_open = not is_end_settled(samples, limits, period)
+  open_until = if reaches_the_end(samples, period) { high } else { end_frequency(period) }
   names_each_fault(doubts, samples, limits)
     and (if is_start_open {
       any doubt in doubts { doubt.reason is :unsettled_start }
@@ -114,7 +115,7 @@ pub spec fn has_the_right_doubts(
         :turns_too_far | :near_minus_one | :gain_jumps | :wide_gap | :sharp_peak =>
           is_deserved(doubt, samples, limits)
         :unsettled_start => is_start_open and doubt.low == 0.0 and doubt.high == low
-        :unsettled_end => is_end_open and doubt.low == high and doubt.high == end_frequency(period)
+        :unsettled_end => is_end_open and doubt.low == high and doubt.high == open_until
         :impossible_count => doubts.size == 1
           and names_each_fault([], samples, limits)
           and net_clockwise(report.crossings) + poles.unstable < 0
@@ -126,22 +127,36 @@ pub spec fn has_the_right_doubts(
 }
 
 // Says that the report lists what the curve does at its start, at each sample that's above the
-// noise, and in each step that can be followed.
+// noise, and in each step that can be followed. A closing passage stands for the last sample and
+// the last step, in the crossings and the phase crossovers.
 pub spec fn lists_all_it_can(
   report: Report,
   samples: [Sample],
   poles: Poles,
   limits: Limits,
+  period: F64?,
 ) -> Bool {
   start = ends.start(samples, poles.integrators, limits) else Start { passages: 0, gain: 0.0 }
   audible = samples.filter(sample => not (sample.gain <= limits.noise_floor))
   steps = clear_steps(samples, limits)
   at_zero = start.phase_crossovers()
-  are_the_crossings(report.crossings, start, steps)
+  closing = ends.closing_passage(samples, limits, period)
+  at_end: [PhaseCrossover] = if closing is some(end) { [PhaseCrossover.at(end.point)] } else { [] }
+  inner_samples = if closing is none { audible } else { audible[..max(audible.size - 1, 0)] }
+  inner_steps = if closing is some(end) and steps.last()?.to.frequency == end.point.frequency {
+    steps[..steps.size - 1]
+  } else {
+    steps
+  }
+
+  phases = report.phase_crossovers
+  inner_end = phases.size - at_end.size
+  are_the_crossings(report.crossings, start, inner_steps, closing)
     and are_the_gain_crossovers(report.gain_crossovers, audible, steps)
-    and at_zero.size <= report.phase_crossovers.size
-    and identical(report.phase_crossovers[..at_zero.size], at_zero)
-    and are_the_phase_crossovers(report.phase_crossovers[at_zero.size..], audible, steps)
+    and at_zero.size <= inner_end
+    and identical(phases[..at_zero.size], at_zero)
+    and are_the_phase_crossovers(phases[at_zero.size..inner_end], inner_samples, inner_steps)
+    and identical(phases[inner_end..], at_end)
 }
 
 // Says that a stable loop's tolerance goes no further than the samples can show.
@@ -150,9 +165,10 @@ pub spec fn promises_only_the_seen(
   samples: [Sample],
   poles: Poles,
   limits: Limits,
+  period: F64?,
 ) -> Bool {
   :stable(margins) = verdict else return true
-  allows_for_the_unseen(margins.tolerance, samples, poles.integrators, limits)
+  allows_for_the_unseen(margins.tolerance, samples, poles.integrators, limits, period)
 }
 
 // Only a sampled loop has a period.
@@ -162,17 +178,21 @@ pub fn judge(samples: [Sample], poles: Poles, limits: Limits, period: F64?) -> R
   claim refuses_far_turns(result.verdict, samples, limits)
   claim has_the_right_doubts(result, samples, poles, limits, period)
   claim doubts_a_quiet_start(result.verdict, samples, poles, limits)
-  claim lists_all_it_can(result, samples, poles, limits)
-  claim promises_only_the_seen(result.verdict, samples, poles, limits)
+  claim lists_all_it_can(result, samples, poles, limits, period)
+  claim promises_only_the_seen(result.verdict, samples, poles, limits, period)
 
   low = samples[0].frequency
   high = samples[samples.size - 1].frequency
   trail = follow(samples, limits)
   found_start = ends.start(samples, poles.integrators, limits)
   start = found_start else Start { passages: 0, gain: 0.0 }  // This adds nothing to the lists.
-  end_gain = ends.gain_past_the_end(samples, limits)
+  closing = ends.closing_passage(samples, limits, period)
 
-  crossings = count.crossings(start, trail.steps)
+  // The last step leads into a closing passage, so what it passes on the way isn't listed again.
+  is_led_in = closing is not none and trail.steps.last()?.to.frequency == high
+  inner_steps = trail.steps[..trail.steps.size - if is_led_in { 1 } else { 0 }]
+
+  crossings = count.crossings(start, inner_steps, closing)
   turns = count.encirclements(crossings)
   closed_poles = turns + poles.unstable
 
@@ -182,8 +202,10 @@ pub fn judge(samples: [Sample], poles: Poles, limits: Limits, period: F64?) -> R
     doubts.push(Doubt { low: 0.0, high: low, reason: :unsettled_start })
   }
 
-  if end_gain >= 1.0 {
-    doubts.push(Doubt { low: high, high: end_frequency(period), reason: :unsettled_end })
+  if not ends.has_settled_end(samples, limits, period) {
+    is_whole = is_at_the_end(samples[samples.size - 1], period)
+    open_until = if is_whole { high } else { end_frequency(period) }
+    doubts.push(Doubt { low: high, high: open_until, reason: :unsettled_end })
   }
 
   if doubts.is_empty() and closed_poles < 0 {
@@ -197,7 +219,15 @@ pub fn judge(samples: [Sample], poles: Poles, limits: Limits, period: F64?) -> R
 
   audible = samples.filter(sample => not limits.is_quiet(sample))
   gain_crossovers = crossovers.gain_crossovers(audible, trail.steps)
-  phase_crossovers = start.phase_crossovers() + crossovers.phase_crossovers(audible, trail.steps)
+  at_end: List<PhaseCrossover> = if closing is some(end) {
+    [PhaseCrossover.at(end.point)]
+  } else {
+    []
+  }
+
+  phase_crossovers = start.phase_crossovers()
+    + crossovers.phase_crossovers(audible[..audible.size - at_end.size], inner_steps)
+    + at_end
 
   encirclements: Int? = if doubts.is_empty() { turns } else { none }
   verdict: Verdict = if not doubts.is_empty() {
@@ -205,9 +235,10 @@ pub fn judge(samples: [Sample], poles: Poles, limits: Limits, period: F64?) -> R
   } else if closed_poles > 0 {
     :unstable(closed_poles)
   } else {
-    seen = ends.seen_tolerance(samples, poles.integrators, limits)
+    seen = ends.seen_tolerance(samples, poles.integrators, limits, period)
     grazes = bends.grazes(trail.steps, samples, limits.noise_floor)
-    unlisted = start.expected_crossovers(samples) + grazes.phases
+    on_the_way_in = crossovers.phase_crossovers([], trail.steps[inner_steps.size..])
+    unlisted = start.expected_crossovers(samples) + grazes.phases + on_the_way_in
     clear = margins_of(grazes.gains, unlisted, seen).tolerance
     :stable(margins_of(gain_crossovers, phase_crossovers, clear))
   }

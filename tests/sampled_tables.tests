@@ -1,5 +1,5 @@
 // Tables of loops that act once a period.
-import margins { Doubt, Margins, Poles, Report, Sample }
+import margins { Crossing, Doubt, Limits, Margins, Poles, Report, Sample }
 import math { pi }
 import ./loops { sampled_table_of }
 
@@ -51,4 +51,65 @@ test "a table that stops short has the tolerance that it would have with no peri
   tolerance = margins_in(judged(rows)).tolerance
   expect tolerance.most_gain.round_to(2) == 3.37
   expect tolerance == margins_in(margins.of_table(rows, one_integrator)).tolerance
+}
+
+fn with_last(rows: [Sample], frequency: F64, phase: F64) -> List<Sample> {
+  rows[..rows.size - 1] + [Sample { ..rows[rows.size - 1], frequency, phase }]
+}
+
+test "an end left of -1 is one crossing and one crossover, on whichever side error puts it" {
+  frequency = each(3.1416, pi, pi * 0.9999, pi * 1.0001)
+  phase = each(-180.0, 180.0, -178.0, -182.0, -179.99999999999997, 179.99999999999997)
+  report = judged(with_last(summing(2.5), frequency, phase))
+  expect report.verdict == :unstable(1)
+  expect report.crossings == [Crossing { frequency, gain: 1.25, direction: :clockwise }]
+  expect report.phase_crossovers.map(found => (found.frequency, found.gain_margin))
+    == [(frequency, 0.8)]
+}
+
+test "a table that's more than 0.01% short of π/T hasn't reached the end" {
+  low = pi * 0.999899
+  expect judged(with_last(summing(2.5), low, -180.0)).verdict
+    == :undecided([Doubt { low, high: pi, reason: :unsettled_end }])
+}
+
+test "an end that's off the axis as seen from -1 is doubted at just its own frequency" {
+  report = judged(with_last(summing(2.5), 3.1416, -170.0))
+  expect report.verdict == :undecided([Doubt { low: 3.1416, high: 3.1416, reason: :unsettled_end }])
+  expect report.crossings.is_empty() and report.phase_crossovers.is_empty()
+}
+
+test "an end may be 15° off the axis as seen from the origin, and no more" {
+  expect judged(with_last(summing(0.2), pi, each(-165.0, -195.0))).verdict is :stable(_)
+  expect judged(with_last(summing(0.2), pi, each(-164.9, -195.1))).verdict
+    == :undecided([Doubt { low: pi, high: pi, reason: :unsettled_end }])
+}
+
+test "an end in the noise has settled whatever its phase, and isn't a crossover" {
+  rows = with_last(summing(0.2), pi, each(-180.0, -90.0, 0.0))
+  report = margins.of_sampled_table(rows, 1.0, one_integrator, Limits { noise_floor: 0.125 })
+  expect report.phase_crossovers.is_empty() and margins_in(report).tolerance.most_gain == 8.0
+}
+
+test "a last step that passes -180° early isn't listed, but limits the tolerance" {
+  rows = summing(0.2)
+  report = judged(rows[..rows.size - 1] + [Sample { frequency: pi, gain: 0.08, phase: -190.0 }])
+  expect report.phase_crossovers.map(found => found.gain_margin) == [12.5]
+
+  // The step starts at 0.10025 and -175.95°, so it passes -180° with a gain of 0.0939.
+  expect margins_in(report).tolerance.most_gain.round_to(1) == 10.6
+}
+
+test "nothing lies past the end, so a gain that rises to a positive end limits nothing" {
+  rows = sampled_table_of(0.001, pi, 50, z => 0.4 + 0.3 * (z - 1) / z)
+  found = margins_in(margins.of_sampled_table(rows, 1.0, Poles { unstable: 0 }))
+  expect found.gain_up is none and found.tolerance.most_gain == 1e6
+}
+
+test "a gain of 1 or more at the end leaves no delay, even with no crossover" {
+  // With a period of delay, the closed loop's pole is at -gain.
+  gain = each(0.5, 1.0, 2.0, -2.0)
+  rows = sampled_table_of(0.001, pi, 50, z => z * 0.0 + gain)
+  found = margins_in(margins.of_sampled_table(rows, 1.0, Poles { unstable: 0 }))
+  expect found.tolerance.most_delay == if gain == 0.5 { F64.infinity() } else { 0.0 }
 }
