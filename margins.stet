@@ -9,7 +9,7 @@ import ./src/complex
 import ./src/count
 import ./src/crossovers
 import ./src/doubts
-import ./src/periods { fits_period }
+import ./src/periods { end_frequency, fits_period }
 import ./src/report {
   doubts_a_quiet_start, has_smallest_margins, has_the_right_doubts, is_backed, lists_all_it_can,
   promises_only_the_seen, refuses_far_turns, rests_on_a_signal,
@@ -22,6 +22,7 @@ import ./src/sweep as sweeps
 pub type Complex = complex.Complex
 pub type Sample = samples.Sample
 pub type Sweep = sweeps.Sweep
+pub type SampledSweep = sweeps.SampledSweep
 pub type Density = sweeps.Density
 pub type Count = sweeps.Count
 pub type Poles = report.Poles
@@ -130,4 +131,37 @@ pub fn of_sampled_table(
 
   periods.check_rows(rows, period)
   report.judge(in_order(rows), poles, limits, period)
+}
+
+// Judges a loop that acts once every `period` by its transfer function, which is called with z =
+// e^(jωT) for each frequency ω that's needed. A failure of `response` is passed on.
+pub fn of_sampled_function<E>(
+  response: fn(Complex) -> Complex fails E,
+  period: F64,
+  poles: Poles,
+  sweep: SampledSweep,
+  limits: Limits = Limits {},
+) -> Report fails Problem | PeriodProblem | E {
+  claim if succeeds { is_backed(result, poles) and has_smallest_margins(result) }
+  claim if succeeds and sweeps.sample_in_z(response, period, sweep, limits) returns swept {
+    refuses_far_turns(result.verdict, in_order(swept), limits)
+      and rests_on_a_signal(result.verdict, swept, limits)
+  }
+
+  claim if succeeds and sweeps.sample_in_z(response, period, sweep, limits) returns swept {
+    if swept[swept.size - 1].frequency < end_frequency(period) {
+      result.verdict is :undecided(_)
+    } else {
+      identical(result, of_sampled_table(swept, period, poles, limits))
+    }
+  }
+
+  rows = sweeps.sample_in_z(response, period, sweep, limits)
+  found = of_sampled_table(rows, period, poles, limits)
+  reached = rows[rows.size - 1].frequency
+  if reached >= end_frequency(period) { return found }
+
+  cut = report.cut_short(found, reached, end_frequency(period))
+  proof report.cutting_keeps_far_turns(found, cut, in_order(rows), poles, limits, period)
+  cut
 }

@@ -1,6 +1,7 @@
 // Loops that act once a period. Their curves end at π / period, and only repeat above that.
 
 import math { pi }
+import ./complex { Complex }
 import ./samples { Sample }
 
 // A row's frequency may have been rounded, so the end is anywhere within 0.01% of π / period.
@@ -28,7 +29,13 @@ pub fn is_at_the_end(sample: Sample, period: F64?) -> Bool {
   period is not none and sample.frequency >= end_frequency(period) * least_end_share
 }
 
-fn check_period(period: F64) fails PeriodProblem {
+// Returns z = e^(jωT). Rounding would leave it just off -1 at the end, and miss a pole there.
+pub fn z_at(frequency: F64, period: F64) -> Complex {
+  if frequency == end_frequency(period) { return Complex { re: -1.0, im: 0.0 } }
+  Complex.at_frequency(frequency * period).exp()
+}
+
+pub fn check_period(period: F64) fails PeriodProblem {
   if not (period.is_finite() and period > 0.0) { fail :bad_period(period) }
 }
 

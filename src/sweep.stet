@@ -2,6 +2,7 @@
 
 import ./complex { Complex }
 import ./doubts { Limits }
+import ./periods { PeriodProblem, check_period, end_frequency, z_at }
 import ./samples { Problem, Sample, check_frequency }
 import ./steps { Step }
 
@@ -9,15 +10,25 @@ import ./steps { Step }
 pub type Density = Int where it >= 10
 pub type Count = Int where it >= 2
 
+const default_per_decade = 200
+const default_max_samples = 1_000_000
+
 // The band to sample, which has to reach well past the loop's poles and zeros at both ends.
 pub data Sweep {
   low: F64,
   high: F64,
   // The fewest samples to a decade. A feature that's much narrower than their spacing can be
   // missed.
-  per_decade: Density = 200,
+  per_decade: Density = default_per_decade,
   // A long delay spins the curve without end. The sweep stops once it has this many samples.
-  max_samples: Count = 1_000_000,
+  max_samples: Count = default_max_samples,
+}
+
+// The same for a sampled loop, whose band ends at π / period.
+pub data SampledSweep {
+  low: F64,
+  per_decade: Density = default_per_decade,
+  max_samples: Count = default_max_samples,
 }
 
 // A step is halved until it's this smooth.
@@ -95,6 +106,22 @@ pub fn sample<E>(
   }
 
   samples
+}
+
+// Samples a response that's written in z, up to π / period unless `max_samples` runs out.
+pub fn sample_in_z<E>(
+  response: fn(Complex) -> Complex fails E,
+  period: F64,
+  sweep: SampledSweep,
+  limits: Limits,
+) -> List<Sample> fails Problem | PeriodProblem | E {
+  SampledSweep { low, per_decade, max_samples } = sweep
+  check_period(period)
+  check_frequency(low)
+  high = end_frequency(period)
+  if low >= high { fail PeriodProblem.frequency_too_high(low) }
+
+  sample(s => response(z_at(s.im, period)), Sweep { low, high, per_decade, max_samples }, limits)
 }
 
 fn next_frequency(from: F64, width: F64, sweep: Sweep) -> F64 {
