@@ -36,6 +36,7 @@ pub type Report = report.Report
 pub type Verdict = report.Verdict
 pub type Margins = smallest.Margins
 pub type Tolerance = smallest.Tolerance
+pub type Periods = periods.Periods
 pub type Doubt = doubts.Doubt
 pub type Reason = doubts.Reason
 pub type Crossing = count.Crossing

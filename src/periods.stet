@@ -8,6 +8,12 @@ import ./samples { Sample }
 const least_end_share = 0.9999
 const most_end_share = 1.0001
 
+// A delay has to fall short of its limit by more than this share, or it may only just reach -1.
+const least_shortfall = 1e-6
+
+// How many whole periods of extra delay a loop can take.
+pub type Periods = at_most(Int) | unlimited
+
 // Why the input for a sampled loop was refused, apart from the problems that any loop can have.
 pub type PeriodProblem = bad_period(F64) | frequency_too_high(F64)
 
@@ -54,4 +60,12 @@ pub fn check_rows(rows: [Sample], period: F64) fails PeriodProblem {
   if rows.first_where(row => row.frequency > highest) is some(row) {
     fail :frequency_too_high(row.frequency)
   }
+}
+
+// Returns the most whole periods that fall clearly short of a delay, or else 0.
+pub fn short_of(most_delay: F64, period: F64) -> Periods {
+  if most_delay == F64.infinity() { return :unlimited }
+
+  too_many = (most_delay / period * (1.0 - least_shortfall)).ceil()
+  :at_most((too_many - 1.0).to_int_clamped(low: 0))
 }

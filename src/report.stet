@@ -240,7 +240,9 @@ pub fn judge(samples: [Sample], poles: Poles, limits: Limits, period: F64?) -> R
     on_the_way_in = crossovers.phase_crossovers([], trail.steps[inner_steps.size..])
     unlisted = start.expected_crossovers(samples) + grazes.phases + on_the_way_in
     clear = margins_of(grazes.gains, unlisted, seen).tolerance
-    :stable(margins_of(gain_crossovers, phase_crossovers, clear))
+    found = margins_of(gain_crossovers, phase_crossovers, clear)
+    whole_periods = period.map(time => periods.short_of(found.tolerance.most_delay, time))
+    :stable(Margins { ..found, whole_periods })
   }
 
   Report { verdict, encirclements, crossings, gain_crossovers, phase_crossovers }

@@ -1,6 +1,7 @@
 // Picks a stable loop's margins from its crossovers.
 
 import ./crossovers { GainCrossover, PhaseCrossover }
+import ./periods { Periods }
 
 // How much the loop can change, one thing at a time, before it stops being stable.
 pub data Tolerance {
@@ -21,6 +22,10 @@ pub data Margins {
   // The margins as plain numbers, cut back where a crossover could lie outside the samples or
   // between them.
   tolerance: Tolerance,
+
+  // The whole periods of delay that fall short of `tolerance.most_delay`, or none if no period was
+  // given.
+  whole_periods: Periods? = none,
 }
 
 // Says that each margin is that of a crossover, and that no crossover has a smaller one.

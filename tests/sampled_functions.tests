@@ -29,7 +29,14 @@ test "frequencies and delays keep their units" {
   expect report.phase_crossovers.map(at => (at.frequency.round_to(4), at.gain_margin.round_to(2)))
     == [(0.0419, 3.09), (0.2094, 10.0)]
   expect found.tolerance.most_gain.round_to(2) == 3.09
-  expect found.tolerance.most_delay.round_to(1) == 80.1
+  expect found.tolerance.most_delay.round_to(1) == 80.1 and found.whole_periods == :at_most(5)
+}
+
+test "a delay that only just reaches -1 isn't offered" {
+  period = each(1.0, 0.1, 15.0)
+  found = margins_in(margins.of_sampled_function(z => 1 / (z - 1), period, one_integrator, band))
+  expect (found.tolerance.most_delay / period).round_to(2) == 1.0
+  expect found.whole_periods == :at_most(0)
 }
 
 test "a bad period is refused, and so is a low end that isn't between 0 and π/T" {
@@ -66,12 +73,13 @@ test "a crossing at the end holds an unstable pole, and leaves no delay" {
   expect report.gain_crossovers.map(at => (at.frequency.round_to(3), at.delay_margin.round_to(2)))
     == [(2.419, 2.3)]
   expect found.delay == report.gain_crossovers[0] and found.tolerance.most_delay == 0.0
+  expect found.whole_periods == :at_most(0)
 }
 
 test "a gain may rise to the end" {
   found = margins_in(judged(no_poles, z => -0.3 / (z + 0.5)))
   expect found.tolerance.most_gain.round_to(2) == 5.0
-  expect found.tolerance.most_delay == F64.infinity()
+  expect found.tolerance.most_delay == F64.infinity() and found.whole_periods == :unlimited
 }
 
 test "a curve may end at 0" {
@@ -79,6 +87,7 @@ test "a curve may end at 0" {
   [crossover] = report.phase_crossovers else panic("there's one crossover")
   expect crossover.frequency.is_near(pi / 2.0, 1e-9)
   expect margins_in(report).tolerance.most_gain.round_to(2) == 4.0
+  expect margins_in(report).whole_periods == :at_most(2)
 }
 
 test "a pole at -1 is refused, however π/T rounds" {

@@ -53,6 +53,12 @@ test "a table that stops short has the tolerance that it would have with no peri
   expect tolerance == margins_in(margins.of_table(rows, one_integrator)).tolerance
 }
 
+test "a table tells its whole periods of delay only if it has a period" {
+  rows = summing(0.5, 0.002, 2.0)
+  expect margins_in(judged(rows)).whole_periods == :at_most(2)
+  expect margins_in(margins.of_table(rows, one_integrator)).whole_periods is none
+}
+
 fn with_last(rows: [Sample], frequency: F64, phase: F64) -> List<Sample> {
   rows[..rows.size - 1] + [Sample { ..rows[rows.size - 1], frequency, phase }]
 }
