@@ -1,5 +1,5 @@
-// Judges an autoscaler from a model, and a heater from measurements.
-import margins { Poles, Report, Sample, Sweep }
+// Judges two autoscalers from models, and a heater from measurements.
+import margins { Poles, Report, Sample, SampledSweep, Sweep }
 
 // The autoscaler adds capacity at a rate that's proportional to the shortfall. It sees the load
 // through a 60 s average, and a new server takes 45 s to start.
@@ -8,6 +8,16 @@ fn autoscaler(gain: F64) -> Report {
     s => gain / s / (60 * s + 1) * (-45 * s).exp(),
     Poles { unstable: 0, integrators: 1 },
     Sweep { low: 1e-5, high: 1.0 },
+  )
+}
+
+// This one acts once every 15 s, on a load that was measured two periods ago.
+fn periodic_autoscaler(gain: F64) -> Report {
+  margins.of_sampled_function(
+    z => gain / (z * z * (z - 1)),
+    period: 15.0,
+    poles: Poles { unstable: 0, integrators: 1 },
+    sweep: SampledSweep { low: 0.0001 },
   )
 }
 
@@ -44,6 +54,13 @@ fn show(title: Str, report: Report) {
       Console.print("{title}: stable")
       Console.print("  gain may rise {found.tolerance.most_gain.to_fixed(2)} times")
       Console.print("  delay may rise by {found.tolerance.most_delay.to_fixed(2)} s")
+      match found.whole_periods {
+        some(:at_most(count)) =>
+          Console.print("  it may act {count.with_noun("period", "periods")} later")
+        some(:unlimited) => Console.print("  it may act any number of periods later")
+        none => {}
+      }
+
       if found.phase is some(crossover) {
         Console.print(
           "  phase margin {crossover.phase_margin.to_fixed(1)}° at {crossover.frequency.to_fixed(4)} rad/s"
@@ -70,6 +87,7 @@ fn show(title: Str, report: Report) {
 fn main() {
   show("Patient autoscaler", autoscaler(0.008))
   show("Eager autoscaler", autoscaler(0.04))
+  show("Periodic autoscaler", periodic_autoscaler(0.2))
   show("Heater", heater(heater_rows))
   show("Heater with rows missing", heater(heater_rows.filter(row => not (0.7 < row.0 < 1.5))))
 }

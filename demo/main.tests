@@ -12,6 +12,11 @@ test "the demo shows each kind of verdict" {
     "Eager autoscaler: unstable, with 2 growing poles",
     "  clockwise crossing at -0.0171 rad/s",
     "  clockwise crossing at 0.0171 rad/s",
+    "Periodic autoscaler: stable",
+    "  gain may rise 3.09 times",
+    "  delay may rise by 80.11 s",
+    "  it may act 5 periods later",
+    "  phase margin 61.3° at 0.0134 rad/s",
     "Heater: stable",
     "  gain may rise 4.04 times",
     "  delay may rise by 1.55 s",

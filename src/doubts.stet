@@ -44,8 +44,8 @@ pub table Reason   | description: Str {
   gain_jumps       | "the gain changes by more than 20 dB between neighboring samples"
   wide_gap         | "neighboring samples are too far apart in frequency"
   sharp_peak       | "the gain peaks or dips too sharply between neighboring samples"
-  unsettled_start  | "the samples start too high, or don't match the stated integrators"
-  unsettled_end    | "the gain isn't yet below 1 for good at the highest sample"
+  unsettled_start  | "the samples start too high or not above the noise floor, or don't match the stated integrators"
+  unsettled_end    | "the curve hasn't settled at the highest sample"
   out_of_samples   | "the sweep used up its max_samples before it got here"
   impossible_count | "the curve shows more unstable poles than were stated"
 }
