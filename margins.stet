@@ -11,8 +11,9 @@ import ./src/crossovers
 import ./src/doubts
 import ./src/periods { end_frequency, fits_period }
 import ./src/report {
-  doubts_a_quiet_start, has_smallest_margins, has_the_right_doubts, is_backed, lists_all_it_can,
-  promises_only_the_seen, refuses_far_turns, rests_on_a_signal,
+  counts_whole_periods, doubts_a_quiet_start, has_smallest_margins, has_the_right_doubts, is_backed,
+  lists_all_it_can, promises_only_the_seen, refuses_far_turns, rests_on_a_signal,
+  stays_below_the_end,
 }
 import ./src/samples { in_order, is_table }
 import ./src/smallest
@@ -129,6 +130,9 @@ pub fn of_sampled_table(
   claim if succeeds {
     promises_only_the_seen(result.verdict, in_order(rows), poles, limits, period)
   }
+
+  claim if succeeds { counts_whole_periods(result.verdict, period) }
+  claim if succeeds { stays_below_the_end(result.verdict, in_order(rows), period) }
 
   periods.check_rows(rows, period)
   report.judge(in_order(rows), poles, limits, period)

@@ -87,7 +87,9 @@ pub fn crossings(start: Start, steps: [Step], closing: Passage? = none) -> List<
     is_listed(negative, Crossing { ..crossing, frequency: -crossing.frequency })
   }
 
-  negative + crossings_at_zero(start) + positive + crossings_at_end(closing)
+  open = negative + crossings_at_zero(start) + positive
+  prove are_the_crossings(open, start, steps, none)
+  open + crossings_at_end(closing)
 }
 
 fn crossings_at_end(closing: Passage?) -> List<Crossing> {

@@ -62,10 +62,27 @@ pub fn check_rows(rows: [Sample], period: F64) fails PeriodProblem {
   }
 }
 
+// Says that only an infinite delay has no limit, and that otherwise these are the most periods that
+// fall short of it by more than a millionth, or else 0. Floats can't count to much more than 1e15.
+pub spec fn are_the_most_short_of(periods: Periods, most_delay: F64, period: F64) -> Bool {
+  :at_most(count) = periods else return most_delay == F64.infinity()
+  limit = most_delay / period * (1.0 - 1e-6)
+  most_delay != F64.infinity()
+    and count >= 0
+    and if 0.0 <= limit <= 1e15 {
+      count <= 1_000_000_000_000_000
+        and (count == 0 or F64(count) < limit)
+        and limit <= F64(count) + 1.0
+    }
+}
+
 // Returns the most whole periods that fall clearly short of a delay, or else 0.
 pub fn short_of(most_delay: F64, period: F64) -> Periods {
+  claim are_the_most_short_of(result, most_delay, period)
+
   if most_delay == F64.infinity() { return :unlimited }
 
-  too_many = (most_delay / period * (1.0 - least_shortfall)).ceil()
-  :at_most((too_many - 1.0).to_int_clamped(low: 0))
+  limit = most_delay / period * (1.0 - least_shortfall)
+  count = limit.to_int_clamped(low: 0)
+  :at_most(if count > 0 and F64(count) == limit { count - 1 } else { count })
 }

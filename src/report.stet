@@ -9,7 +9,7 @@ import ./doubts {
   Doubt, Limits, clear_steps, follow, is_deserved, names_each_far_turn, names_each_fault,
 }
 import ./ends { Start, allows_for_the_unseen, is_end_settled, reaches_the_end }
-import ./periods { end_frequency, is_at_the_end }
+import ./periods { are_the_most_short_of, end_frequency, is_at_the_end }
 import ./samples { Sample, is_ascending, rises_throughout }
 import ./smallest { Margins, are_smallest, margins_of, stops_short }
 
@@ -115,7 +115,7 @@ pub spec fn has_the_right_doubts(
         :turns_too_far | :near_minus_one | :gain_jumps | :wide_gap | :sharp_peak =>
           is_deserved(doubt, samples, limits)
         :unsettled_start => is_start_open and doubt.low == 0.0 and doubt.high == low
-        :unsettled_end => is_end_open and doubt.low == high and doubt.high == open_until
+        :unsettled_end => is_end_open and doubt.low == high and identical(doubt.high, open_until)
         :impossible_count => doubts.size == 1
           and names_each_fault([], samples, limits)
           and net_clockwise(report.crossings) + poles.unstable < 0
@@ -171,6 +171,24 @@ pub spec fn promises_only_the_seen(
   allows_for_the_unseen(margins.tolerance, samples, poles.integrators, limits, period)
 }
 
+// Says that a stable loop is told its whole periods of delay just if it has a period, and that they
+// follow from its tolerance.
+pub spec fn counts_whole_periods(verdict: Verdict, period: F64?) -> Bool {
+  :stable(margins) = verdict else return true
+  time = period else return margins.whole_periods is none
+  margins.whole_periods is some(found)
+    and are_the_most_short_of(found, margins.tolerance.most_delay, time)
+}
+
+// Says that no band goes above the end of the curve, unless a sample does.
+pub spec fn stays_below_the_end(verdict: Verdict, samples: [Sample], period: F64?) -> Bool {
+  :undecided(doubts) = verdict else return true
+  every doubt in doubts {
+    not (doubt.high > end_frequency(period))
+      or any sample in samples { sample.frequency == doubt.high }
+  }
+}
+
 // Only a sampled loop has a period.
 pub fn judge(samples: [Sample], poles: Poles, limits: Limits, period: F64?) -> Report {
   proved require samples.size >= 2, is_ascending(samples)
@@ -180,6 +198,8 @@ pub fn judge(samples: [Sample], poles: Poles, limits: Limits, period: F64?) -> R
   claim doubts_a_quiet_start(result.verdict, samples, poles, limits)
   claim lists_all_it_can(result, samples, poles, limits, period)
   claim promises_only_the_seen(result.verdict, samples, poles, limits, period)
+  claim counts_whole_periods(result.verdict, period)
+  claim stays_below_the_end(result.verdict, samples, period)
 
   low = samples[0].frequency
   high = samples[samples.size - 1].frequency
@@ -204,6 +224,7 @@ pub fn judge(samples: [Sample], poles: Poles, limits: Limits, period: F64?) -> R
 
   if not ends.has_settled_end(samples, limits, period) {
     is_whole = is_at_the_end(samples[samples.size - 1], period)
+    prove is_whole == reaches_the_end(samples, period)
     open_until = if is_whole { high } else { end_frequency(period) }
     doubts.push(Doubt { low: high, high: open_until, reason: :unsettled_end })
   }
@@ -241,6 +262,8 @@ pub fn judge(samples: [Sample], poles: Poles, limits: Limits, period: F64?) -> R
     unlisted = start.expected_crossovers(samples) + grazes.phases + on_the_way_in
     clear = margins_of(grazes.gains, unlisted, seen).tolerance
     found = margins_of(gain_crossovers, phase_crossovers, clear)
+    prove allows_for_the_unseen(clear, samples, poles.integrators, limits, period)
+    prove allows_for_the_unseen(found.tolerance, samples, poles.integrators, limits, period)
     whole_periods = period.map(time => periods.short_of(found.tolerance.most_delay, time))
     :stable(Margins { ..found, whole_periods })
   }

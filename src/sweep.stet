@@ -115,6 +115,29 @@ pub fn sample_in_z<E>(
   sweep: SampledSweep,
   limits: Limits,
 ) -> List<Sample> fails Problem | PeriodProblem | E {
+  claim if succeeds {
+    2 <= result.size <= sweep.max_samples and result[0].frequency == sweep.low
+  }
+
+  claim if succeeds {
+    result[result.size - 1].frequency == end_frequency(period) or result.size == sweep.max_samples
+  }
+
+  claim if succeeds {
+    every i in 1..result.size {
+      is_fine_enough(
+        Step { from: result[i - 1], to: result[i] },
+        Sweep {
+          low: sweep.low,
+          high: end_frequency(period),
+          per_decade: sweep.per_decade,
+          max_samples: sweep.max_samples,
+        },
+        limits,
+      )
+    }
+  }
+
   SampledSweep { low, per_decade, max_samples } = sweep
   check_period(period)
   check_frequency(low)
