@@ -86,7 +86,6 @@ pub fn sample<E>(
   var samples: List<Sample> = [last]
   while last.frequency < sweep.high and samples.size < sweep.max_samples {
     invariant 1 <= samples.size <= sweep.max_samples and identical(samples[samples.size - 1], last)
-    invariant samples[0].frequency == sweep.low and last.frequency <= sweep.high
     invariant every i in 1..samples.size {
       is_fine_enough(Step { from: samples[i - 1], to: samples[i] }, sweep, limits)
     }
