@@ -1,7 +1,14 @@
 # Notes
 
 ## Open questions about the spec
-There are none.
+- Should a sampled table's tolerance allow for a crossover that's hidden in its last step? It doesn't,
+  since the ticket keeps the old rules for the tolerance, and those need rows on both sides of a step.
+  README.md has the harm, under "What samples can't show". Counting the row before a negative end as a
+  crossover would cover most of it, but would also cut the tolerance of ordinary tables a little.
+- Should a sampled table that ends at a gain of 0 get a verdict? Its last step changes the gain by more
+  than 20 dB, and the limits on a step still apply, so it doesn't unless the row before is in the noise.
+- Is a last row at -182° one crossing or three? It's taken as one, like a row at -178°, since the true
+  response is real there. The count is the same either way.
 
 ## What must always hold
 1. A loop that's unstable is never called stable, nor the other way round, if its samples show all

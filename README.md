@@ -32,7 +32,7 @@ fn main() {
 
 For measurements, call `margins.of_table(samples, poles)`. Make each row with
 `Sample { frequency, gain, phase }`, `Sample.from_decibels` or `Sample.from_complex`.
-demo/main.stet is a program that uses both calls.
+demo/main.stet is a program that uses both calls. For a response in z, see "Sampled loops".
 
 ## What goes in
 - **The response** is the open loop's, L, with negative feedback, so the closed loop is L / (1 + L).
@@ -41,7 +41,8 @@ demo/main.stet is a program that uses both calls.
   that unit of time. Phases are in degrees, wrapped or unwrapped.
 - **`Poles`** has the open loop's poles in the right half plane, and its integrators. A zero at the
   origin is -1 integrators.
-- **The band** should reach a decade or two past every pole, zero and crossover.
+- **The band** should reach a decade or two past every pole, zero and crossover, but never past
+  π/T if the loop has a period T.
 - **`Limits`** is an optional last argument. `max_turn` is 60°. A gain at or below `noise_floor`,
   which is 1e-6, is taken to be nothing. Raise it if your measurements end in noise, but keep it
   below the first sample's gain, unless there are zeros at the origin. Below a raised floor, a sweep
@@ -76,9 +77,56 @@ A doubt has a band, `low` to `high`, and a reason:
 | `turns_too_far`, `gain_jumps`, `sharp_peak`, `wide_gap` | Measure more closely in that band. If a function gets this, it has a jump or an undamped pole there |
 | `near_minus_one` | The same. If the band is already tiny, the loop is on the edge of stability |
 | `unsettled_start` | Start lower, or correct `integrators`. It takes an octave of samples to tell. A first gain at or below `noise_floor` gets this too, unless you state zeros at the origin and some sample is above the floor. If your loop is really that small, lower `noise_floor` |
-| `unsettled_end` | Go on to higher frequencies |
+| `unsettled_end` | Go on to higher frequencies, and with a period only as far as π/T. If the band is just one frequency, you're there already, but the response isn't real, as it has to be there. Check the period, and measure that row again. If it's right, the curve may end on -1 |
 | `impossible_count` | Correct `unstable`, which is too low |
-| `out_of_samples` | Lower `high`, or raise `max_samples`. Failing that, raise `noise_floor` a little, which helps if the phase spins, but not if the gain ripples above 1e-6 |
+| `out_of_samples` | Raise `max_samples`, or lower `high` if there's no period. Failing that, raise `noise_floor` a little, which helps if the phase spins, but not if the gain ripples above 1e-6 |
+
+## Sampled loops
+A loop that acts once every period T has its response in z. Its curve ends at π/T, and only repeats
+above that. Give the period too, and you're also told how many whole periods late it may act.
+
+```stet
+import control/margins { Poles, SampledSweep }
+
+fn main() {
+  // An autoscaler that acts every 15 seconds, on a load that's two periods old.
+  report = margins.of_sampled_function(
+    z => 0.2 / (z * z * (z - 1)),
+    period: 15.0,
+    poles: Poles { unstable: 0, integrators: 1 },
+    sweep: SampledSweep { low: 0.0001 },
+  )
+
+  if report.verdict is :stable(found) and found.whole_periods is some(periods) {
+    Console.print("gain may rise {found.tolerance.most_gain.to_fixed(2)} times")  // 3.09
+    match periods {
+      :at_most(count) => Console.print("it may act {count} periods later")  // 5
+      :unlimited => Console.print("it may act any number of periods later")
+    }
+  } else {
+    Console.print("it isn't known to be stable")
+  }
+}
+```
+
+For measurements, call `margins.of_sampled_table(samples, period, poles)`. The rest of this page
+applies to both calls, and frequencies and delays keep their units. These things differ:
+- **`Poles`** has the poles outside the unit circle, and the poles at z = 1 less any zeros there.
+- **A function** gets z = e^(jωT), which is exactly -1 at π/T. A `SampledSweep` is a `Sweep` with no
+  `high`. Write integrators as factors of `(z - 1)`, since multiplying them out loses digits.
+- **A table** reaches the end if its last row is within 0.01% of π/T. One that stops short is judged
+  as if it had no period, so its gain has to have fallen below 1.
+- **The end** has settled, whatever its gain, if it's in the noise, or within 15° of the real axis as
+  seen from both the origin and -1. If it's also negative and above the noise, it's a phase crossover,
+  and left of -1 a crossing too. Each is listed once, at the last frequency.
+- **A table that ends at a gain of 0** is doubted in its last step, like any other jump in the gain.
+  Leave that row out, or measure more closely until the rows are in the noise.
+- **`whole_periods`** is the most periods that fall short of `most_delay` by more than a millionth of
+  it, or else 0. If the gain at the end is 1 or more, one more period makes the loop unstable, so both
+  are 0, whatever the crossovers' margins are. It's none only for a loop that has no period.
+- **A `PeriodProblem`** is the failure for a period that isn't finite and above 0, a `low` at or above
+  π/T, or a row that's more than 0.01% above π/T. A pole at z = -1 is a `Problem`, like any response
+  that isn't finite.
 
 ## What samples can't show
 Each of these can make a verdict wrong, with no warning:
@@ -90,6 +138,10 @@ Each of these can make a verdict wrong, with no warning:
   above 1e-6. So a raised floor can hide a pole and a zero that are 0.2% apart, which the default floor
   would show. A peak that clears the floor by under about 4% can be missed too, and `most_gain` is then
   that much too high.
+- **Poles and zeros near z = -1, in a sampled table's last step.** Rows on a log scale are furthest
+  apart there, and no later row shows a peak. The curve can pass -180° early and come back, which has
+  made `most_gain` twice too high at 50 rows a decade, and a verdict wrong at 25. Keep the rows' ωT
+  closer together than any pole or zero is to the unit circle.
 - **Anything new outside the band.** If you state zeros at the origin and the curve rises out of the
   noise, it's taken to have been in the noise at all lower frequencies.
 - **A jump in phase that looks like a wrap.** Whether phases are wrapped is guessed. A table that stays
@@ -100,12 +152,15 @@ Each of these can make a verdict wrong, with no warning:
 A table's margins and tolerance are interpolated, and may be high or low: by about 0.1% for three
 equal lags at 50 rows a decade, but by 15% at a resonance whose rows turn by 60°. A smaller `max_turn`
 asks for closer rows there. A crossover that's passed only between two rows isn't listed, so only
-`tolerance` allows for it.
+`tolerance` allows for it. `whole_periods` is only as accurate as `most_delay`, so don't count on a
+table's last period if it only just fits.
 
 ## What's proved
-Of `of_table`, for any rows and limits. A *step* is the curve between two neighboring samples.
+Of `of_table` and `of_sampled_table`, for any rows and limits. A *step* is the curve between two
+neighboring samples.
 - **Input.** A table is refused just if it has a bad number, fewer than two frequencies, or two rows
-  that disagree. Otherwise every row is judged, and none is made up.
+  that disagree, or else a bad period or a row more than 0.01% above π/T. Otherwise every row is
+  judged, and none is made up.
 - **The count** is the listed clockwise crossings less the counterclockwise ones. A loop is called
   stable only if that count and its unstable poles add up to 0, and unstable only if they add up to
   more. An undecided loop has no count, and at least one doubt.
@@ -115,21 +170,30 @@ Of `of_table`, for any rows and limits. A *step* is the curve between two neighb
 - **The noise.** There's no verdict if every row is in the noise. A first row in the noise gets
   `unsettled_start`, except just where zeros at the origin are stated and some row is above the floor.
 - **The end.** There's no verdict if the last gain is 1 or more, or is above the noise and would be
-  after three more octaves of its rise.
+  after three more octaves of its rise. A sampled table that reaches π/T instead gets `unsettled_end`
+  just if its last row is above the noise and more than 15° off the real axis, from the origin or -1.
+  No band goes above both π/T and the last row.
 - **No needless doubts.** A band that blames steps runs from one sample to another, and its reason is
   true of every step in it. A table gets a verdict if no step is at fault, both ends are found to
   have settled, and the count is possible.
 - **The lists** have each crossing and crossover that's found in a step that can be followed, and each
-  crossover on a sample above the noise. The only others are those at frequency 0. A gain crossover
+  crossover on a sample above the noise. The only others are those at frequency 0, and a sampled
+  loop's settled, negative end above the noise. That's listed once as a phase crossover, and once as a
+  crossing if its gain is above 1, in place of any on the last row or in the last step. A gain crossover
   may be left out only where the gain starts flat at 1, and then one that's listed has margins that
   are no larger.
 - **Each margin** belongs to a listed crossover, and no listed crossover has a smaller one.
 - **The tolerance** has no listed crossover's margin inside it. It allows no gain that would lift the
   noise floor, the gain expected past the end, or the first sample after a zero at the origin past 1,
   or drop an integrator's first sample below 1. A level start with a gain above 0.9 and up to 1 limits
-  the delay to 165° at the first sample.
+  the delay to 165° at the first sample. If a sampled table reaches π/T, the rule on the gain past the
+  end doesn't apply, and a last gain of 1 or more allows no delay.
+- **Whole periods.** A stable loop with a period is told that there's no limit just if `most_delay` is
+  infinite. Otherwise it's told the most periods that fall short of that by more than a millionth, or
+  0. That's proved up to 1e15 periods.
 
-Of `of_function`, but only for the functions that the demo passes:
+Of `of_function` and `of_sampled_function`, but only for the functions that the demo passes. With a
+period, `high` is π/T, and the table is a sampled one:
 - The rules on the count, the margins and `max_turn` hold for the sweep's samples, and there's no
   verdict if they're all in the noise. If the sweep reaches `high`, the report is that of `of_table`
   for those samples, so all of the above holds. If it doesn't, there's no verdict.
@@ -148,13 +212,18 @@ figure, is tested and not proved.** That covers:
 - Where in a step a crossing or a crossover falls, and so on which side of -1, and each crossover's
   margins. Also that the lists are in order, with each crossover once.
 - Whether a start above the noise has settled, and the crossings and the crossover at frequency 0.
-- That a sweep's samples are the function's values, that it keeps to `per_decade`, and that it finds
-  crossovers and follows a delay's laps. Also which bands and functions are refused.
-- That the tolerance allows for a crossover that's passed only between two rows, and for a negative
-  gain that's still changing at the first sample.
+- Which way the crossing at a sampled loop's end goes, and that the loop really is stable with each
+  number of periods that it's offered.
+- That a sweep's samples are the function's values, at the right s or z, that it keeps to
+  `per_decade`, and that it finds crossovers and follows a delay's laps. Also which bands and
+  functions are refused.
+- That the tolerance allows for a crossover that's passed only between two rows or on the way into
+  a sampled loop's end, and for a negative gain that's still changing at the first sample.
 - That the tolerance isn't needlessly small, and that bands which meet are joined.
 
 The tests use textbook loops with exact margins, and generated loops whose closed-loop poles are
 known, with Routh's test to check their gain margins. Tables that wander at random check the count
 against the curve's total swing around -1. Other generated loops hide two resonances in a gap, only
-just pass a crossover, start in the noise, or have a sharp resonance under a raised floor.
+just pass a crossover, start in the noise, or have a sharp resonance under a raised floor. Generated
+sampled loops have known closed-loop poles too, and the Schur-Cohn test checks their tolerable gains
+and their first 40 periods of delay. Their tables have 150 rows a decade or more.

@@ -97,6 +97,14 @@ test "an end in the noise has settled whatever its phase, and isn't a crossover"
   expect report.phase_crossovers.is_empty() and margins_in(report).tolerance.most_gain == 8.0
 }
 
+test "a table that ends at 0 is doubted in its last step, and gets a verdict without that row" {
+  rows = sampled_table_of(0.001, pi, 50, z => 0.25 * (z + 1) / (z * (z - 1)))
+  before = rows[..rows.size - 1]
+  expect judged(rows).verdict is :undecided(doubts)
+    and doubts.all(doubt => doubt.low == before[before.size - 1].frequency and doubt.high == pi)
+  expect margins_in(judged(before)).tolerance.most_gain.round_to(2) == 4.0
+}
+
 test "a last step that passes -180° early isn't listed, but limits the tolerance" {
   rows = summing(0.2)
   report = judged(rows[..rows.size - 1] + [Sample { frequency: pi, gain: 0.08, phase: -190.0 }])
