@@ -90,3 +90,5 @@ The rules above apply too, except where these replace them.
 - The whole periods of delay are the most that fall short of `most_delay` by more than a millionth of
   it, or else 0. There's no limit if `most_delay` is infinite. A number that's too large for an Int is
   given as the largest Int.
+- If the samples start below about 3.5e-308, a delay margin may be too long for a float. `most_delay` is
+  then at most the largest float, and never infinite.

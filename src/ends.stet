@@ -244,6 +244,11 @@ pub fn seen_tolerance(
   // A period of delay swings the end by half a turn, which changes the count if it's outside -1.
   if is_whole and last.gain >= 1.0 { most_delay = min(most_delay, 0.0) }
 
+  // A delay margin that overflows mustn't pass for no limit on the periods.
+  if period is not none and not (2.0 * pi / first.frequency).is_finite() {
+    most_delay = min(most_delay, F64.max_value())
+  }
+
   Tolerance {
     least_gain: if integrators > 0 { 1.0 / first.gain } else { 0.0 },
     most_gain: 1.0 / unseen_gain.abs(),  // A noise floor may be -0.

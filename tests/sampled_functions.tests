@@ -39,6 +39,13 @@ test "a delay that only just reaches -1 isn't offered" {
   expect found.whole_periods == :at_most(0)
 }
 
+test "a delay margin that's too long for a float isn't taken for no limit" {
+  // This can take 2 periods, and the largest float is just over 1.
+  sweep = SampledSweep { low: 1e-312 }
+  report = margins.of_sampled_function(z => 0.5 / (z - 1), 1.7e308, one_integrator, sweep)
+  expect margins_in(report).whole_periods == :at_most(1)
+}
+
 test "a bad period is refused, and so is a low end that isn't between 0 and π/T" {
   expect late_autoscaler(each(0.0, -1.0, F64.infinity(), F64.nan())) fails :bad_period(_)
   expect late_autoscaler(15.0, SampledSweep {
