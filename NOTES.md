@@ -1,14 +1,7 @@
 # Notes
 
 ## Open questions about the spec
-- Should a sampled table's tolerance allow for a crossover that's hidden in its last step? It doesn't,
-  since the ticket keeps the old rules for the tolerance, and those need rows on both sides of a step.
-  README.md has the harm, under "What samples can't show". Counting the row before a negative end as a
-  crossover would cover most of it, but would also cut the tolerance of ordinary tables a little.
-- Should a sampled table that ends at a gain of 0 get a verdict? Its last step changes the gain by more
-  than 20 dB, and the limits on a step still apply, so it doesn't unless the row before is in the noise.
-- Is a last row at -182° one crossing or three? It's taken as one, like a row at -178°, since the true
-  response is real there. The count is the same either way.
+None.
 
 ## What must always hold
 1. A loop that's unstable is never called stable, nor the other way round, if its samples show all
@@ -84,7 +77,10 @@ The rules above apply too, except where these replace them.
 - A settled end that's negative and above the noise is a phase crossover, and left of -1 it's a crossing
   too. Each is listed once, at the last frequency, and not again at its negative.
 - If the last step passes -180° on its way to such an end, that's the same crossover. It isn't listed
-  again, but it does limit the tolerance.
+  again, but it does limit the tolerance. So a last row at -182° is one crossing, like one at -178°.
+- The tolerance doesn't allow for a crossover that's hidden in the last step.
+- The limits on a step apply to the last one too. So a table that ends at a gain of 0 is doubted there,
+  unless the row before is in the noise.
 - The tolerance allows for no gain past an end that's reached. If the gain there is 1 or more,
   `most_delay` is 0.
 - The whole periods of delay are the most that fall short of `most_delay` by more than a millionth of

@@ -118,7 +118,8 @@ applies to both calls, and frequencies and delays keep their units. These things
   as if it had no period, so its gain has to have fallen below 1.
 - **The end** has settled, whatever its gain, if it's in the noise, or within 15° of the real axis as
   seen from both the origin and -1. If it's also negative and above the noise, it's a phase crossover,
-  and left of -1 a crossing too. Each is listed once, at the last frequency.
+  and left of -1 a crossing too. Each is listed once, at the last frequency, so a last row at -182° is
+  one crossing, like one at -178°.
 - **A table that ends at a gain of 0** is doubted in its last step, like any other jump in the gain.
   Leave that row out, or measure more closely until the rows are in the noise.
 - **`whole_periods`** is the most periods that fall short of `most_delay` by more than a millionth of
