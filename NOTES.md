@@ -1,7 +1,8 @@
 # Notes
 
 ## Open questions about the spec
-None.
+- Should a delay clear the doubt on a step whose rows lead by too much, if its lag cancels that lead?
+  It doesn't, by rule 2. A lead of 100° may really be a lag of 260°, and the delay can't tell which.
 
 ## What must always hold
 1. A loop that's unstable is never called stable, nor the other way round, if its samples show all
@@ -18,8 +19,11 @@ None.
 9. If I'm told that my sampled loop can take n periods of delay, it's stable with each number from 0
    to n, to within the accuracy of the samples.
 10. No advice sends me above π/T, where a sampled loop's curve ends.
+11. A delay that I give with a table never moves a gain crossover to another frequency.
+12. If I give no delay, my calls work as they did before there was one, with the same reports. A delay
+    of 0 gives those reports too.
 
-These hold with or without a period.
+These hold with or without a period, and of the loop with its delay in it.
 
 ## Other rules
 - Rows may come in any order, and an exact repeat is ignored. A row at frequency 0 is refused.
@@ -88,3 +92,17 @@ The rules above apply too, except where these replace them.
   given as the largest Int.
 - If the samples start below about 3.5e-308, a delay margin may be too long for a float. `most_delay` is
   then at most the largest float, and never infinite.
+
+## Other rules for a table with a delay
+The rules above apply to the rows with the delay's lag in them, except where these replace them.
+- A delay has to be finite and 0 or more. With a period, it has to be within a millionth of a period of
+  a whole number of periods, and counts as exactly that many.
+- Each row keeps its frequency and gain, and lags by a further frequency × delay radians. That goes for
+  a sampled table's last row too, even if it's a little off π/T.
+- Whether phases are unwrapped is told from the rows as they're given.
+- A step's turn around the origin is that of the given rows plus all of the delay's lag, so a whole lap
+  isn't taken for no turn. If the given rows turn by more than that, the limits apply to their turn.
+- Turns around -1 are only those of the loop with the delay in it.
+- No delay is too long to be judged. A row whose lag is too large for a float keeps its phase, and its
+  steps turn too far unless they're in the noise.
+- A delay whose number of periods is too large for a float is refused.
