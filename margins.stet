@@ -8,6 +8,7 @@ pub module
 import ./src/complex
 import ./src/count
 import ./src/crossovers
+import ./src/delays
 import ./src/doubts
 import ./src/periods { end_frequency, fits_period }
 import ./src/report {
@@ -32,6 +33,7 @@ pub type Turn = doubts.Turn
 pub type SmallGain = doubts.SmallGain
 pub type Problem = samples.Problem
 pub type PeriodProblem = periods.PeriodProblem
+pub type DelayProblem = delays.DelayProblem
 
 pub type Report = report.Report
 pub type Verdict = report.Verdict
@@ -49,9 +51,12 @@ pub type PhaseCrossover = crossovers.PhaseCrossover
 pub fn of_table(rows: [Sample], poles: Poles, limits: Limits = Limits {}) -> Report fails Problem {
   claim if succeeds { is_backed(result, poles) and has_smallest_margins(result) }
   claim succeeds == is_table(rows)
-  claim if succeeds { refuses_far_turns(result.verdict, in_order(rows), limits) }
   claim if succeeds {
-    has_the_right_doubts(result, in_order(rows), poles, limits, none)
+    refuses_far_turns(result.verdict, in_order(rows), limits, 0.0)
+  }
+
+  claim if succeeds {
+    has_the_right_doubts(result, in_order(rows), poles, limits, none, 0.0)
   }
 
   claim if succeeds {
@@ -60,7 +65,7 @@ pub fn of_table(rows: [Sample], poles: Poles, limits: Limits = Limits {}) -> Rep
 
   claim if succeeds { rests_on_a_signal(result.verdict, rows, limits) }
   claim if succeeds {
-    lists_all_it_can(result, in_order(rows), poles, limits, none)
+    lists_all_it_can(result, in_order(rows), poles, limits, none, 0.0)
   }
 
   claim if succeeds {
@@ -68,6 +73,18 @@ pub fn of_table(rows: [Sample], poles: Poles, limits: Limits = Limits {}) -> Rep
   }
 
   report.judge(in_order(rows), poles, limits, none)
+}
+
+// Judges a loop by a table of its response and a dead time, `delay`, that isn't in the table. This
+// is a call of its own so that callers of `of_table` have no `DelayProblem` to handle.
+pub fn of_delayed_table(
+  rows: [Sample],
+  delay: F64,
+  poles: Poles,
+  limits: Limits = Limits {},
+) -> Report fails Problem | DelayProblem {
+  delays.check_delay(delay)
+  report.judge(in_order(rows), poles, limits, none, delay)
 }
 
 // Judges a loop by its transfer function, which is called with s = jω for each frequency ω that's
@@ -80,7 +97,7 @@ pub fn of_function<E>(
 ) -> Report fails Problem | E {
   claim if succeeds { is_backed(result, poles) and has_smallest_margins(result) }
   claim if succeeds and sweeps.sample(response, sweep, limits) returns swept {
-    refuses_far_turns(result.verdict, in_order(swept), limits)
+    refuses_far_turns(result.verdict, in_order(swept), limits, 0.0)
       and rests_on_a_signal(result.verdict, swept, limits)
   }
 
@@ -113,9 +130,12 @@ pub fn of_sampled_table(
 ) -> Report fails Problem | PeriodProblem {
   claim if succeeds { is_backed(result, poles) and has_smallest_margins(result) }
   claim succeeds == (is_table(rows) and fits_period(rows, period))
-  claim if succeeds { refuses_far_turns(result.verdict, in_order(rows), limits) }
   claim if succeeds {
-    has_the_right_doubts(result, in_order(rows), poles, limits, period)
+    refuses_far_turns(result.verdict, in_order(rows), limits, 0.0)
+  }
+
+  claim if succeeds {
+    has_the_right_doubts(result, in_order(rows), poles, limits, period, 0.0)
   }
 
   claim if succeeds {
@@ -124,7 +144,7 @@ pub fn of_sampled_table(
 
   claim if succeeds { rests_on_a_signal(result.verdict, rows, limits) }
   claim if succeeds {
-    lists_all_it_can(result, in_order(rows), poles, limits, period)
+    lists_all_it_can(result, in_order(rows), poles, limits, period, 0.0)
   }
 
   claim if succeeds {
@@ -149,7 +169,7 @@ pub fn of_sampled_function<E>(
 ) -> Report fails Problem | PeriodProblem | E {
   claim if succeeds { is_backed(result, poles) and has_smallest_margins(result) }
   claim if succeeds and sweeps.sample_in_z(response, period, sweep, limits) returns swept {
-    refuses_far_turns(result.verdict, in_order(swept), limits)
+    refuses_far_turns(result.verdict, in_order(swept), limits, 0.0)
       and rests_on_a_signal(result.verdict, swept, limits)
   }
 

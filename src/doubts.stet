@@ -1,4 +1,5 @@
-// Decides which steps can be followed, and names the bands that can't.
+// Decides which steps can be followed, and names the bands that can't. A step or a sample that's
+// passed with a `delay` is as it was given, and doesn't have that delay in it yet.
 
 import ./bends
 import ./samples { Sample, is_ascending, rises_throughout }
@@ -76,26 +77,33 @@ pub fn reason_to_doubt(
   samples: [Sample],
   limits: Limits,
   is_unwrapped: Bool,
+  delay: F64 = 0.0,
 ) -> Reason? {
   proved require is_unwrapped == has_unwrapped_phases(samples)
-  claim if turns_too_far(step, limits) { result is not none }
-  claim (result is none) == is_faultless(step, samples, limits)
+  claim if turns_too_far(step, limits, delay) { result is not none }
+  claim (result is none) == is_faultless(step, samples, limits, delay)
   claim if result is some(reason) {
-    blames_a_step(reason) and has_fault(step, reason, samples, limits)
+    blames_a_step(reason) and has_fault(step, reason, samples, limits, delay)
   }
 
   if not limits.is_quiet_step(step) {
-    if step.turn().abs() > limits.max_turn { return :turns_too_far }
+    // A delay's lag mustn't cancel a lead, which may be all that shows of a lap the other way.
+    turn = max(step.turn().abs(), step.turn_with(delay).abs())
+    if turn > limits.max_turn { return :turns_too_far }
     if is_unwrapped and (step.to.phase - step.from.phase).abs() > limits.max_turn {
       return :turns_too_far
     }
 
-    if step.turn_around_minus_one().abs() > limits.max_turn { return :near_minus_one }
-    if is_on_minus_one(step.from) or is_on_minus_one(step.to) { return :near_minus_one }
+    late = step.delayed(delay)
+    turn_around_minus_one = late.turn_around_minus_one().abs()
+    if turn_around_minus_one > limits.max_turn { return :near_minus_one }
+    if is_on_minus_one(late.from) or is_on_minus_one(late.to) { return :near_minus_one }
     if step.changes_gain_by(max_gain_factor) { return :gain_jumps }
 
     is_wide = step.spacing() > close_spacing
-    if is_wide and step.most_turn() > wide_share * limits.max_turn { return :wide_gap }
+    if is_wide and max(turn, turn_around_minus_one) > wide_share * limits.max_turn {
+      return :wide_gap
+    }
 
     bend = bends.around(step, samples, limits.noise_floor).gain()
     if bend.height().abs() > max_peak_decibels
@@ -107,10 +115,11 @@ pub fn reason_to_doubt(
   if step.spacing() > max_spacing { :wide_gap } else { none }
 }
 
-pub spec fn turns_too_far(step: Step, limits: Limits) -> Bool {
+pub spec fn turns_too_far(step: Step, limits: Limits, delay: F64) -> Bool {
   (step.from.gain > limits.noise_floor or step.to.gain > limits.noise_floor)
     and (step.turn().abs() > limits.max_turn
-      or step.turn_around_minus_one().abs() > limits.max_turn)
+      or step.turn_with(delay).abs() > limits.max_turn
+      or step.delayed(delay).turn_around_minus_one().abs() > limits.max_turn)
 }
 
 spec fn blames_a_step(reason: Reason) -> Bool {
@@ -119,19 +128,26 @@ spec fn blames_a_step(reason: Reason) -> Bool {
 
 // Says that this reason is true of a step. The numbers are those of NOTES.md, and are written out
 // so that a change to one of the constants above doesn't change the rule too.
-pub spec fn has_fault(step: Step, reason: Reason, samples: [Sample], limits: Limits) -> Bool {
+pub spec fn has_fault(
+  step: Step,
+  reason: Reason,
+  samples: [Sample],
+  limits: Limits,
+  delay: F64,
+) -> Bool {
   Step { from, to } = step
   spacing = to.frequency / from.frequency
   if not is_audible(step, limits) { return reason is :wide_gap and spacing > 2.01 }
 
-  turn = step.turn().abs()
-  turn_around_minus_one = step.turn_around_minus_one().abs()
+  late = step.delayed(delay)
+  turn = max(step.turn().abs(), step.turn_with(delay).abs())
+  turn_around_minus_one = late.turn_around_minus_one().abs()
   match reason {
     :turns_too_far => turn > limits.max_turn
       or (has_unwrapped_phases(samples) and (to.phase - from.phase).abs() > limits.max_turn)
     :near_minus_one => turn_around_minus_one > limits.max_turn
-      or from.seen_from_minus_one().abs() < 1e-9
-      or to.seen_from_minus_one().abs() < 1e-9
+      or late.from.seen_from_minus_one().abs() < 1e-9
+      or late.to.seen_from_minus_one().abs() < 1e-9
     :gain_jumps => to.gain > from.gain * 10.0 or from.gain > to.gain * 10.0
     :wide_gap => spacing > 2.01
       or (spacing > 1.3 and max(turn, turn_around_minus_one) > 0.25 * limits.max_turn)
@@ -143,12 +159,12 @@ pub spec fn has_fault(step: Step, reason: Reason, samples: [Sample], limits: Lim
   }
 }
 
-pub spec fn is_faultless(step: Step, samples: [Sample], limits: Limits) -> Bool {
-  not (has_fault(step, :turns_too_far, samples, limits)
-    or has_fault(step, :near_minus_one, samples, limits)
-    or has_fault(step, :gain_jumps, samples, limits)
-    or has_fault(step, :wide_gap, samples, limits)
-    or has_fault(step, :sharp_peak, samples, limits))
+pub spec fn is_faultless(step: Step, samples: [Sample], limits: Limits, delay: F64) -> Bool {
+  not (has_fault(step, :turns_too_far, samples, limits, delay)
+    or has_fault(step, :near_minus_one, samples, limits, delay)
+    or has_fault(step, :gain_jumps, samples, limits, delay)
+    or has_fault(step, :wide_gap, samples, limits, delay)
+    or has_fault(step, :sharp_peak, samples, limits, delay))
 }
 
 spec fn is_audible(step: Step, limits: Limits) -> Bool {
@@ -157,38 +173,56 @@ spec fn is_audible(step: Step, limits: Limits) -> Bool {
 
 // Says that a band runs from one sample to a later one, and that its reason is true of every step
 // on the way.
-pub spec fn is_deserved(doubt: Doubt, samples: [Sample], limits: Limits) -> Bool {
+pub spec fn is_deserved(doubt: Doubt, samples: [Sample], limits: Limits, delay: F64) -> Bool {
   opaque
   doubt.low < doubt.high
     and (any sample in samples { sample.frequency == doubt.low })
     and (any sample in samples { sample.frequency == doubt.high })
     and every i in 1..samples.size {
       if doubt.low < samples[i].frequency <= doubt.high {
-        has_fault(Step { from: samples[i - 1], to: samples[i] }, doubt.reason, samples, limits)
+        has_fault(
+          Step { from: samples[i - 1], to: samples[i] },
+          doubt.reason,
+          samples,
+          limits,
+          delay,
+        )
       }
     }
 }
 
 // Says that each step that has a fault of any kind is inside one of the bands.
-pub spec fn names_each_fault(doubts: [Doubt], samples: [Sample], limits: Limits) -> Bool {
+pub spec fn names_each_fault(
+  doubts: [Doubt],
+  samples: [Sample],
+  limits: Limits,
+  delay: F64,
+) -> Bool {
   every i in 1..samples.size {
-    is_faultless(Step { from: samples[i - 1], to: samples[i] }, samples, limits)
+    is_faultless(Step { from: samples[i - 1], to: samples[i] }, samples, limits, delay)
       or any doubt in doubts {
         doubt.low <= samples[i - 1].frequency and samples[i].frequency <= doubt.high
       }
   }
 }
 
-// Returns the steps between neighbors that have no fault and aren't in the noise.
-pub spec fn clear_steps(samples: [Sample], limits: Limits) -> [Step] {
+// Returns the steps between neighbors that have no fault and aren't in the noise, with the delay
+// in them.
+pub spec fn clear_steps(samples: [Sample], limits: Limits, delay: F64) -> [Step] {
   steps_between(samples)
-    .filter(step => is_audible(step, limits) and is_faultless(step, samples, limits))
+    .filter(step => is_audible(step, limits) and is_faultless(step, samples, limits, delay))
+    .map(step => step.delayed(delay))
 }
 
 // Says that wherever neighboring samples turn too far, one of the doubts has both in its band.
-pub spec fn names_each_far_turn(doubts: [Doubt], samples: [Sample], limits: Limits) -> Bool {
+pub spec fn names_each_far_turn(
+  doubts: [Doubt],
+  samples: [Sample],
+  limits: Limits,
+  delay: F64,
+) -> Bool {
   every i in 1..samples.size {
-    if turns_too_far(Step { from: samples[i - 1], to: samples[i] }, limits) {
+    if turns_too_far(Step { from: samples[i - 1], to: samples[i] }, limits, delay) {
       any doubt in doubts {
         doubt.low <= samples[i - 1].frequency and samples[i].frequency <= doubt.high
       }
@@ -196,43 +230,45 @@ pub spec fn names_each_far_turn(doubts: [Doubt], samples: [Sample], limits: Limi
   }
 }
 
-// The steps that can be followed, apart from those in the noise, and the bands that can't.
+// The steps that can be followed, apart from those in the noise, and the bands that can't. The
+// steps have the delay in them.
 pub data Trail { steps: List<Step>, doubts: List<Doubt> }
 
-pub fn follow(samples: [Sample], limits: Limits) -> Trail {
+pub fn follow(samples: [Sample], limits: Limits, delay: F64 = 0.0) -> Trail {
   proved require samples.size >= 2, is_ascending(samples)
-  claim names_each_far_turn(result.doubts, samples, limits)
-  claim names_each_fault(result.doubts, samples, limits)
-  claim every doubt in result.doubts { is_deserved(doubt, samples, limits) }
+  claim names_each_far_turn(result.doubts, samples, limits, delay)
+  claim names_each_fault(result.doubts, samples, limits, delay)
+  claim every doubt in result.doubts { is_deserved(doubt, samples, limits, delay) }
   claim every doubt in result.doubts { blames_a_step(doubt.reason) }
-  claim identical(result.steps, clear_steps(samples, limits))
+  claim identical(result.steps, clear_steps(samples, limits, delay))
 
   proof rises_throughout(samples)
   is_unwrapped = has_unwrapped_phases(samples)
   var steps = List<Step>(), doubts = List<Doubt>()
   for i in 1..samples.size {
     invariant every j in 1..i {
-      is_faultless(Step { from: samples[j - 1], to: samples[j] }, samples, limits)
+      is_faultless(Step { from: samples[j - 1], to: samples[j] }, samples, limits, delay)
         or any doubt in doubts {
           doubt.low <= samples[j - 1].frequency and samples[j].frequency <= doubt.high
         }
     }
 
     invariant every doubt in doubts { blames_a_step(doubt.reason) }
-    invariant every doubt in doubts { is_deserved(doubt, samples, limits) }
+    invariant every doubt in doubts { is_deserved(doubt, samples, limits, delay) }
     invariant identical(
       steps,
       steps_between(samples)[..i - 1]
-        .filter(step => is_audible(step, limits) and is_faultless(step, samples, limits)),
+        .filter(step => is_audible(step, limits) and is_faultless(step, samples, limits, delay))
+        .map(step => step.delayed(delay)),
     )
 
     step = Step { from: samples[i - 1], to: samples[i] }
-    if reason_to_doubt(step, samples, limits, is_unwrapped) is some(reason) {
+    if reason_to_doubt(step, samples, limits, is_unwrapped, delay) is some(reason) {
       band = Doubt { low: step.from.frequency, high: step.to.frequency, reason }
-      proof deserves_its_band(band, i, doubts, samples, limits)
+      proof deserves_its_band(band, i, doubts, samples, limits, delay)
       add_band(edit doubts, band)
     } else if not limits.is_quiet_step(step) {
-      steps.push(step)
+      steps.push(step.delayed(delay))
     }
   }
 
@@ -263,14 +299,21 @@ proof fn deserves_its_band(
   doubts: [Doubt],
   samples: [Sample],
   limits: Limits,
+  delay: F64,
 ) {
   require is_ascending(samples), 1 <= i < samples.size <= Size.max_items()
   require band.low == samples[i - 1].frequency and band.high == samples[i].frequency
-  require has_fault(Step { from: samples[i - 1], to: samples[i] }, band.reason, samples, limits)
-  require every doubt in doubts { is_deserved(doubt, samples, limits) }
-  claim is_deserved(band, samples, limits)
+  require has_fault(
+    Step { from: samples[i - 1], to: samples[i] },
+    band.reason,
+    samples,
+    limits,
+    delay,
+  )
+  require every doubt in doubts { is_deserved(doubt, samples, limits, delay) }
+  claim is_deserved(band, samples, limits, delay)
   claim if doubts.last() is some(last) and last.reason == band.reason and last.high == band.low {
-    is_deserved(Doubt { ..last, high: band.high }, samples, limits)
+    is_deserved(Doubt { ..last, high: band.high }, samples, limits, delay)
   }
 
   rises_throughout(samples)

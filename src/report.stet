@@ -10,7 +10,7 @@ import ./doubts {
 }
 import ./ends { Start, allows_for_the_unseen, is_end_settled, reaches_the_end }
 import ./periods { are_the_most_short_of, end_frequency, is_at_the_end }
-import ./samples { Sample, is_ascending, rises_throughout }
+import ./samples { Sample, delayed, is_ascending, rises_throughout }
 import ./smallest { Margins, are_smallest, margins_of, stops_short }
 
 // What the response can't show about the open loop.
@@ -57,10 +57,15 @@ pub spec fn has_smallest_margins(report: Report) -> Bool {
 }
 
 // Says that there's no verdict if neighboring samples turn too far, and that their band is named.
-pub spec fn refuses_far_turns(verdict: Verdict, samples: [Sample], limits: Limits) -> Bool {
+pub spec fn refuses_far_turns(
+  verdict: Verdict,
+  rows: [Sample],
+  limits: Limits,
+  delay: F64,
+) -> Bool {
   match verdict {
-    :undecided(doubts) => names_each_far_turn(doubts, samples, limits)
-    :stable(_) | :unstable(_) => names_each_far_turn([], samples, limits)
+    :undecided(doubts) => names_each_far_turn(doubts, rows, limits, delay)
+    :stable(_) | :unstable(_) => names_each_far_turn([], rows, limits, delay)
   }
 }
 
@@ -92,18 +97,20 @@ pub spec fn doubts_a_quiet_start(
 // count is possible.
 pub spec fn has_the_right_doubts(
   report: Report,
-  samples: [Sample],
+  rows: [Sample],
   poles: Poles,
   limits: Limits,
   period: F64?,
+  delay: F64,
 ) -> Bool {
+  samples = delayed(rows, delay)
   low = samples.first()?.frequency else return false
   high = samples.last()?.frequency else return false
   doubts: [Doubt] = if report.verdict is :undecided(found) { found } else { [] }
   is_start_open = ends.start(samples, poles.integrators, limits) is none
   is_end_open = not is_end_settled(samples, limits, period)
   open_until = if reaches_the_end(samples, period) { high } else { end_frequency(period) }
-  names_each_fault(doubts, samples, limits)
+  names_each_fault(doubts, rows, limits, delay)
     and (if is_start_open {
       any doubt in doubts { doubt.reason is :unsettled_start }
     })
@@ -113,11 +120,11 @@ pub spec fn has_the_right_doubts(
     and every doubt in doubts {
       match doubt.reason {
         :turns_too_far | :near_minus_one | :gain_jumps | :wide_gap | :sharp_peak =>
-          is_deserved(doubt, samples, limits)
+          is_deserved(doubt, rows, limits, delay)
         :unsettled_start => is_start_open and doubt.low == 0.0 and doubt.high == low
         :unsettled_end => is_end_open and doubt.low == high and identical(doubt.high, open_until)
         :impossible_count => doubts.size == 1
-          and names_each_fault([], samples, limits)
+          and names_each_fault([], rows, limits, delay)
           and net_clockwise(report.crossings) + poles.unstable < 0
           and doubt.low == low
           and doubt.high == high
@@ -131,14 +138,16 @@ pub spec fn has_the_right_doubts(
 // the last step, in the crossings and the phase crossovers.
 pub spec fn lists_all_it_can(
   report: Report,
-  samples: [Sample],
+  rows: [Sample],
   poles: Poles,
   limits: Limits,
   period: F64?,
+  delay: F64,
 ) -> Bool {
+  samples = delayed(rows, delay)
   start = ends.start(samples, poles.integrators, limits) else Start { passages: 0, gain: 0.0 }
   audible = samples.filter(sample => not (sample.gain <= limits.noise_floor))
-  steps = clear_steps(samples, limits)
+  steps = clear_steps(rows, limits, delay)
   at_zero = start.phase_crossovers()
   closing = ends.closing_passage(samples, limits, period)
   at_end: [PhaseCrossover] = if closing is some(end) { [PhaseCrossover.at(end.point)] } else { [] }
@@ -189,21 +198,30 @@ pub spec fn stays_below_the_end(verdict: Verdict, samples: [Sample], period: F64
   }
 }
 
-// Only a sampled loop has a period.
-pub fn judge(samples: [Sample], poles: Poles, limits: Limits, period: F64?) -> Report {
-  proved require samples.size >= 2, is_ascending(samples)
+// Judges the loop that these rows make once the delay is added. Only a sampled loop has a period.
+pub fn judge(
+  rows: [Sample],
+  poles: Poles,
+  limits: Limits,
+  period: F64?,
+  delay: F64 = 0.0,
+) -> Report {
+  proved require rows.size >= 2, is_ascending(rows)
   claim is_backed(result, poles), has_smallest_margins(result)
-  claim refuses_far_turns(result.verdict, samples, limits)
-  claim has_the_right_doubts(result, samples, poles, limits, period)
-  claim doubts_a_quiet_start(result.verdict, samples, poles, limits)
-  claim lists_all_it_can(result, samples, poles, limits, period)
-  claim promises_only_the_seen(result.verdict, samples, poles, limits, period)
+  claim refuses_far_turns(result.verdict, rows, limits, delay)
+  claim has_the_right_doubts(result, rows, poles, limits, period, delay)
+  claim doubts_a_quiet_start(result.verdict, rows, poles, limits)
+  claim lists_all_it_can(result, rows, poles, limits, period, delay)
+  claim promises_only_the_seen(result.verdict, rows, poles, limits, period)
   claim counts_whole_periods(result.verdict, period)
-  claim stays_below_the_end(result.verdict, samples, period)
+  claim stays_below_the_end(result.verdict, rows, period)
 
+  // With no delay, a sweep's million samples aren't copied.
+  late: List<Sample> = if delay == 0.0 { [] } else { rows.map(row => row.delayed(delay)) }
+  samples: [Sample] = if delay == 0.0 { rows } else { late }
   low = samples[0].frequency
   high = samples[samples.size - 1].frequency
-  trail = follow(samples, limits)
+  trail = follow(rows, limits, delay)
   found_start = ends.start(samples, poles.integrators, limits)
   start = found_start else Start { passages: 0, gain: 0.0 }  // This adds nothing to the lists.
   closing = ends.closing_passage(samples, limits, period)
@@ -236,7 +254,7 @@ pub fn judge(samples: [Sample], poles: Poles, limits: Limits, period: F64?) -> R
   // The steps' doubts are all still there. Saying so keeps the proof quick.
   prove doubts.size >= step_doubts.size
   prove every i, doubt in step_doubts { identical(doubts[i], doubt) }
-  prove names_each_fault(doubts, samples, limits)
+  prove names_each_fault(doubts, rows, limits, delay)
 
   audible = samples.filter(sample => not limits.is_quiet(sample))
   gain_crossovers = crossovers.gain_crossovers(audible, trail.steps)
@@ -310,8 +328,8 @@ pub proof fn cutting_keeps_far_turns(
   period: F64?,
 ) {
   require is_ascending(samples), keeps_step_doubts(report.verdict, cut.verdict)
-  require has_the_right_doubts(report, samples, poles, limits, period)
-  claim refuses_far_turns(cut.verdict, samples, limits)
+  require has_the_right_doubts(report, samples, poles, limits, period, 0.0)
+  claim refuses_far_turns(cut.verdict, samples, limits, 0.0)
 
   rises_throughout(samples)
 }

@@ -23,11 +23,27 @@ internal fn Sample.angle(self) -> F64 { wrapped(@phase) }
 // Returns the arrow from -1 to this point of the curve.
 internal fn Sample.seen_from_minus_one(self) -> Complex { Complex.from_polar(@gain, @angle()) + 1 }
 
+// Returns this sample with the lag of a delay in it. Only the direction of its phase is meaningful,
+// so the rows as they were given are still needed to tell how far the curve turns.
+internal fn Sample.delayed(self, delay: F64) -> Sample {
+  if delay == 0.0 { return self }
+
+  // A lag that overflows has no direction. The steps on each side turn too far to be followed.
+  lag = (@frequency * delay).to_degrees()
+  if not lag.is_finite() { return self }
+
+  Sample { ..self, phase: @angle() - lag }
+}
+
 // Returns the same direction as an angle above -180 and up to 180.
 pub fn wrapped(degrees: F64) -> F64 {
   if -180.0 < degrees <= 180.0 { return degrees }
   angle = degrees.floor_mod(360.0)
   if angle > 180.0 { angle - 360.0 } else { angle }
+}
+
+pub spec fn delayed(rows: [Sample], delay: F64) -> [Sample] {
+  if delay == 0.0 { rows } else { rows.map(row => row.delayed(delay)) }
 }
 
 // Why some input was refused. Each number is the frequency at fault.

@@ -27,6 +27,17 @@ pub fn Step.turn_around_minus_one(self) -> F64 {
 // Returns the size of the larger of the two turns.
 pub fn Step.most_turn(self) -> F64 { max(@turn().abs(), @turn_around_minus_one().abs()) }
 
+pub fn Step.delayed(self, delay: F64) -> Step {
+  Step { from: @from.delayed(delay), to: @to.delayed(delay) }
+}
+
+// Returns the degrees that the curve turns around the origin once it's delayed. Unlike the turn of
+// the delayed step, this keeps any whole laps that the delay adds.
+pub fn Step.turn_with(self, delay: F64) -> F64 {
+  if delay == 0.0 { return @turn() }
+  @turn() - ((@to.frequency - @from.frequency) * delay).to_degrees()
+}
+
 pub fn Step.spacing(self) -> F64 { @to.frequency / @from.frequency }
 
 // Says whether the gain rises or falls by more than this factor.

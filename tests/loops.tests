@@ -15,6 +15,14 @@ pub fn table_of(
   })
 }
 
+// Samples a response at this many frequencies, evenly on a logarithmic scale from low to high.
+pub fn rows_of(low: F64, high: F64, count: Int, response: fn(Complex) -> Complex) -> List<Sample> {
+  List.filled_by(count, i => {
+    frequency = if i == count - 1 { high } else { low * (high / low).pow(F64(i) / F64(count - 1)) }
+    Sample.from_complex(frequency, response(Complex.at_frequency(frequency)))
+  })
+}
+
 // A real pole or a complex pair, of about this size.
 pub type Root = Int where 1 <= it <= 12
 pub data Mode { is_unstable: Bool, decay: Root, ringing: Root? }
@@ -126,8 +134,5 @@ pub fn sampled_table_of(
   response: fn(Complex) -> Complex,
 ) -> List<Sample> {
   steps = ((high / low).log10() * F64(per_decade)).round().to_int() else panic("it's finite")
-  List.filled_by(steps + 1, i => {
-    frequency = if i == steps { high } else { low * (high / low).pow(F64(i) / F64(steps)) }
-    Sample.from_complex(frequency, response(Complex.at_frequency(frequency).exp()))
-  })
+  rows_of(low, high, steps + 1, s => response(s.exp()))
 }
