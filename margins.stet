@@ -158,6 +158,20 @@ pub fn of_sampled_table(
   report.judge(in_order(rows), poles, limits, period)
 }
 
+// Judges a loop that acts once every `period` by a table of its response and a dead time, `delay`,
+// that isn't in the table. The delay is a time, and has to be a whole number of periods.
+pub fn of_delayed_sampled_table(
+  rows: [Sample],
+  period: F64,
+  delay: F64,
+  poles: Poles,
+  limits: Limits = Limits {},
+) -> Report fails Problem | PeriodProblem | DelayProblem {
+  periods.check_rows(rows, period)
+  whole_delay = delays.to_whole_periods(delay, period)
+  report.judge(in_order(rows), poles, limits, period, whole_delay)
+}
+
 // Judges a loop that acts once every `period` by its transfer function, which is called with z =
 // e^(jωT) for each frequency ω that's needed. A failure of `response` is passed on.
 pub fn of_sampled_function<E>(

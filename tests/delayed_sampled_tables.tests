@@ -1,0 +1,86 @@
+// Tables of loops that act once a period, which are given with a dead time.
+import margins { Margins, Poles, Report, Sample }
+import math { pi }
+import ./loops { rows_of }
+
+const one_integrator = Poles { unstable: 0, integrators: 1 }
+
+// This has 100 rows a decade, over the three decades below π / period.
+fn summing(gain: F64, period: F64) -> List<Sample> {
+  rows_of(pi / period / 1000.0, pi / period, 301, s => gain / ((s * period).exp() - 1))
+}
+
+fn judged(period: F64, delay: F64, gain: F64 = 0.2) -> Report {
+  margins.of_delayed_sampled_table(summing(gain, period), period, delay, one_integrator)
+}
+
+fn margins_in(report: Report) -> Margins {
+  :stable(found) = report.verdict else panic("the loop is stable")
+  found
+}
+
+test "a loop is told the periods that it can take on top of its delay" {
+  found = margins_in(judged(15.0, 30.0))
+  expect found.tolerance.most_gain.round_to(2) == 3.09 and found.whole_periods == :at_most(5)
+  expect margins_in(judged(15.0, 105.0)).whole_periods == :at_most(0)
+  expect judged(15.0, 120.0).verdict == :unstable(2)
+}
+
+test "a delay that was rounded counts as exactly its whole periods" {
+  report = judged(0.1, 0.3)
+  found = margins_in(report)
+  expect found.tolerance.most_gain.round_to(3) == 2.225 and found.whole_periods == :at_most(4)
+  expect judged(0.1, each(3.0 * 0.1, 0.30000009, 0.29999991)) == report
+}
+
+test "any other delay is refused" {
+  expect judged(15.0, 20.0) fails :not_whole_periods(_)
+  expect judged(0.1, 0.3001) fails :not_whole_periods(_)
+  expect judged(15.0, each(-15.0, F64.infinity(), F64.nan())) fails :bad_delay(_)
+}
+
+test "a delay of no periods is no delay" {
+  expect judged(15.0, each(0.0, -0.0, 1e-5))
+    == margins.of_sampled_table(summing(0.2, 15.0), 15.0, one_integrator)
+}
+
+test "the period and the rows are still checked" {
+  rows = summing(0.2, 1.0)
+  expect margins.of_delayed_sampled_table(
+    rows,
+    each(0.0, F64.nan()),
+    2.0,
+    one_integrator,
+  ) fails :bad_period(_)
+  expect margins.of_delayed_sampled_table(rows, 2.0, 2.0, one_integrator) fails :frequency_too_high(
+    _
+  )
+  expect margins.of_delayed_sampled_table([], 1.0, 2.0, one_integrator) fails :too_few_samples
+}
+
+test "each period of delay takes the end to the other side of the origin" {
+  // The gain is above 1 all the way, so each of the closed loop's poles is outside the unit circle.
+  periods = each(0..=8)
+  report = judged(1.0, F64(periods), gain: 5.0)
+  expect report.verdict == :unstable(periods + 1)
+  expect report.crossings.count(found => found.frequency == pi) == 1 - periods % 2
+}
+
+test "a gain above 1 at the end is lost with one period of delay" {
+  rows = rows_of(0.001, pi, 200, s => s * 0.0 + 2.0)
+  poles = Poles { unstable: 0 }
+  expect margins.of_delayed_sampled_table(rows, 1.0, 0.0, poles).verdict is :stable(_)
+  expect margins.of_delayed_sampled_table(rows, 1.0, 1.0, poles).verdict == :unstable(1)
+}
+
+test "periods that add a whole lap between evenly spaced rows aren't taken for none" {
+  // With this delay, every row is just where it was without it.
+  rows =
+    List.filled_by(200, i => Sample { frequency: pi * F64(i + 1) / 200.0, gain: 2.0, phase: 0.0 })
+  poles = Poles { unstable: 0 }
+  expect margins.of_sampled_table(rows, 1.0, poles).verdict is :stable(_)
+  expect margins.of_delayed_sampled_table(rows, 1.0, 400.0, poles).verdict is :undecided([doubt])
+    and doubt.reason is :turns_too_far
+    and doubt.low == rows[0].frequency
+    and doubt.high == rows[199].frequency
+}
