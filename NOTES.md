@@ -99,10 +99,11 @@ The rules above apply to the rows with the delay's lag in them, except where the
   a whole number of periods, and counts as exactly that many.
 - Each row keeps its frequency and gain, and lags by a further frequency × delay radians. That goes for
   a sampled table's last row too, even if it's a little off π/T.
-- Whether phases are unwrapped is told from the rows as they're given.
+- Whether phases are unwrapped, and how far a start is flat, are told from the rows as they're given.
 - A step's turn around the origin is that of the given rows plus all of the delay's lag, so a whole lap
   isn't taken for no turn. If the given rows turn by more than that, the limits apply to their turn.
 - Turns around -1 are only those of the loop with the delay in it.
+- A delay can leave a gain crossover unlisted, if its step can then no longer be followed.
 - No delay is too long to be judged. A row whose lag is too large for a float keeps its phase, and its
   steps turn too far unless they're in the noise.
 - A delay whose number of periods is too large for a float is refused.

@@ -39,9 +39,12 @@ pub spec fn are_the_gain_crossovers(
   listed: [GainCrossover],
   samples: [Sample],
   steps: [Step],
+  delay: F64,
 ) -> Bool {
   (every sample in samples {
-    if sample.gain == 1.0 { accounts_for(listed, GainCrossover.at(sample), samples) }
+    if sample.gain == 1.0 {
+      accounts_for(listed, GainCrossover.at(sample.delayed(delay)), samples)
+    }
   })
     and (every step in steps {
       if step.at_unit_gain() is some(point) {
@@ -50,7 +53,7 @@ pub spec fn are_the_gain_crossovers(
     })
     and every found in listed {
       (any sample in samples {
-        sample.gain == 1.0 and identical(found, GainCrossover.at(sample))
+        sample.gain == 1.0 and identical(found, GainCrossover.at(sample.delayed(delay)))
       })
         or any step in steps {
           step.at_unit_gain() is some(point) and identical(found, GainCrossover.at(point))
@@ -71,11 +74,14 @@ spec fn accounts_for(listed: [GainCrossover], crossover: GainCrossover, samples:
   }
 }
 
-// Returns the gain crossovers that are on these samples or inside these steps, lowest first.
-pub fn gain_crossovers(samples: [Sample], steps: [Step]) -> List<GainCrossover> {
-  claim are_the_gain_crossovers(result, samples, steps)
+// Returns the gain crossovers that are on these samples or inside these steps, lowest first. The
+// steps have the delay in them already. The samples don't, since its lag would cut a flat start
+// short, and change which crossovers are listed.
+pub fn gain_crossovers(samples: [Sample], steps: [Step], delay: F64 = 0.0) -> List<GainCrossover> {
+  claim are_the_gain_crossovers(result, samples, steps, delay)
 
-  points = samples.filter(sample => sample.gain == 1.0) + steps.filter_map(Step.at_unit_gain)
+  on_samples = samples.filter(sample => sample.gain == 1.0).map(sample => sample.delayed(delay))
+  points = on_samples + steps.filter_map(Step.at_unit_gain)
   spec unsorted = points
   found = points.sorted_by(point => point.frequency).map(GainCrossover.at)
   prove every point in unsorted {
