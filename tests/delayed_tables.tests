@@ -1,6 +1,7 @@
 // Tables that are given with a dead time.
 import margins { Doubt, Limits, Margins, Poles, Report, Sample }
-import ./loops { rows_of, table_of }
+import math { pi }
+import ./loops { is_true_or_none, rows_of, table_of }
 
 const no_poles = Poles { unstable: 0 }
 const one_integrator = Poles { unstable: 0, integrators: 1 }
@@ -171,4 +172,12 @@ test "a flat start's earlier crossovers are listed if a delay gives them smaller
   report = margins.of_delayed_table(flat_start(), 4.0, no_poles)
   expect report.gain_crossovers.min_by(found => found.phase_margin.abs())?.frequency.round_to(1)
     == 0.8
+}
+
+test "any delay at all is judged or refused" (delay: F64, gain: F64) {
+  rows = integrator(1.0).map(row => Sample { ..row, gain: row.gain * gain })
+  report = margins.of_delayed_table(rows, delay, one_integrator) catch _ { return }
+
+  // The loop is stable just if gain × delay is below π / 2.
+  expect delay >= 0.0 and is_true_or_none(report.verdict, gain * delay < pi / 2.0)
 }

@@ -1,7 +1,7 @@
 // Checks generated loops against answers that don't come from their Nyquist plots.
-import margins { Complex, Doubt, Limits, Margins, Poles, Sample, Sweep, Verdict }
+import margins { Complex, Doubt, Limits, Margins, Poles, Sample, SmallGain, Sweep, Verdict }
 import random
-import ./loops { Design, Loop, product, table_of }
+import ./loops { Design, Loop, draw, product, table_of }
 
 const wide = Sweep { low: 1e-10, high: 1e5, per_decade: 40 }
 
@@ -71,9 +71,9 @@ test "Routh's test passes at each gain that a table calls tolerable, wherever it
   }
 }
 
-fn verdict_with_delay(model: Loop, delay: F64) -> Verdict {
+fn verdict_with_delay(model: Loop, delay: F64, noise_floor: SmallGain = 0.5) -> Verdict {
   // The floor saves following the delay's endless spin near the origin.
-  var limits = Limits { noise_floor: 0.5 }, sweep = wide
+  var limits = Limits { noise_floor }, sweep = wide
   if model.poles.integrators == 0 and first_gain(model) <= 0.5 {
     // The floor has to be below a level start, so the band ends sooner instead.
     limits.noise_floor = first_gain(model) / 2.0
@@ -96,6 +96,56 @@ test "a loop is stable just short of its delay margin, and unstable just past it
   nudge = min(max(1e-5 * delay, 1e-6 / limit.frequency), 0.5 * delay)
   expect verdict_with_delay(model, delay - nudge) is :stable(_)
   expect verdict_with_delay(model, delay + nudge) is :unstable(2)
+}
+
+type PerDecade = Int where 3 <= it <= 100
+
+test "a delayed table gets the verdict of a function with that delay in it, or none" (
+  design: Design,
+  density: PerDecade,
+  seed: Int,
+) {
+  var rng = random.new(seed)
+  model = (if rng.below(2) == 0 { design } else { design.stabilized() }).loop_of()
+  delay = draw(edit rng, 0.001, 3.0)
+  rows = table_of(-5, 5, density, s => model.at(s))
+  limits = Limits { noise_floor: draw(edit rng, 0.01, 0.5) }
+
+  // The function's floor has to leave some of a small curve above it.
+  peak = rows.map(row => row.gain).max() else panic("there are rows")
+  floor = 0.5 * min(peak, 1.0)
+  match margins.of_delayed_table(rows, delay, model.poles, limits).verdict {
+    :stable(found) => {
+      expect verdict_with_delay(model, delay, floor) is :stable(_)
+
+      // This stops short of `most_delay`, since that's interpolated.
+      more = 0.8 * min(found.tolerance.most_delay, 3.0)
+      expect verdict_with_delay(model, delay + more, floor) is :stable(_)
+    }
+    :unstable(closed) => expect verdict_with_delay(model, delay, floor) == :unstable(closed)
+    :undecided(doubts) => expect doubts.all(doubt => doubt.reason != :impossible_count)
+  }
+}
+
+test "a delay moves no gain crossover, and one of 0 changes nothing" (
+  design: Design,
+  density: PerDecade,
+  seed: Int,
+) {
+  var rng = random.new(seed)
+  model = design.loop_of()
+  rows = table_of(-5, 5, density, s => model.at(s))
+  limits = Limits { noise_floor: draw(edit rng, 0.01, 0.5) }
+  plain = margins.of_table(rows, model.poles, limits)
+  expect margins.of_delayed_table(rows, 0.0, model.poles, limits) == plain
+
+  late = margins.of_delayed_table(rows, draw(edit rng, 0.001, 3.0), model.poles, limits)
+  if plain.verdict is :undecided(_) { return }
+
+  before = plain.gain_crossovers.map(found => found.frequency)
+  after = late.gain_crossovers.map(found => found.frequency)
+  expect after.all(frequency => before.has(frequency))
+  expect after == before or late.verdict is :undecided(_)
 }
 
 test "noise in a measurement adds crossovers, and doesn't change the count" (seed: Int) {

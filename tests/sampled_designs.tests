@@ -1,5 +1,5 @@
 // Checks drawn sampled loops against answers that don't come from their Nyquist plots.
-import margins { Complex, Margins, Poles, SampledSweep, Verdict }
+import margins { Complex, Margins, Poles, Sample, SampledSweep, Verdict }
 import math { pi }
 import random { Rng }
 import ./loops { draw, product, sampled_table_of }
@@ -167,6 +167,42 @@ test "a loop is stable with each number of periods that it's told that it can ta
     // A table's `most_delay` is interpolated, so it may be a little above a period that's too long.
     expect model.is_stable(1.0, delay)
       or (delay > 0 and found.tolerance.most_delay < 1.01 * F64(delay))
+  }
+}
+
+type Delay = Int where 1 <= it <= 12
+
+test "a delayed table gets the true verdict or none, and can take what it's told on top" (
+  seed: Int,
+  order: Order,
+  density: PerDecade,
+  delay: Delay,
+) {
+  var rng = random.new(seed)
+  closed = draw_roots(edit rng, order, false)
+  drawn = draw_loop(edit rng, closed)
+  factor = draw(edit rng, 0.01, 1.0)
+  model = Loop { ..drawn, numerator: drawn.numerator.map(coefficient => factor * coefficient) }
+  period = draw(edit rng, 0.001, 1000.0)
+  rows = sampled_table_of(low, pi, density, z => model.at(z))
+    .map(row => Sample { ..row, frequency: row.frequency / period })
+
+  match margins.of_delayed_sampled_table(rows, period, F64(delay) * period, model.poles).verdict {
+    :stable(found) => {
+      for more in 0..=periods_in(found) {
+        // As above, an interpolated `most_delay` may be 1% of the whole delay too long.
+        spare = found.tolerance.most_delay / period - F64(more)
+        expect model.is_stable(1.0, delay + more) or (more > 0 and spare < 0.01 * F64(delay + more))
+      }
+
+      // Its gains are as good as those of a table that was measured with the delay in the loop.
+      late = Loop { ..model, lags: model.lags + List.filled(delay, 0.0) }
+      :stable(measured) = late.tabled(density) else panic("that table is stable too")
+      expect (found.tolerance.most_gain / measured.tolerance.most_gain).is_near(1.0, 1e-9)
+      expect found.tolerance.least_gain.is_near(measured.tolerance.least_gain, 1e-9)
+    }
+    :unstable(_) => expect not model.is_stable(1.0, delay)
+    :undecided(doubts) => expect doubts.all(doubt => doubt.reason is not :impossible_count)
   }
 }
 
