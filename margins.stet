@@ -8,15 +8,15 @@ pub module
 import ./src/complex
 import ./src/count
 import ./src/crossovers
-import ./src/delays
+import ./src/delays { is_delay, is_whole_periods }
 import ./src/doubts
 import ./src/periods { end_frequency, fits_period }
 import ./src/report {
   counts_whole_periods, doubts_a_quiet_start, has_smallest_margins, has_the_right_doubts, is_backed,
-  lists_all_it_can, promises_only_the_seen, refuses_far_turns, rests_on_a_signal,
-  stays_below_the_end,
+  lists_all_it_can, moves_no_gain_crossover, promises_only_the_seen, refuses_far_turns,
+  rests_on_a_signal, stays_below_the_end,
 }
-import ./src/samples { in_order, is_table }
+import ./src/samples { delayed, in_order, is_table }
 import ./src/smallest
 import ./src/steps
 import ./src/sweep as sweeps
@@ -83,8 +83,36 @@ pub fn of_delayed_table(
   poles: Poles,
   limits: Limits = Limits {},
 ) -> Report fails Problem | DelayProblem {
+  claim if succeeds { is_backed(result, poles) and has_smallest_margins(result) }
+  claim succeeds == (is_table(rows) and is_delay(delay))
+  claim if succeeds {
+    refuses_far_turns(result.verdict, in_order(rows), limits, delay)
+  }
+
+  claim if succeeds {
+    has_the_right_doubts(result, in_order(rows), poles, limits, none, delay)
+  }
+
+  claim if succeeds {
+    doubts_a_quiet_start(result.verdict, in_order(rows), poles, limits)
+  }
+
+  claim if succeeds { rests_on_a_signal(result.verdict, rows, limits) }
+  claim if succeeds {
+    lists_all_it_can(result, in_order(rows), poles, limits, none, delay)
+  }
+
+  claim if succeeds {
+    promises_only_the_seen(result.verdict, delayed(in_order(rows), delay), poles, limits, none)
+  }
+
+  claim if succeeds { moves_no_gain_crossover(result, in_order(rows)) }
+  claim if succeeds and identical(delay, 0.0) { identical(result, of_table(rows, poles, limits)) }
+
   delays.check_delay(delay)
-  report.judge(in_order(rows), poles, limits, none, delay)
+  found = report.judge(in_order(rows), poles, limits, none, delay)
+  proof report.gain_crossovers_stay(found, in_order(rows), poles, limits, none, delay)
+  found
 }
 
 // Judges a loop by its transfer function, which is called with s = jω for each frequency ω that's
@@ -167,9 +195,45 @@ pub fn of_delayed_sampled_table(
   poles: Poles,
   limits: Limits = Limits {},
 ) -> Report fails Problem | PeriodProblem | DelayProblem {
+  // This is the delay that's judged.
+  spec exact = (delay / period).round() * period
+
+  claim if succeeds { is_backed(result, poles) and has_smallest_margins(result) }
+  claim succeeds
+    == (is_table(rows) and fits_period(rows, period) and is_whole_periods(delay, period))
+  claim if succeeds {
+    refuses_far_turns(result.verdict, in_order(rows), limits, exact)
+  }
+
+  claim if succeeds {
+    has_the_right_doubts(result, in_order(rows), poles, limits, period, exact)
+  }
+
+  claim if succeeds {
+    doubts_a_quiet_start(result.verdict, in_order(rows), poles, limits)
+  }
+
+  claim if succeeds { rests_on_a_signal(result.verdict, rows, limits) }
+  claim if succeeds {
+    lists_all_it_can(result, in_order(rows), poles, limits, period, exact)
+  }
+
+  claim if succeeds {
+    promises_only_the_seen(result.verdict, delayed(in_order(rows), exact), poles, limits, period)
+  }
+
+  claim if succeeds { moves_no_gain_crossover(result, in_order(rows)) }
+  claim if succeeds { counts_whole_periods(result.verdict, period) }
+  claim if succeeds { stays_below_the_end(result.verdict, in_order(rows), period) }
+  claim if succeeds and identical(exact, 0.0) {
+    identical(result, of_sampled_table(rows, period, poles, limits))
+  }
+
   periods.check_rows(rows, period)
   whole_delay = delays.to_whole_periods(delay, period)
-  report.judge(in_order(rows), poles, limits, period, whole_delay)
+  found = report.judge(in_order(rows), poles, limits, period, whole_delay)
+  proof report.gain_crossovers_stay(found, in_order(rows), poles, limits, period, whole_delay)
+  found
 }
 
 // Judges a loop that acts once every `period` by its transfer function, which is called with z =
@@ -200,6 +264,8 @@ pub fn of_sampled_function<E>(
   reached = rows[rows.size - 1].frequency
   if reached >= end_frequency(period) { return found }
 
+  // Neither number is a NaN, so the sweep did stop short. Saying so keeps the proof quick.
+  prove reached.is_finite() and end_frequency(period).is_finite()
   cut = report.cut_short(found, reached, end_frequency(period))
   proof report.cutting_keeps_far_turns(found, cut, in_order(rows), poles, limits, period)
   cut

@@ -16,6 +16,13 @@ pub DelayProblem is Shown {
   }
 }
 
+pub spec fn is_delay(delay: F64) -> Bool { delay.is_finite() and delay >= 0.0 }
+
+// Says that a delay is sound, and within a millionth of a period of a whole number of periods.
+pub spec fn is_whole_periods(delay: F64, period: F64) -> Bool {
+  is_delay(delay) and (delay / period - (delay / period).round()).abs() <= 1e-6
+}
+
 pub fn check_delay(delay: F64) fails DelayProblem {
   if not (delay.is_finite() and delay >= 0.0) { fail :bad_delay(delay) }
 }

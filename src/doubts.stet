@@ -88,8 +88,9 @@ pub fn reason_to_doubt(
 
   if not limits.is_quiet_step(step) {
     // A delay's lag mustn't cancel a lead, which may be all that shows of a lap the other way.
-    turn = max(step.turn().abs(), step.turn_with(delay).abs())
-    if turn > limits.max_turn { return :turns_too_far }
+    given_turn = step.turn().abs()
+    turn = step.turn_with(delay).abs()
+    if given_turn > limits.max_turn or turn > limits.max_turn { return :turns_too_far }
     if is_unwrapped and (step.to.phase - step.from.phase).abs() > limits.max_turn {
       return :turns_too_far
     }
@@ -101,9 +102,8 @@ pub fn reason_to_doubt(
     if step.changes_gain_by(max_gain_factor) { return :gain_jumps }
 
     is_wide = step.spacing() > close_spacing
-    if is_wide and max(turn, turn_around_minus_one) > wide_share * limits.max_turn {
-      return :wide_gap
-    }
+    most_turn = max(max(given_turn, turn), turn_around_minus_one)
+    if is_wide and most_turn > wide_share * limits.max_turn { return :wide_gap }
 
     bend = bends.around(step, samples, limits.noise_floor).gain()
     if bend.height().abs() > max_peak_decibels
@@ -140,17 +140,20 @@ pub spec fn has_fault(
   if not is_audible(step, limits) { return reason is :wide_gap and spacing > 2.01 }
 
   late = step.delayed(delay)
-  turn = max(step.turn().abs(), step.turn_with(delay).abs())
+  given_turn = step.turn().abs()
+  turn = step.turn_with(delay).abs()
   turn_around_minus_one = late.turn_around_minus_one().abs()
   match reason {
-    :turns_too_far => turn > limits.max_turn
+    :turns_too_far => given_turn > limits.max_turn
+      or turn > limits.max_turn
       or (has_unwrapped_phases(samples) and (to.phase - from.phase).abs() > limits.max_turn)
     :near_minus_one => turn_around_minus_one > limits.max_turn
       or late.from.seen_from_minus_one().abs() < 1e-9
       or late.to.seen_from_minus_one().abs() < 1e-9
     :gain_jumps => to.gain > from.gain * 10.0 or from.gain > to.gain * 10.0
     :wide_gap => spacing > 2.01
-      or (spacing > 1.3 and max(turn, turn_around_minus_one) > 0.25 * limits.max_turn)
+      or (spacing > 1.3
+        and max(max(given_turn, turn), turn_around_minus_one) > 0.25 * limits.max_turn)
     :sharp_peak => {
       bend = bends.around(step, samples, limits.noise_floor).gain()
       bend.height().abs() > 20.0 and (spacing > 1.3 or bend.reverses_by(2.0))

@@ -12,6 +12,7 @@ import ./ends { Start, allows_for_the_unseen, is_end_settled, reaches_the_end }
 import ./periods { are_the_most_short_of, end_frequency, is_at_the_end }
 import ./samples { Sample, delayed, is_ascending, rises_throughout }
 import ./smallest { Margins, are_smallest, margins_of, stops_short }
+import ./steps { steps_between, unit_gain_stays }
 
 // What the response can't show about the open loop.
 pub data Poles {
@@ -199,6 +200,44 @@ pub spec fn stays_below_the_end(verdict: Verdict, samples: [Sample], period: F64
   }
 }
 
+// Says that each gain crossover is at a frequency where these rows, which have no delay in them,
+// have a gain of 1 or pass it.
+pub spec fn moves_no_gain_crossover(report: Report, rows: [Sample]) -> Bool {
+  every found in report.gain_crossovers {
+    (any row in rows {
+      row.gain == 1.0 and identical(found.frequency, row.frequency)
+    })
+      or any step in steps_between(rows) {
+        step.at_unit_gain() is some(point) and identical(found.frequency, point.frequency)
+      }
+  }
+}
+
+// Where a step's gain passes 1 depends only on its frequencies and gains, which a delay keeps.
+pub proof fn gain_crossovers_stay(
+  report: Report,
+  rows: [Sample],
+  poles: Poles,
+  limits: Limits,
+  period: F64?,
+  delay: F64,
+) {
+  require lists_all_it_can(report, rows, poles, limits, period, delay)
+  claim moves_no_gain_crossover(report, rows)
+
+  prove every step in steps_between(rows) {
+    if step.delayed(delay).at_unit_gain() is some(late) {
+      step.at_unit_gain() is some(point) and identical(late.frequency, point.frequency)
+    }
+  } by {
+    unit_gain_stays(step, delay)
+  }
+
+  prove every late in clear_steps(rows, limits, delay) {
+    any step in steps_between(rows) { identical(late, step.delayed(delay)) }
+  }
+}
+
 // Judges the loop that these rows make once the delay is added. Only a sampled loop has a period.
 pub fn judge(
   rows: [Sample],
@@ -213,13 +252,15 @@ pub fn judge(
   claim has_the_right_doubts(result, rows, poles, limits, period, delay)
   claim doubts_a_quiet_start(result.verdict, rows, poles, limits)
   claim lists_all_it_can(result, rows, poles, limits, period, delay)
-  claim promises_only_the_seen(result.verdict, rows, poles, limits, period)
+  claim promises_only_the_seen(result.verdict, delayed(rows, delay), poles, limits, period)
   claim counts_whole_periods(result.verdict, period)
   claim stays_below_the_end(result.verdict, rows, period)
 
   // With no delay, a sweep's million samples aren't copied.
   late: List<Sample> = if delay == 0.0 { [] } else { rows.map(row => row.delayed(delay)) }
   samples: [Sample] = if delay == 0.0 { rows } else { late }
+  prove identical(samples, delayed(rows, delay))
+
   low = samples[0].frequency
   high = samples[samples.size - 1].frequency
   trail = follow(rows, limits, delay)

@@ -43,6 +43,11 @@ pub fn wrapped(degrees: F64) -> F64 {
 }
 
 pub spec fn delayed(rows: [Sample], delay: F64) -> [Sample] {
+  claim result.size == rows.size
+  claim every i, row in rows {
+    identical(result[i].frequency, row.frequency) and identical(result[i].gain, row.gain)
+  }
+
   if delay == 0.0 { rows } else { rows.map(row => row.delayed(delay)) }
 }
 

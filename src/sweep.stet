@@ -118,6 +118,7 @@ pub fn sample_in_z<E>(
     2 <= result.size <= sweep.max_samples and result[0].frequency == sweep.low
   }
 
+  claim if succeeds { end_frequency(period).is_finite() }
   claim if succeeds {
     result[result.size - 1].frequency == end_frequency(period) or result.size == sweep.max_samples
   }
