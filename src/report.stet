@@ -12,7 +12,7 @@ import ./ends { Start, allows_for_the_unseen, is_end_settled, reaches_the_end }
 import ./periods { are_the_most_short_of, end_frequency, is_at_the_end }
 import ./samples { Sample, delayed, is_ascending, rises_throughout }
 import ./smallest { Margins, are_smallest, margins_of, stops_short }
-import ./steps { steps_between, unit_gain_stays }
+import ./steps { steps_between }
 
 // What the response can't show about the open loop.
 pub data Poles {
@@ -229,8 +229,6 @@ pub proof fn gain_crossovers_stay(
     if step.delayed(delay).at_unit_gain() is some(late) {
       step.at_unit_gain() is some(point) and identical(late.frequency, point.frequency)
     }
-  } by {
-    unit_gain_stays(step, delay)
   }
 
   prove every late in clear_steps(rows, limits, delay) {

@@ -70,12 +70,6 @@ pub fn Step.at_unit_gain(self) -> Sample? {
   @at(@from.gain.ln() / (@from.gain.ln() - @to.gain.ln()))
 }
 
-pub proof fn unit_gain_stays(step: Step, delay: F64) {
-  claim if step.delayed(delay).at_unit_gain() is some(late) {
-    step.at_unit_gain() is some(point) and identical(late.frequency, point.frequency)
-  }
-}
-
 // The way that the curve goes round -1, when it crosses the real axis to the left of it.
 pub table Direction | sign: Int {
   clockwise         | 1
