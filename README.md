@@ -32,7 +32,8 @@ fn main() {
 
 For measurements, call `margins.of_table(samples, poles)`. Make each row with
 `Sample { frequency, gain, phase }`, `Sample.from_decibels` or `Sample.from_complex`.
-demo/main.stet is a program that uses both calls. For a response in z, see "Sampled loops".
+demo/main.stet is a program that uses both calls. For a response in z, see "Sampled loops". To add a
+delay to a table, see "A known dead time".
 
 ## What goes in
 - **The response** is the open loop's, L, with negative feedback, so the closed loop is L / (1 + L).
@@ -129,6 +130,52 @@ applies to both calls, and frequencies and delays keep their units. These things
   π/T, or a row that's more than 0.01% above π/T. A pole at z = -1 is a `Problem`, like any response
   that isn't finite.
 
+## A known dead time
+If a loop will run with a delay that it didn't have when you measured it, give that delay with the
+table. The report is about the loop with the delay in it, so `most_delay` and `whole_periods` are what
+it can take on top of that.
+
+```stet
+import control/margins { Complex, Poles, Sample }
+
+fn main() {
+  // These stand in for bench measurements of three lags, at 50 rows a decade from 0.01 to 10 rad/s.
+  rows = List.filled_by(151, i => {
+    frequency = 0.01 * 10.0.pow(F64(i) / 50.0)
+    lag = Complex.at_frequency(frequency) + 1
+    Sample.from_complex(frequency, 1.5 / (lag * lag * lag))
+  })
+
+  // The network adds one second.
+  report = margins.of_delayed_table(rows, delay: 1.0, poles: Poles { unstable: 0 })
+
+  if report.verdict is :stable(found) {
+    Console.print("gain may rise {found.tolerance.most_gain.to_fixed(2)} times")  // 1.66
+    Console.print("delay may rise by {found.tolerance.most_delay.to_fixed(2)} s")  // 1.90
+  } else {
+    Console.print("it isn't known to be stable")
+  }
+}
+```
+
+With a period, call `margins.of_delayed_sampled_table(samples, period, delay, poles)`. Both calls take
+`Limits` last. For a function, write the delay into it.
+- **The delay** is in the table's unit of time, and isn't a count of periods. A delay of 0 gives the same
+  report as `of_table` or `of_sampled_table`.
+- **Each row** keeps its frequency and gain, and lags by a further frequency × delay radians. Leave
+  your phases as they are, wrapped or unwrapped.
+- **Rows have to be close enough for the delay too.** Its lag between two rows counts toward `max_turn`
+  in full, even if it's a whole lap. That lag is largest at high frequencies. If it gets
+  `turns_too_far` where the gain is already small, you can also leave those rows out, or raise
+  `noise_floor`. Rows that turn too far by themselves are still doubted, even if the delay undoes it.
+- **The band** has to start well below 1 / delay, or you get `unsettled_start`.
+- **A `DelayProblem`** is the failure for a delay that's negative or isn't finite. With a period, it's
+  also the failure for one that isn't within a millionth of a period of a whole number of periods. One
+  that is counts as exactly that many.
+- **With hundreds of periods of delay,** give the last row's frequency to full precision. A row that's
+  0.01% short of π/T misses 0.018° of lag for each period. That can leave the end unsettled, and at
+  about 10,000 periods it can put the count off by one.
+
 ## What samples can't show
 Each of these can make a verdict wrong, with no warning:
 - **A resonance that fits between two samples** and leaves little trace in them. A pole and a zero that
@@ -193,6 +240,15 @@ neighboring samples.
   infinite. Otherwise it's told the most periods that fall short of that by more than a millionth, or
   0. That's proved up to 1e15 periods.
 
+Of `of_delayed_table` and `of_delayed_sampled_table`, for any rows, limits and delay:
+- All of the above holds of the rows with the delay in them, which keep their frequencies and gains. A
+  step's turn around the origin is limited both as it was given and with the delay's lag.
+- The only other refusals are of a delay that's negative or isn't finite, or that with a period isn't
+  within a millionth of a period of a whole number of periods. Otherwise just that many are judged.
+- Each gain crossover that's listed is at a frequency where the rows as you gave them have a gain of 1
+  or pass it. So a delay never moves one.
+- A delay of 0, or with a period one that counts as 0, gives the same report as the call with no delay.
+
 Of `of_function` and `of_sampled_function`, but only for the functions that the demo passes. With a
 period, `high` is π/T, and the table is a sampled one:
 - The rules on the count, the margins and `max_turn` hold for the sweep's samples, and there's no
@@ -210,6 +266,7 @@ time where your program doesn't prove them.
 The proofs take the geometry as the code works it out, so **the truth of a verdict, and of a margin's
 figure, is tested and not proved.** That covers:
 - Angles, the distance from -1, the height of a peak, and telling whether phases are unwrapped or a start is flat.
+- How much lag a delay adds to a row and to a step, and so that a whole lap of it isn't missed.
 - Where in a step a crossing or a crossover falls, and so on which side of -1, and each crossover's
   margins. Also that the lists are in order, with each crossover once.
 - Whether a start above the noise has settled, and the crossings and the crossover at frequency 0.
@@ -227,4 +284,6 @@ known, with Routh's test to check their gain margins. Tables that wander at rand
 against the curve's total swing around -1. Other generated loops hide two resonances in a gap, only
 just pass a crossover, start in the noise, or have a sharp resonance under a raised floor. Generated
 sampled loops have known closed-loop poles too, and the Schur-Cohn test checks their tolerable gains
-and their first 40 periods of delay. Their tables have 150 rows a decade or more.
+and their first 40 periods of delay. Their tables have 150 rows a decade or more. Generated tables with
+a dead time are checked against a function that has it written in, or by the Schur-Cohn test if they
+have a period.

@@ -42,10 +42,17 @@ const heater_rows = [
   (3.200, -25.5, -217.9),
 ]
 
+fn samples_of(rows: [(F64, F64, F64)]) -> List<Sample> {
+  rows.map(((frequency, decibels, phase)) => Sample.from_decibels(frequency, decibels, phase))
+}
+
 fn heater(rows: [(F64, F64, F64)]) -> Report {
-  samples =
-    rows.map(((frequency, decibels, phase)) => Sample.from_decibels(frequency, decibels, phase))
-  margins.of_table(samples, Poles { unstable: 0 })
+  margins.of_table(samples_of(rows), Poles { unstable: 0 })
+}
+
+// The same heater, controlled over a network that adds 0.1 s.
+fn remote_heater() -> Report {
+  margins.of_delayed_table(samples_of(heater_rows), delay: 0.1, poles: Poles { unstable: 0 })
 }
 
 fn show(title: Str, report: Report) {
@@ -89,5 +96,6 @@ fn main() {
   show("Eager autoscaler", autoscaler(0.04))
   show("Periodic autoscaler", periodic_autoscaler(0.2))
   show("Heater", heater(heater_rows))
+  show("Remote heater", remote_heater())
   show("Heater with rows missing", heater(heater_rows.filter(row => not (0.7 < row.0 < 1.5))))
 }

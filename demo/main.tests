@@ -21,6 +21,10 @@ test "the demo shows each kind of verdict" {
     "  gain may rise 4.04 times",
     "  delay may rise by 1.55 s",
     "  phase margin 67.7° at 0.7644 rad/s",
+    "Remote heater: stable",
+    "  gain may rise 3.12 times",
+    "  delay may rise by 1.45 s",
+    "  phase margin 63.3° at 0.7644 rad/s",
     "Heater with rows missing: undecided",
     "  from 0.63 to 1.6 rad/s, neighboring samples turn too far to follow",
   ]
