@@ -204,8 +204,11 @@ asks for closer rows there. A crossover that's passed only between two rows isn'
 table's last period if it only just fits.
 
 ## What's proved
-Of `of_table` and `of_sampled_table`, for any rows and limits. A *step* is the curve between two
-neighboring samples.
+These proofs are about your samples, and not about what your loop does between them. A *step* is a
+pair of neighboring samples. Its turn is measured from one to the other the short way round, so **a
+whole lap between two samples can count as no turn,** unless your phases are taken as unwrapped.
+
+**For any table and limits,** given to `of_table` or `of_sampled_table`:
 - **Input.** A table is refused just if it has a bad number, fewer than two frequencies, or two rows
   that disagree, or else a bad period or a row more than 0.01% above π/T. Otherwise every row is
   judged, and none is made up.
@@ -224,39 +227,44 @@ neighboring samples.
 - **No needless doubts.** A band that blames steps runs from one sample to another, and its reason is
   true of every step in it. A table gets a verdict if no step is at fault, both ends are found to
   have settled, and the count is possible.
-- **The lists** have each crossing and crossover that's found in a step that can be followed, and each
-  crossover on a sample above the noise. The only others are those at frequency 0, and a sampled
-  loop's settled, negative end above the noise. That's listed once as a phase crossover, and once as a
-  crossing if its gain is above 1, in place of any on the last row or in the last step. A gain crossover
-  may be left out only where the gain starts flat at 1, and then one that's listed has margins that
-  are no larger.
+- **The lists** have each crossing and crossover that's found in a step, unless that step is doubted or
+  in the noise, and each crossover on a sample above the noise. They differ from that in just three ways:
+  - There may be more at frequency 0.
+  - A sampled loop's end that's settled, negative and above the noise is listed once as a phase
+    crossover, and once as a crossing if its gain is above 1. These replace any in the last step.
+  - Where the gain starts flat at 1, a gain crossover may be left out, if one that's listed has margins
+    that are no larger.
 - **Each margin** belongs to a listed crossover, and no listed crossover has a smaller one.
-- **The tolerance** has no listed crossover's margin inside it. It allows no gain that would lift the
-  noise floor, the gain expected past the end, or the first sample after a zero at the origin past 1,
-  or drop an integrator's first sample below 1. A level start with a gain above 0.9 and up to 1 limits
-  the delay to 165° at the first sample. If a sampled table reaches π/T, the rule on the gain past the
-  end doesn't apply, and a last gain of 1 or more allows no delay.
+- **The tolerance** has no listed gain margin between `least_gain` and `most_gain`, and no listed delay
+  margin below `most_delay`. It also allows for what the samples don't reach:
+  - `most_gain` doesn't lift the noise floor above 1. Unless the table reaches π/T, the same goes for
+    the gain that's expected past the last row.
+  - With zeros at the origin, `most_gain` doesn't lift the first sample above 1. With integrators,
+    `least_gain` doesn't drop it below 1. With neither, if its gain is above 0.9 and up to 1,
+    `most_delay` lags it by at most 165°.
+  - A table that reaches π/T with a gain of 1 or more is allowed no delay.
 - **Whole periods.** A stable loop with a period is told that there's no limit just if `most_delay` is
   infinite. Otherwise it's told the most periods that fall short of that by more than a millionth, or
   0. That's proved up to 1e15 periods.
 
-Of `of_delayed_table` and `of_delayed_sampled_table`, for any rows, limits and delay:
+**For any table, limits and delay,** given to `of_delayed_table` or `of_delayed_sampled_table`:
 - All of the above holds of the rows with the delay in them, which keep their frequencies and gains. A
   step's turn around the origin is limited both as it was given and with the delay's lag.
 - The only other refusals are of a delay that's negative or isn't finite, or that with a period isn't
   within a millionth of a period of a whole number of periods. Otherwise just that many are judged.
 - Each gain crossover that's listed is at a frequency where the rows as you gave them have a gain of 1
-  or pass it. So a delay never moves one.
+  or pass it. So a delay never moves one, though it can leave one unlisted by putting its step in doubt.
 - A delay of 0, or with a period one that counts as 0, gives the same report as the call with no delay.
 
-Of `of_function` and `of_sampled_function`, but only for the functions that the demo passes. With a
-period, `high` is π/T, and the table is a sampled one:
+**For the demo's functions alone, and not for yours,** given to `of_function` or `of_sampled_function`.
+With a period, `high` is π/T, and the table is a sampled one.
 - The rules on the count, the margins and `max_turn` hold for the sweep's samples, and there's no
   verdict if they're all in the noise. If the sweep reaches `high`, the report is that of `of_table`
   for those samples, so all of the above holds. If it doesn't, there's no verdict.
 - A sweep starts at `low`, and stops only at `high` or at `max_samples`. No step turns by more than 5°
   or `max_turn` unless it's in the noise. None changes the gain by more than 1.1 times unless it's in
-  the noise and at or below 1e-6. A step that's only about 1e-12 of its frequency wide may do either.
+  the noise and at or below 1e-6. The sweep's narrowest steps may do either. That those are only about
+  1e-12 of their frequency wide is only tested.
 
 These are about calls that return. That none panics or runs forever is only tested. The ranges of
 `max_turn`, `noise_floor`, `per_decade` and `max_samples` are in their types, and are checked at run
@@ -277,7 +285,8 @@ figure, is tested and not proved.** That covers:
   functions are refused.
 - That the tolerance allows for a crossover that's passed only between two rows or on the way into
   a sampled loop's end, and for a negative gain that's still changing at the first sample.
-- That the tolerance isn't needlessly small, and that bands which meet are joined.
+- That the tolerance includes the loop's present gain and isn't needlessly small, and that bands which
+  meet are joined.
 
 The tests use textbook loops with exact margins, and generated loops whose closed-loop poles are
 known, with Routh's test to check their gain margins. Tables that wander at random check the count
