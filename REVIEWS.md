@@ -81,3 +81,76 @@ M(ω, ζ) is s² + 2ζωs + ω². Tables are on a log scale from 0.01 to 100, un
 - Shuffled tables of a million rows took about a second at most, even with a tie on every row.
 - Moving averages, which have zeros on the unit circle, got the right verdicts. README.md's three
   examples ran as shown from a fresh project.
+
+## 2027-01-09, a second review, at 93658b0
+The code is the same as for the review above, so its bugs are still open. Two more were found, both in
+sweeps, and neither gives a wrong verdict. M(ω, ζ) is still s² + 2ζωs + ω².
+
+### Bugs
+**1. A smooth function with two lightly damped modes gets no verdict, and is blamed for a band that has
+no peak in it.**
+
+```stet
+fn mode(s: Complex, w: F64) -> Complex { s * s + 0.001 * w * s + w * w }
+
+margins.of_function(
+  s => 0.2 * mode(s, 3.0) * mode(s, 3.22) / (s * (s + 1) * mode(s, 3.05) * mode(s, 3.19)),
+  Poles { unstable: 0, integrators: 1 },
+  Sweep { low: 0.001, high: 1000.0 },
+)
+```
+
+- **Right:** stable, with a `most_gain` of 5.22, by Routh's test. The program gives that too with
+  `per_decade: 400`.
+- **Got:** undecided, with `sharp_peak` from 3.118 to 3.154, and the same with a `low` of 0.002 or 0.01.
+  README.md says that a function that gets this "has a jump or an undamped pole there". This one has
+  neither, and has no pole or zero in that band at all.
+- It's rare, and likelier with more modes. It hit 8 of 25,000 loops with two modes like these, and 11 of
+  4,000 with 2 to 20 modes between 2 and 10. Three modes at ζ = 0.002 can do it too.
+
+**2. A steep low-pass filter with a gain of 1 lists dozens of gain crossovers that it doesn't have.** This
+is an eighth-order Butterworth filter. Unlike bug 2 of the review above, it's in s and is written as factors.
+
+```stet
+margins.of_function(
+  s => 1 / ((s * s + 0.3901806440322565 * s + 1) * (s * s + 1.1111404660392044 * s + 1)
+    * (s * s + 1.6629392246050905 * s + 1) * (s * s + 1.9615705608064609 * s + 1)),
+  Poles { unstable: 0 },
+  Sweep { low: 0.001, high: 100.0 },
+)
+```
+
+- **Right:** at most one gain crossover. The gain is 1 / √(1 + ω¹⁶), which is below 1 at every frequency
+  above 0, and NOTES.md allows for one from rounding.
+- **Got:** 42, from 0.051 to 0.107. The last has the smallest margins, so NOTES.md's exception for
+  earlier ones doesn't apply. The verdict is right.
+- Orders 2 to 6 got at most one, and orders 7 to 10 got from 14 to 117.
+
+### For the owner to decide
+README.md or NOTES.md names each of these gaps. In each, an unstable loop was called stable with no warning.
+- **Should a raised floor hide a peak whose rows are above it?** Take a table of
+  0.2 / (s (s + 1) M(2.68, 0.001) M(2.69, 0.001)), at 50 rows a decade from 0.0001 to 100. It's unstable
+  with 2 poles, and its gains there run 0.036, 0.32, 0.18, 0.018. The default floor gets `sharp_peak`,
+  but with a floor of 0.1 it's stable, with a `most_gain` of 10. That follows from "Gains in the noise
+  count as the floor" in NOTES.md. README.md's warning about the floor is only for two rows that are both
+  in the noise, and these two are both above it.
+- **Should README.md warn of repetitive controllers?** They put a pole close to a zero at every harmonic,
+  so an ordinary design falls into the gap for hidden pairs, and its user may not think of them as modes.
+  0.5 (1 - 0.99 z⁻⁵⁰) / (z (z - 0.5) (1 - 0.995 z⁻⁵⁰)), with a period of 1 and swept from 1e-6, is called
+  stable with a `most_gain` of 2.0. It's unstable with 2 poles, which `per_decade: 2000` finds.
+- **A sampled table's last step can make a verdict wrong at 50 or 100 rows a decade,** where README.md
+  says 25. With a period of 1 and rows from π/1000 to π, 0.02 (z + 1.01) / ((z - 1) (z + 0.95)³) at 50 is
+  called stable, with a `most_gain` of 137 and 288 whole periods. It's unstable with 2 poles. The same
+  loop with 0.98 in place of 0.95 is wrongly called stable at 100. You've settled this rule, so only the
+  figure is new. README.md's advice on spacing gave no wrong verdict in 20,000 tables that followed it.
+
+### What else was tried
+- 36,000 tables like real measurements: evenly spaced, unevenly spaced, rounded to 0.1 dB and 1°, merged
+  from two runs, with 1% noise, or ending in noise under a raised floor. No verdict was wrong by Routh's
+  test. Two had a `most_gain` over 20% too high, both from a noisy crossover just above the floor.
+- 5,000 sweeps in s and in z. In each that got a verdict, every crossover's frequency and margins matched
+  the exact roots to 0.01%, and none was missing or extra.
+- 800 Smith predictors with a wrong model agreed with sweeps that were 50 times as dense, apart from five
+  that ran out of samples. 4,000 loops with up to 39 exact notches all got a verdict.
+- A fresh project that adds the package passes `stet test`, `stet prove` and `stet release`, with closures
+  of its own. A limit that's out of range at run time stops the caller, which is README.md's check.
