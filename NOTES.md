@@ -1,8 +1,7 @@
 # Notes
 
 ## Open questions about the spec
-- Should a delay clear the doubt on a step whose rows lead by too much, if its lag cancels that lead?
-  It doesn't, by rule 2. A lead of 100° may really be a lag of 260°, and the delay can't tell which.
+None.
 
 ## What must always hold
 1. A loop that's unstable is never called stable, nor the other way round, if its samples show all
@@ -102,6 +101,7 @@ The rules above apply to the rows with the delay's lag in them, except where the
 - Whether phases are unwrapped, and how far a start is flat, are told from the rows as they're given.
 - A step's turn around the origin is that of the given rows plus all of the delay's lag, so a whole lap
   isn't taken for no turn. If the given rows turn by more than that, the limits apply to their turn.
+  So a lag never clears the doubt on rows that lead by too much, since that lead may really be a lag.
 - Turns around -1 are only those of the loop with the delay in it.
 - A delay can leave a gain crossover unlisted, if its step can then no longer be followed.
 - No delay is too long to be judged. A row whose lag is too large for a float keeps its phase, and its
