@@ -29,6 +29,10 @@ These hold with or without a period, and of the loop with its delay in it.
 - Between samples, the curve is a straight line on a Bode plot.
 - Neighbors turn too far if that's more than `max_turn`, seen from the origin or from -1. It's 60°
   unless the caller changes it.
+- A step also turns too far if the curve turns the same way by more than 90° just before it and just
+  after it. Each side is as wide as the step on a log scale, or stops where the table does. Its turn is
+  the sum over its steps, with a share of any that it only partly covers, and may be 1e-9° over from
+  rounding. Unwrapped phases count in full. Steps in the noise add no turn, and don't get this doubt.
 - Outside the band, the curve is completed from each end. There's no verdict unless both have settled.
 - The caller states the integrators, and that's checked against the samples.
 - Phases that span more than 360°, or go past ±361°, are taken as unwrapped, so a jump of 350° in them
@@ -98,7 +102,8 @@ The rules above apply to the rows with the delay's lag in them, except where the
   a whole number of periods, and counts as exactly that many.
 - Each row keeps its frequency and gain, and lags by a further frequency × delay radians. That goes for
   a sampled table's last row too, even if it's a little off π/T.
-- Whether phases are unwrapped, and how far a start is flat, are told from the rows as they're given.
+- Whether phases are unwrapped, how far a step's sides turn, and how far a start is flat, are told from
+  the rows as they're given.
 - A step's turn around the origin is that of the given rows plus all of the delay's lag, so a whole lap
   isn't taken for no turn. If the given rows turn by more than that, the limits apply to their turn.
   So a lag never clears the doubt on rows that lead by too much, since that lead may really be a lag.

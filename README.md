@@ -181,6 +181,9 @@ Each of these can make a verdict wrong, with no warning:
 - **A resonance that fits between two samples** and leaves little trace in them. A pole and a zero that
   are much closer together than the samples do that: 1% apart in a table of 50 rows a decade, or 0.02%
   apart in a default sweep. Sample closely wherever you expect a mode.
+- **A lap in a missing band.** A step gets `turns_too_far` if the curve turns the same way by more than
+  90° on both sides of it, each side being as wide as the step on a log scale. A gap with slower sides
+  can still hide a lap.
 - **A resonance between two samples that are both in the noise.** A table's rows there need only be
   within an octave. A sweep looks closer only if their gains differ by more than 1.1 times and one is
   above 1e-6. So a raised floor can hide a pole and a zero that are 0.2% apart, which the default floor
@@ -273,7 +276,8 @@ time where your program doesn't prove them.
 ## What's only tested
 The proofs take the geometry as the code works it out, so **the truth of a verdict, and of a margin's
 figure, is tested and not proved.** That covers:
-- Angles, the distance from -1, the height of a peak, and telling whether phases are unwrapped or a start is flat.
+- Angles, the distance from -1, the height of a peak, how far a step's sides turn, and telling whether
+  phases are unwrapped or a start is flat.
 - How much lag a delay adds to a row and to a step, and so that a whole lap of it isn't missed.
 - Where in a step a crossing or a crossover falls, and so on which side of -1, and each crossover's
   margins. Also that the lists are in order, with each crossover once.

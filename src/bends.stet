@@ -63,8 +63,8 @@ pub fn grazes(steps: [Step], samples: [Sample], noise_floor: F64) -> Grazes {
 }
 
 pub fn around(step: Step, samples: [Sample], noise_floor: F64) -> Surroundings {
-  below = point_at(step.from.frequency / step.spacing(), samples, noise_floor)
-  above = point_at(step.to.frequency * step.spacing(), samples, noise_floor)
+  below = point_at(step.width_below(), samples, noise_floor)
+  above = point_at(step.width_above(), samples, noise_floor)
   Surroundings {
     before: Step { from: below, to: lifted(step.from, noise_floor) },
     after: Step { from: lifted(step.to, noise_floor), to: above },

@@ -34,6 +34,10 @@ const max_peak_decibels = 20.0
 // off for that, since the loop's own slope can cancel one side of its peak.
 const peak_side_decibels = 2.0
 
+// A curve that turns this fast on both sides of a step may well make a lap inside it. This is 90°,
+// with room for rounding in the shares of the steps.
+const max_side_turn = 90.0 + 1e-9
+
 const max_wrapped_phase = 361.0  // This is one turn, with room for phases that were rounded.
 
 // Any nearer than this, rounding could decide which side of -1 a sample is on.
@@ -71,6 +75,32 @@ pub fn has_unwrapped_phases(samples: [Sample]) -> Bool {
     and (most - least > 360.0 or most > max_wrapped_phase or least < -max_wrapped_phase)
 }
 
+// Returns the degrees that the curve turns around the origin between two frequencies, as far as the
+// samples go and leaving out the noise. A step that's partly in between adds its share.
+fn turn_between(low: F64, high: F64, samples: [Sample], limits: Limits, is_unwrapped: Bool) -> F64 {
+  var total = 0.0
+  for i in max(samples.partition_point(sample => sample.frequency <= low), 1)..samples.size {
+    step = Step { from: samples[i - 1], to: samples[i] }
+    if step.from.frequency >= high { break }
+    if limits.is_quiet_step(step) { continue }
+
+    covered = min(step.to.frequency, high) / max(step.from.frequency, low)
+    turn = if is_unwrapped { step.to.phase - step.from.phase } else { step.turn() }
+    total += covered.ln() / step.spacing().ln() * turn
+  }
+
+  total
+}
+
+// Says whether the curve turns fast and the same way on both sides of a step.
+fn has_fast_sides(step: Step, samples: [Sample], limits: Limits, is_unwrapped: Bool) -> Bool {
+  before = turn_between(step.width_below(), step.from.frequency, samples, limits, is_unwrapped)
+  if not (before.abs() > max_side_turn) { return false }
+
+  after = turn_between(step.to.frequency, step.width_above(), samples, limits, is_unwrapped)
+  after.abs() > max_side_turn and (after > 0.0) == (before > 0.0)
+}
+
 // Returns why a step between two of these samples can't be followed, or none if it can.
 pub fn reason_to_doubt(
   step: Step,
@@ -94,6 +124,8 @@ pub fn reason_to_doubt(
     if is_unwrapped and (step.to.phase - step.from.phase).abs() > limits.max_turn {
       return :turns_too_far
     }
+
+    if has_fast_sides(step, samples, limits, is_unwrapped) { return :turns_too_far }
 
     late = step.delayed(delay)
     turn_around_minus_one = late.turn_around_minus_one().abs()
@@ -147,6 +179,14 @@ pub spec fn has_fault(
     :turns_too_far => given_turn > limits.max_turn
       or turn > limits.max_turn
       or (has_unwrapped_phases(samples) and (to.phase - from.phase).abs() > limits.max_turn)
+      or {
+        is_unwrapped = has_unwrapped_phases(samples)
+        before =
+          turn_between(from.frequency / spacing, from.frequency, samples, limits, is_unwrapped)
+        after = turn_between(to.frequency, to.frequency * spacing, samples, limits, is_unwrapped)
+        most = 90.0 + 1e-9
+        (before > most and after > most) or (before < -most and after < -most)
+      }
     :near_minus_one => turn_around_minus_one > limits.max_turn
       or late.from.seen_from_minus_one().abs() < 1e-9
       or late.to.seen_from_minus_one().abs() < 1e-9

@@ -117,6 +117,27 @@ test "the part of a peak or a dip that's in the noise doesn't count" {
   expect reason_between(-15.0, 15.0, 1.1, Limits { noise_floor: 0.02 }) is none
 }
 
+// Judges a level step from a frequency of 1 to 1.21. On each side are two steps that are half as
+// wide, and that turn by these degrees between them.
+fn reason_beside(before: F64, after: F64) -> Reason? {
+  rows = [(-2, -before), (-1, -before / 2.0), (0, 0.0), (2, 0.0), (3, after / 2.0), (4, after)]
+  samples = rows.map(((power, phase)) => Sample { frequency: 1.1.powi(power), gain: 0.1, phase })
+  step = Step { from: samples[2], to: samples[3] }
+  reason_to_doubt(step, samples, Limits {}, has_unwrapped_phases(samples))
+}
+
+test "a step's sides may turn by 90° each, or by more if they go opposite ways" {
+  sign = each(1.0, -1.0)
+  expect reason_beside(sign * 90.001, sign * 90.001) == :turns_too_far
+  expect reason_beside(sign * 90.0, sign * 120.0) is none
+  expect reason_beside(sign * 120.0, sign * 90.0) is none
+  expect reason_beside(sign * 120.0, -sign * 120.0) is none
+}
+
+test "a side's unwrapped phases count in full, and not the short way round" {
+  expect reason_beside(-700.0, -100.0) == :turns_too_far
+}
+
 test "a sample is on -1 if it's within 1e-9 of it, at either end of a step" {
   expect doubts_of([(1.5, 180.0), (1.0 + 1.1e-9, 180.0), (1.5, 180.0)]).is_empty()
   expect doubts_of([(1.5, 180.0), (1.0 + 0.9e-9, 180.0), (1.5, 180.0)])

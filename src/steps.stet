@@ -40,6 +40,11 @@ pub fn Step.turn_with(self, delay: F64) -> F64 {
 
 pub fn Step.spacing(self) -> F64 { @to.frequency / @from.frequency }
 
+// These two are the frequencies that are the step's own width away from it, on a logarithmic scale.
+pub fn Step.width_below(self) -> F64 { @from.frequency / @spacing() }
+
+pub fn Step.width_above(self) -> F64 { @to.frequency * @spacing() }
+
 // Says whether the gain rises or falls by more than this factor.
 pub fn Step.changes_gain_by(self, factor: F64) -> Bool {
   @to.gain > @from.gain * factor or @from.gain > @to.gain * factor
