@@ -87,3 +87,16 @@ test "a raised floor still spares a sweep from following a delay's spin" {
   expect found.tolerance.most_gain.is_near(pi, 1e-6)
   expect found.tolerance.most_delay.is_near(pi - 1.0, 1e-6)
 }
+
+fn mode(s: Complex, frequency: F64, damping: F64) -> Complex {
+  s * s + 2.0 * damping * frequency * s + frequency * frequency
+}
+
+test "a raised floor doesn't hide a table's peak between two rows that are above it" {
+  rows = table_of(-4, 2, 50, s => 0.2 / (s * (s + 1) * mode(s, 2.68, 0.001) * mode(s, 2.69, 0.001)))
+  limits = Limits { noise_floor: each(1e-6, 0.1, 0.2) }
+  expect margins.of_table(rows, one_integrator, limits).verdict is :undecided([doubt])
+    and doubt.reason is :sharp_peak
+    and doubt.low.round_to(3) == 2.63
+    and doubt.high.round_to(3) == 2.754
+}
