@@ -214,6 +214,24 @@ spec fn is_audible(step: Step, limits: Limits) -> Bool {
   not (step.from.gain <= limits.noise_floor and step.to.gain <= limits.noise_floor)
 }
 
+// A step that's doubted for a peak at the default floor is still doubted at any higher floor that
+// one of its samples is above.
+pub proof fn raising_the_floor_keeps_a_peak(
+  step: Step,
+  samples: [Sample],
+  limits: Limits,
+  delay: F64,
+) {
+  spec usual = Limits { max_turn: limits.max_turn }
+  spec is_unwrapped = has_unwrapped_phases(samples)
+
+  require limits.noise_floor >= usual.noise_floor
+  require step.from.gain > limits.noise_floor or step.to.gain > limits.noise_floor
+  require reason_to_doubt(step, samples, usual, is_unwrapped, delay) is some(:sharp_peak)
+  require bends.around(step, samples, usual.noise_floor).gain().height() > 0.0
+  claim reason_to_doubt(step, samples, limits, is_unwrapped, delay) is not none
+}
+
 // Says that a band runs from one sample to a later one, and that its reason is true of every step
 // on the way.
 pub spec fn is_deserved(doubt: Doubt, samples: [Sample], limits: Limits, delay: F64) -> Bool {

@@ -100,3 +100,24 @@ test "a raised floor doesn't hide a table's peak between two rows that are above
     and doubt.low.round_to(3) == 2.63
     and doubt.high.round_to(3) == 2.754
 }
+
+test "no floor that's below one of its rows clears the doubt on two resonances in a step" (
+  seed: Int,
+) {
+  var rng = random.new(seed)
+  at = draw(edit rng, 1.0, 9.0)
+  other = at * draw(edit rng, 1.0001, 1.005)
+  gain = draw(edit rng, 1e-4, 0.1) * at.powi(4)
+  rows = table_of(-6, 2, 20 + rng.below(60), s => {
+    gain / (s * (s + 1) * mode(s, at, 0.001) * mode(s, other, 0.001))
+  })
+
+  :undecided(doubts) = margins.of_table(rows, one_integrator).verdict else return
+  for peak in doubts.filter(doubt => doubt.reason is :sharp_peak and doubt.low < at < doubt.high) {
+    most = rows.filter(row => peak.low <= row.frequency <= peak.high).map(row => row.gain).max()
+      else panic("a band has rows")
+    limits = Limits { noise_floor: min(most, 1.0) * draw(edit rng, 0.01, 0.999) }
+    expect margins.of_table(rows, one_integrator, limits).verdict is :undecided(raised)
+      and raised.any(doubt => doubt.low < at < doubt.high)
+  }
+}
