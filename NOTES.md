@@ -21,6 +21,8 @@ None.
 11. A delay that I give with a table never moves a gain crossover to another frequency.
 12. If I give no delay, my calls work as they did before there was one, with the same reports. A delay
     of 0 gives those reports too.
+13. A step that's doubted for a peak at the default floor is still doubted at any higher floor that one
+    of its rows is above.
 
 These hold with or without a period, and of the loop with its delay in it.
 
@@ -41,7 +43,8 @@ These hold with or without a period, and of the loop with its delay in it.
   they may only turn by a quarter of `max_turn`. In the noise, only the octave applies.
 - A step is a sharp peak or dip if the gain's changes just before it and just after it, each over the
   step's own width, differ by more than 20 dB. Unless the step spans more than a factor of 1.3, they
-  also have to go opposite ways, by more than 2 dB each. Gains in the noise count as the floor.
+  also have to go opposite ways, by more than 2 dB each. Gains in the noise count as the floor. Under a
+  raised floor, a step is also a sharp peak if it's one at the default floor, but not so for a dip.
 - A sweep's steps turn by at most 5°, or `max_turn` if that's less, except in the noise and at a jump.
   They change the gain by at most 1.1 times, except at a jump, or where both ends are in the noise and
   also at or below 1e-6. Its samples are then judged by the caller's floor.

@@ -223,6 +223,8 @@ whole lap between two samples can count as no turn,** unless your phases are tak
   limits on a step in NOTES.md.
 - **The noise.** There's no verdict if every row is in the noise. A first row in the noise gets
   `unsettled_start`, except just where zeros at the origin are stated and some row is above the floor.
+  A step that's doubted for a peak at the default floor is still doubted at any higher floor that one of
+  its rows is above.
 - **The end.** There's no verdict if the last gain is 1 or more, or is above the noise and would be
   after three more octaves of its rise. A sampled table that reaches π/T instead gets `unsettled_end`
   just if its last row is above the noise and more than 15° off the real axis, from the origin or -1.

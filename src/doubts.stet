@@ -1,18 +1,20 @@
 // Decides which steps can be followed, and names the bands that can't. A step or a sample that's
 // passed with a `delay` is as it was given, and doesn't have that delay in it yet.
 
-import ./bends
+import ./bends { Bend }
 import ./samples { Sample, is_ascending, rises_throughout }
 import ./steps { Step, steps_between }
 
 pub type Turn = F64 where 0.0 < it <= 90.0
 pub type SmallGain = F64 where 0.0 <= it < 1.0
 
+const default_floor = 1e-6
+
 pub data Limits {
   // The most degrees that neighboring samples may turn, around the origin or around -1.
   max_turn: Turn = 60.0,
   // A gain at or below this is taken to be nothing, and its phase to be noise.
-  noise_floor: SmallGain = 1e-6,
+  noise_floor: SmallGain = default_floor,
 }
 
 // A whole extra turn between two samples can't be seen in their phases. These limits refuse the
@@ -101,6 +103,10 @@ fn has_fast_sides(step: Step, samples: [Sample], limits: Limits, is_unwrapped: B
   after.abs() > max_side_turn and (after > 0.0) == (before > 0.0)
 }
 
+fn is_sharp(bend: Bend, is_wide: Bool) -> Bool {
+  bend.height().abs() > max_peak_decibels and (is_wide or bend.reverses_by(peak_side_decibels))
+}
+
 // Returns why a step between two of these samples can't be followed, or none if it can.
 pub fn reason_to_doubt(
   step: Step,
@@ -138,9 +144,12 @@ pub fn reason_to_doubt(
     if is_wide and most_turn > wide_share * limits.max_turn { return :wide_gap }
 
     bend = bends.around(step, samples, limits.noise_floor).gain()
-    if bend.height().abs() > max_peak_decibels
-        and (is_wide or bend.reverses_by(peak_side_decibels)) {
-      return :sharp_peak
+    if is_sharp(bend, is_wide) { return :sharp_peak }
+
+    // A raised floor cuts off a peak's sides, which may be all that shows of it.
+    if limits.noise_floor > default_floor {
+      uncut = bends.around(step, samples, default_floor).gain()
+      if uncut.height() > 0.0 and is_sharp(uncut, is_wide) { return :sharp_peak }
     }
   }
 
@@ -196,7 +205,11 @@ pub spec fn has_fault(
         and max(max(given_turn, turn), turn_around_minus_one) > 0.25 * limits.max_turn)
     :sharp_peak => {
       bend = bends.around(step, samples, limits.noise_floor).gain()
-      bend.height().abs() > 20.0 and (spacing > 1.3 or bend.reverses_by(2.0))
+      uncut = bends.around(step, samples, 1e-6).gain()
+      (bend.height().abs() > 20.0 and (spacing > 1.3 or bend.reverses_by(2.0)))
+        or (limits.noise_floor > 1e-6
+          and uncut.height() > 20.0
+          and (spacing > 1.3 or uncut.reverses_by(2.0)))
     }
     :unsettled_start | :unsettled_end | :out_of_samples | :impossible_count => false
   }
@@ -229,6 +242,7 @@ pub proof fn raising_the_floor_keeps_a_peak(
   require step.from.gain > limits.noise_floor or step.to.gain > limits.noise_floor
   require reason_to_doubt(step, samples, usual, is_unwrapped, delay) is some(:sharp_peak)
   require bends.around(step, samples, usual.noise_floor).gain().height() > 0.0
+
   claim reason_to_doubt(step, samples, limits, is_unwrapped, delay) is not none
 }
 

@@ -112,9 +112,26 @@ test "a peak needs 2 dB on each side, unless its step is wide" {
   expect reason_between(-sign * 1.0, -sign * 22.0, 1.301) == :sharp_peak
 }
 
-test "the part of a peak or a dip that's in the noise doesn't count" {
-  expect reason_between(15.0, -15.0, 1.1, Limits { noise_floor: 0.005 }) is none
+test "the part of a peak that's under a raised floor counts, unless the whole step is" {
+  expect reason_between(15.0, -15.0, 1.1, Limits { noise_floor: 0.005 }) == :sharp_peak
+  expect reason_between(10.0, -9.9, 1.1, Limits { noise_floor: 0.005 }) is none
+  expect reason_between(15.0, -15.0, 1.1, Limits { noise_floor: 0.02 }) is none
+}
+
+test "the part of a peak that's under the default floor doesn't count, unless the floor is lower" {
+  samples = closely([(1e-7, 0.0), (2e-6, 0.0), (2e-6, 0.0), (1e-7, 0.0)])
+  step = Step { from: samples[1], to: samples[2] }
+  expect reason_to_doubt(step, samples, Limits { noise_floor: each(1e-6, 1.5e-6) }, false) is none
+  expect reason_to_doubt(step, samples, Limits { noise_floor: 1e-7 }, false) == :sharp_peak
+}
+
+test "the part of a dip that's in the noise doesn't count" {
   expect reason_between(-15.0, 15.0, 1.1, Limits { noise_floor: 0.02 }) is none
+
+  samples = closely([(0.05, 0.0), (0.02, 0.0), (0.004, 0.0), (0.05, 0.0)])
+  step = Step { from: samples[1], to: samples[2] }
+  expect reason_to_doubt(step, samples, Limits {}, false) == :sharp_peak
+  expect reason_to_doubt(step, samples, Limits { noise_floor: 0.019 }, false) is none
 }
 
 // Judges a level step from a frequency of 1 to 1.21. On each side are two steps that are half as
