@@ -121,3 +121,14 @@ test "no floor that's below one of its rows clears the doubt on two resonances i
       and raised.any(doubt => doubt.low < at < doubt.high)
   }
 }
+
+test "a smooth function isn't blamed for a peak between two notches, whatever the floor" {
+  report = margins.of_function(
+    s => 0.2 * mode(s, 3.0, 1e-4) * mode(s, 3.06, 1e-4)
+      / (s * (s + 1) * mode(s, 2.995, 1e-4) * mode(s, 3.065, 1e-4)),
+    one_integrator,
+    Sweep { low: 0.001, high: 100.0 },
+    Limits { noise_floor: each(0.01, 1e-6) },
+  )
+  expect report.verdict is :stable(found) and found.tolerance.most_gain.round_to(2) == 7.21
+}
