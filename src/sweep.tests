@@ -1,3 +1,5 @@
+import random
+import ./doubts { follow }
 import ./helpers { steps_of }
 
 const coarse = Sweep { low: 0.01, high: 100.0, per_decade: 10 }
@@ -60,4 +62,27 @@ test "a gain that's rounded to each side of the noise floor takes no more sample
   on_floor = sample(s => 0.5 * (-0.001 * s).exp() * (s + 1) / (s + 1), coarse, limits)
   expect on_floor.any(found => found.gain > 0.5) and on_floor.any(found => found.gain < 0.5)
   expect on_floor.size == sample(_ => Complex { re: 0.5, im: 0.0 }, coarse, limits).size
+}
+
+test "no step of a smooth function is doubted, however its sharp modes crowd together" (
+  seed: Int,
+  is_floor_raised: Bool,
+) {
+  var rng = random.new(seed)
+  modes = List.filled_by(20, _ => {
+    pole = 1.0 + 0.3 * rng.float()
+    (pole, pole * (0.997 + 0.006 * rng.float()))
+  })
+
+  limits = if is_floor_raised { Limits { noise_floor: 0.005 } } else { Limits {} }
+  samples = sample(s => {
+    var response = Complex { re: 0.01, im: 0.0 }
+    for (pole, zero) in modes {
+      response = response * (s * s + 2e-4 * s + zero * zero) / (s * s + 2e-4 * s + pole * pole)
+    }
+
+    response
+  }, Sweep { low: 0.9, high: 1.5 }, limits)
+
+  expect follow(samples, limits).doubts == []
 }
