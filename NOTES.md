@@ -47,7 +47,8 @@ These hold with or without a period, and of the loop with its delay in it.
   raised floor, a step is also a sharp peak if it's one at the default floor, but not so for a dip.
 - A sweep's steps turn by at most 5°, or `max_turn` if that's less, except in the noise and at a jump.
   They change the gain by at most 1.1 times, except at a jump, or where both ends are in the noise and
-  also at or below 1e-6. Its samples are then judged by the caller's floor.
+  also at or below 1e-6. Its samples are then judged by the caller's floor. Its steps only widen as far
+  as keeps a smooth function from being doubted for what's on each side of one.
 - No tolerable gain lifts the noise floor or the expected gain past the end above 1. With integrators
   or zeros at the origin, none takes the first sample across 1. With neither, a first gain above 0.9
   and up to 1 limits the delay to 165° at that frequency.

@@ -103,6 +103,15 @@ fn has_fast_sides(step: Step, samples: [Sample], limits: Limits, is_unwrapped: B
   after.abs() > max_side_turn and (after > 0.0) == (before > 0.0)
 }
 
+// Says whether the curve changes so fast just before a step that the step may be doubted for its
+// sides, however smooth it is itself. The samples needn't go past its start.
+pub fn has_fast_lead_in(step: Step, samples: [Sample], limits: Limits) -> Bool {
+  turn = turn_between(step.width_below(), step.from.frequency, samples, limits, false)
+  turn.abs() > max_side_turn or [limits.noise_floor, default_floor].any(floor => {
+    bends.around(step, samples, floor).gain().before.abs() > peak_side_decibels
+  })
+}
+
 fn is_sharp(bend: Bend, is_wide: Bool) -> Bool {
   bend.height().abs() > max_peak_decibels and (is_wide or bend.reverses_by(peak_side_decibels))
 }

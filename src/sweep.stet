@@ -1,7 +1,7 @@
 // Samples a response that's given as a function, closely wherever its curve calls for that.
 
 import ./complex { Complex }
-import ./doubts { Limits }
+import ./doubts { Limits, has_fast_lead_in }
 import ./periods { PeriodProblem, check_period, end_frequency, z_at }
 import ./samples { Problem, Sample, check_frequency }
 import ./steps { Step }
@@ -91,8 +91,7 @@ pub fn sample<E>(
     }
 
     next = sample_at(response, next_frequency(last.frequency, width, sweep))
-    previous = Step { from: samples[max(samples.size - 2, 0)], to: last }
-    if width > least_width and is_too_wide(Step { from: last, to: next }, previous, width, limits) {
+    if width > least_width and is_too_wide(Step { from: last, to: next }, samples, width, limits) {
       width /= 2.0
     } else {
       samples.push(next)
@@ -158,7 +157,8 @@ fn sample_at<E>(response: fn(Complex) -> Complex fails E, frequency: F64) -> Sam
   found
 }
 
-fn is_too_wide(step: Step, previous: Step, width: F64, limits: Limits) -> Bool {
+// Judges a step that carries on from the samples so far.
+fn is_too_wide(step: Step, samples: [Sample], width: F64, limits: Limits) -> Bool {
   if limits.is_quiet_step(step) {
     // A sharp resonance can rise far above a raised floor between two samples that are below it. So
     // the gain, which climbs toward one, is followed as far down as the default floor.
@@ -173,8 +173,13 @@ fn is_too_wide(step: Step, previous: Step, width: F64, limits: Limits) -> Bool {
   // The sweep starts small again there, unless the gain only left the floor by rounding.
   if limits.is_quiet(step.from) and step.changes_gain_by(rounding_factor) { return true }
 
+  // A step that's wider than the last one may reach back to a sharp mode, and be doubted for it.
+  previous = Step { from: samples[max(samples.size - 2, 0)], to: step.from }
+  growth = width / previous.spacing().ln()
+  if growth > 1.01 and has_fast_lead_in(step, samples, limits) { return true }
+
   // A curve that dips across a crossover and back inside one step was heading for it beforehand.
-  heading = Step { from: step.from, to: previous.at(1.0 + width / previous.spacing().ln()) }
+  heading = Step { from: step.from, to: previous.at(1.0 + growth) }
   has_crossover(step) or has_crossover(heading)
 }
 
