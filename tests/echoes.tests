@@ -1,5 +1,8 @@
 // Functions with a weak, late echo, whose ripple is about as fine as a sweep's steps or finer.
-import margins { Complex, Margins, Poles, Report, Sweep }
+import margins { Complex, Margins, Poles, Report, SampledSweep, Sweep, Tolerance }
+import math { pi, tau }
+import random
+import ./loops { draw }
 
 const one_integrator = Poles { unstable: 0, integrators: 1 }
 const band = Sweep { low: 0.001, high: 10.0 }
@@ -25,4 +28,73 @@ test "an echo's ripple sets the gain margin" {
 test "gain that only the loop without its echo could take makes it unstable" {
   report = margins.of_function(s => 1.9 * echo(s, 0.05, 540.0) * two_lags(s), one_integrator, band)
   expect report.verdict == :unstable(6)
+}
+
+// Finds what a stable loop can take by walking evenly through a band, with 100 points to each lap
+// of its echo.
+fn walked(low: F64, high: F64, delay: F64, response: fn(Complex) -> Complex) -> Tolerance {
+  var found = Tolerance { least_gain: 0.0, most_gain: F64.infinity(), most_delay: F64.infinity() }
+  var frequency = low, last = response(Complex.at_frequency(low))
+  while frequency < high {
+    frequency += tau / delay / 100.0
+    next = response(Complex.at_frequency(frequency))
+    if next.re < 0.0 and (last.im < 0.0) != (next.im < 0.0) {
+      factor = -1.0 / (last + (next - last) * (last.im / (last.im - next.im))).re
+      if factor > 1.0 {
+        found.most_gain = min(found.most_gain, factor)
+      } else {
+        found.least_gain = max(found.least_gain, factor)
+      }
+    }
+
+    if (last.abs() < 1.0) != (next.abs() < 1.0) {
+      found.most_delay = min(found.most_delay, (pi + next.im.atan2(next.re)) / frequency)
+    }
+
+    last = next
+  }
+
+  found
+}
+
+// A tolerance may be 1% too generous. It may be a little mean too, where a ripple nearly crosses.
+fn is_close(offered: F64, limit: F64) -> Bool { 0.97 * limit < offered <= 1.01 * limit }
+
+test "a loop with any weak echo is offered the gain and the delay that it can take" (seed: Int) {
+  var rng = random.new(seed)
+  size = draw(edit rng, 0.02, 0.1) * if rng.below(2) == 0 { 1.0 } else { -1.0 }
+  delay = 100.0 + 1200.0 * rng.float()
+  gain = draw(edit rng, 0.5, 1.2)
+  report = margins.of_function(s => gain * echo(s, size, delay) * two_lags(s), one_integrator, band)
+  offered = margins_in(report).tolerance
+  truth = walked(0.3, 1.2, delay, s => gain * echo(s, size, delay) * two_lags(s))
+  expect is_close(offered.most_gain, truth.most_gain)
+  expect is_close(offered.most_delay, truth.most_delay)
+}
+
+// This is stable for any gain that's more than half of its own.
+fn held(s: Complex) -> Complex { (s + 1) * (s + 1) / (s * s * s) }
+
+test "a loop with any weak echo is told how little gain it needs" (seed: Int) {
+  var rng = random.new(seed)
+  size = draw(edit rng, 0.02, 0.1)
+  delay = 100.0 + 1200.0 * rng.float()
+  poles = Poles { unstable: 0, integrators: 3 }
+  report = margins.of_function(s => echo(s, size, delay) * held(s), poles, band)
+  truth = walked(0.8, 1.2, delay, s => echo(s, size, delay) * held(s))
+  expect is_close(1.0 / margins_in(report).tolerance.least_gain, 1.0 / truth.least_gain)
+}
+
+fn late_sum(z: Complex, size: F64, periods: F64) -> Complex {
+  0.5 / (z * (z - 1)) * (1 + Complex.from_polar(size, -periods * z.degrees()))
+}
+
+test "a sampled loop with any weak echo is offered the gain that it can take" (seed: Int) {
+  var rng = random.new(seed)
+  size = draw(edit rng, 0.02, 0.1)
+  periods = F64(100 + rng.below(1201))
+  sweep = SampledSweep { low: 0.001 }
+  report = margins.of_sampled_function(z => late_sum(z, size, periods), 1.0, one_integrator, sweep)
+  truth = walked(0.9, 1.2, periods, s => late_sum(s.exp(), size, periods))
+  expect is_close(margins_in(report).tolerance.most_gain, truth.most_gain)
 }
