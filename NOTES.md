@@ -10,7 +10,7 @@ None.
 3. The encirclement count is a whole number, and the signed crossings that I'm shown add up to it.
 4. A reported margin is the smallest over all the crossovers that were found.
 5. Gain or delay that I'm told is tolerable doesn't make my loop unstable, to within the accuracy of
-   the samples.
+   the samples and the limits that README.md gives.
 6. Bad numbers are refused, and never turn into a verdict.
 7. I never get a verdict from samples that are all in the noise.
 8. Raising the noise floor never makes a sweep follow the gain less closely than the default floor
@@ -49,6 +49,9 @@ These hold with or without a period, and of the loop with its delay in it.
   They change the gain by at most 1.1 times, except at a jump, or where both ends are in the noise and
   also at or below 1e-6. Its samples are then judged by the caller's floor. Its steps only widen as far
   as keeps a smooth function from being doubted for what's on each side of one.
+- Near a crossover, a sweep also tries a point inside each step, and halves the step if that's more than
+  0.2% off its line. Near means above the noise, and either within 1.23 times of a gain of 1, or within
+  12° of -180° with a gain that could set a margin. Steps of a millionth of their frequency aren't tried.
 - No tolerable gain lifts the noise floor or the expected gain past the end above 1. With integrators
   or zeros at the origin, none takes the first sample across 1. With neither, a first gain above 0.9
   and up to 1 limits the delay to 165° at that frequency.

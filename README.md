@@ -50,7 +50,8 @@ delay to a table, see "A known dead time".
   ignores the phase, but still follows the gain down to 1e-6. That can still hide some resonances, as
   "What samples can't show" says.
 - **`Sweep`** also has `per_decade` (200), and `max_samples` (a million, which takes a second or two
-  and about 140 MB). A sweep adds samples wherever the curve turns fast or nears a crossover.
+  and about 140 MB). A sweep adds samples wherever the curve turns fast or nears a crossover, and follows
+  the ripple of a weak, late echo where that could set a margin.
 
 Both calls fail with a `Problem` for a number that isn't finite, a frequency that isn't above 0, a
 negative gain, fewer than two frequencies, or two rows that disagree about one.
@@ -189,6 +190,15 @@ Each of these can make a verdict wrong, with no warning:
   above 1e-6. So a raised floor can hide a pole and a zero that are 0.2% apart, which the default floor
   would show. A peak that clears the floor by under about 4% can be missed too, and `most_gain` is then
   that much too high.
+- **Some ripple in a function,** such as a weak echo's. A default sweep follows echoes of 0.5% or more,
+  and its `most_gain` is then at most 1% too high. It can still miss these:
+  - A weaker ripple. That costs a few times its size in `most_gain`, or more if the phase is nearly level
+    at -180°.
+  - A ripple that's too fine, with frequency × delay above about a million.
+  - A ripple between samples that are in the noise. It may clear a raised floor by up to twice its size,
+    and `most_gain` is then that much too high.
+  - A ripple's phase crossovers that have clearly less gain than an earlier one below 1. They may go
+    unlisted, but can't set a margin.
 - **Poles and zeros near z = -1, in a sampled table's last step.** Rows on a log scale are furthest
   apart there, and no later row shows a peak. The curve can pass -180° early and come back, which has
   made `most_gain` twice too high at 50 rows a decade, and a verdict wrong at 25. Keep the rows' ωT
@@ -287,8 +297,8 @@ figure, is tested and not proved.** That covers:
 - Which way the crossing at a sampled loop's end goes, and that the loop really is stable with each
   number of periods that it's offered.
 - That a sweep's samples are the function's values, at the right s or z, that it keeps to
-  `per_decade`, and that it finds crossovers and follows a delay's laps. Also which bands and
-  functions are refused.
+  `per_decade`, and that it finds crossovers and follows a delay's laps and an echo's ripple. Also that
+  a smooth function's steps aren't doubted, and which bands and functions are refused.
 - That the tolerance allows for a crossover that's passed only between two rows or on the way into
   a sampled loop's end, and for a negative gain that's still changing at the first sample.
 - That the tolerance includes the loop's present gain and isn't needlessly small, and that bands which
@@ -301,4 +311,5 @@ just pass a crossover, start in the noise, or have a sharp resonance under a rai
 sampled loops have known closed-loop poles too, and the Schur-Cohn test checks their tolerable gains
 and their first 40 periods of delay. Their tables have 150 rows a decade or more. Generated tables with
 a dead time are checked against a function that has it written in, or by the Schur-Cohn test if they
-have a period.
+have a period. Generated echoes are checked against an even walk along the curve, and the turns on each
+side of a step against a plain sum.

@@ -18,7 +18,7 @@ pub data Sweep {
   low: F64,
   high: F64,
   // The fewest samples to a decade. A feature that's much narrower than their spacing can be
-  // missed.
+  // missed, and so can a very weak ripple.
   per_decade: Density = default_per_decade,
   // A long delay spins the curve without end. The sweep stops once it has this many samples.
   max_samples: Count = default_max_samples,
@@ -39,6 +39,17 @@ const smooth_gain_factor = 1.1
 // the second is where the halving gives up, as it must at a jump or on -1.
 const crossover_width = 1e-6
 const least_width = 1e-12
+
+// A weak, late echo ripples the curve, and whole laps of that fit in a step that looks smooth. So a
+// point inside the step has to be on its line, to within this share of the gain. The point divides
+// it in the golden ratio, since no small number of laps then fits both parts.
+const most_ripple = 0.002
+const probe_fraction = 0.381966
+
+// Following a ripple everywhere would use up the samples, so it's only looked for this near to a
+// crossover. That's twice the reach of a 10% echo, and a stronger one can't pass for smooth.
+const ripple_turn = 12.0
+const ripple_gain_factor = 1.23
 
 // Rounding alone can change a gain by this factor.
 const rounding_factor = 1.0 + 1e-14
@@ -84,6 +95,7 @@ pub fn sample<E>(
   most_width = 10.0.ln() / F64(sweep.per_decade)
   var last = sample_at(response, sweep.low), width = crossover_width
   var samples: List<Sample> = [last]
+  var limiting_gain = 0.0  // This is the largest gain below 1 at a phase crossover so far.
   while last.frequency < sweep.high and samples.size < sweep.max_samples {
     invariant 1 <= samples.size <= sweep.max_samples and identical(samples[samples.size - 1], last)
     invariant every i in 1..samples.size {
@@ -91,9 +103,18 @@ pub fn sample<E>(
     }
 
     next = sample_at(response, next_frequency(last.frequency, width, sweep))
-    if width > least_width and is_too_wide(Step { from: last, to: next }, samples, width, limits) {
+    step = Step { from: last, to: next }
+    if width > least_width and is_too_wide(step, samples, width, limits) {
+      width /= 2.0
+    } else if width > crossover_width
+        and would_ripple_matter(step, limiting_gain, limits)
+        and has_ripple(response, step) {
       width /= 2.0
     } else {
+      if step.at_half_turn() is some(point) and limiting_gain < point.gain < 1.0 {
+        limiting_gain = point.gain
+      }
+
       samples.push(next)
       last = next
 
@@ -181,6 +202,24 @@ fn is_too_wide(step: Step, samples: [Sample], width: F64, limits: Limits) -> Boo
   // A curve that dips across a crossover and back inside one step was heading for it beforehand.
   heading = Step { from: step.from, to: previous.at(1.0 + growth) }
   has_crossover(step) or has_crossover(heading)
+}
+
+// Says whether a ripple in this step could make a gain crossover, or a phase crossover with more
+// gain than `limiting_gain`.
+fn would_ripple_matter(step: Step, limiting_gain: F64, limits: Limits) -> Bool {
+  [step.from, step.to].any(end => {
+    is_near_unit_gain = 1.0 / ripple_gain_factor < end.gain < ripple_gain_factor
+    is_near_half_turn = end.angle().abs() > 180.0 - ripple_turn
+    not limits.is_quiet(end)
+      and (is_near_unit_gain
+        or (is_near_half_turn and end.gain * ripple_gain_factor > limiting_gain))
+  })
+}
+
+fn has_ripple<E>(response: fn(Complex) -> Complex fails E, step: Step) -> Bool fails Problem | E {
+  expected = step.at(probe_fraction)
+  miss = Step { from: expected, to: sample_at(response, expected.frequency) }
+  miss.changes_gain_by(1.0 + most_ripple) or miss.turn().abs() > most_ripple.to_degrees()
 }
 
 // A step that's on a crossover to within rounding doesn't count, since halving it finds only noise.

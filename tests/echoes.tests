@@ -48,7 +48,8 @@ fn walked(low: F64, high: F64, delay: F64, response: fn(Complex) -> Complex) -> 
     }
 
     if (last.abs() < 1.0) != (next.abs() < 1.0) {
-      found.most_delay = min(found.most_delay, (pi + next.im.atan2(next.re)) / frequency)
+      point = last + (next - last) * ((1.0 - last.abs()) / (next.abs() - last.abs()))
+      found.most_delay = min(found.most_delay, (pi + point.im.atan2(point.re)) / frequency)
     }
 
     last = next
@@ -57,8 +58,11 @@ fn walked(low: F64, high: F64, delay: F64, response: fn(Complex) -> Complex) -> 
   found
 }
 
-// A tolerance may be 1% too generous. It may be a little mean too, where a ripple nearly crosses.
-fn is_close(offered: F64, limit: F64) -> Bool { 0.97 * limit < offered <= 1.01 * limit }
+// A margin has to be within 1% of the limit. The tolerance may stop up to a lap short of it, since
+// it also allows for a lap that nearly crosses.
+fn is_close(margin: F64?, offered: F64, limit: F64) -> Bool {
+  margin is some(found) and found.is_near(limit, 0.01 * limit) and 0.85 * limit < offered <= found
+}
 
 test "a loop with any weak echo is offered the gain and the delay that it can take" (seed: Int) {
   var rng = random.new(seed)
@@ -66,10 +70,10 @@ test "a loop with any weak echo is offered the gain and the delay that it can ta
   delay = 100.0 + 1200.0 * rng.float()
   gain = draw(edit rng, 0.5, 1.2)
   report = margins.of_function(s => gain * echo(s, size, delay) * two_lags(s), one_integrator, band)
-  offered = margins_in(report).tolerance
+  found = margins_in(report)
   truth = walked(0.3, 1.2, delay, s => gain * echo(s, size, delay) * two_lags(s))
-  expect is_close(offered.most_gain, truth.most_gain)
-  expect is_close(offered.most_delay, truth.most_delay)
+  expect is_close(found.gain_up?.gain_margin, found.tolerance.most_gain, truth.most_gain)
+  expect is_close(found.delay?.delay_margin, found.tolerance.most_delay, truth.most_delay)
 }
 
 // This is stable for any gain that's more than half of its own.
@@ -82,7 +86,9 @@ test "a loop with any weak echo is told how little gain it needs" (seed: Int) {
   poles = Poles { unstable: 0, integrators: 3 }
   report = margins.of_function(s => echo(s, size, delay) * held(s), poles, band)
   truth = walked(0.8, 1.2, delay, s => echo(s, size, delay) * held(s))
-  expect is_close(1.0 / margins_in(report).tolerance.least_gain, 1.0 / truth.least_gain)
+  found = margins_in(report)
+  cut = found.gain_down.map(crossover => 1.0 / crossover.gain_margin)
+  expect is_close(cut, 1.0 / found.tolerance.least_gain, 1.0 / truth.least_gain)
 }
 
 fn late_sum(z: Complex, size: F64, periods: F64) -> Complex {
@@ -96,5 +102,22 @@ test "a sampled loop with any weak echo is offered the gain that it can take" (s
   sweep = SampledSweep { low: 0.001 }
   report = margins.of_sampled_function(z => late_sum(z, size, periods), 1.0, one_integrator, sweep)
   truth = walked(0.9, 1.2, periods, s => late_sum(s.exp(), size, periods))
-  expect is_close(margins_in(report).tolerance.most_gain, truth.most_gain)
+  found = margins_in(report)
+  expect is_close(found.gain_up?.gain_margin, found.tolerance.most_gain, truth.most_gain)
+}
+
+test "an echo of 0.5% is still followed" {
+  delay = each(540.0, 1100.0, 5000.0)
+  report = margins.of_function(s => echo(s, 0.005, delay) * two_lags(s), one_integrator, band)
+  truth = walked(0.95, 1.05, delay, s => echo(s, 0.005, delay) * two_lags(s))
+  expect margins_in(report).gain_up?.gain_margin.is_near(truth.most_gain, 1e-4) == true
+}
+
+test "a ripple that can't set a margin doesn't use up the samples" {
+  // The band holds 60,000 laps of the echo, and 48 of the loop's own delay.
+  sweep = Sweep { low: 0.001, high: 300.0, max_samples: 30_000 }
+  report =
+    margins.of_function(s => echo(s, 0.02, 1300.0) * 0.5 * (-s).exp() / s, one_integrator, sweep)
+  truth = walked(1.5, 1.7, 1300.0, s => echo(s, 0.02, 1300.0) * 0.5 * (-s).exp() / s)
+  expect margins_in(report).tolerance.most_gain.is_near(truth.most_gain, 0.01 * truth.most_gain)
 }
