@@ -1,5 +1,8 @@
 // Filters whose gain is so flat at 1 that rounding puts it on each side of 1 at random.
-import margins { Complex, Poles, Report, SampledSweep, Sweep }
+import margins { Limits, Poles, Report, SampledSweep, Sweep }
+import math { pi }
+import random
+import ./loops { Loop, draw, product, table_of }
 
 const no_poles = Poles { unstable: 0 }
 
@@ -32,4 +35,76 @@ test "a steep low-pass filter in s gets at most one crossover" {
   )
   expect report.gain_crossovers.size <= 1
   expect most_gain_in(report).round_to(4) == 1.0001
+}
+
+// Returns the factors of a Butterworth filter's denominator, for a cutoff at 1.
+fn butterworth(pairs: Int) -> List<List<F64>> {
+  List.filled_by(pairs, i => [1.0, 2.0 * (pi * F64(2 * i + 1) / F64(4 * pairs)).sin(), 1.0])
+}
+
+// Any steeper, and the gain is within rounding of 1 at -180°.
+type Pairs = Int where 1 <= it <= 5
+
+test "any low-pass filter in s gets its verdict and at most one crossover, swept or tabled" (
+  seed: Int,
+  pairs: Pairs,
+) {
+  var rng = random.new(seed)
+  var denominator: List<F64> = [1.0]
+  for factor in butterworth(pairs) { denominator = product(denominator, factor) }
+
+  model = Loop.of([1.0], denominator, no_poles)
+  cutoff = draw(edit rng, 0.1, 10.0)
+  sweep = Sweep { low: draw(edit rng, 1e-8, 1e-3), high: 1000.0, max_samples: 20_000 }
+  swept = margins.of_function(s => model.at(s / cutoff), no_poles, sweep)
+  expect swept.gain_crossovers.size <= 1 and model.passes_routh(most_gain_in(swept).pow(0.99))
+
+  tabled = margins.of_table(table_of(-4, 3, 100, s => model.at(s / cutoff)), no_poles)
+  expect tabled.gain_crossovers.size <= 1
+}
+
+// Returns a Butterworth filter in z, by the bilinear transform and with both polynomials multiplied
+// out. The cutoff is a share of the sampling rate.
+fn in_z(pairs: Int, cutoff: F64) -> Loop {
+  warp = (pi * cutoff).tan()
+  var numerator: List<F64> = [1.0], denominator: List<F64> = [1.0]
+  for factor in butterworth(pairs) {
+    (middle, last) = (factor[1] * warp, warp * warp)
+    numerator = product(numerator, [last, 2.0 * last, last])
+    denominator = product(denominator, [1.0 + middle + last, 2.0 * last - 2.0, 1.0 - middle + last])
+  }
+
+  Loop.of(numerator, denominator, no_poles)
+}
+
+type FewPairs = Int where 1 <= it <= 3
+
+test "any low-pass filter in z gets its verdict and at most one crossover" (
+  seed: Int,
+  pairs: FewPairs,
+) {
+  var rng = random.new(seed)
+  model = in_z(pairs, draw(edit rng, 0.05, 0.4))
+  sweep = SampledSweep { low: draw(edit rng, 1e-8, 1e-3), max_samples: 20_000 }
+  report = margins.of_sampled_function(z => model.at(z), 1.0, no_poles, sweep)
+  expect report.verdict is :stable(_) and report.gain_crossovers.size <= 1
+}
+
+test "a gain that's flat at 1 anywhere, or at the noise floor, doesn't use up the samples" (
+  seed: Int,
+  pairs: FewPairs,
+) {
+  var rng = random.new(seed)
+  model = in_z(pairs, draw(edit rng, 0.05, 0.4))
+  sweep = SampledSweep { low: 1e-3, max_samples: 20_000 }
+
+  // This is a high-pass filter, so it's flat at the end.
+  poles = Poles { unstable: 0, integrators: -2 * pairs }
+  expect margins.of_sampled_function(z => model.at(-z), 1.0, poles, sweep).verdict is :stable(_)
+
+  limits = Limits { noise_floor: 0.5 }
+  on_floor = margins.of_sampled_function(z => 0.5 * model.at(z), 1.0, no_poles, sweep, limits)
+  if on_floor.verdict is :undecided(doubts) {
+    expect doubts.all(doubt => doubt.reason is :unsettled_start)
+  }
 }
