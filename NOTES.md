@@ -72,8 +72,10 @@ These hold with or without a period, and of the loop with its delay in it.
   does over the first octave.
 - Crossings on the integrators' arc are listed at frequency 0, with an infinite gain.
 - A sample exactly at a gain of 1 or a phase of -180° is a crossover, even if the curve only touches.
-  A gain that starts at exactly 1 may get one crossover from rounding, with a very long delay margin.
-  Earlier crossovers in that flat start are listed only if one of their margins is smaller.
+- A start is flat while its gain is within 1e-10 of 1, whatever its phase. It may get one crossover from
+  rounding, which is its last. Earlier ones are listed only if one of their margins is smaller. A sweep
+  doesn't halve a step for a gain crossover, or for leaving the noise, if its gain changes by no more
+  than 1e-10 of itself.
 - A phase margin is negative if -1 is nearer by lead, and the smallest is the one nearest to 0.
 - Crossovers in the noise, or in a step that couldn't be followed, aren't listed.
 - Undecided bands that meet are joined if they have the same reason.

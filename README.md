@@ -72,6 +72,12 @@ for where the samples end, so a table that stops early doesn't promise unlimited
 for a curve that may pass a gain of 1 or -180° and come back between two rows, so closer rows at a
 peak can raise it.
 
+**A difference in gain of up to 1e-10 counts as rounding.** So a low-pass filter whose gain starts flat
+at 1 gets at most one gain crossover from it, which limits `most_delay` like any other. A gain that's
+flat at 1 further up, as a band-pass filter's is, may list more. A function that rounds by more than
+1e-10 can list many, or get `out_of_samples`. A steep filter in z with a very low cutoff does that if
+it's multiplied out, so write it as factors.
+
 A doubt has a band, `low` to `high`, and a reason:
 
 | Reason | What to do |
@@ -312,4 +318,4 @@ sampled loops have known closed-loop poles too, and the Schur-Cohn test checks t
 and their first 40 periods of delay. Their tables have 150 rows a decade or more. Generated tables with
 a dead time are checked against a function that has it written in, or by the Schur-Cohn test if they
 have a period. Generated echoes are checked against an even walk along the curve, and the turns on each
-side of a step against a plain sum.
+side of a step against a plain sum. Generated Butterworth filters check the rule for rounding.

@@ -1,6 +1,6 @@
 // The frequencies at which a change of gain or phase would put the curve on -1.
 
-import ./samples { Sample, wrapped }
+import ./samples { Sample, gain_rounding, wrapped }
 import ./steps { Step }
 
 // A frequency at which the gain is 1.
@@ -64,7 +64,7 @@ pub spec fn are_the_gain_crossovers(
 // A crossover may only be left out if it's in a flat start, and one that's listed has margins that
 // are no larger.
 spec fn accounts_for(listed: [GainCrossover], crossover: GainCrossover, samples: [Sample]) -> Bool {
-  is_in_flat_start = samples.first_where(sample => not is_near_plus_one(sample)) is some(end)
+  is_in_flat_start = samples.first_where(sample => not has_unit_gain(sample)) is some(end)
     and crossover.frequency < end.frequency
   any found in listed {
     identical(found, crossover)
@@ -104,7 +104,7 @@ fn thin_flat_start(found: [GainCrossover], samples: [Sample]) -> List<GainCrosso
     any crossover in found { identical(kept, crossover) }
   }
 
-  flat_end = samples.first_where(sample => not is_near_plus_one(sample)) else return found
+  flat_end = samples.first_where(sample => not has_unit_gain(sample)) else return found
   last = found.last_where(crossover => crossover.frequency < flat_end.frequency) else return found
   found.filter(crossover => not last.stands_for(crossover))
 }
@@ -115,9 +115,7 @@ fn GainCrossover.stands_for(self, other: GainCrossover) -> Bool {
     and @delay_margin <= other.delay_margin
 }
 
-fn is_near_plus_one(sample: Sample) -> Bool {
-  sample.gain.is_near(1.0, 1e-12) and sample.angle().abs() < 15.0
-}
+fn has_unit_gain(sample: Sample) -> Bool { sample.gain.is_near(1.0, gain_rounding) }
 
 // Says that each sample at -180° is listed, and each step whose phase passes it, and nothing else.
 pub spec fn are_the_phase_crossovers(

@@ -39,12 +39,12 @@ fn crossover_frequencies(rows: [(F64, F64)]) -> List<F64> {
   gain_crossovers(samples, steps_of(samples)).map(found => found.frequency)
 }
 
-test "a start is flat while it's within 1e-12 of a gain of 1 and 15° of no phase" {
-  expect crossover_frequencies([(1.0, 0.0), (1.0, -14.9), (0.5, -20.0)]) == [2.0]
-  expect crossover_frequencies([(1.0, 0.0), (1.0, -15.1), (0.5, -20.0)]) == [1.0, 2.0]
-  expect crossover_frequencies([(1.0, 0.0), (1.0 + 0.9e-12, -1.0), (1.0, -2.0), (0.5, -20.0)])
+test "a start is flat while it's within 1e-10 of a gain of 1, however far it lags" {
+  expect crossover_frequencies([(1.0, 0.0), (1.0, each(-14.9, -15.1, -170.0)), (0.5, -175.0)])
+    == [2.0]
+  expect crossover_frequencies([(1.0, 0.0), (1.0 + 0.9e-10, -1.0), (1.0, -2.0), (0.5, -20.0)])
     == [4.0]
-  expect crossover_frequencies([(1.0, 0.0), (1.0 + 1.1e-12, -1.0), (1.0, -2.0), (0.5, -20.0)])
+  expect crossover_frequencies([(1.0, 0.0), (1.0 + 1.1e-10, -1.0), (1.0, -2.0), (0.5, -20.0)])
     == [1.0, 4.0]
 }
 

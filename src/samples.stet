@@ -2,6 +2,9 @@
 
 import ./complex { Complex }
 
+// Rounding alone can change a gain by this share, as it does in a polynomial that's multiplied out.
+pub const gain_rounding = 1e-10
+
 // The open loop's response at one frequency.
 pub data Sample {
   frequency: F64,  // This is in radians per unit of time, and delays come back in that unit.

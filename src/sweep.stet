@@ -3,7 +3,7 @@
 import ./complex { Complex }
 import ./doubts { Limits, has_fast_lead_in }
 import ./periods { PeriodProblem, check_period, end_frequency, z_at }
-import ./samples { Problem, Sample, check_frequency }
+import ./samples { Problem, Sample, check_frequency, gain_rounding }
 import ./steps { Step }
 
 // Samples that are sparser than this would be doubted for their spacing alone.
@@ -51,8 +51,7 @@ const probe_fraction = 0.381966
 const ripple_turn = 12.0
 const ripple_gain_factor = 1.23
 
-// Rounding alone can change a gain by this factor.
-const rounding_factor = 1.0 + 1e-14
+const rounding_factor = 1.0 + gain_rounding
 
 // Says that a step turns by at most 5° and `max_turn` unless it's in the noise, and changes the
 // gain by at most 1.1 times unless it's also at or below 1e-6. Failing that, it's too narrow to
