@@ -111,8 +111,7 @@ The rules above apply to the rows with the delay's lag in them, except where the
   a whole number of periods, and counts as exactly that many.
 - Each row keeps its frequency and gain, and lags by a further frequency × delay radians. That goes for
   a sampled table's last row too, even if it's a little off π/T.
-- Whether phases are unwrapped, how far a step's sides turn, and how far a start is flat, are told from
-  the rows as they're given.
+- Whether phases are unwrapped, and how far a step's sides turn, are told from the rows as they're given.
 - A step's turn around the origin is that of the given rows plus all of the delay's lag, so a whole lap
   isn't taken for no turn. If the given rows turn by more than that, the limits apply to their turn.
   So a lag never clears the doubt on rows that lead by too much, since that lead may really be a lag.

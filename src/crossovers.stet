@@ -39,12 +39,9 @@ pub spec fn are_the_gain_crossovers(
   listed: [GainCrossover],
   samples: [Sample],
   steps: [Step],
-  delay: F64,
 ) -> Bool {
   (every sample in samples {
-    if sample.gain == 1.0 {
-      accounts_for(listed, GainCrossover.at(sample.delayed(delay)), samples)
-    }
+    if sample.gain == 1.0 { accounts_for(listed, GainCrossover.at(sample), samples) }
   })
     and (every step in steps {
       if step.at_unit_gain() is some(point) {
@@ -53,7 +50,7 @@ pub spec fn are_the_gain_crossovers(
     })
     and every found in listed {
       (any sample in samples {
-        sample.gain == 1.0 and identical(found, GainCrossover.at(sample.delayed(delay)))
+        sample.gain == 1.0 and identical(found, GainCrossover.at(sample))
       })
         or any step in steps {
           step.at_unit_gain() is some(point) and identical(found, GainCrossover.at(point))
@@ -74,14 +71,11 @@ spec fn accounts_for(listed: [GainCrossover], crossover: GainCrossover, samples:
   }
 }
 
-// Returns the gain crossovers that are on these samples or inside these steps, lowest first. The
-// steps have the delay in them already. The samples don't, since its lag would cut a flat start
-// short, and change which crossovers are listed.
-pub fn gain_crossovers(samples: [Sample], steps: [Step], delay: F64 = 0.0) -> List<GainCrossover> {
-  claim are_the_gain_crossovers(result, samples, steps, delay)
+// Returns the gain crossovers that are on these samples or inside these steps, lowest first.
+pub fn gain_crossovers(samples: [Sample], steps: [Step]) -> List<GainCrossover> {
+  claim are_the_gain_crossovers(result, samples, steps)
 
-  on_samples = samples.filter(sample => sample.gain == 1.0).map(sample => sample.delayed(delay))
-  points = on_samples + steps.filter_map(Step.at_unit_gain)
+  points = samples.filter(sample => sample.gain == 1.0) + steps.filter_map(Step.at_unit_gain)
   spec unsorted = points
   found = points.sorted_by(point => point.frequency).map(GainCrossover.at)
   prove every point in unsorted {

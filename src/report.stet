@@ -148,7 +148,6 @@ pub spec fn lists_all_it_can(
   samples = delayed(rows, delay)
   start = ends.start(samples, poles.integrators, limits) else Start { passages: 0, gain: 0.0 }
   audible = samples.filter(sample => not (sample.gain <= limits.noise_floor))
-  audible_rows = rows.filter(row => not (row.gain <= limits.noise_floor))
   steps = clear_steps(rows, limits, delay)
   at_zero = start.phase_crossovers()
   closing = ends.closing_passage(samples, limits, period)
@@ -163,7 +162,7 @@ pub spec fn lists_all_it_can(
   phases = report.phase_crossovers
   inner_end = phases.size - at_end.size
   are_the_crossings(report.crossings, start, inner_steps, closing)
-    and are_the_gain_crossovers(report.gain_crossovers, audible_rows, steps, delay)
+    and are_the_gain_crossovers(report.gain_crossovers, audible, steps)
     and at_zero.size <= inner_end
     and identical(phases[..at_zero.size], at_zero)
     and are_the_phase_crossovers(phases[at_zero.size..inner_end], inner_samples, inner_steps)
@@ -296,9 +295,8 @@ pub fn judge(
   prove every i, doubt in step_doubts { identical(doubts[i], doubt) }
   prove names_each_fault(doubts, rows, limits, delay)
 
-  gain_crossovers =
-    crossovers.gain_crossovers(rows.filter(row => not limits.is_quiet(row)), trail.steps, delay)
   audible = samples.filter(sample => not limits.is_quiet(sample))
+  gain_crossovers = crossovers.gain_crossovers(audible, trail.steps)
   at_end: List<PhaseCrossover> = if closing is some(end) {
     [PhaseCrossover.at(end.point)]
   } else {
