@@ -1,8 +1,9 @@
 // Tables of loops that act once a period, which are given with a dead time.
-import margins { Margins, Poles, Report, Sample }
+import margins { Doubt, Margins, Poles, Report, Sample }
 import math { pi }
 import ./loops { rows_of }
 
+const no_poles = Poles { unstable: 0 }
 const one_integrator = Poles { unstable: 0, integrators: 1 }
 
 // This has 100 rows a decade, over the three decades below π / period.
@@ -83,4 +84,29 @@ test "periods that add a whole lap between evenly spaced rows aren't taken for n
     and doubt.reason is :turns_too_far
     and doubt.low == rows[0].frequency
     and doubt.high == rows[199].frequency
+}
+
+// Returns evenly spaced rows, up to `high`, that all have this gain and no phase.
+fn level(count: Int, high: F64, gain: F64) -> List<Sample> {
+  List.filled_by(count, i => Sample { frequency: high * F64(i + 1) / F64(count), gain, phase: 0.0 })
+}
+
+test "a last row that's just short of π/T still settles, with a thousand periods of delay" {
+  wild = margins.of_delayed_sampled_table(level(40_000, 0.99991 * pi, 1.5), 1.0, 1000.0, no_poles)
+  expect wild.verdict == :unstable(1000)
+
+  calm = margins.of_delayed_sampled_table(level(40_000, 0.99991 * pi, 0.5), 1.0, 1000.0, no_poles)
+  expect margins_in(calm).tolerance.most_gain.round_to(6) == 2.0
+}
+
+test "the last step counts all of the lag up to π/T" {
+  rows = level(400_000, 0.99991 * pi, 1.5)
+  expect margins.of_delayed_sampled_table(rows, 1.0, 11_111.0, no_poles).verdict == :undecided([
+    Doubt { low: rows[399_998].frequency, high: rows[399_999].frequency, reason: :turns_too_far },
+  ])
+}
+
+test "rows that end at π/T get every pole of a very long delay" {
+  expect margins.of_delayed_sampled_table(level(400_000, pi, 1.5), 1.0, 11_111.0, no_poles).verdict
+    == :unstable(11_111)
 }
