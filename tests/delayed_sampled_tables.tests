@@ -1,7 +1,8 @@
 // Tables of loops that act once a period, which are given with a dead time.
 import margins { Doubt, Margins, Poles, Report, Sample }
 import math { pi }
-import ./loops { rows_of }
+import random
+import ./loops { draw, rows_of }
 
 const no_poles = Poles { unstable: 0 }
 const one_integrator = Poles { unstable: 0, integrators: 1 }
@@ -109,4 +110,27 @@ test "the last step counts all of the lag up to π/T" {
 test "rows that end at π/T get every pole of a very long delay" {
   expect margins.of_delayed_sampled_table(level(400_000, pi, 1.5), 1.0, 11_111.0, no_poles).verdict
     == :unstable(11_111)
+}
+
+test "a long delay gets the true verdict wherever the last row is, within 0.01% of π/T" (
+  seed: Int,
+) {
+  var rng = random.new(seed)
+  period = draw(edit rng, 0.001, 1000.0)
+  periods = 600 + rng.below(600)
+  high = pi / period * (1.0 + 0.99e-4 * (2.0 * rng.float() - 1.0))
+  gain = [3.0, 0.3][rng.below(2)]
+  rows = level(15 * periods, high, gain)
+  report = margins.of_delayed_sampled_table(rows, period, F64(periods) * period, no_poles)
+
+  // The closed loop's poles solve z^periods = -gain.
+  if gain > 1.0 {
+    expect report.verdict == :unstable(periods)
+  } else {
+    expect margins_in(report).tolerance.most_gain.is_near(1.0 / gain, 1e-9)
+  }
+
+  // An odd number of periods ends the curve at -180°, which is listed at the row's own frequency.
+  last = rows[rows.size - 1].frequency
+  expect report.phase_crossovers.count(found => found.frequency == last) == periods % 2
 }
