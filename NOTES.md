@@ -109,8 +109,8 @@ The rules above apply too, except where these replace them.
 The rules above apply to the rows with the delay's lag in them, except where these replace them.
 - A delay has to be finite and 0 or more. With a period, it has to be within a millionth of a period of
   a whole number of periods, and counts as exactly that many.
-- Each row keeps its frequency and gain, and lags by a further frequency × delay radians. That goes for
-  a sampled table's last row too, even if it's a little off π/T.
+- Each row keeps its frequency and gain, and lags by a further frequency × delay radians. But the last
+  row of a table that reaches π/T takes the lag at π/T, and the last step counts all of that lag.
 - Whether phases are unwrapped, and how far a step's sides turn, are told from the rows as they're given.
 - A step's turn around the origin is that of the given rows plus all of the delay's lag, so a whole lap
   isn't taken for no turn. If the given rows turn by more than that, the limits apply to their turn.

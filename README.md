@@ -179,9 +179,9 @@ With a period, call `margins.of_delayed_sampled_table(samples, period, delay, po
 - **A `DelayProblem`** is the failure for a delay that's negative or isn't finite. With a period, it's
   also the failure for one that isn't within a millionth of a period of a whole number of periods. One
   that is counts as exactly that many.
-- **With hundreds of periods of delay,** give the last row's frequency to full precision. A row that's
-  0.01% short of π/T misses 0.018° of lag for each period. That can leave the end unsettled, and at
-  about 10,000 periods it can put the count off by one.
+- **The last row** of a table that reaches π/T takes the lag at π/T, and the last step counts all of it.
+  A row that's 0.01% short adds 0.018° to that step for each period, so with thousands of periods it may
+  get `turns_too_far`. Measure that row nearer to π/T.
 
 ## What samples can't show
 Each of these can make a verdict wrong, with no warning:
@@ -273,6 +273,8 @@ whole lap between two samples can count as no turn,** unless your phases are tak
   step's turn around the origin is limited both as it was given and with the delay's lag.
 - The only other refusals are of a delay that's negative or isn't finite, or that with a period isn't
   within a millionth of a period of a whole number of periods. Otherwise just that many are judged.
+- The frequency that's picked for a row's lag is π/T for the last row of a table that reaches it, and
+  the row's own for any other. Working out the lag from it is only tested.
 - Each gain crossover that's listed is at a frequency where the rows as you gave them have a gain of 1
   or pass it. So a delay never moves one, though it can leave one unlisted by putting its step in doubt.
 - A delay of 0, or with a period one that counts as 0, gives the same report as the call with no delay.

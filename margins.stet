@@ -8,7 +8,7 @@ pub module
 import ./src/complex
 import ./src/count
 import ./src/crossovers
-import ./src/delays { is_delay, is_whole_periods }
+import ./src/delays { Delay, is_delay, is_whole_periods, no_delay }
 import ./src/doubts
 import ./src/periods { end_frequency, fits_period }
 import ./src/report {
@@ -52,11 +52,11 @@ pub fn of_table(rows: [Sample], poles: Poles, limits: Limits = Limits {}) -> Rep
   claim if succeeds { is_backed(result, poles) and has_smallest_margins(result) }
   claim succeeds == is_table(rows)
   claim if succeeds {
-    refuses_far_turns(result.verdict, in_order(rows), limits, 0.0)
+    refuses_far_turns(result.verdict, in_order(rows), limits, no_delay)
   }
 
   claim if succeeds {
-    has_the_right_doubts(result, in_order(rows), poles, limits, none, 0.0)
+    has_the_right_doubts(result, in_order(rows), poles, limits, none, no_delay)
   }
 
   claim if succeeds {
@@ -65,7 +65,7 @@ pub fn of_table(rows: [Sample], poles: Poles, limits: Limits = Limits {}) -> Rep
 
   claim if succeeds { rests_on_a_signal(result.verdict, rows, limits) }
   claim if succeeds {
-    lists_all_it_can(result, in_order(rows), poles, limits, none, 0.0)
+    lists_all_it_can(result, in_order(rows), poles, limits, none, no_delay)
   }
 
   claim if succeeds {
@@ -83,14 +83,16 @@ pub fn of_delayed_table(
   poles: Poles,
   limits: Limits = Limits {},
 ) -> Report fails Problem | DelayProblem {
+  spec late = Delay { time: delay }
+
   claim if succeeds { is_backed(result, poles) and has_smallest_margins(result) }
   claim succeeds == (is_table(rows) and is_delay(delay))
   claim if succeeds {
-    refuses_far_turns(result.verdict, in_order(rows), limits, delay)
+    refuses_far_turns(result.verdict, in_order(rows), limits, late)
   }
 
   claim if succeeds {
-    has_the_right_doubts(result, in_order(rows), poles, limits, none, delay)
+    has_the_right_doubts(result, in_order(rows), poles, limits, none, late)
   }
 
   claim if succeeds {
@@ -99,19 +101,19 @@ pub fn of_delayed_table(
 
   claim if succeeds { rests_on_a_signal(result.verdict, rows, limits) }
   claim if succeeds {
-    lists_all_it_can(result, in_order(rows), poles, limits, none, delay)
+    lists_all_it_can(result, in_order(rows), poles, limits, none, late)
   }
 
   claim if succeeds {
-    promises_only_the_seen(result.verdict, delayed(in_order(rows), delay), poles, limits, none)
+    promises_only_the_seen(result.verdict, delayed(in_order(rows), late), poles, limits, none)
   }
 
   claim if succeeds { moves_no_gain_crossover(result, in_order(rows)) }
   claim if succeeds and identical(delay, 0.0) { identical(result, of_table(rows, poles, limits)) }
 
   delays.check_delay(delay)
-  found = report.judge(in_order(rows), poles, limits, none, delay)
-  proof report.gain_crossovers_stay(found, in_order(rows), poles, limits, none, delay)
+  found = report.judge(in_order(rows), poles, limits, none, Delay { time: delay })
+  proof report.gain_crossovers_stay(found, in_order(rows), poles, limits, none, late)
   found
 }
 
@@ -125,7 +127,7 @@ pub fn of_function<E>(
 ) -> Report fails Problem | E {
   claim if succeeds { is_backed(result, poles) and has_smallest_margins(result) }
   claim if succeeds and sweeps.sample(response, sweep, limits) returns swept {
-    refuses_far_turns(result.verdict, in_order(swept), limits, 0.0)
+    refuses_far_turns(result.verdict, in_order(swept), limits, no_delay)
       and rests_on_a_signal(result.verdict, swept, limits)
   }
 
@@ -159,11 +161,11 @@ pub fn of_sampled_table(
   claim if succeeds { is_backed(result, poles) and has_smallest_margins(result) }
   claim succeeds == (is_table(rows) and fits_period(rows, period))
   claim if succeeds {
-    refuses_far_turns(result.verdict, in_order(rows), limits, 0.0)
+    refuses_far_turns(result.verdict, in_order(rows), limits, no_delay)
   }
 
   claim if succeeds {
-    has_the_right_doubts(result, in_order(rows), poles, limits, period, 0.0)
+    has_the_right_doubts(result, in_order(rows), poles, limits, period, no_delay)
   }
 
   claim if succeeds {
@@ -172,7 +174,7 @@ pub fn of_sampled_table(
 
   claim if succeeds { rests_on_a_signal(result.verdict, rows, limits) }
   claim if succeeds {
-    lists_all_it_can(result, in_order(rows), poles, limits, period, 0.0)
+    lists_all_it_can(result, in_order(rows), poles, limits, period, no_delay)
   }
 
   claim if succeeds {
@@ -197,16 +199,17 @@ pub fn of_delayed_sampled_table(
 ) -> Report fails Problem | PeriodProblem | DelayProblem {
   // This is the delay that's judged.
   spec exact = (delay / period).round() * period
+  spec late = Delay.for_sampled(exact, in_order(rows), period)
 
   claim if succeeds { is_backed(result, poles) and has_smallest_margins(result) }
   claim succeeds
     == (is_table(rows) and fits_period(rows, period) and is_whole_periods(delay, period))
   claim if succeeds {
-    refuses_far_turns(result.verdict, in_order(rows), limits, exact)
+    refuses_far_turns(result.verdict, in_order(rows), limits, late)
   }
 
   claim if succeeds {
-    has_the_right_doubts(result, in_order(rows), poles, limits, period, exact)
+    has_the_right_doubts(result, in_order(rows), poles, limits, period, late)
   }
 
   claim if succeeds {
@@ -215,11 +218,11 @@ pub fn of_delayed_sampled_table(
 
   claim if succeeds { rests_on_a_signal(result.verdict, rows, limits) }
   claim if succeeds {
-    lists_all_it_can(result, in_order(rows), poles, limits, period, exact)
+    lists_all_it_can(result, in_order(rows), poles, limits, period, late)
   }
 
   claim if succeeds {
-    promises_only_the_seen(result.verdict, delayed(in_order(rows), exact), poles, limits, period)
+    promises_only_the_seen(result.verdict, delayed(in_order(rows), late), poles, limits, period)
   }
 
   claim if succeeds { moves_no_gain_crossover(result, in_order(rows)) }
@@ -230,9 +233,11 @@ pub fn of_delayed_sampled_table(
   }
 
   periods.check_rows(rows, period)
-  whole_delay = delays.to_whole_periods(delay, period)
-  found = report.judge(in_order(rows), poles, limits, period, whole_delay)
-  proof report.gain_crossovers_stay(found, in_order(rows), poles, limits, period, whole_delay)
+  time = delays.to_whole_periods(delay, period)
+  ordered = in_order(rows)
+  whole_delay = Delay.for_sampled(time, ordered, period)
+  found = report.judge(ordered, poles, limits, period, whole_delay)
+  proof report.gain_crossovers_stay(found, ordered, poles, limits, period, whole_delay)
   found
 }
 
@@ -247,7 +252,7 @@ pub fn of_sampled_function<E>(
 ) -> Report fails Problem | PeriodProblem | E {
   claim if succeeds { is_backed(result, poles) and has_smallest_margins(result) }
   claim if succeeds and sweeps.sample_in_z(response, period, sweep, limits) returns swept {
-    refuses_far_turns(result.verdict, in_order(swept), limits, 0.0)
+    refuses_far_turns(result.verdict, in_order(swept), limits, no_delay)
       and rests_on_a_signal(result.verdict, swept, limits)
   }
 

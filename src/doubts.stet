@@ -2,6 +2,7 @@
 // passed with a `delay` is as it was given, and doesn't have that delay in it yet.
 
 import ./bends { Bend }
+import ./delays { Delay, no_delay }
 import ./samples { Sample, is_ascending, rises_throughout }
 import ./steps { Step, steps_between }
 
@@ -122,7 +123,7 @@ pub fn reason_to_doubt(
   samples: [Sample],
   limits: Limits,
   is_unwrapped: Bool,
-  delay: F64 = 0.0,
+  delay: Delay = no_delay,
 ) -> Reason? {
   proved require is_unwrapped == has_unwrapped_phases(samples)
   claim if turns_too_far(step, limits, delay) { result is not none }
@@ -165,7 +166,7 @@ pub fn reason_to_doubt(
   if step.spacing() > max_spacing { :wide_gap } else { none }
 }
 
-pub spec fn turns_too_far(step: Step, limits: Limits, delay: F64) -> Bool {
+pub spec fn turns_too_far(step: Step, limits: Limits, delay: Delay) -> Bool {
   (step.from.gain > limits.noise_floor or step.to.gain > limits.noise_floor)
     and (step.turn().abs() > limits.max_turn
       or step.turn_with(delay).abs() > limits.max_turn
@@ -183,7 +184,7 @@ pub spec fn has_fault(
   reason: Reason,
   samples: [Sample],
   limits: Limits,
-  delay: F64,
+  delay: Delay,
 ) -> Bool {
   Step { from, to } = step
   spacing = to.frequency / from.frequency
@@ -224,7 +225,7 @@ pub spec fn has_fault(
   }
 }
 
-pub spec fn is_faultless(step: Step, samples: [Sample], limits: Limits, delay: F64) -> Bool {
+pub spec fn is_faultless(step: Step, samples: [Sample], limits: Limits, delay: Delay) -> Bool {
   not (has_fault(step, :turns_too_far, samples, limits, delay)
     or has_fault(step, :near_minus_one, samples, limits, delay)
     or has_fault(step, :gain_jumps, samples, limits, delay)
@@ -242,7 +243,7 @@ pub proof fn raising_the_floor_keeps_a_peak(
   step: Step,
   samples: [Sample],
   limits: Limits,
-  delay: F64,
+  delay: Delay,
 ) {
   spec usual = Limits { max_turn: limits.max_turn }
   spec is_unwrapped = has_unwrapped_phases(samples)
@@ -257,7 +258,7 @@ pub proof fn raising_the_floor_keeps_a_peak(
 
 // Says that a band runs from one sample to a later one, and that its reason is true of every step
 // on the way.
-pub spec fn is_deserved(doubt: Doubt, samples: [Sample], limits: Limits, delay: F64) -> Bool {
+pub spec fn is_deserved(doubt: Doubt, samples: [Sample], limits: Limits, delay: Delay) -> Bool {
   opaque
   doubt.low < doubt.high
     and (any sample in samples { sample.frequency == doubt.low })
@@ -280,7 +281,7 @@ pub spec fn names_each_fault(
   doubts: [Doubt],
   samples: [Sample],
   limits: Limits,
-  delay: F64,
+  delay: Delay,
 ) -> Bool {
   every i in 1..samples.size {
     is_faultless(Step { from: samples[i - 1], to: samples[i] }, samples, limits, delay)
@@ -292,7 +293,7 @@ pub spec fn names_each_fault(
 
 // Returns the steps between neighbors that have no fault and aren't in the noise, with the delay
 // in them.
-pub spec fn clear_steps(samples: [Sample], limits: Limits, delay: F64) -> [Step] {
+pub spec fn clear_steps(samples: [Sample], limits: Limits, delay: Delay) -> [Step] {
   steps_between(samples)
     .filter(step => is_audible(step, limits) and is_faultless(step, samples, limits, delay))
     .map(step => step.delayed(delay))
@@ -303,7 +304,7 @@ pub spec fn names_each_far_turn(
   doubts: [Doubt],
   samples: [Sample],
   limits: Limits,
-  delay: F64,
+  delay: Delay,
 ) -> Bool {
   every i in 1..samples.size {
     if turns_too_far(Step { from: samples[i - 1], to: samples[i] }, limits, delay) {
@@ -318,7 +319,7 @@ pub spec fn names_each_far_turn(
 // steps have the delay in them.
 pub data Trail { steps: List<Step>, doubts: List<Doubt> }
 
-pub fn follow(samples: [Sample], limits: Limits, delay: F64 = 0.0) -> Trail {
+pub fn follow(samples: [Sample], limits: Limits, delay: Delay = no_delay) -> Trail {
   proved require samples.size >= 2, is_ascending(samples)
   claim names_each_far_turn(result.doubts, samples, limits, delay)
   claim names_each_fault(result.doubts, samples, limits, delay)
@@ -383,7 +384,7 @@ proof fn deserves_its_band(
   doubts: [Doubt],
   samples: [Sample],
   limits: Limits,
-  delay: F64,
+  delay: Delay,
 ) {
   require is_ascending(samples), 1 <= i < samples.size <= Size.max_items()
   require band.low == samples[i - 1].frequency and band.high == samples[i].frequency

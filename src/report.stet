@@ -5,6 +5,7 @@ import ./count { Crossing, are_the_crossings, net_clockwise }
 import ./crossovers {
   GainCrossover, PhaseCrossover, are_the_gain_crossovers, are_the_phase_crossovers,
 }
+import ./delays { Delay, no_delay }
 import ./doubts {
   Doubt, Limits, clear_steps, follow, is_deserved, names_each_far_turn, names_each_fault,
 }
@@ -62,7 +63,7 @@ pub spec fn refuses_far_turns(
   verdict: Verdict,
   rows: [Sample],
   limits: Limits,
-  delay: F64,
+  delay: Delay,
 ) -> Bool {
   match verdict {
     :undecided(doubts) => names_each_far_turn(doubts, rows, limits, delay)
@@ -102,7 +103,7 @@ pub spec fn has_the_right_doubts(
   poles: Poles,
   limits: Limits,
   period: F64?,
-  delay: F64,
+  delay: Delay,
 ) -> Bool {
   samples = delayed(rows, delay)
   low = samples.first()?.frequency else return false
@@ -143,7 +144,7 @@ pub spec fn lists_all_it_can(
   poles: Poles,
   limits: Limits,
   period: F64?,
-  delay: F64,
+  delay: Delay,
 ) -> Bool {
   samples = delayed(rows, delay)
   start = ends.start(samples, poles.integrators, limits) else Start { passages: 0, gain: 0.0 }
@@ -219,7 +220,7 @@ pub proof fn gain_crossovers_stay(
   poles: Poles,
   limits: Limits,
   period: F64?,
-  delay: F64,
+  delay: Delay,
 ) {
   require lists_all_it_can(report, rows, poles, limits, period, delay)
   claim moves_no_gain_crossover(report, rows)
@@ -241,7 +242,7 @@ pub fn judge(
   poles: Poles,
   limits: Limits,
   period: F64?,
-  delay: F64 = 0.0,
+  delay: Delay = no_delay,
 ) -> Report {
   proved require rows.size >= 2, is_ascending(rows)
   claim is_backed(result, poles), has_smallest_margins(result)
@@ -254,8 +255,8 @@ pub fn judge(
   claim stays_below_the_end(result.verdict, rows, period)
 
   // With no delay, a sweep's million samples aren't copied.
-  late: List<Sample> = if delay == 0.0 { [] } else { rows.map(row => row.delayed(delay)) }
-  samples: [Sample] = if delay == 0.0 { rows } else { late }
+  late: List<Sample> = if delay.time == 0.0 { [] } else { rows.map(row => row.delayed(delay)) }
+  samples: [Sample] = if delay.time == 0.0 { rows } else { late }
   prove identical(samples, delayed(rows, delay))
 
   low = samples[0].frequency
@@ -367,8 +368,8 @@ pub proof fn cutting_keeps_far_turns(
   period: F64?,
 ) {
   require is_ascending(samples), keeps_step_doubts(report.verdict, cut.verdict)
-  require has_the_right_doubts(report, samples, poles, limits, period, 0.0)
-  claim refuses_far_turns(cut.verdict, samples, limits, 0.0)
+  require has_the_right_doubts(report, samples, poles, limits, period, no_delay)
+  claim refuses_far_turns(cut.verdict, samples, limits, no_delay)
 
   rises_throughout(samples)
 }

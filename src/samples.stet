@@ -1,6 +1,7 @@
 // Samples of a frequency response, and the checks that they pass on the way in.
 
 import ./complex { Complex }
+import ./delays { Delay }
 
 // Rounding alone can change a gain by this share, as it does in a polynomial that's multiplied out.
 pub const gain_rounding = 1e-10
@@ -28,11 +29,11 @@ internal fn Sample.seen_from_minus_one(self) -> Complex { Complex.from_polar(@ga
 
 // Returns this sample with the lag of a delay in it. Only the direction of its phase is meaningful,
 // so the rows as they were given are still needed to tell how far the curve turns.
-internal fn Sample.delayed(self, delay: F64) -> Sample {
-  if delay == 0.0 { return self }
+internal fn Sample.delayed(self, delay: Delay) -> Sample {
+  if delay.time == 0.0 { return self }
 
   // A lag that overflows has no direction. The steps on each side turn too far to be followed.
-  lag = (@frequency * delay).to_degrees()
+  lag = (delay.frequency_for(self) * delay.time).to_degrees()
   if not lag.is_finite() { return self }
 
   Sample { ..self, phase: @angle() - lag }
@@ -45,13 +46,13 @@ pub fn wrapped(degrees: F64) -> F64 {
   if angle > 180.0 { angle - 360.0 } else { angle }
 }
 
-pub spec fn delayed(rows: [Sample], delay: F64) -> [Sample] {
+pub spec fn delayed(rows: [Sample], delay: Delay) -> [Sample] {
   claim result.size == rows.size
   claim every i, row in rows {
     identical(result[i].frequency, row.frequency) and identical(result[i].gain, row.gain)
   }
 
-  if delay == 0.0 { rows } else { rows.map(row => row.delayed(delay)) }
+  if delay.time == 0.0 { rows } else { rows.map(row => row.delayed(delay)) }
 }
 
 // Why some input was refused. Each number is the frequency at fault.
