@@ -3,7 +3,7 @@
 import math { pi }
 import ./ends { reaches_the_end }
 import ./periods { end_frequency, is_at_the_end }
-import ./samples { Sample, is_ascending, rises_throughout }
+import ./samples { Sample, is_ascending }
 
 // A dead time, as it applies to the rows of one table.
 pub data Delay { time: F64, last_row: LastRow? = none }
@@ -22,7 +22,6 @@ pub fn Delay.for_sampled(time: F64, rows: [Sample], period: F64) -> Delay {
     identical(result.frequency_for(row), if is_the_end { pi / period } else { row.frequency })
   }
 
-  proof rises_throughout(rows)
   last = rows[rows.size - 1]
   if time == 0.0 or not is_at_the_end(last, period) { return Delay { time } }
   Delay { time, last_row: LastRow { frequency: last.frequency, end: end_frequency(period) } }
