@@ -87,7 +87,7 @@ A doubt has a band, `low` to `high`, and a reason:
 | `unsettled_start` | Start lower, or correct `integrators`. It takes an octave of samples to tell. A first gain at or below `noise_floor` gets this too, unless you state zeros at the origin and some sample is above the floor. If your loop is really that small, lower `noise_floor` |
 | `unsettled_end` | Go on to higher frequencies, and with a period only as far as π/T. If the band is just one frequency, you're there already, but the response isn't real, as it has to be there. Check the period, and measure that row again. If it's right, the curve may end on -1 |
 | `impossible_count` | Correct `unstable`, which is too low |
-| `out_of_samples` | Raise `max_samples`, or lower `high` if there's no period. Failing that, raise `noise_floor` a little, which helps if the phase spins, but not if the gain ripples above 1e-6 |
+| `out_of_samples` | Raise `max_samples`, or lower `high` if there's no period. Failing that, raise `noise_floor` a little, which helps if the phase spins, but not if the gain ripples above 1e-6. A late echo can cause this, if the curve stays near -180° or a gain of 1 over a wide band |
 
 ## Sampled loops
 A loop that acts once every period T has its response in z. Its curve ends at π/T, and only repeats
@@ -186,8 +186,9 @@ With a period, call `margins.of_delayed_sampled_table(samples, period, delay, po
 ## What samples can't show
 Each of these can make a verdict wrong, with no warning:
 - **A resonance that fits between two samples** and leaves little trace in them. A pole and a zero that
-  are much closer together than the samples do that: 1% apart in a table of 50 rows a decade, or 0.02%
-  apart in a default sweep. Sample closely wherever you expect a mode.
+  are much closer together than the samples do that: 2% apart in a table of 50 rows a decade, or 0.02%
+  apart in a default sweep. A repetitive controller has such a pair at every harmonic. Sample closely
+  wherever you expect a mode.
 - **A lap in a missing band.** A step gets `turns_too_far` if the curve turns the same way by more than
   90° on both sides of it, each side being as wide as the step on a log scale. A gap with slower sides
   can still hide a lap.
@@ -207,7 +208,7 @@ Each of these can make a verdict wrong, with no warning:
     unlisted, but can't set a margin.
 - **Poles and zeros near z = -1, in a sampled table's last step.** Rows on a log scale are furthest
   apart there, and no later row shows a peak. The curve can pass -180° early and come back, which has
-  made `most_gain` twice too high at 50 rows a decade, and a verdict wrong at 25. Keep the rows' ωT
+  made `most_gain` twice too high at 50 rows a decade, and a verdict wrong even at 100. Keep the rows' ωT
   closer together than any pole or zero is to the unit circle.
 - **Anything new outside the band.** If you state zeros at the origin and the curve rises out of the
   noise, it's taken to have been in the noise at all lower frequencies.
@@ -217,7 +218,7 @@ Each of these can make a verdict wrong, with no warning:
 - **A wrong number of unstable poles.**
 
 A table's margins and tolerance are interpolated, and may be high or low: by about 0.1% for three
-equal lags at 50 rows a decade, but by 15% at a resonance whose rows turn by 60°. A smaller `max_turn`
+equal lags at 50 rows a decade, but by 25% at a resonance that has only a few rows. A smaller `max_turn`
 asks for closer rows there. A crossover that's passed only between two rows isn't listed, so only
 `tolerance` allows for it. `whole_periods` is only as accurate as `most_delay`, so don't count on a
 table's last period if it only just fits.
@@ -270,7 +271,8 @@ whole lap between two samples can count as no turn,** unless your phases are tak
 
 **For any table, limits and delay,** given to `of_delayed_table` or `of_delayed_sampled_table`:
 - All of the above holds of the rows with the delay in them, which keep their frequencies and gains. A
-  step's turn around the origin is limited both as it was given and with the delay's lag.
+  step's turn around the origin is limited both as it was given and with the delay's lag, and its sides'
+  turns only as they were given.
 - The only other refusals are of a delay that's negative or isn't finite, or that with a period isn't
   within a millionth of a period of a whole number of periods. Otherwise just that many are judged.
 - The frequency that's picked for a row's lag is π/T for the last row of a table that reaches it, and
