@@ -1,11 +1,9 @@
 // Tables of loops that act once a period, which are given with a dead time.
-import margins { Doubt, Margins, Poles, Report, Sample }
+import margins { Doubt, Report, Sample }
 import math { pi }
 import random
-import ./loops { draw, rows_of }
-
-const no_poles = Poles { unstable: 0 }
-const one_integrator = Poles { unstable: 0, integrators: 1 }
+import ./helpers { draw, margins_in, no_poles, one_integrator }
+import ./loops { rows_of }
 
 // This has 100 rows a decade, over the three decades below π / period.
 fn summing(gain: F64, period: F64) -> List<Sample> {
@@ -14,11 +12,6 @@ fn summing(gain: F64, period: F64) -> List<Sample> {
 
 fn judged(period: F64, delay: F64, gain: F64 = 0.2) -> Report {
   margins.of_delayed_sampled_table(summing(gain, period), period, delay, one_integrator)
-}
-
-fn margins_in(report: Report) -> Margins {
-  :stable(found) = report.verdict else panic("the loop is stable")
-  found
 }
 
 test "a loop is told the periods that it can take on top of its delay" {
@@ -70,18 +63,16 @@ test "each period of delay takes the end to the other side of the origin" {
 
 test "a gain above 1 at the end is lost with one period of delay" {
   rows = rows_of(0.001, pi, 200, s => s * 0.0 + 2.0)
-  poles = Poles { unstable: 0 }
-  expect margins.of_delayed_sampled_table(rows, 1.0, 0.0, poles).verdict is :stable(_)
-  expect margins.of_delayed_sampled_table(rows, 1.0, 1.0, poles).verdict == :unstable(1)
+  expect margins.of_delayed_sampled_table(rows, 1.0, 0.0, no_poles).verdict is :stable(_)
+  expect margins.of_delayed_sampled_table(rows, 1.0, 1.0, no_poles).verdict == :unstable(1)
 }
 
 test "periods that add a whole lap between evenly spaced rows aren't taken for none" {
   // With this delay, every row is just where it was without it.
   rows =
     List.filled_by(200, i => Sample { frequency: pi * F64(i + 1) / 200.0, gain: 2.0, phase: 0.0 })
-  poles = Poles { unstable: 0 }
-  expect margins.of_sampled_table(rows, 1.0, poles).verdict is :stable(_)
-  expect margins.of_delayed_sampled_table(rows, 1.0, 400.0, poles).verdict is :undecided([doubt])
+  expect margins.of_sampled_table(rows, 1.0, no_poles).verdict is :stable(_)
+  expect margins.of_delayed_sampled_table(rows, 1.0, 400.0, no_poles).verdict is :undecided([doubt])
     and doubt.reason is :turns_too_far
     and doubt.low == rows[0].frequency
     and doubt.high == rows[199].frequency

@@ -1,17 +1,10 @@
 // Tables that are given with a dead time.
-import margins { Doubt, Limits, Margins, Poles, Report, Sample }
+import margins { Doubt, Limits, Poles, Report, Sample }
 import math { pi }
-import ./loops { is_true_or_none, rows_of, table_of }
-
-const no_poles = Poles { unstable: 0 }
-const one_integrator = Poles { unstable: 0, integrators: 1 }
+import ./helpers { is_true_or_none, margins_in, no_poles, one_integrator }
+import ./loops { rows_of, table_of }
 
 fn integrator(gain: F64) -> List<Sample> { table_of(-3, 1, 50, s => gain / s) }
-
-fn margins_in(report: Report) -> Margins {
-  :stable(found) = report.verdict else panic("the loop is stable")
-  found
-}
 
 // Returns `most_gain` and `most_delay`, to two places.
 fn room_in(report: Report) -> (F64, F64) {

@@ -1,7 +1,8 @@
 // Checks generated loops against answers that don't come from their Nyquist plots.
 import margins { Complex, Doubt, Limits, Margins, Poles, Sample, SmallGain, Sweep, Verdict }
 import random
-import ./loops { Design, Loop, draw, product, table_of }
+import ./helpers { draw, no_poles }
+import ./loops { Design, Loop, product, table_of }
 
 const wide = Sweep { low: 1e-10, high: 1e5, per_decade: 40 }
 
@@ -178,7 +179,7 @@ test "Routh's test passes at a negative loop's tolerable gains, however late its
   model = if is_held {
     Loop.of([2.0 + 10.0 * gain, 1.5], product(denominator, [1.0, -1.0]), Poles { unstable: 1 })
   } else {
-    Loop.of([-gain], denominator, Poles { unstable: 0 })
+    Loop.of([-gain], denominator, no_poles)
   }
 
   low = 0.001 * 300.0.pow(rng.float())

@@ -1,20 +1,14 @@
 // Functions with a weak, late echo, whose ripple is about as fine as a sweep's steps or finer.
-import margins { Complex, Margins, Poles, Report, SampledSweep, Sweep, Tolerance }
+import margins { Complex, Poles, SampledSweep, Sweep, Tolerance }
 import math { pi, tau }
 import random
-import ./loops { draw }
+import ./helpers { draw, margins_in, one_integrator }
 
-const one_integrator = Poles { unstable: 0, integrators: 1 }
 const band = Sweep { low: 0.001, high: 10.0 }
 
 fn echo(s: Complex, size: F64, delay: F64) -> Complex { 1 + size * (-delay * s).exp() }
 
 fn two_lags(s: Complex) -> Complex { 1 / (s * (s + 1) * (s + 1)) }
-
-fn margins_in(report: Report) -> Margins {
-  :stable(found) = report.verdict else panic("the loop is stable")
-  found
-}
 
 test "an echo's ripple sets the gain margin" {
   (size, limit, at) = each((0.05, 1.792, 0.956), (0.02, 1.92, 0.98))

@@ -2,14 +2,10 @@
 import margins { Limits, Poles, Report, SampledSweep, Sweep }
 import math { pi }
 import random
-import ./loops { Loop, draw, product, table_of }
+import ./helpers { draw, margins_in, no_poles }
+import ./loops { Loop, product, table_of }
 
-const no_poles = Poles { unstable: 0 }
-
-fn most_gain_in(report: Report) -> F64 {
-  :stable(found) = report.verdict else panic("the loop is stable")
-  found.tolerance.most_gain
-}
+fn most_gain_in(report: Report) -> F64 { margins_in(report).tolerance.most_gain }
 
 test "a low-pass filter in z that's multiplied out gets its verdict, and at most one crossover" {
   report = margins.of_sampled_function(

@@ -1,33 +1,19 @@
-import margins { Complex, Doubt, Limits, Margins, Poles, Report, Sweep, Turn }
+import margins { Complex, Limits, Report, Sweep, Turn }
 import math { pi }
+import ./helpers { NoData, doubts_in, is_within, margins_in, no_poles, one_integrator, one_zero }
 import ./loops { Design, Mode }
 
-const no_poles = Poles { unstable: 0 }
-const one_integrator = Poles { unstable: 0, integrators: 1 }
 const band = Sweep { low: 1e-3, high: 1e2 }
-
-fn margins_in(report: Report) -> Margins {
-  :stable(found) = report.verdict else panic("the loop is stable")
-  found
-}
-
-fn doubts_in(report: Report) -> List<Doubt> {
-  if report.verdict is :undecided(doubts) { doubts } else { [] }
-}
-
-fn is_about(found: F64?, exact: F64) -> Bool {
-  found is some(value) and value.is_near(exact, 1e-9 * exact.abs())
-}
 
 test "an integrator with a delay has its exact margins, and every crossover" {
   report = margins.of_function(s => 0.5 * (-s).exp() / s, one_integrator, band)
   found = margins_in(report)
-  expect is_about(found.gain_up?.gain_margin, pi)
-  expect is_about(found.phase?.phase_margin, 90.0 - 0.5.to_degrees())
-  expect is_about(found.delay?.delay_margin, pi - 1.0)
+  expect is_within(1e-9, found.gain_up?.gain_margin, pi)
+  expect is_within(1e-9, found.phase?.phase_margin, 90.0 - 0.5.to_degrees())
+  expect is_within(1e-9, found.delay?.delay_margin, pi - 1.0)
   expect report.phase_crossovers.size == 16
   for lap, crossover in report.phase_crossovers {
-    expect is_about(crossover.frequency, pi / 2.0 + 2.0 * pi * F64(lap))
+    expect is_within(1e-9, crossover.frequency, pi / 2.0 + 2.0 * pi * F64(lap))
   }
 }
 
@@ -98,8 +84,6 @@ test "a sweep that runs out of samples names the band that's left" {
   expect report.encirclements is none
 }
 
-type NoData {}
-
 test "bad bands and responses are refused, and a response's own failure is passed on" {
   expect margins.of_function(s => s, no_poles, Sweep {
     low: 2.0,
@@ -160,11 +144,7 @@ test "a phase that only just dips past -180° between two samples is found" {
 
 test "a gain that only just peaks above 1 between two samples is found" {
   // The peak is at a frequency of 3, and is a billionth above 1.
-  report = margins.of_function(
-    s => (1.0 + 1e-9) * s / (s * s + s + 9),
-    Poles { unstable: 0, integrators: -1 },
-    band,
-  )
+  report = margins.of_function(s => (1.0 + 1e-9) * s / (s * s + s + 9), one_zero, band)
   expect report.gain_crossovers.size == 2
   expect margins_in(report).tolerance.most_delay.is_near(pi / 3.0, 1e-4)
 }
@@ -183,7 +163,7 @@ test "a smooth function gets a verdict however small max_turn is" {
     Sweep { ..band, high: 10.0 },
     limits,
   )
-  expect is_about(margins_in(report).gain_up?.gain_margin, pi)
+  expect is_within(1e-9, margins_in(report).gain_up?.gain_margin, pi)
 }
 
 // The phase falls by 70° at a frequency of 0.003.
@@ -211,7 +191,7 @@ test "a long delay is followed where the curve comes out of the noise" {
   delay = each(8630.0, 17400.0)
   report = margins.of_function(
     s => 0.009 * s / (s * s + 0.01 * s + 1) * (-delay * s).exp(),
-    Poles { unstable: 0, integrators: -1 },
+    one_zero,
     Sweep { low: 0.01, high: 100.0 },
     Limits { noise_floor: 0.5 },
   )

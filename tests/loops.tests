@@ -1,6 +1,5 @@
 // Loops whose stability is known without a Nyquist plot.
-import margins { Complex, Poles, Sample, Verdict }
-import random { Rng }
+import margins { Complex, Poles, Sample }
 
 // Samples a response evenly on a logarithmic scale, from 10^low to 10^high.
 pub fn table_of(
@@ -113,17 +112,6 @@ pub fn Loop.passes_routh(self, factor: F64) -> Bool {
 // Returns the same open loop with a controller that makes it stable.
 pub fn Design.stabilized(self) -> Design {
   Design { ..self, closed: @closed.map(mode => Mode { ..mode, is_unstable: false }) }
-}
-
-// Draws evenly on a logarithmic scale.
-pub fn draw(edit rng: Rng, low: F64, high: F64) -> F64 { low * (high / low).pow(rng.float()) }
-
-pub fn is_true_or_none(verdict: Verdict, is_stable: Bool) -> Bool {
-  match verdict {
-    :stable(_) => is_stable
-    :unstable(_) => not is_stable
-    :undecided(_) => true
-  }
 }
 
 // Samples a loop with a period of 1 evenly on a logarithmic scale, with both ends included.

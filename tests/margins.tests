@@ -1,27 +1,17 @@
-import margins { Limits, Margins, Poles, Report, Sample }
+import margins { Limits, Poles, Sample }
 import math { pi }
+import ./helpers { is_within, margins_in, no_poles, one_integrator, one_zero }
 import ./loops { table_of }
-
-const no_poles = Poles { unstable: 0 }
-
-fn margins_in(report: Report) -> Margins {
-  :stable(found) = report.verdict else panic("the loop is stable")
-  found
-}
-
-fn is_about(found: F64?, exact: F64) -> Bool {
-  found is some(value) and value.is_near(exact, 1e-3 * exact.abs())
-}
 
 test "three lags have the margins in the textbook" {
   rows = table_of(-2, 2, 200, s => 4 / s.polynomial([1.0, 3.0, 3.0, 1.0]))
   found = margins_in(margins.of_table(rows, no_poles))
   crossover = (4.0.pow(2.0 / 3.0) - 1.0).sqrt()
   lag = pi - 3.0 * crossover.atan()
-  expect is_about(found.gain_up?.gain_margin, 2.0)
-    and is_about(found.gain_up?.frequency, 3.0.sqrt())
-  expect is_about(found.phase?.phase_margin, lag.to_degrees())
-  expect is_about(found.tolerance.most_delay, lag / crossover)
+  expect is_within(1e-3, found.gain_up?.gain_margin, 2.0)
+    and is_within(1e-3, found.gain_up?.frequency, 3.0.sqrt())
+  expect is_within(1e-3, found.phase?.phase_margin, lag.to_degrees())
+  expect is_within(1e-3, found.tolerance.most_delay, lag / crossover)
   expect found.gain_down is none and found.tolerance.least_gain == 0.0
 }
 
@@ -29,7 +19,8 @@ test "a conditionally stable loop has a margin for less gain" {
   // By Routh's test, s³ + k(s + 1)² is stable for k above 1/2.
   rows = table_of(-2, 3, 50, s => 2 * (s + 1) * (s + 1) / (s * s * s))
   found = margins_in(margins.of_table(rows, Poles { unstable: 0, integrators: 3 }))
-  expect is_about(found.gain_down?.gain_margin, 0.25) and is_about(found.tolerance.least_gain, 0.25)
+  expect is_within(1e-3, found.gain_down?.gain_margin, 0.25)
+    and is_within(1e-3, found.tolerance.least_gain, 0.25)
   expect found.gain_up is none
 }
 
@@ -37,9 +28,9 @@ test "a table that ends before the phase crossover doesn't promise unlimited gai
   // The true limit is a gain of 110.
   rows =
     table_of(-2, 1, 50, s => 1 / (s * (s + 1) * (0.01 * s + 1))).filter(row => row.frequency < 5.0)
-  found = margins_in(margins.of_table(rows, Poles { unstable: 0, integrators: 1 }))
+  found = margins_in(margins.of_table(rows, one_integrator))
   expect found.gain_up is none and 20.0 < found.tolerance.most_gain < 30.0
-  expect is_about(found.tolerance.least_gain, 0.01)
+  expect is_within(1e-3, found.tolerance.least_gain, 0.01)
 }
 
 test "no gain is promised that would lift the noise to 1" {
@@ -68,13 +59,13 @@ test "a table that starts at 0 dB keeps the crossover with the smallest margins"
   report = margins.of_table(rows, no_poles)
   expect report.gain_crossovers.map(found => found.frequency) == [2.0, 2.02]
   expect margins_in(report).phase?.phase_margin == 166.0
-  expect is_about(margins_in(report).tolerance.most_delay, 166.0.to_radians() / 2.0)
+  expect is_within(1e-3, margins_in(report).tolerance.most_delay, 166.0.to_radians() / 2.0)
 }
 
 test "a zero at the origin doesn't promise a gain that would lift the first sample past 1" {
   rows = table_of(-2, 4, 50, s => s / ((s + 1) * (s + 1)))
-  found = margins_in(margins.of_table(rows, Poles { unstable: 0, integrators: -1 }))
-  expect found.gain_up is none and is_about(found.tolerance.most_gain, 100.0)
+  found = margins_in(margins.of_table(rows, one_zero))
+  expect found.gain_up is none and is_within(1e-3, found.tolerance.most_gain, 100.0)
 }
 
 test "a phase crossover that's hidden in the noise doesn't leave the gain unlimited" {
@@ -101,7 +92,7 @@ test "a phase that passes -180° only between two rows doesn't leave the gain un
     10,
     s => 0.06 / s * (s / 17.55 + 1) * (s / 17.55 + 1) / ((s / 3 + 1) * (s / 3 + 1)),
   )
-  found = margins_in(margins.of_table(rows, Poles { unstable: 0, integrators: 1 }))
+  found = margins_in(margins.of_table(rows, one_integrator))
   expect found.gain_up is none and 300.0 < found.tolerance.most_gain < 600.0
 }
 

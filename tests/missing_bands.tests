@@ -1,9 +1,7 @@
 // Tables that skip a band, in which the curve may make a whole lap.
-import margins { Complex, Doubt, Limits, Poles, Sample, Verdict }
+import margins { Complex, Doubt, Limits, Sample, Verdict }
 import random { Rng }
-import ./loops { draw }
-
-const one_zero = Poles { unstable: 0, integrators: -1 }
+import ./helpers { doubts_in, draw, one_zero }
 
 // Returns a row at each thousandth up to 3, but none strictly between these two thousandths.
 fn resonance_without(low: Int, high: Int) -> List<Sample> {
@@ -39,10 +37,6 @@ test "a missing band with slow sides isn't doubted" {
   expect margins.of_table(resonance_without(950, each(951, 960)), one_zero).verdict == :unstable(2)
 }
 
-fn doubts_in(verdict: Verdict) -> List<Doubt> {
-  if verdict is :undecided(doubts) { doubts } else { [] }
-}
-
 test "a missing band is named wherever the curve spins through it, however many laps it hides" (
   seed: Int,
   is_unwrapped: Bool,
@@ -59,8 +53,8 @@ test "a missing band is named wherever the curve spins through it, however many 
   })
 
   rows = whole.filter(row => not (low < row.frequency < high))
-  verdict = margins.of_table(if is_unwrapped { unwrapped(rows) } else { rows }, one_zero).verdict
-  expect doubts_in(verdict).any(doubt => doubt.low <= low and high <= doubt.high)
+  report = margins.of_table(if is_unwrapped { unwrapped(rows) } else { rows }, one_zero)
+  expect doubts_in(report).any(doubt => doubt.low <= low and high <= doubt.high)
 }
 
 // A step of a drawn table. Its ends are the logarithms of its frequencies.
@@ -111,7 +105,7 @@ test "a gentle step is doubted just if its sides turn the same way by more than 
   })
 
   report = margins.of_delayed_table(given, delay, one_zero, Limits { noise_floor: 0.01 })
-  bands = doubts_in(report.verdict).filter(doubt => doubt.reason is :turns_too_far)
+  bands = doubts_in(report).filter(doubt => doubt.reason is :turns_too_far)
   for i, leg in legs {
     before = turn_within(legs, 2.0 * leg.from - leg.to, leg.from)
     after = turn_within(legs, leg.to, 2.0 * leg.to - leg.from)

@@ -1,12 +1,9 @@
 // Checks loops that are partly or wholly at or below the noise floor.
-import margins { Complex, Doubt, Limits, Poles, Sample, Sweep, Verdict }
+import margins { Complex, Doubt, Limits, Sample, Sweep, Verdict }
 import math { pi }
 import random
-import ./loops { Loop, draw, is_true_or_none, product, table_of }
-
-const no_poles = Poles { unstable: 0 }
-const one_integrator = Poles { unstable: 0, integrators: 1 }
-const one_zero = Poles { unstable: 0, integrators: -1 }
+import ./helpers { draw, is_true_or_none, no_poles, one_integrator, one_zero }
+import ./loops { Loop, product, table_of }
 
 fn unsettled_below(frequency: F64) -> Verdict {
   :undecided([Doubt { low: 0.0, high: frequency, reason: :unsettled_start }])

@@ -2,7 +2,8 @@
 import margins { Complex, Limits, Poles, Sample, Sweep, Verdict }
 import math { pi }
 import random
-import ./loops { Loop, draw, is_true_or_none, product, table_of }
+import ./helpers { draw, is_true_or_none, no_poles, one_integrator, one_zero }
+import ./loops { Loop, product, table_of }
 
 fn mode(frequency: F64, damping: F64) -> List<F64> {
   [1.0 / (frequency * frequency), 2.0 * damping / frequency, 1.0]
@@ -24,7 +25,7 @@ test "a table with a gap at its resonances gets the true verdict or none, until 
     denominator = product(denominator, mode(frequency, draw(edit rng, 0.001, 0.01)))
   }
 
-  model = Loop.of([draw(edit rng, 1e-4, 1.0)], denominator, Poles { unstable: 0 })
+  model = Loop.of([draw(edit rng, 1e-4, 1.0)], denominator, no_poles)
   outside = table_of(-3, 3, 200, s => model.at(s))
     .filter(row => not (at / gap.sqrt() < row.frequency < at * gap.sqrt()))
   is_stable = model.passes_routh(1.0)
@@ -85,7 +86,7 @@ test "a function with an undamped pole gets no verdict, however often the pole i
       for _ in 0..repeats { response = response / s.polynomial(mode(at, 0.0)) }
       response
     },
-    Poles { unstable: 0 },
+    no_poles,
     Sweep { low: 1e-3, high: 1e3 },
   ) catch :bad_response(_) {
     return
@@ -102,8 +103,7 @@ test "a table allows no more delay than a resonance that just passes a gain of 1
   damping = draw(edit rng, 0.05, 0.5)
   peak = 1.0 + draw(edit rng, 1e-5, 0.05)
   rows = table_of(-3, 3, 50, s => peak * 2.0 * damping * s / at / s.polynomial(mode(at, damping)))
-  :stable(found) = margins.of_table(rows, Poles { unstable: 0, integrators: -1 }).verdict
-    else panic("the loop is stable")
+  :stable(found) = margins.of_table(rows, one_zero).verdict else panic("the loop is stable")
 
   // The gain is the peak's times the cosine of the phase.
   lag = (1.0 / peak).acos()
@@ -125,7 +125,7 @@ test "a table allows no gain, up or down, at which a phase that just passes -180
   model = Loop.of(
     mode(at * spread, 1.0).map(coefficient => gain * coefficient),
     mode(at, 1.0) + [0.0],
-    Poles { unstable: 0, integrators: 1 },
+    one_integrator,
   )
 
   :stable(found) = margins.of_table(table_of(-3, 4, 20, s => model.at(s)), model.poles).verdict

@@ -2,7 +2,8 @@
 import margins { Complex, Margins, Poles, Sample, SampledSweep, Verdict }
 import math { pi }
 import random { Rng }
-import ./loops { draw, product, sampled_table_of }
+import ./helpers { draw, one_integrator }
+import ./loops { product, sampled_table_of }
 
 // A polynomial in z, with the highest power first, and how many of its roots are outside the unit
 // circle.
@@ -211,11 +212,7 @@ test "an integrator is told every period that it can take" {
   periods = each(1, 2, 7, 100)
   limit = 2.0 * (pi / F64(4 * periods + 2)).sin()
   for (share, most) in [(0.9999, periods), (1.0, periods - 1), (1.0001, periods - 1)] {
-    model = Loop {
-      numerator: [0.0, share * limit],
-      lags: [1.0],
-      poles: Poles { unstable: 0, integrators: 1 },
-    }
+    model = Loop { numerator: [0.0, share * limit], lags: [1.0], poles: one_integrator }
 
     expect model.swept(15.0) is :stable(found) and found.whole_periods == :at_most(most)
   }

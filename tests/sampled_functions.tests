@@ -1,22 +1,12 @@
 // Functions of z, for loops that act once a period.
-import margins { Complex, Crossing, Doubt, Limits, Margins, Poles, Report, SampledSweep }
+import margins { Complex, Crossing, Doubt, Limits, Poles, Report, SampledSweep }
 import math { pi }
+import ./helpers { NoData, doubts_in, margins_in, no_poles, one_integrator }
 
-const no_poles = Poles { unstable: 0 }
-const one_integrator = Poles { unstable: 0, integrators: 1 }
 const band = SampledSweep { low: 0.0001 }
 
 fn judged(poles: Poles, response: fn(Complex) -> Complex) -> Report {
   margins.of_sampled_function(response, 1.0, poles, band)
-}
-
-fn margins_in(report: Report) -> Margins {
-  :stable(found) = report.verdict else panic("the loop is stable")
-  found
-}
-
-fn doubts_in(report: Report) -> List<Doubt> {
-  if report.verdict is :undecided(doubts) { doubts } else { [] }
 }
 
 fn late_autoscaler(period: F64, sweep: SampledSweep = band) -> Report {
@@ -131,8 +121,6 @@ test "the start and the noise floor are judged as for any loop" {
     margins.of_sampled_function(z => 0.01 / z, 1.0, no_poles, band, Limits { noise_floor: 0.1 })
   expect doubts_in(quiet) == [Doubt { low: 0.0, high: band.low, reason: :unsettled_start }]
 }
-
-type NoData {}
 
 test "a response's own failure is passed on" {
   expect margins.of_sampled_function(

@@ -1,9 +1,8 @@
 // Tables of loops that act once a period.
-import margins { Crossing, Doubt, Limits, Margins, Poles, Report, Sample }
+import margins { Crossing, Doubt, Limits, Report, Sample }
 import math { pi }
+import ./helpers { margins_in, no_poles, one_integrator }
 import ./loops { sampled_table_of }
-
-const one_integrator = Poles { unstable: 0, integrators: 1 }
 
 // This is stable for gains up to 2.
 fn summing(gain: F64, low: F64 = pi / 1000.0, high: F64 = pi) -> List<Sample> {
@@ -11,11 +10,6 @@ fn summing(gain: F64, low: F64 = pi / 1000.0, high: F64 = pi) -> List<Sample> {
 }
 
 fn judged(rows: [Sample]) -> Report { margins.of_sampled_table(rows, 1.0, one_integrator) }
-
-fn margins_in(report: Report) -> Margins {
-  :stable(found) = report.verdict else panic("the loop is stable")
-  found
-}
 
 test "a period has to be finite and above 0" {
   period = each(0.0, -0.0, -1.0, F64.infinity(), F64.nan())
@@ -116,7 +110,7 @@ test "a last step that passes -180° early isn't listed, but limits the toleranc
 
 test "nothing lies past the end, so a gain that rises to a positive end limits nothing" {
   rows = sampled_table_of(0.001, pi, 50, z => 0.4 + 0.3 * (z - 1) / z)
-  found = margins_in(margins.of_sampled_table(rows, 1.0, Poles { unstable: 0 }))
+  found = margins_in(margins.of_sampled_table(rows, 1.0, no_poles))
   expect found.gain_up is none and found.tolerance.most_gain == 1e6
 }
 
@@ -124,6 +118,6 @@ test "a gain of 1 or more at the end leaves no delay, even with no crossover" {
   // With a period of delay, the closed loop's pole is at -gain.
   gain = each(0.5, 1.0, 2.0, -2.0)
   rows = sampled_table_of(0.001, pi, 50, z => z * 0.0 + gain)
-  found = margins_in(margins.of_sampled_table(rows, 1.0, Poles { unstable: 0 }))
+  found = margins_in(margins.of_sampled_table(rows, 1.0, no_poles))
   expect found.tolerance.most_delay == if gain == 0.5 { F64.infinity() } else { 0.0 }
 }

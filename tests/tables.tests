@@ -1,14 +1,9 @@
-import margins { Complex, Doubt, Limits, Poles, Report, Sample }
+import margins { Complex, Doubt, Limits, Poles, Sample }
+import ./helpers { doubts_in, no_poles, one_integrator }
 import ./loops { Design, Mode, table_of }
-
-const no_poles = Poles { unstable: 0 }
 
 // This is stable for gains up to 8.
 fn three_lags(gain: F64, s: Complex) -> Complex { gain / s.polynomial([1.0, 3.0, 3.0, 1.0]) }
-
-fn doubts_in(report: Report) -> List<Doubt> {
-  if report.verdict is :undecided(doubts) { doubts } else { [] }
-}
 
 test "too much gain makes three lags circle -1 twice" {
   calm = margins.of_table(table_of(-2, 2, 50, s => three_lags(4.0, s)), no_poles)
@@ -158,8 +153,7 @@ test "a lap in unwrapped phases is named, even if they span less than 360°" {
   // The gain shows nothing of this lap. By Routh's test, the closed loop has two unstable poles.
   rows = table_of(-2, 2, 20, s => 9 / s * (s * s - 0.012 * s + 9) / (s * s + 0.012 * s + 9))
     .map(row => if row.frequency > 3.0 { Sample { ..row, phase: row.phase - 360.0 } } else { row })
-  [doubt] = doubts_in(margins.of_table(rows, Poles { unstable: 0, integrators: 1 }))
-    else panic("there's one doubt")
+  [doubt] = doubts_in(margins.of_table(rows, one_integrator)) else panic("there's one doubt")
   expect doubt.reason == :turns_too_far and 2.8 < doubt.low < 3.0 < doubt.high < 3.2
 }
 

@@ -1,0 +1,35 @@
+// What the tests in this folder share, apart from the model loops in loops.tests.
+import margins { Doubt, Margins, Poles, Report, Verdict }
+import random { Rng }
+
+pub const no_poles = Poles { unstable: 0 }
+pub const one_integrator = Poles { unstable: 0, integrators: 1 }
+pub const one_zero = Poles { unstable: 0, integrators: -1 }
+
+// A failure of a caller's own response.
+pub data NoData {}
+
+pub fn margins_in(report: Report) -> Margins {
+  :stable(found) = report.verdict else panic("the loop is stable")
+  found
+}
+
+pub fn doubts_in(report: Report) -> List<Doubt> {
+  if report.verdict is :undecided(doubts) { doubts } else { [] }
+}
+
+pub fn is_true_or_none(verdict: Verdict, is_stable: Bool) -> Bool {
+  match verdict {
+    :stable(_) => is_stable
+    :unstable(_) => not is_stable
+    :undecided(_) => true
+  }
+}
+
+// Says that a figure was found, and is off by at most this share of the exact one.
+pub fn is_within(share: F64, found: F64?, exact: F64) -> Bool {
+  found is some(value) and value.is_near(exact, share * exact.abs())
+}
+
+// Draws evenly on a logarithmic scale.
+pub fn draw(edit rng: Rng, low: F64, high: F64) -> F64 { low * (high / low).pow(rng.float()) }
