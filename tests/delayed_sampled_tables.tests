@@ -2,12 +2,11 @@
 import margins { Doubt, Report, Sample }
 import math { pi }
 import random
-import ./helpers { draw, margins_in, no_poles, one_integrator }
-import ./loops { rows_of }
+import ./helpers { draw, margins_in, no_poles, one_integrator, table_of }
 
 // This has 100 rows a decade, over the three decades below π / period.
 fn summing(gain: F64, period: F64) -> List<Sample> {
-  rows_of(pi / period / 1000.0, pi / period, 301, s => gain / ((s * period).exp() - 1))
+  table_of(pi / period / 1000.0, pi / period, 100, s => gain / ((s * period).exp() - 1))
 }
 
 fn judged(period: F64, delay: F64, gain: F64 = 0.2) -> Report {
@@ -62,7 +61,7 @@ test "each period of delay takes the end to the other side of the origin" {
 }
 
 test "a gain above 1 at the end is lost with one period of delay" {
-  rows = rows_of(0.001, pi, 200, s => s * 0.0 + 2.0)
+  rows = table_of(0.001, pi, 57, s => s * 0.0 + 2.0)
   expect margins.of_delayed_sampled_table(rows, 1.0, 0.0, no_poles).verdict is :stable(_)
   expect margins.of_delayed_sampled_table(rows, 1.0, 1.0, no_poles).verdict == :unstable(1)
 }

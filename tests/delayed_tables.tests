@@ -1,10 +1,9 @@
 // Tables that are given with a dead time.
 import margins { Doubt, Limits, Poles, Report, Sample }
 import math { pi }
-import ./helpers { is_true_or_none, margins_in, no_poles, one_integrator }
-import ./loops { rows_of, table_of }
+import ./helpers { is_true_or_none, margins_in, no_poles, one_integrator, table_of }
 
-fn integrator(gain: F64) -> List<Sample> { table_of(-3, 1, 50, s => gain / s) }
+fn integrator(gain: F64) -> List<Sample> { table_of(0.001, 10.0, 50, s => gain / s) }
 
 // Returns `most_gain` and `most_delay`, to two places.
 fn room_in(report: Report) -> (F64, F64) {
@@ -52,7 +51,7 @@ test "a delay makes a faster integrator unstable" {
 }
 
 test "three lags have the same margins however their rows are written" {
-  wrapped = table_of(-2, 1, 50, s => 1.5 / s.polynomial([1.0, 3.0, 3.0, 1.0]))
+  wrapped = table_of(0.01, 10.0, 50, s => 1.5 / s.polynomial([1.0, 3.0, 3.0, 1.0]))
   laps = each(0.0, -2.0, 1.0)
   unwrapped = wrapped.map(row => Sample {
     ..row,
@@ -65,7 +64,7 @@ test "three lags have the same margins however their rows are written" {
 }
 
 test "an unstable plant is held with a short delay, and lost with a long one" {
-  rows = rows_of(0.01, 20.0, 166, s => 2 / (s - 1))
+  rows = table_of(0.01, 20.0, 50, s => 2 / (s - 1))
   held = margins.of_delayed_table(rows, 0.3, Poles { unstable: 1 })
   tolerance = margins_in(held).tolerance
   expect held.encirclements == -1
@@ -76,7 +75,7 @@ test "an unstable plant is held with a short delay, and lost with a long one" {
 
 test "-1 only matters where the delayed curve meets it" {
   // This curve runs along the axis, straight through -1.
-  rows = table_of(-2, 1, 50, s => 1 / (s * s))
+  rows = table_of(0.01, 10.0, 50, s => 1 / (s * s))
   poles = Poles { unstable: 0, integrators: 2 }
   expect margins.of_table(rows, poles).verdict is :undecided(_)
   expect margins.of_delayed_table(rows, 0.5, poles).verdict == :unstable(2)
@@ -88,16 +87,16 @@ test "-1 only matters where the delayed curve meets it" {
 }
 
 test "a delay that has already turned the first row leaves the start unsettled" {
-  rows = table_of(-1, 0, 1000, s => 0.2 / s)
+  rows = table_of(0.1, 1.0, 1000, s => 0.2 / s)
   delay = each(20.0, 180.0, 360.0).to_radians() / 0.1
   expect margins.of_delayed_table(rows, delay, one_integrator).verdict
     == :undecided([Doubt { low: 0.0, high: 0.1, reason: :unsettled_start }])
 }
 
-// Returns a level table with close rows up to 100, and then one step to 125 that has this turn.
-fn with_last_turn(degrees: F64) -> List<Sample> {
-  rows_of(0.01, 100.0, 2000, s => s * 0.0 + 0.1)
-    + [Sample { frequency: 125.0, gain: 0.1, phase: degrees }]
+// Returns a level table with close rows up to 100, and then one step to `high` that has this turn.
+fn with_last_turn(degrees: F64, high: F64 = 125.0) -> List<Sample> {
+  table_of(0.01, 100.0, 500, s => s * 0.0 + 0.1)
+    + [Sample { frequency: high, gain: 0.1, phase: degrees }]
 }
 
 // Judges it with a delay that adds this lag to that step.
@@ -129,7 +128,7 @@ test "a lap in unwrapped phases is still named, and a wrap still isn't" {
 
 test "a wide step gets a quarter of the limit, with the delay and without it" {
   (turn, lag, is_doubted) = each((0.0, 14.9, false), (0.0, 15.1, true), (15.1, 10.0, true))
-  rows = with_last_turn(turn)[..2000] + [Sample { frequency: 200.0, gain: 0.1, phase: turn }]
+  rows = with_last_turn(turn, high: 200.0)
   verdict = margins.of_delayed_table(rows, lag.to_radians() / 100.0, no_poles).verdict
   expect verdict is :stable(_) or is_doubted
   expect is_doubted
@@ -153,7 +152,9 @@ test "a delay that's far too long for the rows gives no verdict, and no NaN" {
 }
 
 // The gain is exactly 1 up to a frequency of 1, and the phase is always 0.
-fn flat_start() -> List<Sample> { table_of(-3, 1, 50, s => s * 0.0 + min(1.0, 1.0 / s.abs())) }
+fn flat_start() -> List<Sample> {
+  table_of(0.001, 10.0, 50, s => s * 0.0 + min(1.0, 1.0 / s.abs()))
+}
 
 test "a delay doesn't change which crossover stands for a flat start" {
   report = margins.of_delayed_table(flat_start(), each(0.0, 0.1, 1.0, 3.0), no_poles)

@@ -1,8 +1,8 @@
 // Checks generated loops against answers that don't come from their Nyquist plots.
 import margins { Complex, Doubt, Limits, Margins, Poles, Sample, SmallGain, Sweep, Verdict }
 import random
-import ./helpers { draw, no_poles }
-import ./loops { Design, Loop, product, table_of }
+import ./helpers { draw, no_poles, table_of }
+import ./loops { Design, Loop, product }
 
 const wide = Sweep { low: 1e-10, high: 1e5, per_decade: 40 }
 
@@ -58,7 +58,8 @@ test "Routh's test passes at each gain that a table calls tolerable, wherever it
   above: Decades,
 ) {
   model = design.stabilized().loop_of()
-  match margins.of_table(table_of(-below, above, 200, s => model.at(s)), model.poles).verdict {
+  rows = table_of(10.0.pow(F64(-below)), 10.0.pow(F64(above)), 200, s => model.at(s))
+  match margins.of_table(rows, model.poles).verdict {
     :stable(found) => {
       tolerance = found.tolerance
       expect 0.0 <= tolerance.least_gain < 1.0 < tolerance.most_gain and tolerance.most_delay > 0.0
@@ -109,7 +110,7 @@ test "a delayed table gets the verdict of a function with that delay in it, or n
   var rng = random.new(seed)
   model = (if rng.below(2) == 0 { design } else { design.stabilized() }).loop_of()
   delay = draw(edit rng, 0.001, 3.0)
-  rows = table_of(-5, 5, density, s => model.at(s))
+  rows = table_of(1e-5, 1e5, density, s => model.at(s))
   limits = Limits { noise_floor: draw(edit rng, 0.01, 0.5) }
 
   // The function's floor has to leave some of a small curve above it.
@@ -135,7 +136,7 @@ test "a delay moves no gain crossover, and one of 0 changes nothing" (
 ) {
   var rng = random.new(seed)
   model = design.loop_of()
-  rows = table_of(-5, 5, density, s => model.at(s))
+  rows = table_of(1e-5, 1e5, density, s => model.at(s))
   limits = Limits { noise_floor: draw(edit rng, 0.01, 0.5) }
   plain = margins.of_table(rows, model.poles, limits)
   expect margins.of_delayed_table(rows, 0.0, model.poles, limits) == plain
@@ -151,11 +152,12 @@ test "a delay moves no gain crossover, and one of 0 changes nothing" (
 
 test "noise in a measurement adds crossovers, and doesn't change the count" (seed: Int) {
   var rng = random.new(seed)
-  rows = table_of(-3, 2, 40, s => 0.1 * (10 * s + 1) / (s * s * (0.1 * s + 1))).map(row => Sample {
-    ..row,
-    gain: row.gain * (0.97 + 0.06 * rng.float()),
-    phase: row.phase + 6.0 * rng.float() - 3.0,
-  })
+  rows = table_of(0.001, 100.0, 40, s => 0.1 * (10 * s + 1) / (s * s * (0.1 * s + 1)))
+    .map(row => Sample {
+      ..row,
+      gain: row.gain * (0.97 + 0.06 * rng.float()),
+      phase: row.phase + 6.0 * rng.float() - 3.0,
+    })
 
   report = margins.of_table(rows, Poles { unstable: 0, integrators: 2 })
   expect report.verdict is :stable(found) and found.phase?.phase_margin.is_near(78.6, 3.5) == true

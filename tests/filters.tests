@@ -2,8 +2,8 @@
 import margins { Limits, Poles, Report, SampledSweep, Sweep }
 import math { pi }
 import random
-import ./helpers { draw, margins_in, no_poles }
-import ./loops { Loop, product, table_of }
+import ./helpers { draw, margins_in, no_poles, table_of }
+import ./loops { Loop, product }
 
 fn most_gain_in(report: Report) -> F64 { margins_in(report).tolerance.most_gain }
 
@@ -55,7 +55,7 @@ test "any low-pass filter in s gets its verdict and at most one crossover, swept
   swept = margins.of_function(s => model.at(s / cutoff), no_poles, sweep)
   expect swept.gain_crossovers.size <= 1 and model.passes_routh(most_gain_in(swept).pow(0.99))
 
-  tabled = margins.of_table(table_of(-4, 3, 100, s => model.at(s / cutoff)), no_poles)
+  tabled = margins.of_table(table_of(1e-4, 1000.0, 100, s => model.at(s / cutoff)), no_poles)
   expect tabled.gain_crossovers.size <= 1
 }
 

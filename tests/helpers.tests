@@ -1,5 +1,5 @@
 // What the tests in this folder share, apart from the model loops in loops.tests.
-import margins { Doubt, Margins, Poles, Report, Verdict }
+import margins { Complex, Doubt, Margins, Poles, Report, Sample, Verdict }
 import random { Rng }
 
 pub const no_poles = Poles { unstable: 0 }
@@ -33,3 +33,20 @@ pub fn is_within(share: F64, found: F64?, exact: F64) -> Bool {
 
 // Draws evenly on a logarithmic scale.
 pub fn draw(edit rng: Rng, low: F64, high: F64) -> F64 { low * (high / low).pow(rng.float()) }
+
+// Samples a response evenly on a logarithmic scale, with both ends included. A response in z gets
+// its z from `(s * period).exp()`.
+pub fn table_of(
+  low: F64,
+  high: F64,
+  per_decade: Int,
+  response: fn(Complex) -> Complex,
+) -> List<Sample> {
+  decades = high.log10() - low.log10()
+  steps = (decades * F64(per_decade)).round().to_int() else panic("it's finite")
+  List.filled_by(steps + 1, i => {
+    power = low.log10() + F64(i) * decades / F64(steps)
+    frequency = if i == 0 { low } else if i == steps { high } else { 10.0.pow(power) }
+    Sample.from_complex(frequency, response(Complex.at_frequency(frequency)))
+  })
+}

@@ -1,26 +1,5 @@
 // Loops whose stability is known without a Nyquist plot.
-import margins { Complex, Poles, Sample }
-
-// Samples a response evenly on a logarithmic scale, from 10^low to 10^high.
-pub fn table_of(
-  low: Int,
-  high: Int,
-  per_decade: Int,
-  response: fn(Complex) -> Complex,
-) -> List<Sample> {
-  List.filled_by((high - low) * per_decade + 1, i => {
-    frequency = 10.0.pow(F64(low) + F64(i) / F64(per_decade))
-    Sample.from_complex(frequency, response(Complex.at_frequency(frequency)))
-  })
-}
-
-// Samples a response at this many frequencies, evenly on a logarithmic scale from low to high.
-pub fn rows_of(low: F64, high: F64, count: Int, response: fn(Complex) -> Complex) -> List<Sample> {
-  List.filled_by(count, i => {
-    frequency = if i == count - 1 { high } else { low * (high / low).pow(F64(i) / F64(count - 1)) }
-    Sample.from_complex(frequency, response(Complex.at_frequency(frequency)))
-  })
-}
+import margins { Complex, Poles }
 
 // A real pole or a complex pair, of about this size.
 pub type Root = Int where 1 <= it <= 12
@@ -112,15 +91,4 @@ pub fn Loop.passes_routh(self, factor: F64) -> Bool {
 // Returns the same open loop with a controller that makes it stable.
 pub fn Design.stabilized(self) -> Design {
   Design { ..self, closed: @closed.map(mode => Mode { ..mode, is_unstable: false }) }
-}
-
-// Samples a loop with a period of 1 evenly on a logarithmic scale, with both ends included.
-pub fn sampled_table_of(
-  low: F64,
-  high: F64,
-  per_decade: Int,
-  response: fn(Complex) -> Complex,
-) -> List<Sample> {
-  steps = ((high / low).log10() * F64(per_decade)).round().to_int() else panic("it's finite")
-  rows_of(low, high, steps + 1, s => response(s.exp()))
 }

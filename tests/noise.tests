@@ -2,8 +2,8 @@
 import margins { Complex, Doubt, Limits, Sample, Sweep, Verdict }
 import math { pi }
 import random
-import ./helpers { draw, is_true_or_none, no_poles, one_integrator, one_zero }
-import ./loops { Loop, product, table_of }
+import ./helpers { draw, is_true_or_none, no_poles, one_integrator, one_zero, table_of }
+import ./loops { Loop, product }
 
 fn unsettled_below(frequency: F64) -> Verdict {
   :undecided([Doubt { low: 0.0, high: frequency, reason: :unsettled_start }])
@@ -59,7 +59,7 @@ test "lags get the true verdict or none, wherever their band starts and whatever
   swept = margins.of_function(s => model.at(s), poles, Sweep { low, high: 1e4 }, limits)
   expect is_true_or_none(swept.verdict, model.passes_routh(1.0))
 
-  rows = table_of(-3, 4, 50, s => model.at(s)).filter(row => row.frequency >= low)
+  rows = table_of(0.001, 1e4, 50, s => model.at(s)).filter(row => row.frequency >= low)
   expect is_true_or_none(margins.of_table(rows, poles, limits).verdict, model.passes_routh(1.0))
 }
 
@@ -90,7 +90,12 @@ fn mode(s: Complex, frequency: F64, damping: F64) -> Complex {
 }
 
 test "a raised floor doesn't hide a table's peak between two rows that are above it" {
-  rows = table_of(-4, 2, 50, s => 0.2 / (s * (s + 1) * mode(s, 2.68, 0.001) * mode(s, 2.69, 0.001)))
+  rows = table_of(
+    1e-4,
+    100.0,
+    50,
+    s => 0.2 / (s * (s + 1) * mode(s, 2.68, 0.001) * mode(s, 2.69, 0.001)),
+  )
   limits = Limits { noise_floor: each(1e-6, 0.1, 0.2) }
   expect margins.of_table(rows, one_integrator, limits).verdict is :undecided([doubt])
     and doubt.reason is :sharp_peak
@@ -105,7 +110,7 @@ test "no floor that's below one of its rows clears the doubt on two resonances i
   at = draw(edit rng, 1.0, 9.0)
   other = at * draw(edit rng, 1.0001, 1.005)
   gain = draw(edit rng, 1e-4, 0.1) * at.powi(4)
-  rows = table_of(-6, 2, 20 + rng.below(60), s => {
+  rows = table_of(1e-6, 100.0, 20 + rng.below(60), s => {
     gain / (s * (s + 1) * mode(s, at, 0.001) * mode(s, other, 0.001))
   })
 

@@ -2,8 +2,8 @@
 import margins { Complex, Limits, Poles, Sample, Sweep, Verdict }
 import math { pi }
 import random
-import ./helpers { draw, is_true_or_none, no_poles, one_integrator, one_zero }
-import ./loops { Loop, product, table_of }
+import ./helpers { draw, is_true_or_none, no_poles, one_integrator, one_zero, table_of }
+import ./loops { Loop, product }
 
 fn mode(frequency: F64, damping: F64) -> List<F64> {
   [1.0 / (frequency * frequency), 2.0 * damping / frequency, 1.0]
@@ -26,7 +26,7 @@ test "a table with a gap at its resonances gets the true verdict or none, until 
   }
 
   model = Loop.of([draw(edit rng, 1e-4, 1.0)], denominator, no_poles)
-  outside = table_of(-3, 3, 200, s => model.at(s))
+  outside = table_of(0.001, 1000.0, 200, s => model.at(s))
     .filter(row => not (at / gap.sqrt() < row.frequency < at * gap.sqrt()))
   is_stable = model.passes_routh(1.0)
   expect is_true_or_none(margins.of_table(outside, model.poles).verdict, is_stable)
@@ -102,7 +102,12 @@ test "a table allows no more delay than a resonance that just passes a gain of 1
   at = draw(edit rng, 0.1, 10.0)
   damping = draw(edit rng, 0.05, 0.5)
   peak = 1.0 + draw(edit rng, 1e-5, 0.05)
-  rows = table_of(-3, 3, 50, s => peak * 2.0 * damping * s / at / s.polynomial(mode(at, damping)))
+  rows = table_of(
+    0.001,
+    1000.0,
+    50,
+    s => peak * 2.0 * damping * s / at / s.polynomial(mode(at, damping)),
+  )
   :stable(found) = margins.of_table(rows, one_zero).verdict else panic("the loop is stable")
 
   // The gain is the peak's times the cosine of the phase.
@@ -128,7 +133,7 @@ test "a table allows no gain, up or down, at which a phase that just passes -180
     one_integrator,
   )
 
-  :stable(found) = margins.of_table(table_of(-3, 4, 20, s => model.at(s)), model.poles).verdict
+  :stable(found) = margins.of_table(table_of(0.001, 1e4, 20, s => model.at(s)), model.poles).verdict
     else panic("the loop is stable")
 
   // The phase is lowest midway between the poles and the zeros.

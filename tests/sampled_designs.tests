@@ -2,8 +2,8 @@
 import margins { Complex, Margins, Poles, Sample, SampledSweep, Verdict }
 import math { pi }
 import random { Rng }
-import ./helpers { draw, one_integrator }
-import ./loops { product, sampled_table_of }
+import ./helpers { draw, one_integrator, table_of }
+import ./loops { product }
 
 // A polynomial in z, with the highest power first, and how many of its roots are outside the unit
 // circle.
@@ -87,7 +87,7 @@ fn Loop.swept(self, period: F64) -> Verdict {
 }
 
 fn Loop.tabled(self, per_decade: Int) -> Verdict {
-  margins.of_sampled_table(sampled_table_of(low, pi, per_decade, z => @at(z)), 1.0, @poles).verdict
+  margins.of_sampled_table(table_of(low, pi, per_decade, s => @at(s.exp())), 1.0, @poles).verdict
 }
 
 type Order = Int where 1 <= it <= 4
@@ -185,7 +185,7 @@ test "a delayed table gets the true verdict or none, and can take what it's told
   factor = draw(edit rng, 0.01, 1.0)
   model = Loop { ..drawn, numerator: drawn.numerator.map(coefficient => factor * coefficient) }
   period = draw(edit rng, 0.001, 1000.0)
-  rows = sampled_table_of(low, pi, density, z => model.at(z))
+  rows = table_of(low, pi, density, s => model.at(s.exp()))
     .map(row => Sample { ..row, frequency: row.frequency / period })
 
   match margins.of_delayed_sampled_table(rows, period, F64(delay) * period, model.poles).verdict {

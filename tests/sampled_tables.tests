@@ -1,12 +1,11 @@
 // Tables of loops that act once a period.
 import margins { Crossing, Doubt, Limits, Report, Sample }
 import math { pi }
-import ./helpers { margins_in, no_poles, one_integrator }
-import ./loops { sampled_table_of }
+import ./helpers { margins_in, no_poles, one_integrator, table_of }
 
 // This is stable for gains up to 2.
 fn summing(gain: F64, low: F64 = pi / 1000.0, high: F64 = pi) -> List<Sample> {
-  sampled_table_of(low, high, 50, z => gain / (z - 1))
+  table_of(low, high, 50, s => gain / (s.exp() - 1))
 }
 
 fn judged(rows: [Sample]) -> Report { margins.of_sampled_table(rows, 1.0, one_integrator) }
@@ -92,7 +91,7 @@ test "an end in the noise has settled whatever its phase, and isn't a crossover"
 }
 
 test "a table that ends at 0 is doubted in its last step, and gets a verdict without that row" {
-  rows = sampled_table_of(0.001, pi, 50, z => 0.25 * (z + 1) / (z * (z - 1)))
+  rows = table_of(0.001, pi, 50, s => 0.25 * (s.exp() + 1) / (s.exp() * (s.exp() - 1)))
   before = rows[..rows.size - 1]
   expect judged(rows).verdict is :undecided(doubts)
     and doubts.all(doubt => doubt.low == before[before.size - 1].frequency and doubt.high == pi)
@@ -109,7 +108,7 @@ test "a last step that passes -180° early isn't listed, but limits the toleranc
 }
 
 test "nothing lies past the end, so a gain that rises to a positive end limits nothing" {
-  rows = sampled_table_of(0.001, pi, 50, z => 0.4 + 0.3 * (z - 1) / z)
+  rows = table_of(0.001, pi, 50, s => 0.4 + 0.3 * (s.exp() - 1) / s.exp())
   found = margins_in(margins.of_sampled_table(rows, 1.0, no_poles))
   expect found.gain_up is none and found.tolerance.most_gain == 1e6
 }
@@ -117,7 +116,7 @@ test "nothing lies past the end, so a gain that rises to a positive end limits n
 test "a gain of 1 or more at the end leaves no delay, even with no crossover" {
   // With a period of delay, the closed loop's pole is at -gain.
   gain = each(0.5, 1.0, 2.0, -2.0)
-  rows = sampled_table_of(0.001, pi, 50, z => z * 0.0 + gain)
+  rows = table_of(0.001, pi, 50, s => s * 0.0 + gain)
   found = margins_in(margins.of_sampled_table(rows, 1.0, no_poles))
   expect found.tolerance.most_delay == if gain == 0.5 { F64.infinity() } else { 0.0 }
 }

@@ -1,26 +1,26 @@
 import margins { Complex, Doubt, Limits, Poles, Sample }
-import ./helpers { doubts_in, no_poles, one_integrator }
-import ./loops { Design, Mode, table_of }
+import ./helpers { doubts_in, no_poles, one_integrator, table_of }
+import ./loops { Design, Mode }
 
 // This is stable for gains up to 8.
 fn three_lags(gain: F64, s: Complex) -> Complex { gain / s.polynomial([1.0, 3.0, 3.0, 1.0]) }
 
 test "too much gain makes three lags circle -1 twice" {
-  calm = margins.of_table(table_of(-2, 2, 50, s => three_lags(4.0, s)), no_poles)
+  calm = margins.of_table(table_of(0.01, 100.0, 50, s => three_lags(4.0, s)), no_poles)
   expect calm.verdict is :stable(_) and calm.encirclements == 0 and calm.crossings.is_empty()
 
-  wild = margins.of_table(table_of(-2, 2, 50, s => three_lags(16.0, s)), no_poles)
+  wild = margins.of_table(table_of(0.01, 100.0, 50, s => three_lags(16.0, s)), no_poles)
   expect wild.verdict is :unstable(2) and wild.encirclements == 2
   expect wild.crossings.map(crossing => crossing.frequency.round_to(2)) == [-1.73, 1.73]
 }
 
 test "an unstable plant needs a counterclockwise turn" {
-  held = margins.of_table(table_of(-2, 2, 20, s => 2 / (s - 1)), Poles { unstable: 1 })
+  held = margins.of_table(table_of(0.01, 100.0, 20, s => 2 / (s - 1)), Poles { unstable: 1 })
   expect held.verdict is :stable(_) and held.encirclements == -1
   expect held.phase_crossovers.map(found => (found.frequency, found.gain_margin.round_to(3)))
     == [(0.0, 0.5)]
 
-  weak = margins.of_table(table_of(-2, 2, 20, s => 0.5 / (s - 1)), Poles { unstable: 1 })
+  weak = margins.of_table(table_of(0.01, 100.0, 20, s => 0.5 / (s - 1)), Poles { unstable: 1 })
   expect weak.verdict is :unstable(1) and weak.encirclements == 0
 }
 
@@ -28,7 +28,7 @@ test "any number of integrators is counted, with a gain of either sign" {
   // The closed loop's poles are the roots of (s + pole)(s + 1)^(integrators - 1).
   integrators = each(1..=8)
   pole = each(0.5, -0.5)
-  rows = table_of(-3, 3, 100, s => {
+  rows = table_of(0.001, 1000.0, 100, s => {
     var closed_over_open = (s + pole) / s
     for _ in 1..integrators { closed_over_open = closed_over_open * (s + 1) / s }
     closed_over_open - 1
@@ -39,20 +39,20 @@ test "any number of integrators is counted, with a gain of either sign" {
 }
 
 test "a count that the stated poles can't explain gives no verdict" {
-  report = margins.of_table(table_of(-2, 2, 20, s => 2 / (s - 1)), no_poles)
+  report = margins.of_table(table_of(0.01, 100.0, 20, s => 2 / (s - 1)), no_poles)
   expect doubts_in(report) == [Doubt { low: 0.01, high: 100.0, reason: :impossible_count }]
   expect report.encirclements is none
 }
 
 test "a table that stops short says which end to extend" {
-  expect doubts_in(margins.of_table(table_of(0, 2, 50, s => three_lags(4.0, s)), no_poles))
+  expect doubts_in(margins.of_table(table_of(1.0, 100.0, 50, s => three_lags(4.0, s)), no_poles))
     == [Doubt { low: 0.0, high: 1.0, reason: :unsettled_start }]
-  expect doubts_in(margins.of_table(table_of(-2, 0, 50, s => three_lags(16.0, s)), no_poles))
+  expect doubts_in(margins.of_table(table_of(0.01, 1.0, 50, s => three_lags(16.0, s)), no_poles))
     == [Doubt { low: 1.0, high: F64.infinity(), reason: :unsettled_end }]
 }
 
 test "a table that ends below a gain of 1, on the way up to a resonance, gets no verdict" {
-  whole = table_of(-2, 2, 1000, s => ringing(s))
+  whole = table_of(0.01, 100.0, 1000, s => ringing(s))
   expect margins.of_table(whole, no_poles).verdict is :unstable(2)
 
   rows = whole.filter(row => row.frequency < 2.9)
@@ -63,11 +63,11 @@ test "a table that ends below a gain of 1, on the way up to a resonance, gets no
 }
 
 test "a resonance between two samples is named, and measuring there decides it" {
-  coarse = table_of(-2, 2, 10, s => ringing(s))
+  coarse = table_of(0.01, 100.0, 10, s => ringing(s))
   [doubt] = doubts_in(margins.of_table(coarse, no_poles)) else panic("there's one doubt")
   expect doubt.reason == :turns_too_far and 2.5 < doubt.low < 3.0 < doubt.high < 3.2
 
-  extra = table_of(0, 1, 1000, s => ringing(s)).filter(row => 2.52 < row.frequency < 3.16)
+  extra = table_of(1.0, 10.0, 1000, s => ringing(s)).filter(row => 2.52 < row.frequency < 3.16)
   expect margins.of_table(coarse + extra, no_poles).verdict is :unstable(2)
 }
 
@@ -92,7 +92,7 @@ test "a table is judged by the caller's max_turn" {
 }
 
 test "a lap that falls between two far samples doesn't pass for no turn" {
-  rows = table_of(-3, 3, 20, s => 100 / s.polynomial([1.0, 4.0, 6.0, 4.0, 1.0]))
+  rows = table_of(0.001, 1000.0, 20, s => 100 / s.polynomial([1.0, 4.0, 6.0, 4.0, 1.0]))
   expect margins.of_table(rows, no_poles).verdict is :unstable(2)
   ends = rows.filter(row => not (0.02 < row.frequency < 50.0))
   expect margins.of_table(ends, no_poles).verdict is :undecided(_)
@@ -111,16 +111,17 @@ test "two resonances inside one wide step don't give a wrong verdict" {
     ],
   }.loop_of()
 
-  expect margins.of_table(table_of(-5, 5, 2, s => model.at(s)), model.poles).verdict
+  expect margins.of_table(table_of(1e-5, 1e5, 2, s => model.at(s)), model.poles).verdict
     is :undecided(_)
-  expect margins.of_table(table_of(-5, 5, 200, s => model.at(s)), model.poles).verdict is :stable(_)
+  expect margins.of_table(table_of(1e-5, 1e5, 200, s => model.at(s)), model.poles).verdict
+    is :stable(_)
 }
 
 type PerDecade = Int where 1 <= it <= 30
 
 test "a table of any density gives the true verdict or none" (design: Design, density: PerDecade) {
   model = design.loop_of()
-  report = margins.of_table(table_of(-5, 5, density, s => model.at(s)), model.poles)
+  report = margins.of_table(table_of(1e-5, 1e5, density, s => model.at(s)), model.poles)
   match report.verdict {
     :stable(_) => expect design.closed_unstable() == 0
     :unstable(closed) => expect closed == design.closed_unstable()
@@ -135,11 +136,11 @@ test "any numbers at all are judged or refused" (rows: List<Sample>, poles: Pole
 }
 
 test "two resonances between rows aren't taken for no turn at all" {
-  outside = table_of(-2, 2, 200, twins).filter(row => not (2.86 < row.frequency < 3.15))
+  outside = table_of(0.01, 100.0, 200, twins).filter(row => not (2.86 < row.frequency < 3.15))
   [doubt] = doubts_in(margins.of_table(outside, no_poles)) else panic("there's one doubt")
   expect 2.8 < doubt.low < 3.0 < doubt.high < 3.2
 
-  inside = table_of(0, 1, 5000, twins).filter(row => 2.86 < row.frequency < 3.15)
+  inside = table_of(1.0, 10.0, 5000, twins).filter(row => 2.86 < row.frequency < 3.15)
   expect margins.of_table(outside + inside, no_poles).verdict is :unstable(2)
 }
 
@@ -151,7 +152,7 @@ fn twins(s: Complex) -> Complex {
 
 test "a lap in unwrapped phases is named, even if they span less than 360°" {
   // The gain shows nothing of this lap. By Routh's test, the closed loop has two unstable poles.
-  rows = table_of(-2, 2, 20, s => 9 / s * (s * s - 0.012 * s + 9) / (s * s + 0.012 * s + 9))
+  rows = table_of(0.01, 100.0, 20, s => 9 / s * (s * s - 0.012 * s + 9) / (s * s + 0.012 * s + 9))
     .map(row => if row.frequency > 3.0 { Sample { ..row, phase: row.phase - 360.0 } } else { row })
   [doubt] = doubts_in(margins.of_table(rows, one_integrator)) else panic("there's one doubt")
   expect doubt.reason == :turns_too_far and 2.8 < doubt.low < 3.0 < doubt.high < 3.2
