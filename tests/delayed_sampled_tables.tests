@@ -3,43 +3,44 @@ import margins { Doubt, Report, Sample }
 import math { pi }
 import random
 import ./helpers { draw, margins_in, no_poles, one_integrator, table_of }
+import ./loops { summing }
 
-// This has 100 rows a decade, over the three decades below π / period.
-fn summing(gain: F64, period: F64) -> List<Sample> {
-  table_of(pi / period / 1000.0, pi / period, 100, s => gain / ((s * period).exp() - 1))
+// Returns an integrator's rows, at 100 to a decade, over the three decades below π / period.
+fn three_decades(gain: F64, period: F64) -> List<Sample> {
+  table_of(pi / period / 1000.0, pi / period, 100, s => summing(gain, (s * period).exp()))
 }
 
-fn judged(period: F64, delay: F64, gain: F64 = 0.2) -> Report {
-  margins.of_delayed_sampled_table(summing(gain, period), period, delay, one_integrator)
+fn late_integrator(period: F64, delay: F64, gain: F64 = 0.2) -> Report {
+  margins.of_delayed_sampled_table(three_decades(gain, period), period, delay, one_integrator)
 }
 
 test "a loop is told the periods that it can take on top of its delay" {
-  found = margins_in(judged(15.0, 30.0))
+  found = margins_in(late_integrator(15.0, 30.0))
   expect found.tolerance.most_gain.round_to(2) == 3.09 and found.whole_periods == :at_most(5)
-  expect margins_in(judged(15.0, 105.0)).whole_periods == :at_most(0)
-  expect judged(15.0, 120.0).verdict == :unstable(2)
+  expect margins_in(late_integrator(15.0, 105.0)).whole_periods == :at_most(0)
+  expect late_integrator(15.0, 120.0).verdict == :unstable(2)
 }
 
 test "a delay that was rounded counts as exactly its whole periods" {
-  report = judged(0.1, 0.3)
+  report = late_integrator(0.1, 0.3)
   found = margins_in(report)
   expect found.tolerance.most_gain.round_to(3) == 2.225 and found.whole_periods == :at_most(4)
-  expect judged(0.1, each(3.0 * 0.1, 0.30000009, 0.29999991)) == report
+  expect late_integrator(0.1, each(3.0 * 0.1, 0.30000009, 0.29999991)) == report
 }
 
 test "any other delay is refused" {
-  expect judged(15.0, 20.0) fails :not_whole_periods(_)
-  expect judged(0.1, 0.3001) fails :not_whole_periods(_)
-  expect judged(15.0, each(-15.0, F64.infinity(), F64.nan())) fails :bad_delay(_)
+  expect late_integrator(15.0, 20.0) fails :not_whole_periods(_)
+  expect late_integrator(0.1, 0.3001) fails :not_whole_periods(_)
+  expect late_integrator(15.0, each(-15.0, F64.infinity(), F64.nan())) fails :bad_delay(_)
 }
 
 test "a delay of no periods is no delay" {
-  expect judged(15.0, each(0.0, -0.0, 1e-5))
-    == margins.of_sampled_table(summing(0.2, 15.0), 15.0, one_integrator)
+  expect late_integrator(15.0, each(0.0, -0.0, 1e-5))
+    == margins.of_sampled_table(three_decades(0.2, 15.0), 15.0, one_integrator)
 }
 
 test "the period and the rows are still checked" {
-  rows = summing(0.2, 1.0)
+  rows = three_decades(0.2, 1.0)
   expect margins.of_delayed_sampled_table(
     rows,
     each(0.0, F64.nan()),
@@ -55,7 +56,7 @@ test "the period and the rows are still checked" {
 test "each period of delay takes the end to the other side of the origin" {
   // The gain is above 1 all the way, so each of the closed loop's poles is outside the unit circle.
   periods = each(0..=8)
-  report = judged(1.0, F64(periods), gain: 5.0)
+  report = late_integrator(1.0, F64(periods), gain: 5.0)
   expect report.verdict == :unstable(periods + 1)
   expect report.crossings.count(found => found.frequency == pi) == 1 - periods % 2
 }

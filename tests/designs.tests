@@ -163,11 +163,11 @@ test "noise in a measurement adds crossovers, and doesn't change the count" (see
   expect report.verdict is :stable(found) and found.phase?.phase_margin.is_near(78.6, 3.5) == true
 }
 
-type Lags = Int where 1 <= it <= 3
+type FewLags = Int where 1 <= it <= 3
 
 test "Routh's test passes at a negative loop's tolerable gains, however late its sweep starts" (
   seed: Int,
-  lags: Lags,
+  lags: FewLags,
   is_held: Bool,
 ) {
   var rng = random.new(seed)

@@ -1,7 +1,7 @@
 import margins { Complex, Limits, Report, Sweep, Turn }
 import math { pi }
 import ./helpers { NoData, doubts_in, is_within, margins_in, no_poles, one_integrator, one_zero }
-import ./loops { Design, Mode }
+import ./loops { Design, Mode, three_lags }
 
 const band = Sweep { low: 1e-3, high: 1e2 }
 
@@ -35,15 +35,15 @@ test "a long delay is followed where an even grid would skip whole laps" {
 }
 
 test "a gain that's a millionth from the limit is decided, and the limit itself isn't" {
-  expect three_lags(8.0 - 8e-6).verdict is :stable(_)
-  expect three_lags(8.0 + 8e-6).verdict is :unstable(2)
-  [doubt] = doubts_in(three_lags(8.0)) else panic("there's one doubt")
+  expect swept_three_lags(8.0 - 8e-6).verdict is :stable(_)
+  expect swept_three_lags(8.0 + 8e-6).verdict is :unstable(2)
+  [doubt] = doubts_in(swept_three_lags(8.0)) else panic("there's one doubt")
   expect doubt.reason == :near_minus_one
   expect doubt.low < 3.0.sqrt() < doubt.high and doubt.high - doubt.low < 1e-7
 }
 
-fn three_lags(gain: F64) -> Report {
-  margins.of_function(s => gain / s.polynomial([1.0, 3.0, 3.0, 1.0]), no_poles, band)
+fn swept_three_lags(gain: F64) -> Report {
+  margins.of_function(s => three_lags(gain, s), no_poles, band)
 }
 
 test "a sharp resonance is found, and sets the delay margin" {
@@ -167,7 +167,7 @@ test "a smooth function gets a verdict however small max_turn is" {
 }
 
 // The phase falls by 70° at a frequency of 0.003.
-fn with_jump(max_turn: Turn, sweep: Sweep) -> Report {
+fn swept_jump(max_turn: Turn, sweep: Sweep) -> Report {
   margins.of_function(
     s => Complex.from_polar(0.1, if s.im < 0.003 { 0.0 } else { -70.0 }),
     no_poles,
@@ -177,12 +177,12 @@ fn with_jump(max_turn: Turn, sweep: Sweep) -> Report {
 }
 
 test "a jump is judged by the caller's max_turn, and its band is tiny" {
-  expect with_jump(70.1, band).verdict is :stable(_)
-  [doubt] = doubts_in(with_jump(69.9, band)) else panic("there's one doubt")
+  expect swept_jump(70.1, band).verdict is :stable(_)
+  [doubt] = doubts_in(swept_jump(69.9, band)) else panic("there's one doubt")
   expect doubt.reason == :turns_too_far
   expect doubt.low < 0.003 <= doubt.high and doubt.high / doubt.low < 1.0 + 1.001e-12
 
-  cut_short = doubts_in(with_jump(69.9, Sweep { ..band, max_samples: 500 }))
+  cut_short = doubts_in(swept_jump(69.9, Sweep { ..band, max_samples: 500 }))
   expect cut_short.size == 2 and cut_short[0] == doubt and cut_short[1].reason == :out_of_samples
 }
 

@@ -92,3 +92,14 @@ pub fn Loop.passes_routh(self, factor: F64) -> Bool {
 pub fn Design.stabilized(self) -> Design {
   Design { ..self, closed: @closed.map(mode => Mode { ..mode, is_unstable: false }) }
 }
+
+// This is stable for gains up to 8.
+pub fn three_lags(gain: F64, s: Complex) -> Complex { gain / s.polynomial([1.0, 3.0, 3.0, 1.0]) }
+
+// Dividing by this adds a resonance, and multiplying by it adds a notch.
+pub fn resonance(s: Complex, frequency: F64, damping: F64) -> Complex {
+  s * s + 2.0 * damping * frequency * s + frequency * frequency
+}
+
+// An integrator that acts once a period. It's stable for gains up to 2.
+pub fn summing(gain: F64, z: Complex) -> Complex { gain / (z - 1) }

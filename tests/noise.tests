@@ -3,7 +3,7 @@ import margins { Complex, Doubt, Limits, Sample, Sweep, Verdict }
 import math { pi }
 import random
 import ./helpers { draw, is_true_or_none, no_poles, one_integrator, one_zero, table_of }
-import ./loops { Loop, product }
+import ./loops { Loop, product, resonance }
 
 fn unsettled_below(frequency: F64) -> Verdict {
   :undecided([Doubt { low: 0.0, high: frequency, reason: :unsettled_start }])
@@ -39,11 +39,11 @@ test "a loop that's really below the floor is judged with a lower one" {
   expect margins.of_function(s => 1e-7 / (s + 1), no_poles, sweep, lower).verdict is :stable(_)
 }
 
-type Lags = Int where 3 <= it <= 6
+type ManyLags = Int where 3 <= it <= 6
 
 test "lags get the true verdict or none, wherever their band starts and whatever the floor" (
   seed: Int,
-  lags: Lags,
+  lags: ManyLags,
   states_a_zero: Bool,
 ) {
   var rng = random.new(seed)
@@ -85,16 +85,12 @@ test "a raised floor still spares a sweep from following a delay's spin" {
   expect found.tolerance.most_delay.is_near(pi - 1.0, 1e-6)
 }
 
-fn mode(s: Complex, frequency: F64, damping: F64) -> Complex {
-  s * s + 2.0 * damping * frequency * s + frequency * frequency
-}
-
 test "a raised floor doesn't hide a table's peak between two rows that are above it" {
   rows = table_of(
     1e-4,
     100.0,
     50,
-    s => 0.2 / (s * (s + 1) * mode(s, 2.68, 0.001) * mode(s, 2.69, 0.001)),
+    s => 0.2 / (s * (s + 1) * resonance(s, 2.68, 0.001) * resonance(s, 2.69, 0.001)),
   )
   limits = Limits { noise_floor: each(1e-6, 0.1, 0.2) }
   expect margins.of_table(rows, one_integrator, limits).verdict is :undecided([doubt])
@@ -111,7 +107,7 @@ test "no floor that's below one of its rows clears the doubt on two resonances i
   other = at * draw(edit rng, 1.0001, 1.005)
   gain = draw(edit rng, 1e-4, 0.1) * at.powi(4)
   rows = table_of(1e-6, 100.0, 20 + rng.below(60), s => {
-    gain / (s * (s + 1) * mode(s, at, 0.001) * mode(s, other, 0.001))
+    gain / (s * (s + 1) * resonance(s, at, 0.001) * resonance(s, other, 0.001))
   })
 
   :undecided(doubts) = margins.of_table(rows, one_integrator).verdict else return
@@ -126,8 +122,8 @@ test "no floor that's below one of its rows clears the doubt on two resonances i
 
 test "a smooth function isn't blamed for a peak between two notches, whatever the floor" {
   report = margins.of_function(
-    s => 0.2 * mode(s, 3.0, 1e-4) * mode(s, 3.06, 1e-4)
-      / (s * (s + 1) * mode(s, 2.995, 1e-4) * mode(s, 3.065, 1e-4)),
+    s => 0.2 * resonance(s, 3.0, 1e-4) * resonance(s, 3.06, 1e-4)
+      / (s * (s + 1) * resonance(s, 2.995, 1e-4) * resonance(s, 3.065, 1e-4)),
     one_integrator,
     Sweep { low: 0.001, high: 100.0 },
     Limits { noise_floor: each(0.01, 1e-6) },

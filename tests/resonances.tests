@@ -5,7 +5,8 @@ import random
 import ./helpers { draw, is_true_or_none, no_poles, one_integrator, one_zero, table_of }
 import ./loops { Loop, product }
 
-fn mode(frequency: F64, damping: F64) -> List<F64> {
+// Returns the polynomial whose roots are a pair of poles or zeros. It's 1 at frequency 0.
+fn pair_polynomial(frequency: F64, damping: F64) -> List<F64> {
   [1.0 / (frequency * frequency), 2.0 * damping / frequency, 1.0]
 }
 
@@ -22,7 +23,7 @@ test "a table with a gap at its resonances gets the true verdict or none, until 
   var denominator: List<F64> = [draw(edit rng, 0.01, 1.0), 1.0]
   for _ in 0..2 {
     frequency = draw(edit rng, at / gap.pow(0.25), at * gap.pow(0.25))
-    denominator = product(denominator, mode(frequency, draw(edit rng, 0.001, 0.01)))
+    denominator = product(denominator, pair_polynomial(frequency, draw(edit rng, 0.001, 0.01)))
   }
 
   model = Loop.of([draw(edit rng, 1e-4, 1.0)], denominator, no_poles)
@@ -54,7 +55,7 @@ test "a sweep finds a sharp resonance that stands clear of the floor, however hi
   gain = 2.0 * damping * at * peak
   model = Loop.of(
     [gain],
-    product([1.0, if has_integrator { 0.0 } else { gain / 2.0 }], mode(at, damping)),
+    product([1.0, if has_integrator { 0.0 } else { gain / 2.0 }], pair_polynomial(at, damping)),
     Poles { unstable: 0, integrators: if has_integrator { 1 } else { 0 } },
   )
 
@@ -83,7 +84,7 @@ test "a function with an undamped pole gets no verdict, however often the pole i
   report = margins.of_function(
     s => {
       var response = 0.5 / (s + 1)
-      for _ in 0..repeats { response = response / s.polynomial(mode(at, 0.0)) }
+      for _ in 0..repeats { response = response / s.polynomial(pair_polynomial(at, 0.0)) }
       response
     },
     no_poles,
@@ -106,7 +107,7 @@ test "a table allows no more delay than a resonance that just passes a gain of 1
     0.001,
     1000.0,
     50,
-    s => peak * 2.0 * damping * s / at / s.polynomial(mode(at, damping)),
+    s => peak * 2.0 * damping * s / at / s.polynomial(pair_polynomial(at, damping)),
   )
   :stable(found) = margins.of_table(rows, one_zero).verdict else panic("the loop is stable")
 
@@ -128,8 +129,8 @@ test "a table allows no gain, up or down, at which a phase that just passes -180
   spread = 3.0 + 8.0.sqrt() + draw(edit rng, 1e-5, 0.05)
   gain = if is_gain_high { 100.0 * at } else { at }
   model = Loop.of(
-    mode(at * spread, 1.0).map(coefficient => gain * coefficient),
-    mode(at, 1.0) + [0.0],
+    pair_polynomial(at * spread, 1.0).map(coefficient => gain * coefficient),
+    pair_polynomial(at, 1.0) + [0.0],
     one_integrator,
   )
 

@@ -28,15 +28,15 @@ fn draw_roots(edit rng: Rng, count: Int, may_be_outside: Bool) -> Roots {
 }
 
 // The integrators are kept out of `lags`, since multiplying them out would lose digits near z = 1.
-data Loop { numerator: List<F64>, lags: List<F64>, poles: Poles }
+data SampledLoop { numerator: List<F64>, lags: List<F64>, poles: Poles }
 
-fn Loop.at(self, z: Complex) -> Complex {
+fn SampledLoop.at(self, z: Complex) -> Complex {
   var response = z.polynomial(@numerator) / z.polynomial(@lags)
   for _ in 0..@poles.integrators { response = response / (z - 1) }
   response
 }
 
-fn Loop.denominator(self) -> List<F64> {
+fn SampledLoop.denominator(self) -> List<F64> {
   var polynomial = @lags
   for _ in 0..@poles.integrators { polynomial = product(polynomial, [1.0, -1.0]) }
   polynomial
@@ -44,11 +44,11 @@ fn Loop.denominator(self) -> List<F64> {
 
 // Draws an open loop whose closed loop has these poles. If they're the roots of C, and its own are
 // those of D, then L = (kC - D) / D. Unless k is 1, some of the input passes straight through.
-fn draw_loop(edit rng: Rng, closed: Roots) -> Loop {
+fn draw_loop(edit rng: Rng, closed: Roots) -> SampledLoop {
   order = closed.polynomial.size - 1
   integrators = rng.below(min(order, 2) + 1)
   open = draw_roots(edit rng, order - integrators, true)
-  model = Loop {
+  model = SampledLoop {
     numerator: [],
     lags: open.polynomial,
     poles: Poles { unstable: open.outside, integrators },
@@ -56,7 +56,7 @@ fn draw_loop(edit rng: Rng, closed: Roots) -> Loop {
 
   scale = if rng.below(4) == 0 { draw(edit rng, 0.5, 2.0) } else { 1.0 }
   denominator = model.denominator()
-  Loop {
+  SampledLoop {
     ..model,
     numerator: List.filled_by(order + 1, i => scale * closed.polynomial[i] - denominator[i]),
   }
@@ -64,7 +64,7 @@ fn draw_loop(edit rng: Rng, closed: Roots) -> Loop {
 
 // Says whether the loop is stable with this factor of gain and these periods of delay, by the
 // Schur-Cohn test.
-fn Loop.is_stable(self, factor: F64, delay: Int) -> Bool {
+fn SampledLoop.is_stable(self, factor: F64, delay: Int) -> Bool {
   var closed = @denominator() + List.filled(delay, 0.0)
   for i, coefficient in @numerator { closed[delay + i] += factor * coefficient }
 
@@ -80,13 +80,13 @@ fn Loop.is_stable(self, factor: F64, delay: Int) -> Bool {
 
 const low = 1e-6
 
-fn Loop.swept(self, period: F64) -> Verdict {
+fn SampledLoop.swept(self, period: F64) -> Verdict {
   margins.of_sampled_function(z => @at(z), period, @poles, SampledSweep {
     low: low / period,
   }).verdict
 }
 
-fn Loop.tabled(self, per_decade: Int) -> Verdict {
+fn SampledLoop.tabled(self, per_decade: Int) -> Verdict {
   margins.of_sampled_table(table_of(low, pi, per_decade, s => @at(s.exp())), 1.0, @poles).verdict
 }
 
@@ -94,12 +94,12 @@ type Order = Int where 1 <= it <= 4
 
 // A drawn pole may be just 0.05 from the unit circle. Rows have to be closer than that, even at π,
 // to show all that the curve does.
-type PerDecade = Int where 150 <= it <= 300
+type HighDensity = Int where 150 <= it <= 300
 
 test "a function gets the true number of unstable poles, and a table gets that or no verdict" (
   seed: Int,
   order: Order,
-  density: PerDecade,
+  density: HighDensity,
 ) {
   var rng = random.new(seed)
   closed = draw_roots(edit rng, order, true)
@@ -150,7 +150,7 @@ test "a loop is stable with each tolerable gain, and unstable just past a margin
 test "a loop is stable with each number of periods that it's told that it can take" (
   seed: Int,
   order: Order,
-  density: PerDecade,
+  density: HighDensity,
 ) {
   var rng = random.new(seed)
   closed = draw_roots(edit rng, order, false)
@@ -158,7 +158,11 @@ test "a loop is stable with each number of periods that it's told that it can ta
 
   // Loops with less gain are the ones that have room for a delay.
   factor = if rng.below(4) == 0 { 1.0 } else { draw(edit rng, 0.01, 1.0) }
-  model = Loop { ..drawn, numerator: drawn.numerator.map(coefficient => factor * coefficient) }
+  model = SampledLoop {
+    ..drawn,
+    numerator: drawn.numerator.map(coefficient => factor * coefficient),
+  }
+
   if model.swept(draw(edit rng, 0.001, 1000.0)) is :stable(found) {
     for delay in 0..=periods_in(found) { expect model.is_stable(1.0, delay) }
   }
@@ -171,19 +175,23 @@ test "a loop is stable with each number of periods that it's told that it can ta
   }
 }
 
-type Delay = Int where 1 <= it <= 12
+type PeriodsLate = Int where 1 <= it <= 12
 
 test "a delayed table gets the true verdict or none, and can take what it's told on top" (
   seed: Int,
   order: Order,
-  density: PerDecade,
-  delay: Delay,
+  density: HighDensity,
+  delay: PeriodsLate,
 ) {
   var rng = random.new(seed)
   closed = draw_roots(edit rng, order, false)
   drawn = draw_loop(edit rng, closed)
   factor = draw(edit rng, 0.01, 1.0)
-  model = Loop { ..drawn, numerator: drawn.numerator.map(coefficient => factor * coefficient) }
+  model = SampledLoop {
+    ..drawn,
+    numerator: drawn.numerator.map(coefficient => factor * coefficient),
+  }
+
   period = draw(edit rng, 0.001, 1000.0)
   rows = table_of(low, pi, density, s => model.at(s.exp()))
     .map(row => Sample { ..row, frequency: row.frequency / period })
@@ -197,7 +205,7 @@ test "a delayed table gets the true verdict or none, and can take what it's told
       }
 
       // Its gains are as good as those of a table that was measured with the delay in the loop.
-      late = Loop { ..model, lags: model.lags + List.filled(delay, 0.0) }
+      late = SampledLoop { ..model, lags: model.lags + List.filled(delay, 0.0) }
       :stable(measured) = late.tabled(density) else panic("that table is stable too")
       expect (found.tolerance.most_gain / measured.tolerance.most_gain).is_near(1.0, 1e-9)
       expect found.tolerance.least_gain.is_near(measured.tolerance.least_gain, 1e-9)
@@ -212,7 +220,7 @@ test "an integrator is told every period that it can take" {
   periods = each(1, 2, 7, 100)
   limit = 2.0 * (pi / F64(4 * periods + 2)).sin()
   for (share, most) in [(0.9999, periods), (1.0, periods - 1), (1.0001, periods - 1)] {
-    model = Loop { numerator: [0.0, share * limit], lags: [1.0], poles: one_integrator }
+    model = SampledLoop { numerator: [0.0, share * limit], lags: [1.0], poles: one_integrator }
 
     expect model.swept(15.0) is :stable(found) and found.whole_periods == :at_most(most)
   }

@@ -5,7 +5,7 @@ import ./helpers { NoData, doubts_in, margins_in, no_poles, one_integrator }
 
 const band = SampledSweep { low: 0.0001 }
 
-fn judged(poles: Poles, response: fn(Complex) -> Complex) -> Report {
+fn swept_in_z(poles: Poles, response: fn(Complex) -> Complex) -> Report {
   margins.of_sampled_function(response, 1.0, poles, band)
 }
 
@@ -46,23 +46,23 @@ test "a bad period is refused, and so is a low end that isn't between 0 and π/T
 }
 
 test "too much gain makes an integrator cross once, at the end" {
-  wild = judged(one_integrator, z => 2.5 / (z - 1))
+  wild = swept_in_z(one_integrator, z => 2.5 / (z - 1))
   expect wild.verdict == :unstable(1)
   expect wild.crossings == [Crossing { frequency: pi, gain: 1.25, direction: :clockwise }]
 
-  calm = judged(one_integrator, z => 1.9 / (z - 1))
+  calm = swept_in_z(one_integrator, z => 1.9 / (z - 1))
   expect margins_in(calm).tolerance.most_gain.round_to(3) == 1.053
   expect calm.phase_crossovers.map(found => found.frequency) == [pi] and calm.crossings.is_empty()
 }
 
 test "a curve that ends on -1 gets no verdict" {
-  doubts = doubts_in(judged(one_integrator, z => 2 / (z - 1)))
+  doubts = doubts_in(swept_in_z(one_integrator, z => 2 / (z - 1)))
   expect doubts.any(doubt => doubt.reason is :near_minus_one)
   expect doubts.all(doubt => doubt.high <= pi)
 }
 
 test "a crossing at the end holds an unstable pole, and leaves no delay" {
-  report = judged(Poles { unstable: 1 }, z => -1 / (z + 1.5))
+  report = swept_in_z(Poles { unstable: 1 }, z => -1 / (z + 1.5))
   found = margins_in(report)
   expect report.encirclements == -1
   expect report.crossings == [Crossing { frequency: pi, gain: 2.0, direction: :counterclockwise }]
@@ -74,13 +74,13 @@ test "a crossing at the end holds an unstable pole, and leaves no delay" {
 }
 
 test "a gain may rise to the end" {
-  found = margins_in(judged(no_poles, z => -0.3 / (z + 0.5)))
+  found = margins_in(swept_in_z(no_poles, z => -0.3 / (z + 0.5)))
   expect found.tolerance.most_gain.round_to(2) == 5.0
   expect found.tolerance.most_delay == F64.infinity() and found.whole_periods == :unlimited
 }
 
 test "a curve may end at 0" {
-  report = judged(one_integrator, z => 0.25 * (z + 1) / (z * (z - 1)))
+  report = swept_in_z(one_integrator, z => 0.25 * (z + 1) / (z * (z - 1)))
   [crossover] = report.phase_crossovers else panic("there's one crossover")
   expect crossover.frequency.is_near(pi / 2.0, 1e-9)
   expect margins_in(report).tolerance.most_gain.round_to(2) == 4.0

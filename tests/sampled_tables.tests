@@ -2,53 +2,55 @@
 import margins { Crossing, Doubt, Limits, Report, Sample }
 import math { pi }
 import ./helpers { margins_in, no_poles, one_integrator, table_of }
+import ./loops { summing }
 
-// This is stable for gains up to 2.
-fn summing(gain: F64, low: F64 = pi / 1000.0, high: F64 = pi) -> List<Sample> {
-  table_of(low, high, 50, s => gain / (s.exp() - 1))
+fn summing_rows(gain: F64, low: F64 = pi / 1000.0, high: F64 = pi) -> List<Sample> {
+  table_of(low, high, 50, s => summing(gain, s.exp()))
 }
 
-fn judged(rows: [Sample]) -> Report { margins.of_sampled_table(rows, 1.0, one_integrator) }
+fn tabled(rows: [Sample]) -> Report { margins.of_sampled_table(rows, 1.0, one_integrator) }
 
 test "a period has to be finite and above 0" {
   period = each(0.0, -0.0, -1.0, F64.infinity(), F64.nan())
-  expect margins.of_sampled_table(summing(0.5), period, one_integrator) fails :bad_period(_)
+  expect margins.of_sampled_table(summing_rows(0.5), period, one_integrator) fails :bad_period(_)
 }
 
 test "a row that's more than 0.01% above π/T is refused, wherever it is in the table" {
   extra = Sample { frequency: each(3.2, pi * 1.000101), gain: 1.25, phase: -180.0 }
-  expect judged(summing(2.5) + [extra]) fails :frequency_too_high(_)
-  expect judged([extra] + summing(2.5)) fails :frequency_too_high(_)
-  expect margins.of_sampled_table(summing(2.5), 2.0, one_integrator) fails :frequency_too_high(_)
+  expect tabled(summing_rows(2.5) + [extra]) fails :frequency_too_high(_)
+  expect tabled([extra] + summing_rows(2.5)) fails :frequency_too_high(_)
+  expect margins.of_sampled_table(summing_rows(2.5), 2.0, one_integrator) fails :frequency_too_high(
+    _
+  )
 }
 
 test "a sampled loop's rows are checked like any others" {
-  expect judged([]) fails :too_few_samples
-  expect judged(
-    summing(0.5) + [Sample { frequency: F64.nan(), gain: 1.0, phase: 0.0 }]
+  expect tabled([]) fails :too_few_samples
+  expect tabled(
+    summing_rows(0.5) + [Sample { frequency: F64.nan(), gain: 1.0, phase: 0.0 }]
   ) fails :bad_frequency(_)
-  expect judged(
-    summing(0.5) + [Sample { frequency: 1.0, gain: F64.nan(), phase: 0.0 }]
+  expect tabled(
+    summing_rows(0.5) + [Sample { frequency: 1.0, gain: F64.nan(), phase: 0.0 }]
   ) fails :bad_response(_)
 }
 
 test "a table that stops short is only told to go on as far as π/T" {
-  expect judged(summing(2.5, 0.002, 2.0)).verdict
+  expect tabled(summing_rows(2.5, 0.002, 2.0)).verdict
     == :undecided([Doubt { low: 2.0, high: pi, reason: :unsettled_end }])
-  expect margins.of_sampled_table(summing(2.5, 0.002, 2.0), 0.5, one_integrator).verdict
+  expect margins.of_sampled_table(summing_rows(2.5, 0.002, 2.0), 0.5, one_integrator).verdict
     == :undecided([Doubt { low: 2.0, high: 2.0 * pi, reason: :unsettled_end }])
 }
 
 test "a table that stops short has the tolerance that it would have with no period" {
-  rows = summing(0.5, 0.002, 2.0)
-  tolerance = margins_in(judged(rows)).tolerance
+  rows = summing_rows(0.5, 0.002, 2.0)
+  tolerance = margins_in(tabled(rows)).tolerance
   expect tolerance.most_gain.round_to(2) == 3.37
   expect tolerance == margins_in(margins.of_table(rows, one_integrator)).tolerance
 }
 
 test "a table tells its whole periods of delay only if it has a period" {
-  rows = summing(0.5, 0.002, 2.0)
-  expect margins_in(judged(rows)).whole_periods == :at_most(2)
+  rows = summing_rows(0.5, 0.002, 2.0)
+  expect margins_in(tabled(rows)).whole_periods == :at_most(2)
   expect margins_in(margins.of_table(rows, one_integrator)).whole_periods is none
 }
 
@@ -59,7 +61,7 @@ fn with_last(rows: [Sample], frequency: F64, phase: F64) -> List<Sample> {
 test "an end left of -1 is one crossing and one crossover, on whichever side error puts it" {
   frequency = each(3.1416, pi, pi * 0.9999, pi * 1.0001)
   phase = each(-180.0, 180.0, -178.0, -182.0, -179.99999999999997, 179.99999999999997)
-  report = judged(with_last(summing(2.5), frequency, phase))
+  report = tabled(with_last(summing_rows(2.5), frequency, phase))
   expect report.verdict == :unstable(1)
   expect report.crossings == [Crossing { frequency, gain: 1.25, direction: :clockwise }]
   expect report.phase_crossovers.map(found => (found.frequency, found.gain_margin))
@@ -68,24 +70,24 @@ test "an end left of -1 is one crossing and one crossover, on whichever side err
 
 test "a table that's more than 0.01% short of π/T hasn't reached the end" {
   low = pi * 0.999899
-  expect judged(with_last(summing(2.5), low, -180.0)).verdict
+  expect tabled(with_last(summing_rows(2.5), low, -180.0)).verdict
     == :undecided([Doubt { low, high: pi, reason: :unsettled_end }])
 }
 
 test "an end that's off the axis as seen from -1 is doubted at just its own frequency" {
-  report = judged(with_last(summing(2.5), 3.1416, -170.0))
+  report = tabled(with_last(summing_rows(2.5), 3.1416, -170.0))
   expect report.verdict == :undecided([Doubt { low: 3.1416, high: 3.1416, reason: :unsettled_end }])
   expect report.crossings.is_empty() and report.phase_crossovers.is_empty()
 }
 
 test "an end may be 15° off the axis as seen from the origin, and no more" {
-  expect judged(with_last(summing(0.2), pi, each(-165.0, -195.0))).verdict is :stable(_)
-  expect judged(with_last(summing(0.2), pi, each(-164.9, -195.1))).verdict
+  expect tabled(with_last(summing_rows(0.2), pi, each(-165.0, -195.0))).verdict is :stable(_)
+  expect tabled(with_last(summing_rows(0.2), pi, each(-164.9, -195.1))).verdict
     == :undecided([Doubt { low: pi, high: pi, reason: :unsettled_end }])
 }
 
 test "an end in the noise has settled whatever its phase, and isn't a crossover" {
-  rows = with_last(summing(0.2), pi, each(-180.0, -90.0, 0.0))
+  rows = with_last(summing_rows(0.2), pi, each(-180.0, -90.0, 0.0))
   report = margins.of_sampled_table(rows, 1.0, one_integrator, Limits { noise_floor: 0.125 })
   expect report.phase_crossovers.is_empty() and margins_in(report).tolerance.most_gain == 8.0
 }
@@ -93,14 +95,14 @@ test "an end in the noise has settled whatever its phase, and isn't a crossover"
 test "a table that ends at 0 is doubted in its last step, and gets a verdict without that row" {
   rows = table_of(0.001, pi, 50, s => 0.25 * (s.exp() + 1) / (s.exp() * (s.exp() - 1)))
   before = rows[..rows.size - 1]
-  expect judged(rows).verdict is :undecided(doubts)
+  expect tabled(rows).verdict is :undecided(doubts)
     and doubts.all(doubt => doubt.low == before[before.size - 1].frequency and doubt.high == pi)
-  expect margins_in(judged(before)).tolerance.most_gain.round_to(2) == 4.0
+  expect margins_in(tabled(before)).tolerance.most_gain.round_to(2) == 4.0
 }
 
 test "a last step that passes -180° early isn't listed, but limits the tolerance" {
-  rows = summing(0.2)
-  report = judged(rows[..rows.size - 1] + [Sample { frequency: pi, gain: 0.08, phase: -190.0 }])
+  rows = summing_rows(0.2)
+  report = tabled(rows[..rows.size - 1] + [Sample { frequency: pi, gain: 0.08, phase: -190.0 }])
   expect report.phase_crossovers.map(found => found.gain_margin) == [12.5]
 
   // The step starts at 0.10025 and -175.95°, so it passes -180° with a gain of 0.0939.

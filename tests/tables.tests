@@ -1,9 +1,6 @@
 import margins { Complex, Doubt, Limits, Poles, Sample }
 import ./helpers { doubts_in, no_poles, one_integrator, table_of }
-import ./loops { Design, Mode }
-
-// This is stable for gains up to 8.
-fn three_lags(gain: F64, s: Complex) -> Complex { gain / s.polynomial([1.0, 3.0, 3.0, 1.0]) }
+import ./loops { Design, Mode, three_lags }
 
 test "too much gain makes three lags circle -1 twice" {
   calm = margins.of_table(table_of(0.01, 100.0, 50, s => three_lags(4.0, s)), no_poles)
@@ -117,9 +114,9 @@ test "two resonances inside one wide step don't give a wrong verdict" {
     is :stable(_)
 }
 
-type PerDecade = Int where 1 <= it <= 30
+type LowDensity = Int where 1 <= it <= 30
 
-test "a table of any density gives the true verdict or none" (design: Design, density: PerDecade) {
+test "a table of any density gives the true verdict or none" (design: Design, density: LowDensity) {
   model = design.loop_of()
   report = margins.of_table(table_of(1e-5, 1e5, density, s => model.at(s)), model.poles)
   match report.verdict {
@@ -146,8 +143,8 @@ test "two resonances between rows aren't taken for no turn at all" {
 
 // The closed loop's poles solve s² + 0.012s + 9 = ±0.4j, so two of them are unstable.
 fn twins(s: Complex) -> Complex {
-  mode = s * s + 0.012 * s + 9
-  0.16 / (mode * mode)
+  pair = s * s + 0.012 * s + 9
+  0.16 / (pair * pair)
 }
 
 test "a lap in unwrapped phases is named, even if they span less than 360°" {
