@@ -151,23 +151,6 @@ test "a delay that's far too long for the rows gives no verdict, and no NaN" {
   expect report.gain_crossovers.map(found => found.delay_margin.is_finite()) == [true]
 }
 
-// The gain is exactly 1 up to a frequency of 1, and the phase is always 0.
-fn flat_start() -> List<Sample> {
-  table_of(0.001, 10.0, 50, s => s * 0.0 + min(1.0, 1.0 / s.abs()))
-}
-
-test "a delay doesn't change which crossover stands for a flat start" {
-  report = margins.of_delayed_table(flat_start(), each(0.0, 0.1, 1.0, 3.0), no_poles)
-  expect report.gain_crossovers.map(found => found.frequency) == [1.0]
-}
-
-test "a flat start's earlier crossovers are listed if a delay gives them smaller margins" {
-  // The last crossover has gone past -1, and the phase margin is nearest to 0 at π / 4.
-  report = margins.of_delayed_table(flat_start(), 4.0, no_poles)
-  expect report.gain_crossovers.min_by(found => found.phase_margin.abs())?.frequency.round_to(1)
-    == 0.8
-}
-
 test "any delay at all is judged or refused" (delay: F64, gain: F64) {
   rows = integrator(1.0).map(row => Sample { ..row, gain: row.gain * gain })
   report = margins.of_delayed_table(rows, delay, one_integrator) catch _ { return }

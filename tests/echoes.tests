@@ -4,7 +4,7 @@ import math { pi, tau }
 import random
 import ./helpers { draw, margins_in, one_integrator }
 
-const band = Sweep { low: 0.001, high: 10.0 }
+const echo_band = Sweep { low: 0.001, high: 10.0 }
 
 fn echo(s: Complex, size: F64, delay: F64) -> Complex { 1 + size * (-delay * s).exp() }
 
@@ -12,15 +12,17 @@ fn two_lags(s: Complex) -> Complex { 1 / (s * (s + 1) * (s + 1)) }
 
 test "an echo's ripple sets the gain margin" {
   (size, limit, at) = each((0.05, 1.792, 0.956), (0.02, 1.92, 0.98))
-  found =
-    margins_in(margins.of_function(s => echo(s, size, 540.0) * two_lags(s), one_integrator, band))
+  found = margins_in(
+    margins.of_function(s => echo(s, size, 540.0) * two_lags(s), one_integrator, echo_band)
+  )
   expect found.gain_up?.gain_margin.round_to(3) == limit
   expect found.gain_up?.frequency.round_to(3) == at
   expect found.tolerance.most_gain.is_near(limit, 0.01 * limit)
 }
 
 test "gain that only the loop without its echo could take makes it unstable" {
-  report = margins.of_function(s => 1.9 * echo(s, 0.05, 540.0) * two_lags(s), one_integrator, band)
+  report =
+    margins.of_function(s => 1.9 * echo(s, 0.05, 540.0) * two_lags(s), one_integrator, echo_band)
   expect report.verdict == :unstable(6)
 }
 
@@ -63,7 +65,8 @@ test "a loop with any weak echo is offered the gain and the delay that it can ta
   size = draw(edit rng, 0.02, 0.1) * if rng.below(2) == 0 { 1.0 } else { -1.0 }
   delay = 100.0 + 1200.0 * rng.float()
   gain = draw(edit rng, 0.5, 1.2)
-  report = margins.of_function(s => gain * echo(s, size, delay) * two_lags(s), one_integrator, band)
+  report =
+    margins.of_function(s => gain * echo(s, size, delay) * two_lags(s), one_integrator, echo_band)
   found = margins_in(report)
   truth = walked(0.3, 1.2, delay, s => gain * echo(s, size, delay) * two_lags(s))
   expect is_close(found.gain_up?.gain_margin, found.tolerance.most_gain, truth.most_gain)
@@ -78,7 +81,7 @@ test "a loop with any weak echo is told how little gain it needs" (seed: Int) {
   size = draw(edit rng, 0.02, 0.1)
   delay = 100.0 + 1200.0 * rng.float()
   poles = Poles { unstable: 0, integrators: 3 }
-  report = margins.of_function(s => echo(s, size, delay) * held(s), poles, band)
+  report = margins.of_function(s => echo(s, size, delay) * held(s), poles, echo_band)
   truth = walked(0.8, 1.2, delay, s => echo(s, size, delay) * held(s))
   found = margins_in(report)
   cut = found.gain_down.map(crossover => 1.0 / crossover.gain_margin)
@@ -102,7 +105,7 @@ test "a sampled loop with any weak echo is offered the gain that it can take" (s
 
 test "an echo of 0.5% is still followed" {
   delay = each(540.0, 1100.0, 5000.0)
-  report = margins.of_function(s => echo(s, 0.005, delay) * two_lags(s), one_integrator, band)
+  report = margins.of_function(s => echo(s, 0.005, delay) * two_lags(s), one_integrator, echo_band)
   truth = walked(0.95, 1.05, delay, s => echo(s, 0.005, delay) * two_lags(s))
   expect margins_in(report).gain_up?.gain_margin.is_near(truth.most_gain, 1e-4) == true
 }

@@ -1,12 +1,10 @@
 import margins { Complex, Limits, Report, Sweep, Turn }
 import math { pi }
-import ./helpers { NoData, doubts_in, is_within, margins_in, no_poles, one_integrator, one_zero }
-import ./loops { Design, Mode, three_lags }
-
-const band = Sweep { low: 1e-3, high: 1e2 }
+import ./helpers { NoData, doubts_in, is_within, margins_in, no_poles, one_integrator, usual_band }
+import ./loops { three_lags }
 
 test "an integrator with a delay has its exact margins, and every crossover" {
-  report = margins.of_function(s => 0.5 * (-s).exp() / s, one_integrator, band)
+  report = margins.of_function(s => 0.5 * (-s).exp() / s, one_integrator, usual_band)
   found = margins_in(report)
   expect is_within(1e-9, found.gain_up?.gain_margin, pi)
   expect is_within(1e-9, found.phase?.phase_margin, 90.0 - 0.5.to_degrees())
@@ -19,7 +17,8 @@ test "an integrator with a delay has its exact margins, and every crossover" {
 
 test "each lap of a delay outside -1 is two more unstable poles" {
   laps = each(1, 2, 10)
-  report = margins.of_function(s => 2.0 * pi * F64(laps) * (-s).exp() / s, one_integrator, band)
+  report =
+    margins.of_function(s => 2.0 * pi * F64(laps) * (-s).exp() / s, one_integrator, usual_band)
   expect report.verdict == :unstable(2 * laps) and report.crossings.size == 2 * laps
 }
 
@@ -43,42 +42,21 @@ test "a gain that's a millionth from the limit is decided, and the limit itself 
 }
 
 fn swept_three_lags(gain: F64) -> Report {
-  margins.of_function(s => three_lags(gain, s), no_poles, band)
-}
-
-test "a sharp resonance is found, and sets the delay margin" {
-  report =
-    margins.of_function(s => 0.1 / s + 0.01 * s / (s * s + 0.002 * s + 100), one_integrator, band)
-  found = margins_in(report)
-  expect report.gain_crossovers.size == 3
-  expect found.phase?.frequency.round_to(3) == 0.1
-  expect found.delay?.frequency.round_to(1) == 10.0 and found.tolerance.most_delay < 0.2
+  margins.of_function(s => three_lags(gain, s), no_poles, usual_band)
 }
 
 test "a notch may pass through the origin" {
-  report =
-    margins.of_function(s => (s * s + 9) / s.polynomial([1.0, 7.0, 15.0, 9.0]), no_poles, band)
+  report = margins.of_function(
+    s => (s * s + 9) / s.polynomial([1.0, 7.0, 15.0, 9.0]),
+    no_poles,
+    usual_band,
+  )
   expect report.verdict is :stable(_)
 }
 
-test "an undamped pole is named" {
-  [doubt] = doubts_in(margins.of_function(s => 1 / ((s * s + 2) * (s + 1)), no_poles, band))
-    else panic("there's one doubt")
-  expect doubt.reason == :turns_too_far and doubt.low < 2.0.sqrt() < doubt.high
-}
-
-test "a repeated undamped pole is named, though the phase is the same on both sides" {
-  at = each(2.0, 3.0, 4.0)
-  report = margins.of_function(
-    s => 0.5 * at.powi(4) / (s * s + at * at) / (s * s + at * at) / (s + 1),
-    no_poles,
-    band,
-  )
-  expect doubts_in(report).any(doubt => doubt.low < at < doubt.high)
-}
-
 test "a sweep that runs out of samples names the band that's left" {
-  report = margins.of_function(s => 0.5 / (s + 1), no_poles, Sweep { ..band, max_samples: 500 })
+  report =
+    margins.of_function(s => 0.5 / (s + 1), no_poles, Sweep { ..usual_band, max_samples: 500 })
   [doubt] = doubts_in(report) else panic("there's one doubt")
   expect doubt.reason == :out_of_samples and 0.1 < doubt.low < 1.0 and doubt.high == 100.0
   expect report.encirclements is none
@@ -91,20 +69,20 @@ test "bad bands and responses are refused, and a response's own failure is passe
   }) fails :empty_band
 
   expect margins.of_function(s => s, no_poles, Sweep {
-    ..band,
+    ..usual_band,
     low: each(0.0, F64.nan()),
   }) fails :bad_frequency(_)
 
   expect margins.of_function(s => s, no_poles, Sweep {
-    ..band,
+    ..usual_band,
     high: F64.infinity(),
   }) fails :bad_frequency(_)
 
-  expect margins.of_function(s => s / (s - s), no_poles, band) fails :bad_response(_)
+  expect margins.of_function(s => s / (s - s), no_poles, usual_band) fails :bad_response(_)
   expect margins.of_function(
     s => if s.im < 1.0 { s } else { fail NoData {} },
     no_poles,
-    band,
+    usual_band,
   ) fails NoData {}
 }
 
@@ -113,44 +91,8 @@ test "a sweep may span every frequency that a float can hold" {
   expect margins.of_function(s => 2 / (s + 1), no_poles, everything).verdict is :stable(_)
 }
 
-test "a gain that starts at exactly 1 isn't a crossover at each sample" {
-  lags = margins.of_function(s => 1 / ((s + 1) * (s + 1)), no_poles, Sweep { ..band, low: 1e-10 })
-  expect lags.gain_crossovers.size == 1 and margins_in(lags).tolerance.most_delay > 1e7
-
-  butterworth = margins.of_function(s => 1 / s.polynomial([1.0, 2.0, 2.0, 1.0]), no_poles, Sweep {
-    ..band,
-    low: 1e-5,
-  })
-
-  expect butterworth.gain_crossovers.size == 1
-    and margins_in(butterworth).tolerance.most_delay > 500.0
-}
-
-test "a phase that only just dips past -180° between two samples is found" {
-  model = Design {
-    open: [
-      Mode { is_unstable: true, decay: 1, ringing: none },
-      Mode { is_unstable: false, decay: 2, ringing: 9 },
-      Mode { is_unstable: true, decay: 10, ringing: none },
-    ],
-    integrators: 1,
-    closed: [Mode { is_unstable: false, decay: 9, ringing: 5 }],
-  }.loop_of()
-
-  sweep = Sweep { low: 1e-10, high: 1e5, per_decade: each(40, 2000) }
-  limit = margins_in(margins.of_function(s => model.at(s), model.poles, sweep)).tolerance.least_gain
-  expect model.passes_routh(limit * 1.000001) and not model.passes_routh(limit * 0.999999)
-}
-
-test "a gain that only just peaks above 1 between two samples is found" {
-  // The peak is at a frequency of 3, and is a billionth above 1.
-  report = margins.of_function(s => (1.0 + 1e-9) * s / (s * s + s + 9), one_zero, band)
-  expect report.gain_crossovers.size == 2
-  expect margins_in(report).tolerance.most_delay.is_near(pi / 3.0, 1e-4)
-}
-
 test "a sweep that's cut short keeps its other doubts, and doesn't blame its end" {
-  sweep = Sweep { ..band, max_samples: 100 }
+  sweep = Sweep { ..usual_band, max_samples: 100 }
   expect doubts_in(margins.of_function(s => 1 / s, no_poles, sweep)).map(doubt => doubt.reason)
     == [:unsettled_start, :out_of_samples]
 }
@@ -160,7 +102,7 @@ test "a smooth function gets a verdict however small max_turn is" {
   report = margins.of_function(
     s => 0.5 * (-s).exp() / s,
     one_integrator,
-    Sweep { ..band, high: 10.0 },
+    Sweep { ..usual_band, high: 10.0 },
     limits,
   )
   expect is_within(1e-9, margins_in(report).gain_up?.gain_margin, pi)
@@ -177,29 +119,17 @@ fn swept_jump(max_turn: Turn, sweep: Sweep) -> Report {
 }
 
 test "a jump is judged by the caller's max_turn, and its band is tiny" {
-  expect swept_jump(70.1, band).verdict is :stable(_)
-  [doubt] = doubts_in(swept_jump(69.9, band)) else panic("there's one doubt")
+  expect swept_jump(70.1, usual_band).verdict is :stable(_)
+  [doubt] = doubts_in(swept_jump(69.9, usual_band)) else panic("there's one doubt")
   expect doubt.reason == :turns_too_far
   expect doubt.low < 0.003 <= doubt.high and doubt.high / doubt.low < 1.0 + 1.001e-12
 
-  cut_short = doubts_in(swept_jump(69.9, Sweep { ..band, max_samples: 500 }))
+  cut_short = doubts_in(swept_jump(69.9, Sweep { ..usual_band, max_samples: 500 }))
   expect cut_short.size == 2 and cut_short[0] == doubt and cut_short[1].reason == :out_of_samples
-}
-
-test "a long delay is followed where the curve comes out of the noise" {
-  // The peak's gain is 0.9. Each of these delays once turned it by a whole lap at every step.
-  delay = each(8630.0, 17400.0)
-  report = margins.of_function(
-    s => 0.009 * s / (s * s + 0.01 * s + 1) * (-delay * s).exp(),
-    one_zero,
-    Sweep { low: 0.01, high: 100.0 },
-    Limits { noise_floor: 0.5 },
-  )
-  expect margins_in(report).tolerance.most_gain.is_near(1.0 / 0.9, 0.005)
 }
 
 test "a negative gain that's still falling at the first sample doesn't allow too much gain" {
   // With k times the gain, the closed loop's pole is at 0.1k - 1.
-  report = margins.of_function(s => -0.1 / (s + 1), no_poles, Sweep { ..band, low: 0.25 })
+  report = margins.of_function(s => -0.1 / (s + 1), no_poles, Sweep { ..usual_band, low: 0.25 })
   expect 9.0 < margins_in(report).tolerance.most_gain <= 10.0
 }

@@ -1,10 +1,12 @@
 // What the tests in this folder share, apart from the model loops in loops.tests.
-import margins { Complex, Doubt, Margins, Poles, Report, Sample, Verdict }
+import margins { Complex, Doubt, Margins, Poles, Report, Sample, Sweep, Verdict }
 import random { Rng }
 
 pub const no_poles = Poles { unstable: 0 }
 pub const one_integrator = Poles { unstable: 0, integrators: 1 }
 pub const one_zero = Poles { unstable: 0, integrators: -1 }
+
+pub const usual_band = Sweep { low: 1e-3, high: 1e2 }
 
 // A failure of a caller's own response.
 pub data NoData {}

@@ -103,3 +103,8 @@ pub fn resonance(s: Complex, frequency: F64, damping: F64) -> Complex {
 
 // An integrator that acts once a period. It's stable for gains up to 2.
 pub fn summing(gain: F64, z: Complex) -> Complex { gain / (z - 1) }
+
+// Returns the polynomial whose roots are a pair of poles or zeros. It's 1 at frequency 0.
+pub fn pair_polynomial(frequency: F64, damping: F64) -> List<F64> {
+  [1.0 / (frequency * frequency), 2.0 * damping / frequency, 1.0]
+}

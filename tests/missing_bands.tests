@@ -1,7 +1,7 @@
 // Tables that skip a band, in which the curve may make a whole lap.
 import margins { Complex, Doubt, Limits, Sample, Verdict }
 import random { Rng }
-import ./helpers { doubts_in, draw, one_zero }
+import ./helpers { doubts_in, draw, no_poles, one_zero, table_of }
 
 // Returns a row at each thousandth up to 3, but none strictly between these two thousandths.
 fn resonance_without(low: Int, high: Int) -> List<Sample> {
@@ -112,4 +112,11 @@ test "a gentle step is doubted just if its sides turn the same way by more than 
     expect bands.any(band => band.low <= rows[i].frequency < band.high)
       == (not leg.is_quiet and (min(before, after) > 90.0 or max(before, after) < -90.0))
   }
+}
+
+test "a lap that falls between two far samples doesn't pass for no turn" {
+  rows = table_of(0.001, 1000.0, 20, s => 100 / s.polynomial([1.0, 4.0, 6.0, 4.0, 1.0]))
+  expect margins.of_table(rows, no_poles).verdict is :unstable(2)
+  ends = rows.filter(row => not (0.02 < row.frequency < 50.0))
+  expect margins.of_table(ends, no_poles).verdict is :undecided(_)
 }

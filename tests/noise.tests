@@ -1,9 +1,9 @@
 // Checks loops that are partly or wholly at or below the noise floor.
-import margins { Complex, Doubt, Limits, Sample, Sweep, Verdict }
+import margins { Complex, Doubt, Limits, Poles, Sample, Sweep, Verdict }
 import math { pi }
 import random
-import ./helpers { draw, is_true_or_none, no_poles, one_integrator, one_zero, table_of }
-import ./loops { Loop, product, resonance }
+import ./helpers { draw, is_true_or_none, margins_in, no_poles, one_integrator, one_zero, table_of }
+import ./loops { Loop, pair_polynomial, product, resonance }
 
 fn unsettled_below(frequency: F64) -> Verdict {
   :undecided([Doubt { low: 0.0, high: frequency, reason: :unsettled_start }])
@@ -129,4 +129,63 @@ test "a smooth function isn't blamed for a peak between two notches, whatever th
     Limits { noise_floor: each(0.01, 1e-6) },
   )
   expect report.verdict is :stable(found) and found.tolerance.most_gain.round_to(2) == 7.21
+}
+
+test "no gain is promised that would lift the noise to 1" {
+  rows = table_of(0.01, 1000.0, 50, s => 0.5 / (s + 1))
+  found = margins_in(margins.of_table(rows, no_poles, Limits { noise_floor: 0.01 }))
+  expect found.tolerance.most_gain == 100.0
+  expect found.delay is none and found.tolerance.most_delay == F64.infinity()
+}
+
+test "a phase crossover that's hidden in the noise doesn't leave the gain unlimited" {
+  // The zeros make a notch at 3, where the curve passes just to the left of the origin.
+  rows = table_of(0.01, 1000.0, 2000, s => (s * s - 0.06 * s + 9) / ((s + 3) * (s + 3) * (s + 1)))
+  true_limit = margins_in(margins.of_table(rows, no_poles)).gain_up?.gain_margin else 0.0
+  found = margins_in(margins.of_table(rows, no_poles, Limits { noise_floor: 0.02 }))
+
+  expect found.gain_up is none and found.tolerance.most_gain == 50.0 and true_limit > 50.0
+}
+
+test "a long delay is followed where the curve comes out of the noise" {
+  // The peak's gain is 0.9. Each of these delays once turned it by a whole lap at every step.
+  delay = each(8630.0, 17400.0)
+  report = margins.of_function(
+    s => 0.009 * s / (s * s + 0.01 * s + 1) * (-delay * s).exp(),
+    one_zero,
+    Sweep { low: 0.01, high: 100.0 },
+    Limits { noise_floor: 0.5 },
+  )
+  expect margins_in(report).tolerance.most_gain.is_near(1.0 / 0.9, 0.005)
+}
+
+test "a sweep finds a sharp resonance that stands clear of the floor, however high that is" (
+  seed: Int,
+  has_integrator: Bool,
+) {
+  var rng = random.new(seed)
+  at = draw(edit rng, 0.1, 10.0)
+  damping = draw(edit rng, 1e-6, 1e-3)
+  peak = draw(edit rng, 0.1, 10.0)
+
+  // Below its corner, the lag is level at a gain above every floor.
+  gain = 2.0 * damping * at * peak
+  model = Loop.of(
+    [gain],
+    product([1.0, if has_integrator { 0.0 } else { gain / 2.0 }], pair_polynomial(at, damping)),
+    Poles { unstable: 0, integrators: if has_integrator { 1 } else { 0 } },
+  )
+
+  sweep = Sweep { low: gain / 100.0, high: 1e3, per_decade: 10 + rng.below(200) }
+  limits = Limits { noise_floor: draw(edit rng, 1e-3, 0.99) }
+  verdict = margins.of_function(s => model.at(s), model.poles, sweep, limits).verdict
+
+  // A peak that barely clears the floor may fit between two samples. Any other is interpolated
+  // across a step of at most 5°, which can lower it by 1 - cos 2.5°, or nearly 0.1%.
+  error = if 1.0 < peak / limits.noise_floor < 1.04 { 1.04 } else { 1.001 }
+  if verdict is :stable(found) {
+    expect model.passes_routh(found.tolerance.most_gain / error)
+  } else {
+    expect verdict == :unstable(2) and not model.passes_routh(1.0)
+  }
 }

@@ -1,14 +1,10 @@
-// Checks generated loops that do something important between two samples.
-import margins { Complex, Limits, Poles, Sample, Sweep, Verdict }
-import math { pi }
+// Loops with a resonance or an undamped pole that may fall between two samples.
+import margins { Complex, Doubt, Sample, Sweep, Verdict }
 import random
-import ./helpers { draw, is_true_or_none, no_poles, one_integrator, one_zero, table_of }
-import ./loops { Loop, product }
-
-// Returns the polynomial whose roots are a pair of poles or zeros. It's 1 at frequency 0.
-fn pair_polynomial(frequency: F64, damping: F64) -> List<F64> {
-  [1.0 / (frequency * frequency), 2.0 * damping / frequency, 1.0]
+import ./helpers {
+  doubts_in, draw, is_true_or_none, margins_in, no_poles, one_integrator, table_of, usual_band,
 }
+import ./loops { Design, Loop, Mode, pair_polynomial, product }
 
 fn is_on_the_edge(verdict: Verdict) -> Bool {
   verdict is :undecided(doubts) and doubts.all(doubt => doubt.reason is :near_minus_one)
@@ -42,37 +38,6 @@ test "a table with a gap at its resonances gets the true verdict or none, until 
   expect verdict is not :undecided(_) or is_on_the_edge(verdict)
 }
 
-test "a sweep finds a sharp resonance that stands clear of the floor, however high that is" (
-  seed: Int,
-  has_integrator: Bool,
-) {
-  var rng = random.new(seed)
-  at = draw(edit rng, 0.1, 10.0)
-  damping = draw(edit rng, 1e-6, 1e-3)
-  peak = draw(edit rng, 0.1, 10.0)
-
-  // Below its corner, the lag is level at a gain above every floor.
-  gain = 2.0 * damping * at * peak
-  model = Loop.of(
-    [gain],
-    product([1.0, if has_integrator { 0.0 } else { gain / 2.0 }], pair_polynomial(at, damping)),
-    Poles { unstable: 0, integrators: if has_integrator { 1 } else { 0 } },
-  )
-
-  sweep = Sweep { low: gain / 100.0, high: 1e3, per_decade: 10 + rng.below(200) }
-  limits = Limits { noise_floor: draw(edit rng, 1e-3, 0.99) }
-  verdict = margins.of_function(s => model.at(s), model.poles, sweep, limits).verdict
-
-  // A peak that barely clears the floor may fit between two samples. Any other is interpolated
-  // across a step of at most 5°, which can lower it by 1 - cos 2.5°, or nearly 0.1%.
-  error = if 1.0 < peak / limits.noise_floor < 1.04 { 1.04 } else { 1.001 }
-  if verdict is :stable(found) {
-    expect model.passes_routh(found.tolerance.most_gain / error)
-  } else {
-    expect verdict == :unstable(2) and not model.passes_routh(1.0)
-  }
-}
-
 type Repeats = Int where 1 <= it <= 4
 
 test "a function with an undamped pole gets no verdict, however often the pole is repeated" (
@@ -96,55 +61,86 @@ test "a function with an undamped pole gets no verdict, however often the pole i
   expect report.verdict is :undecided(doubts) and doubts.any(doubt => doubt.low < at < doubt.high)
 }
 
-test "a table allows no more delay than a resonance that just passes a gain of 1 can take" (
-  seed: Int,
-) {
-  var rng = random.new(seed)
-  at = draw(edit rng, 0.1, 10.0)
-  damping = draw(edit rng, 0.05, 0.5)
-  peak = 1.0 + draw(edit rng, 1e-5, 0.05)
-  rows = table_of(
-    0.001,
-    1000.0,
-    50,
-    s => peak * 2.0 * damping * s / at / s.polynomial(pair_polynomial(at, damping)),
+test "a sharp resonance is found, and sets the delay margin" {
+  report = margins.of_function(
+    s => 0.1 / s + 0.01 * s / (s * s + 0.002 * s + 100),
+    one_integrator,
+    usual_band,
   )
-  :stable(found) = margins.of_table(rows, one_zero).verdict else panic("the loop is stable")
-
-  // The gain is the peak's times the cosine of the phase.
-  lag = (1.0 / peak).acos()
-  offset = damping * lag.tan()
-  limit = (pi - lag) / (at * (offset + offset.hypot(1.0)))
-  expect 0.6 * limit < found.tolerance.most_delay < 1.05 * limit
+  found = margins_in(report)
+  expect report.gain_crossovers.size == 3
+  expect found.phase?.frequency.round_to(3) == 0.1
+  expect found.delay?.frequency.round_to(1) == 10.0 and found.tolerance.most_delay < 0.2
 }
 
-test "a table allows no gain, up or down, at which a phase that just passes -180° is unstable" (
-  seed: Int,
-  is_gain_high: Bool,
-) {
-  var rng = random.new(seed)
-  at = draw(edit rng, 0.1, 10.0)
+test "an undamped pole is named" {
+  [doubt] = doubts_in(margins.of_function(s => 1 / ((s * s + 2) * (s + 1)), no_poles, usual_band))
+    else panic("there's one doubt")
+  expect doubt.reason == :turns_too_far and doubt.low < 2.0.sqrt() < doubt.high
+}
 
-  // The phase passes -180° if the zeros are more than 3 + √8 times as high as the poles.
-  spread = 3.0 + 8.0.sqrt() + draw(edit rng, 1e-5, 0.05)
-  gain = if is_gain_high { 100.0 * at } else { at }
-  model = Loop.of(
-    pair_polynomial(at * spread, 1.0).map(coefficient => gain * coefficient),
-    pair_polynomial(at, 1.0) + [0.0],
-    one_integrator,
+test "a repeated undamped pole is named, though the phase is the same on both sides" {
+  at = each(2.0, 3.0, 4.0)
+  report = margins.of_function(
+    s => 0.5 * at.powi(4) / (s * s + at * at) / (s * s + at * at) / (s + 1),
+    no_poles,
+    usual_band,
   )
+  expect doubts_in(report).any(doubt => doubt.low < at < doubt.high)
+}
 
-  :stable(found) = margins.of_table(table_of(0.001, 1e4, 20, s => model.at(s)), model.poles).verdict
-    else panic("the loop is stable")
+fn ringing(s: Complex) -> Complex { 0.9 / ((s + 1) * s.polynomial([1.0, 0.03, 9.0])) }
 
-  // The phase is lowest midway between the poles and the zeros.
-  unstable = 1.0 / model.at(Complex.at_frequency(at * spread.sqrt())).abs()
-  expect not model.passes_routh(unstable)
-  if is_gain_high {
-    expect unstable < found.tolerance.least_gain < 2.0 * unstable
-    expect model.passes_routh(1.05 * found.tolerance.least_gain)
-  } else {
-    expect unstable / 2.0 < found.tolerance.most_gain < unstable
-    expect model.passes_routh(found.tolerance.most_gain / 1.05)
-  }
+test "a table that ends below a gain of 1, on the way up to a resonance, gets no verdict" {
+  whole = table_of(0.01, 100.0, 1000, s => ringing(s))
+  expect margins.of_table(whole, no_poles).verdict is :unstable(2)
+
+  rows = whole.filter(row => row.frequency < 2.9)
+  last = rows[rows.size - 1]
+  expect last.gain < 0.5
+  expect doubts_in(margins.of_table(rows, no_poles))
+    == [Doubt { low: last.frequency, high: F64.infinity(), reason: :unsettled_end }]
+}
+
+test "a resonance between two samples is named, and measuring there decides it" {
+  coarse = table_of(0.01, 100.0, 10, s => ringing(s))
+  [doubt] = doubts_in(margins.of_table(coarse, no_poles)) else panic("there's one doubt")
+  expect doubt.reason == :turns_too_far and 2.5 < doubt.low < 3.0 < doubt.high < 3.2
+
+  extra = table_of(1.0, 10.0, 1000, s => ringing(s)).filter(row => 2.52 < row.frequency < 3.16)
+  expect margins.of_table(coarse + extra, no_poles).verdict is :unstable(2)
+}
+
+test "two resonances inside one wide step don't give a wrong verdict" {
+  model = Design {
+    open: [
+      Mode { is_unstable: true, decay: 2, ringing: 5 },
+      Mode { is_unstable: true, decay: 1, ringing: 11 },
+    ],
+    integrators: 1,
+    closed: [
+      Mode { is_unstable: false, decay: 1, ringing: 7 },
+      Mode { is_unstable: false, decay: 1, ringing: 12 },
+    ],
+  }.loop_of()
+
+  expect margins.of_table(table_of(1e-5, 1e5, 2, s => model.at(s)), model.poles).verdict
+    is :undecided(_)
+  expect margins.of_table(table_of(1e-5, 1e5, 200, s => model.at(s)), model.poles).verdict
+    is :stable(_)
+}
+
+// The closed loop's poles solve s² + 0.012s + 9 = ±0.4j, so two of them are unstable.
+fn twins(s: Complex) -> Complex {
+  pair = s * s + 0.012 * s + 9
+  0.16 / (pair * pair)
+}
+
+test "two resonances between rows aren't taken for no turn at all" {
+  outside = table_of(0.01, 100.0, 200, twins).filter(row => not (2.86 < row.frequency < 3.15))
+  [doubt] = doubts_in(margins.of_table(outside, no_poles)) else panic("there's one doubt")
+  expect 2.8 < doubt.low < 3.0 < doubt.high < 3.2
+
+  inside = table_of(1.0, 10.0, 5000, twins).filter(row => 2.86 < row.frequency < 3.15)
+  expect margins.of_table(outside + inside, no_poles).verdict is :unstable(2)
 }

@@ -1,6 +1,6 @@
-import margins { Complex, Doubt, Limits, Poles, Sample }
+import margins { Doubt, Limits, Poles, Sample }
 import ./helpers { doubts_in, no_poles, one_integrator, table_of }
-import ./loops { Design, Mode, three_lags }
+import ./loops { Design, three_lags }
 
 test "too much gain makes three lags circle -1 twice" {
   calm = margins.of_table(table_of(0.01, 100.0, 50, s => three_lags(4.0, s)), no_poles)
@@ -48,28 +48,6 @@ test "a table that stops short says which end to extend" {
     == [Doubt { low: 1.0, high: F64.infinity(), reason: :unsettled_end }]
 }
 
-test "a table that ends below a gain of 1, on the way up to a resonance, gets no verdict" {
-  whole = table_of(0.01, 100.0, 1000, s => ringing(s))
-  expect margins.of_table(whole, no_poles).verdict is :unstable(2)
-
-  rows = whole.filter(row => row.frequency < 2.9)
-  last = rows[rows.size - 1]
-  expect last.gain < 0.5
-  expect doubts_in(margins.of_table(rows, no_poles))
-    == [Doubt { low: last.frequency, high: F64.infinity(), reason: :unsettled_end }]
-}
-
-test "a resonance between two samples is named, and measuring there decides it" {
-  coarse = table_of(0.01, 100.0, 10, s => ringing(s))
-  [doubt] = doubts_in(margins.of_table(coarse, no_poles)) else panic("there's one doubt")
-  expect doubt.reason == :turns_too_far and 2.5 < doubt.low < 3.0 < doubt.high < 3.2
-
-  extra = table_of(1.0, 10.0, 1000, s => ringing(s)).filter(row => 2.52 < row.frequency < 3.16)
-  expect margins.of_table(coarse + extra, no_poles).verdict is :unstable(2)
-}
-
-fn ringing(s: Complex) -> Complex { 0.9 / ((s + 1) * s.polynomial([1.0, 0.03, 9.0])) }
-
 test "a table is judged by the caller's max_turn" {
   // The phase falls by 70° between the frequencies 13 and 14.
   rows = List.filled_by(20, i => Sample {
@@ -88,32 +66,6 @@ test "a table is judged by the caller's max_turn" {
     == [Doubt { low: 13.0, high: 14.0, reason: :turns_too_far }]
 }
 
-test "a lap that falls between two far samples doesn't pass for no turn" {
-  rows = table_of(0.001, 1000.0, 20, s => 100 / s.polynomial([1.0, 4.0, 6.0, 4.0, 1.0]))
-  expect margins.of_table(rows, no_poles).verdict is :unstable(2)
-  ends = rows.filter(row => not (0.02 < row.frequency < 50.0))
-  expect margins.of_table(ends, no_poles).verdict is :undecided(_)
-}
-
-test "two resonances inside one wide step don't give a wrong verdict" {
-  model = Design {
-    open: [
-      Mode { is_unstable: true, decay: 2, ringing: 5 },
-      Mode { is_unstable: true, decay: 1, ringing: 11 },
-    ],
-    integrators: 1,
-    closed: [
-      Mode { is_unstable: false, decay: 1, ringing: 7 },
-      Mode { is_unstable: false, decay: 1, ringing: 12 },
-    ],
-  }.loop_of()
-
-  expect margins.of_table(table_of(1e-5, 1e5, 2, s => model.at(s)), model.poles).verdict
-    is :undecided(_)
-  expect margins.of_table(table_of(1e-5, 1e5, 200, s => model.at(s)), model.poles).verdict
-    is :stable(_)
-}
-
 type LowDensity = Int where 1 <= it <= 30
 
 test "a table of any density gives the true verdict or none" (design: Design, density: LowDensity) {
@@ -130,21 +82,6 @@ test "any numbers at all are judged or refused" (rows: List<Sample>, poles: Pole
   report = margins.of_table(rows, poles) catch _ { return }
   expect rows.all(row => row.frequency > 0.0 and row.gain >= 0.0 and row.phase.is_finite())
   expect report.phase_crossovers.all(found => found.gain_margin > 0.0)
-}
-
-test "two resonances between rows aren't taken for no turn at all" {
-  outside = table_of(0.01, 100.0, 200, twins).filter(row => not (2.86 < row.frequency < 3.15))
-  [doubt] = doubts_in(margins.of_table(outside, no_poles)) else panic("there's one doubt")
-  expect 2.8 < doubt.low < 3.0 < doubt.high < 3.2
-
-  inside = table_of(1.0, 10.0, 5000, twins).filter(row => 2.86 < row.frequency < 3.15)
-  expect margins.of_table(outside + inside, no_poles).verdict is :unstable(2)
-}
-
-// The closed loop's poles solve s² + 0.012s + 9 = ±0.4j, so two of them are unstable.
-fn twins(s: Complex) -> Complex {
-  pair = s * s + 0.012 * s + 9
-  0.16 / (pair * pair)
 }
 
 test "a lap in unwrapped phases is named, even if they span less than 360°" {

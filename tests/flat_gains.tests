@@ -1,8 +1,8 @@
-// Filters whose gain is so flat at 1 that rounding puts it on each side of 1 at random.
-import margins { Limits, Poles, Report, SampledSweep, Sweep }
+// Loops whose gain is flat at 1, so that rounding may put it on each side of 1 at random.
+import margins { Limits, Poles, Report, Sample, SampledSweep, Sweep }
 import math { pi }
 import random
-import ./helpers { draw, margins_in, no_poles, table_of }
+import ./helpers { draw, is_within, margins_in, no_poles, table_of, usual_band }
 import ./loops { Loop, product }
 
 fn most_gain_in(report: Report) -> F64 { margins_in(report).tolerance.most_gain }
@@ -103,4 +103,51 @@ test "a gain that's flat at 1 anywhere, or at the noise floor, doesn't use up th
   if on_floor.verdict is :undecided(doubts) {
     expect doubts.all(doubt => doubt.reason is :unsettled_start)
   }
+}
+
+test "a gain that starts at exactly 1 isn't a crossover at each sample" {
+  lags =
+    margins.of_function(s => 1 / ((s + 1) * (s + 1)), no_poles, Sweep { ..usual_band, low: 1e-10 })
+  expect lags.gain_crossovers.size == 1 and margins_in(lags).tolerance.most_delay > 1e7
+
+  butterworth = margins.of_function(s => 1 / s.polynomial([1.0, 2.0, 2.0, 1.0]), no_poles, Sweep {
+    ..usual_band,
+    low: 1e-5,
+  })
+
+  expect butterworth.gain_crossovers.size == 1
+    and margins_in(butterworth).tolerance.most_delay > 500.0
+}
+
+test "a table that starts at 0 dB keeps the crossover with the smallest margins" {
+  rows = [
+    (1.0, 0.0, -2.0),
+    (1.5, 0.0, -4.0),
+    (2.0, 0.0, -14.0),
+    (2.02, 0.0, -5.0),
+    (2.5, -2.0, -20.0),
+    (3.0, -6.0, -40.0),
+  ].map(((frequency, decibels, phase)) => Sample.from_decibels(frequency, decibels, phase))
+
+  report = margins.of_table(rows, no_poles)
+  expect report.gain_crossovers.map(found => found.frequency) == [2.0, 2.02]
+  expect margins_in(report).phase?.phase_margin == 166.0
+  expect is_within(1e-3, margins_in(report).tolerance.most_delay, 166.0.to_radians() / 2.0)
+}
+
+// The gain is exactly 1 up to a frequency of 1, and the phase is always 0.
+fn flat_start() -> List<Sample> {
+  table_of(0.001, 10.0, 50, s => s * 0.0 + min(1.0, 1.0 / s.abs()))
+}
+
+test "a delay doesn't change which crossover stands for a flat start" {
+  report = margins.of_delayed_table(flat_start(), each(0.0, 0.1, 1.0, 3.0), no_poles)
+  expect report.gain_crossovers.map(found => found.frequency) == [1.0]
+}
+
+test "a flat start's earlier crossovers are listed if a delay gives them smaller margins" {
+  // The last crossover has gone past -1, and the phase margin is nearest to 0 at π / 4.
+  report = margins.of_delayed_table(flat_start(), 4.0, no_poles)
+  expect report.gain_crossovers.min_by(found => found.phase_margin.abs())?.frequency.round_to(1)
+    == 0.8
 }
