@@ -53,6 +53,14 @@ test "the period and the rows are still checked" {
   expect margins.of_delayed_sampled_table([], 1.0, 2.0, one_integrator) fails :too_few_samples
 }
 
+test "the period is checked first, then the rows against it, then the delay, and then the table" {
+  high = Sample { frequency: 4.0, gain: 1.0, phase: 0.0 }
+  low = Sample { ..high, frequency: 1.0 }
+  expect margins.of_delayed_sampled_table([], 0.0, -1.0, no_poles) fails :bad_period(_)
+  expect margins.of_delayed_sampled_table([high], 1.0, 0.5, no_poles) fails :frequency_too_high(_)
+  expect margins.of_delayed_sampled_table([low], 1.0, 0.5, no_poles) fails :not_whole_periods(_)
+}
+
 test "each period of delay takes the end to the other side of the origin" {
   // The gain is above 1 all the way, so each of the closed loop's poles is outside the unit circle.
   periods = each(0..=8)
@@ -96,6 +104,15 @@ test "the last step counts all of the lag up to π/T" {
   expect margins.of_delayed_sampled_table(rows, 1.0, 11_111.0, no_poles).verdict == :undecided([
     Doubt { low: rows[399_998].frequency, high: rows[399_999].frequency, reason: :turns_too_far },
   ])
+}
+
+test "the last row of a table that stops short of π/T lags by its own frequency" {
+  rows = table_of(0.002, 2.0, 100, s => summing(0.2, s.exp()))
+  report = margins.of_delayed_sampled_table(rows, 1.0, 2.0, one_integrator)
+  found = margins_in(report)
+  expect rows.size == 301
+  expect report.phase_crossovers.map(at => at.frequency.round_to(3)) == [0.628]
+  expect found.tolerance.most_gain.round_to(2) == 3.09 and found.whole_periods == :at_most(5)
 }
 
 test "rows that end at π/T get every pole of a very long delay" {

@@ -32,6 +32,10 @@ test "a delay has to be finite and 0 or more" {
   expect margins.of_delayed_table(integrator(0.5), delay, one_integrator) fails :bad_delay(_)
 }
 
+test "a bad delay is reported before a bad table" {
+  expect margins.of_delayed_table([], -1.0, no_poles) fails :bad_delay(_)
+}
+
 test "a delayed table's rows are checked as they were given" {
   first = integrator(0.5)[0]
   expect margins.of_delayed_table([first], 1.0, one_integrator) fails :too_few_samples

@@ -20,6 +20,12 @@ pub fn doubts_in(report: Report) -> List<Doubt> {
   if report.verdict is :undecided(doubts) { doubts } else { [] }
 }
 
+// Returns the doubts with their bands rounded to three places.
+pub fn rounded_doubts_in(report: Report) -> List<Doubt> {
+  doubts_in(report)
+    .map(doubt => Doubt { ..doubt, low: doubt.low.round_to(3), high: doubt.high.round_to(3) })
+}
+
 pub fn is_true_or_none(verdict: Verdict, is_stable: Bool) -> Bool {
   match verdict {
     :stable(_) => is_stable

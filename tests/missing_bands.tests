@@ -1,7 +1,8 @@
 // Tables that skip a band, in which the curve may make a whole lap.
 import margins { Complex, Doubt, Limits, Sample, Verdict }
+import math { pi }
 import random { Rng }
-import ./helpers { doubts_in, draw, no_poles, one_zero, table_of }
+import ./helpers { doubts_in, draw, margins_in, no_poles, one_zero, rounded_doubts_in, table_of }
 
 // Returns a row at each thousandth up to 3, but none strictly between these two thousandths.
 fn resonance_without(low: Int, high: Int) -> List<Sample> {
@@ -35,6 +36,19 @@ test "a missing band that hides a lap around a resonance is named" {
 
 test "a missing band with slow sides isn't doubted" {
   expect margins.of_table(resonance_without(950, each(951, 960)), one_zero).verdict == :unstable(2)
+}
+
+test "a missing band that hides just one lap of a sampled loop is named" {
+  whole = List.filled_by(1000, i => {
+    s = Complex.at_frequency(pi * F64(i + 1) / 1000.0)
+    Sample.from_complex(s.im, 0.5 * (-50 * s).exp())
+  })
+
+  found = margins_in(margins.of_sampled_table(whole, 1.0, no_poles))
+  expect found.tolerance.most_gain.round_to(9) == 2.0
+
+  report = margins.of_sampled_table(whole[..500] + whole[539..], 1.0, no_poles)
+  expect rounded_doubts_in(report) == [Doubt { low: 1.571, high: 1.696, reason: :turns_too_far }]
 }
 
 test "a missing band is named wherever the curve spins through it, however many laps it hides" (

@@ -2,7 +2,10 @@
 import margins { Complex, Doubt, Limits, Poles, Sample, Sweep, Verdict }
 import math { pi }
 import random
-import ./helpers { draw, is_true_or_none, margins_in, no_poles, one_integrator, one_zero, table_of }
+import ./helpers {
+  draw, is_true_or_none, margins_in, no_poles, one_integrator, one_zero, rounded_doubts_in,
+  table_of,
+}
 import ./loops { Loop, pair_polynomial, product, resonance }
 
 fn unsettled_below(frequency: F64) -> Verdict {
@@ -85,18 +88,25 @@ test "a raised floor still spares a sweep from following a delay's spin" {
   expect found.tolerance.most_delay.is_near(pi - 1.0, 1e-6)
 }
 
+// Two resonances fall in the step from 2.630 to 2.754, whose rows have gains of 0.32 and 0.18.
+fn two_peaks_in_a_step() -> List<Sample> {
+  table_of(1e-4, 100.0, 50, s => {
+    0.2 / (s * (s + 1) * resonance(s, 2.68, 0.001) * resonance(s, 2.69, 0.001))
+  })
+}
+
+const that_step = Doubt { low: 2.63, high: 2.754, reason: :sharp_peak }
+
 test "a raised floor doesn't hide a table's peak between two rows that are above it" {
-  rows = table_of(
-    1e-4,
-    100.0,
-    50,
-    s => 0.2 / (s * (s + 1) * resonance(s, 2.68, 0.001) * resonance(s, 2.69, 0.001)),
-  )
   limits = Limits { noise_floor: each(1e-6, 0.1, 0.2) }
-  expect margins.of_table(rows, one_integrator, limits).verdict is :undecided([doubt])
-    and doubt.reason is :sharp_peak
-    and doubt.low.round_to(3) == 2.63
-    and doubt.high.round_to(3) == 2.754
+  report = margins.of_table(two_peaks_in_a_step(), one_integrator, limits)
+  expect rounded_doubts_in(report) == [that_step]
+}
+
+test "a raised floor doesn't hide that peak from a table with a delay" {
+  limits = Limits { noise_floor: 0.1 }
+  report = margins.of_delayed_table(two_peaks_in_a_step(), 0.5, one_integrator, limits)
+  expect rounded_doubts_in(report) == [that_step]
 }
 
 test "no floor that's below one of its rows clears the doubt on two resonances in a step" (

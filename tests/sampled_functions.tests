@@ -55,6 +55,15 @@ test "too much gain makes an integrator cross once, at the end" {
   expect calm.phase_crossovers.map(found => found.frequency) == [pi] and calm.crossings.is_empty()
 }
 
+test "a curve may cross both at its start and at its end" {
+  report = swept_in_z(no_poles, z => -3 / (z * z))
+  expect report.verdict == :unstable(2)
+  expect report.crossings.map(at => (at.frequency, at.gain.round_to(9))) == [(0.0, 3.0), (pi, 3.0)]
+  expect report.crossings.all(at => at.direction is :clockwise)
+  expect report.phase_crossovers.map(at => (at.frequency, at.gain_margin.round_to(3)))
+    == [(0.0, 0.333), (pi, 0.333)]
+}
+
 test "a curve that ends on -1 gets no verdict" {
   doubts = doubts_in(swept_in_z(one_integrator, z => 2 / (z - 1)))
   expect doubts.any(doubt => doubt.reason is :near_minus_one)

@@ -1,5 +1,5 @@
 // Tables of loops that act once a period.
-import margins { Crossing, Doubt, Limits, Report, Sample }
+import margins { Complex, Crossing, Doubt, Limits, Report, Sample }
 import math { pi }
 import ./helpers { margins_in, no_poles, one_integrator, table_of }
 import ./loops { summing }
@@ -107,6 +107,18 @@ test "a last step that passes -180° early isn't listed, but limits the toleranc
 
   // The step starts at 0.10025 and -175.95°, so it passes -180° with a gain of 0.0939.
   expect margins_in(report).tolerance.most_gain.round_to(1) == 10.6
+}
+
+test "if the last step is doubted, the end and the step before are both still listed" {
+  frequencies = List.filled_by(63, i => F64(i + 1) / 100.0) + [pi]
+  report = tabled(frequencies.map(frequency => {
+    z = Complex.at_frequency(frequency).exp()
+    Sample.from_complex(frequency, summing(0.2, z) / (z * z))
+  }))
+
+  expect report.verdict == :undecided([Doubt { low: 0.63, high: pi, reason: :wide_gap }])
+  expect report.phase_crossovers.map(at => (at.frequency.round_to(3), at.gain_margin.round_to(2)))
+    == [(0.628, 3.09), (3.142, 10.0)]
 }
 
 test "nothing lies past the end, so a gain that rises to a positive end limits nothing" {

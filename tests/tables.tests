@@ -48,6 +48,20 @@ test "a table that stops short says which end to extend" {
     == [Doubt { low: 1.0, high: F64.infinity(), reason: :unsettled_end }]
 }
 
+test "the steps' doubts come first, then the start's, and then the end's" {
+  rows = [(1.0, -45.0), (1.1, -45.0), (1.2, -135.0)].map(((frequency, phase)) => Sample {
+    frequency,
+    gain: 4.0,
+    phase,
+  })
+
+  expect doubts_in(margins.of_table(rows, no_poles)) == [
+    Doubt { low: 1.1, high: 1.2, reason: :turns_too_far },
+    Doubt { low: 0.0, high: 1.0, reason: :unsettled_start },
+    Doubt { low: 1.2, high: F64.infinity(), reason: :unsettled_end },
+  ]
+}
+
 test "a table is judged by the caller's max_turn" {
   // The phase falls by 70° between the frequencies 13 and 14.
   rows = List.filled_by(20, i => Sample {
