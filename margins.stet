@@ -10,6 +10,7 @@ import ./src/count
 import ./src/crossovers
 import ./src/delays { Delay, is_delay, is_whole_periods, no_delay }
 import ./src/doubts
+import ./src/limits as limit_types
 import ./src/periods { end_frequency, fits_period }
 import ./src/report {
   counts_whole_periods, doubts_a_quiet_start, has_smallest_margins, has_the_right_doubts, is_backed,
@@ -28,9 +29,9 @@ pub type SampledSweep = sweeps.SampledSweep
 pub type Density = sweeps.Density
 pub type Count = sweeps.Count
 pub type Poles = report.Poles
-pub type Limits = doubts.Limits
-pub type Turn = doubts.Turn
-pub type SmallGain = doubts.SmallGain
+pub type Limits = limit_types.Limits
+pub type Turn = limit_types.Turn
+pub type SmallGain = limit_types.SmallGain
 pub type Problem = samples.Problem
 pub type PeriodProblem = periods.PeriodProblem
 pub type DelayProblem = delays.DelayProblem

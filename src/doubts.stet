@@ -1,22 +1,11 @@
 // Decides which steps can be followed, and names the bands that can't. A step or a sample that's
 // passed with a `delay` is as it was given, and doesn't have that delay in it yet.
 
-import ./bends { Bend }
 import ./delays { Delay, no_delay }
+import ./limits { Limits, default_floor }
 import ./samples { Sample, is_ascending, rises_throughout }
+import ./sides { Bend, Phases, phases_of, turn_between }
 import ./steps { Step, steps_between }
-
-pub type Turn = F64 where 0.0 < it <= 90.0
-pub type SmallGain = F64 where 0.0 <= it < 1.0
-
-const default_floor = 1e-6
-
-pub data Limits {
-  // The most degrees that neighboring samples may turn, around the origin or around -1.
-  max_turn: Turn = 60.0,
-  // A gain at or below this is taken to be nothing, and its phase to be noise.
-  noise_floor: SmallGain = default_floor,
-}
 
 // A whole extra turn between two samples can't be seen in their phases. These limits refuse the
 // steps that have the most room to hide one.
@@ -41,8 +30,6 @@ const peak_side_decibels = 2.0
 // with room for rounding in the shares of the steps.
 const max_side_turn = 90.0 + 1e-9
 
-const max_wrapped_phase = 361.0  // This is one turn, with room for phases that were rounded.
-
 // Any nearer than this, rounding could decide which side of -1 a sample is on.
 const min_distance = 1e-9
 
@@ -61,55 +48,23 @@ pub table Reason   | description: Str {
 // A band of frequencies that stands in the way of a verdict.
 pub data Doubt { low: F64, high: F64, reason: Reason }
 
-internal fn Limits.is_quiet(self, sample: Sample) -> Bool { sample.gain <= @noise_floor }
-
-internal fn Limits.is_quiet_step(self, step: Step) -> Bool {
-  @is_quiet(step.from) and @is_quiet(step.to)
-}
-
 pub fn is_on_minus_one(sample: Sample) -> Bool { sample.seen_from_minus_one().abs() < min_distance }
 
-// Wrapped phases stay within one turn, which has 0 in it. Any others say how far the curve really
-// went between samples, so a jump of 350° in them isn't a turn of 10° the other way.
-pub fn has_unwrapped_phases(samples: [Sample]) -> Bool {
-  phases = samples.map(sample => sample.phase)
-  phases.max() is some(most)
-    and phases.min() is some(least)
-    and (most - least > 360.0 or most > max_wrapped_phase or least < -max_wrapped_phase)
-}
-
-// Returns the degrees that the curve turns around the origin between two frequencies, as far as the
-// samples go and leaving out the noise. A step that's partly in between adds its share.
-fn turn_between(low: F64, high: F64, samples: [Sample], limits: Limits, is_unwrapped: Bool) -> F64 {
-  var total = 0.0
-  for i in max(samples.partition_point(sample => sample.frequency <= low), 1)..samples.size {
-    step = Step { from: samples[i - 1], to: samples[i] }
-    if step.from.frequency >= high { break }
-    if limits.is_quiet_step(step) { continue }
-
-    covered = min(step.to.frequency, high) / max(step.from.frequency, low)
-    turn = if is_unwrapped { step.to.phase - step.from.phase } else { step.turn() }
-    total += covered.ln() / step.spacing().ln() * turn
-  }
-
-  total
-}
-
 // Says whether the curve turns fast and the same way on both sides of a step.
-fn has_fast_sides(step: Step, samples: [Sample], limits: Limits, is_unwrapped: Bool) -> Bool {
-  before = turn_between(step.width_below(), step.from.frequency, samples, limits, is_unwrapped)
+fn has_fast_sides(step: Step, samples: [Sample], limits: Limits, phases: Phases) -> Bool {
+  before = turn_between(step.width_below(), step.from.frequency, samples, limits, phases)
   if not (before.abs() > max_side_turn) { return false }
 
-  after = turn_between(step.to.frequency, step.width_above(), samples, limits, is_unwrapped)
+  after = turn_between(step.to.frequency, step.width_above(), samples, limits, phases)
   after.abs() > max_side_turn and (after > 0.0) == (before > 0.0)
 }
 
 // Says whether the curve changes so fast just before a step that the step may be doubted for its
 // sides, however smooth it is itself. The samples needn't go past its start.
 pub fn has_fast_lead_in(step: Step, samples: [Sample], limits: Limits) -> Bool {
-  turn = turn_between(step.width_below(), step.from.frequency, samples, limits, false)
+  turn = turn_between(step.width_below(), step.from.frequency, samples, limits, :wrapped)
   turn.abs() > max_side_turn or [limits.noise_floor, default_floor].any(floor => {
-    bends.around(step, samples, floor).gain().before.abs() > peak_side_decibels
+    sides.around(step, samples, floor).gain().before.abs() > peak_side_decibels
   })
 }
 
@@ -122,10 +77,10 @@ pub fn reason_to_doubt(
   step: Step,
   samples: [Sample],
   limits: Limits,
-  is_unwrapped: Bool,
+  phases: Phases,
   delay: Delay = no_delay,
 ) -> Reason? {
-  proved require is_unwrapped == has_unwrapped_phases(samples)
+  proved require phases == phases_of(samples)
   claim if turns_too_far(step, limits, delay) { result is not none }
   claim (result is none) == is_faultless(step, samples, limits, delay)
   claim if result is some(reason) {
@@ -137,11 +92,11 @@ pub fn reason_to_doubt(
     given_turn = step.turn().abs()
     turn = step.turn_with(delay).abs()
     if given_turn > limits.max_turn or turn > limits.max_turn { return :turns_too_far }
-    if is_unwrapped and (step.to.phase - step.from.phase).abs() > limits.max_turn {
+    if phases is :unwrapped and (step.to.phase - step.from.phase).abs() > limits.max_turn {
       return :turns_too_far
     }
 
-    if has_fast_sides(step, samples, limits, is_unwrapped) { return :turns_too_far }
+    if has_fast_sides(step, samples, limits, phases) { return :turns_too_far }
 
     late = step.delayed(delay)
     turn_around_minus_one = late.turn_around_minus_one().abs()
@@ -153,12 +108,12 @@ pub fn reason_to_doubt(
     most_turn = max(max(given_turn, turn), turn_around_minus_one)
     if is_wide and most_turn > wide_share * limits.max_turn { return :wide_gap }
 
-    bend = bends.around(step, samples, limits.noise_floor).gain()
+    bend = sides.around(step, samples, limits.noise_floor).gain()
     if is_sharp(bend, is_wide) { return :sharp_peak }
 
     // A raised floor cuts off a peak's sides, which may be all that shows of it.
     if limits.noise_floor > default_floor {
-      uncut = bends.around(step, samples, default_floor).gain()
+      uncut = sides.around(step, samples, default_floor).gain()
       if uncut.height() > 0.0 and is_sharp(uncut, is_wide) { return :sharp_peak }
     }
   }
@@ -197,12 +152,11 @@ pub spec fn has_fault(
   match reason {
     :turns_too_far => given_turn > limits.max_turn
       or turn > limits.max_turn
-      or (has_unwrapped_phases(samples) and (to.phase - from.phase).abs() > limits.max_turn)
+      or (phases_of(samples) is :unwrapped and (to.phase - from.phase).abs() > limits.max_turn)
       or {
-        is_unwrapped = has_unwrapped_phases(samples)
-        before =
-          turn_between(from.frequency / spacing, from.frequency, samples, limits, is_unwrapped)
-        after = turn_between(to.frequency, to.frequency * spacing, samples, limits, is_unwrapped)
+        phases = phases_of(samples)
+        before = turn_between(from.frequency / spacing, from.frequency, samples, limits, phases)
+        after = turn_between(to.frequency, to.frequency * spacing, samples, limits, phases)
         most = 90.0 + 1e-9
         (before > most and after > most) or (before < -most and after < -most)
       }
@@ -214,8 +168,8 @@ pub spec fn has_fault(
       or (spacing > 1.3
         and max(max(given_turn, turn), turn_around_minus_one) > 0.25 * limits.max_turn)
     :sharp_peak => {
-      bend = bends.around(step, samples, limits.noise_floor).gain()
-      uncut = bends.around(step, samples, 1e-6).gain()
+      bend = sides.around(step, samples, limits.noise_floor).gain()
+      uncut = sides.around(step, samples, 1e-6).gain()
       (bend.height().abs() > 20.0 and (spacing > 1.3 or bend.reverses_by(2.0)))
         or (limits.noise_floor > 1e-6
           and uncut.height() > 20.0
@@ -246,14 +200,14 @@ pub proof fn raising_the_floor_keeps_a_peak(
   delay: Delay,
 ) {
   spec usual = Limits { max_turn: limits.max_turn }
-  spec is_unwrapped = has_unwrapped_phases(samples)
+  spec phases = phases_of(samples)
 
   require limits.noise_floor >= usual.noise_floor
   require step.from.gain > limits.noise_floor or step.to.gain > limits.noise_floor
-  require reason_to_doubt(step, samples, usual, is_unwrapped, delay) is some(:sharp_peak)
-  require bends.around(step, samples, usual.noise_floor).gain().height() > 0.0
+  require reason_to_doubt(step, samples, usual, phases, delay) is some(:sharp_peak)
+  require sides.around(step, samples, usual.noise_floor).gain().height() > 0.0
 
-  claim reason_to_doubt(step, samples, limits, is_unwrapped, delay) is not none
+  claim reason_to_doubt(step, samples, limits, phases, delay) is not none
 }
 
 // Says that a band runs from one sample to a later one, and that its reason is true of every step
@@ -328,7 +282,7 @@ pub fn follow(samples: [Sample], limits: Limits, delay: Delay = no_delay) -> Tra
   claim identical(result.steps, clear_steps(samples, limits, delay))
 
   proof rises_throughout(samples)
-  is_unwrapped = has_unwrapped_phases(samples)
+  phases = phases_of(samples)
   var steps = List<Step>(), doubts = List<Doubt>()
   for i in 1..samples.size {
     invariant every j in 1..i {
@@ -348,7 +302,7 @@ pub fn follow(samples: [Sample], limits: Limits, delay: Delay = no_delay) -> Tra
     )
 
     step = Step { from: samples[i - 1], to: samples[i] }
-    if reason_to_doubt(step, samples, limits, is_unwrapped, delay) is some(reason) {
+    if reason_to_doubt(step, samples, limits, phases, delay) is some(reason) {
       band = Doubt { low: step.from.frequency, high: step.to.frequency, reason }
       proof deserves_its_band(band, i, doubts, samples, limits, delay)
       add_band(edit doubts, band)

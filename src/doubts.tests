@@ -1,9 +1,4 @@
-import ./helpers { by_octaves }
-
-// Makes samples from (gain, phase) pairs, at the frequencies 10, 11, 12 and so on.
-fn closely(rows: [(F64, F64)]) -> List<Sample> {
-  by_octaves(rows).map(sample => Sample { ..sample, frequency: 10.0 + sample.frequency.log2() })
-}
+import ./helpers { by_octaves, closely }
 
 fn doubts_of(rows: [(F64, F64)], limits: Limits = Limits {}) -> List<Doubt> {
   follow(closely(rows), limits).doubts
@@ -66,7 +61,7 @@ test "phases in the noise are neither doubted nor followed" {
 fn reason_for(frequency: F64, gain: F64, phase: F64, limits: Limits = Limits {}) -> Reason? {
   from = Sample { frequency: 1.0, gain: 0.0625, phase: 0.0 }
   to = Sample { frequency, gain, phase }
-  reason_to_doubt(Step { from, to }, [from, to], limits, false)
+  reason_to_doubt(Step { from, to }, [from, to], limits, :wrapped)
 }
 
 test "a step is wide once it spans more than a factor of 1.3" {
@@ -93,7 +88,7 @@ fn reason_between(before: F64, after: F64, spacing: F64, limits: Limits = Limits
     Sample.from_decibels(spacing.powi(i - 1), [-before, 0.0, 0.0, after][i] - 40.0, 0.0)
   })
 
-  reason_to_doubt(Step { from: samples[1], to: samples[2] }, samples, limits, false)
+  reason_to_doubt(Step { from: samples[1], to: samples[2] }, samples, limits, :wrapped)
 }
 
 test "a peak or a dip may be 20 dB high, counting both sides" {
@@ -121,8 +116,9 @@ test "the part of a peak that's under a raised floor counts, unless the whole st
 test "the part of a peak that's under the default floor doesn't count, unless the floor is lower" {
   samples = closely([(1e-7, 0.0), (2e-6, 0.0), (2e-6, 0.0), (1e-7, 0.0)])
   step = Step { from: samples[1], to: samples[2] }
-  expect reason_to_doubt(step, samples, Limits { noise_floor: each(1e-6, 1.5e-6) }, false) is none
-  expect reason_to_doubt(step, samples, Limits { noise_floor: 1e-7 }, false) == :sharp_peak
+  expect reason_to_doubt(step, samples, Limits { noise_floor: each(1e-6, 1.5e-6) }, :wrapped)
+    is none
+  expect reason_to_doubt(step, samples, Limits { noise_floor: 1e-7 }, :wrapped) == :sharp_peak
 }
 
 test "the part of a dip that's in the noise doesn't count" {
@@ -130,8 +126,8 @@ test "the part of a dip that's in the noise doesn't count" {
 
   samples = closely([(0.05, 0.0), (0.02, 0.0), (0.004, 0.0), (0.05, 0.0)])
   step = Step { from: samples[1], to: samples[2] }
-  expect reason_to_doubt(step, samples, Limits {}, false) == :sharp_peak
-  expect reason_to_doubt(step, samples, Limits { noise_floor: 0.019 }, false) is none
+  expect reason_to_doubt(step, samples, Limits {}, :wrapped) == :sharp_peak
+  expect reason_to_doubt(step, samples, Limits { noise_floor: 0.019 }, :wrapped) is none
 }
 
 // Judges a level step from a frequency of 1 to 1.21. On each side are two steps that are half as
@@ -140,7 +136,7 @@ fn reason_beside(before: F64, after: F64) -> Reason? {
   rows = [(-2, -before), (-1, -before / 2.0), (0, 0.0), (2, 0.0), (3, after / 2.0), (4, after)]
   samples = rows.map(((power, phase)) => Sample { frequency: 1.1.powi(power), gain: 0.1, phase })
   step = Step { from: samples[2], to: samples[3] }
-  reason_to_doubt(step, samples, Limits {}, has_unwrapped_phases(samples))
+  reason_to_doubt(step, samples, Limits {}, phases_of(samples))
 }
 
 test "a step's sides may turn by 90° each, or by more if they go opposite ways" {
@@ -159,22 +155,6 @@ test "a sample is on -1 if it's within 1e-9 of it, at either end of a step" {
   expect doubts_of([(1.5, 180.0), (1.0 + 1.1e-9, 180.0), (1.5, 180.0)]).is_empty()
   expect doubts_of([(1.5, 180.0), (1.0 + 0.9e-9, 180.0), (1.5, 180.0)])
     == [Doubt { low: 10.0, high: 12.0, reason: :near_minus_one }]
-}
-
-test "phases are unwrapped once they span more than 360°" {
-  expect not has_unwrapped_phases(closely([(0.1, 0.0), (0.1, -180.0), (0.1, 180.0), (0.1, 0.0)]))
-  expect has_unwrapped_phases(closely([(0.1, 0.0), (0.1, -180.1), (0.1, 180.0), (0.1, 0.0)]))
-}
-
-test "phases are unwrapped once one is more than 361° from 0" {
-  sign = each(1.0, -1.0)
-  expect not has_unwrapped_phases(closely([(0.1, sign * 90.0), (0.1, sign * 361.0)]))
-  expect has_unwrapped_phases(closely([(0.1, sign * 90.0), (0.1, sign * 361.1)]))
-}
-
-test "limits that could hide a turn around -1 can't be chosen" {
-  expect Turn.of(90.0) is not none and Turn.of(each(0.0, 90.1, F64.nan())) is none
-  expect SmallGain.of(each(-0.1, 1.0, F64.nan())) is none
 }
 
 expect Reason.unsettled_start.description.contains("noise floor")

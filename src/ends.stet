@@ -2,7 +2,8 @@
 
 import math { pi }
 import ./crossovers { PhaseCrossover }
-import ./doubts { Limits, is_on_minus_one }
+import ./doubts { is_on_minus_one }
+import ./limits { Limits }
 import ./periods { is_at_the_end }
 import ./samples { Sample }
 import ./smallest { Tolerance }

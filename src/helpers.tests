@@ -13,3 +13,8 @@ pub fn by_octaves(rows: [(F64, F64)]) -> List<Sample> {
 pub fn steps_of(samples: [Sample]) -> List<Step> {
   List.filled_by(samples.size - 1, i => Step { from: samples[i], to: samples[i + 1] })
 }
+
+// Makes samples from (gain, phase) pairs, at the frequencies 10, 11, 12 and so on.
+pub fn closely(rows: [(F64, F64)]) -> List<Sample> {
+  by_octaves(rows).map(sample => Sample { ..sample, frequency: 10.0 + sample.frequency.log2() })
+}

@@ -1,15 +1,15 @@
 // Applies the Nyquist criterion to samples.
 
-import ./bends
 import ./count { Crossing, are_the_crossings, net_clockwise }
 import ./crossovers {
-  GainCrossover, PhaseCrossover, are_the_gain_crossovers, are_the_phase_crossovers,
+  GainCrossover, PhaseCrossover, are_the_gain_crossovers, are_the_phase_crossovers, gain_crossovers,
+  phase_crossovers,
 }
 import ./delays { Delay, no_delay }
-import ./doubts {
-  Doubt, Limits, clear_steps, follow, is_deserved, names_each_far_turn, names_each_fault,
-}
+import ./doubts { Doubt, clear_steps, follow, is_deserved, names_each_far_turn, names_each_fault }
 import ./ends { Start, allows_for_the_unseen, is_end_settled, reaches_the_end }
+import ./grazes
+import ./limits { Limits }
 import ./periods { are_the_most_short_of, end_frequency, is_at_the_end }
 import ./samples { Sample, delayed, is_ascending, rises_throughout }
 import ./smallest { Margins, are_smallest, margins_of, stops_short }
@@ -315,10 +315,10 @@ pub fn judge(
     :unstable(closed_poles)
   } else {
     seen = ends.seen_tolerance(samples, poles.integrators, limits, period)
-    grazes = bends.grazes(trail.steps, samples, limits.noise_floor)
+    grazed = grazes.find(trail.steps, samples, limits.noise_floor)
     on_the_way_in = crossovers.phase_crossovers([], trail.steps[inner_steps.size..])
-    unlisted = start.expected_crossovers(samples) + grazes.phases + on_the_way_in
-    clear = margins_of(grazes.gains, unlisted, seen).tolerance
+    unlisted = start.expected_crossovers(samples) + grazed.phases + on_the_way_in
+    clear = margins_of(grazed.gains, unlisted, seen).tolerance
     found = margins_of(gain_crossovers, phase_crossovers, clear)
     prove allows_for_the_unseen(clear, samples, poles.integrators, limits, period)
     prove allows_for_the_unseen(found.tolerance, samples, poles.integrators, limits, period)

@@ -1,7 +1,8 @@
 // Samples a response that's given as a function, closely wherever its curve calls for that.
 
 import ./complex { Complex }
-import ./doubts { Limits, has_fast_lead_in }
+import ./doubts { has_fast_lead_in }
+import ./limits { Limits }
 import ./periods { PeriodProblem, check_period, end_frequency, z_at }
 import ./samples { Problem, Sample, check_frequency, gain_rounding }
 import ./steps { Step }

@@ -1,3 +1,5 @@
+import ./helpers { closely }
+
 fn at_frequencies(rows: [(F64, F64)]) -> List<Sample> {
   rows.map(((frequency, decibels)) => Sample.from_decibels(frequency, decibels, 0.0))
 }
@@ -18,19 +20,13 @@ test "a bend goes no further than the samples" {
   expect around(Step { from: samples[0], to: samples[1] }, samples, 0.0).gain().before == 0.0
 }
 
-test "a peak or a dip is taken to bulge by a quarter of its height" {
-  sign = each(1.0, -1.0)
-  bend = Bend { before: sign * 1.0, after: sign * -3.0 }
-  expect bend.may_graze(sign * -0.9, sign * -2.0) and bend.may_graze(sign * -2.0, sign * -0.9)
-  expect not bend.may_graze(sign * -1.1, sign * -2.0)
+test "phases are unwrapped once they span more than 360°" {
+  expect phases_of(closely([(0.1, 0.0), (0.1, -180.0), (0.1, 180.0), (0.1, 0.0)])) == :wrapped
+  expect phases_of(closely([(0.1, 0.0), (0.1, -180.1), (0.1, 180.0), (0.1, 0.0)])) == :unwrapped
 }
 
-test "a peak or a dip that has crossed at one end may graze, but not at both" {
+test "phases are unwrapped once one is more than 361° from 0" {
   sign = each(1.0, -1.0)
-  bend = Bend { before: sign * 1.0, after: sign * -3.0 }
-  expect bend.may_graze(sign * 0.1, sign * -2.0) and not bend.may_graze(sign * 0.1, sign * 0.2)
-}
-
-test "a curve that doesn't turn back doesn't graze" {
-  expect not Bend { before: each(0.0, -1.0), after: -3.0 }.may_graze(each(0.1, -0.1), -2.0)
+  expect phases_of(closely([(0.1, sign * 90.0), (0.1, sign * 361.0)])) == :wrapped
+  expect phases_of(closely([(0.1, sign * 90.0), (0.1, sign * 361.1)])) == :unwrapped
 }

@@ -1,6 +1,6 @@
 // How the curve leads into a step and out of it, which hints at what it does in between.
 
-import ./crossovers { GainCrossover, PhaseCrossover }
+import ./limits { Limits }
 import ./samples { Sample, wrapped }
 import ./steps { Step }
 
@@ -16,13 +16,6 @@ pub fn Bend.reverses_by(self, change: F64) -> Bool {
 // This is positive at a peak, and negative at a dip.
 pub fn Bend.height(self) -> F64 { @before - @after }
 
-// Says whether a peak or a dip may turn back beyond 0, in a step that has these values at its ends.
-fn Bend.may_graze(self, from: F64, to: F64) -> Bool {
-  // A parabola would bulge by a quarter of this. A resonance is more pointed, but within the bound.
-  bulge = @height() / 4.0
-  @reverses_by(0.0) and min(from, to) + min(bulge, 0.0) < 0.0 < max(from, to) + max(bulge, 0.0)
-}
-
 // The parts of the curve on each side of a step. They're as wide as it is, unless the samples end
 // first.
 pub type Surroundings { before: Step, after: Step }
@@ -35,32 +28,10 @@ pub fn Surroundings.gain(self) -> Bend {
   }
 }
 
-fn Surroundings.phase(self) -> Bend { Bend { before: @before.turn(), after: @after.turn() } }
+// This is in degrees.
+pub fn Surroundings.phase(self) -> Bend { Bend { before: @before.turn(), after: @after.turn() } }
 
-fn decibels(gain: F64) -> F64 { 20.0 * gain.log10() }
-
-// Stand-ins for the crossovers that a straight line between two samples would miss.
-pub data Grazes { gains: List<GainCrossover>, phases: List<PhaseCrossover> }
-
-// Finds the steps in which the curve may pass a gain of 1, or a phase of -180°, and come back. That
-// could be anywhere in such a step, so both its ends stand in for the crossovers.
-pub fn grazes(steps: [Step], samples: [Sample], noise_floor: F64) -> Grazes {
-  var found = Grazes { gains: [], phases: [] }
-  for step in steps {
-    Step { from, to } = step
-    sides = around(step, samples, noise_floor)
-    if sides.gain().may_graze(decibels(from.gain), decibels(to.gain)) {
-      found.gains.extend([GainCrossover.at(from), GainCrossover.at(to)])
-    }
-
-    past_half_turn = wrapped(from.angle() + 180.0)
-    if sides.phase().may_graze(past_half_turn, past_half_turn + step.turn()) {
-      found.phases.extend([PhaseCrossover.at(from), PhaseCrossover.at(to)])
-    }
-  }
-
-  found
-}
+pub fn decibels(gain: F64) -> F64 { 20.0 * gain.log10() }
 
 pub fn around(step: Step, samples: [Sample], noise_floor: F64) -> Surroundings {
   below = point_at(step.width_below(), samples, noise_floor)
@@ -85,4 +56,36 @@ fn point_at(frequency: F64, samples: [Sample], noise_floor: F64) -> Sample {
 // What the gain does below the floor is only noise.
 fn lifted(sample: Sample, noise_floor: F64) -> Sample {
   Sample { ..sample, gain: max(sample.gain, noise_floor) }
+}
+
+// Whether phases say how far the curve really went between samples, or only where it got to.
+pub type Phases = wrapped | unwrapped
+
+const max_wrapped_phase = 361.0  // This is one turn, with room for phases that were rounded.
+
+// Wrapped phases stay within one turn, which has 0 in it. In any others, a jump of 350° isn't a
+// turn of 10° the other way.
+pub fn phases_of(samples: [Sample]) -> Phases {
+  phases = samples.map(sample => sample.phase)
+  is_beyond_a_turn = phases.max() is some(most)
+    and phases.min() is some(least)
+    and (most - least > 360.0 or most > max_wrapped_phase or least < -max_wrapped_phase)
+  if is_beyond_a_turn { :unwrapped } else { :wrapped }
+}
+
+// Returns the degrees that the curve turns around the origin between two frequencies, as far as the
+// samples go and leaving out the noise. A step that's partly in between adds its share.
+pub fn turn_between(low: F64, high: F64, samples: [Sample], limits: Limits, phases: Phases) -> F64 {
+  var total = 0.0
+  for i in max(samples.partition_point(sample => sample.frequency <= low), 1)..samples.size {
+    step = Step { from: samples[i - 1], to: samples[i] }
+    if step.from.frequency >= high { break }
+    if limits.is_quiet_step(step) { continue }
+
+    covered = min(step.to.frequency, high) / max(step.from.frequency, low)
+    turn = if phases is :unwrapped { step.to.phase - step.from.phase } else { step.turn() }
+    total += covered.ln() / step.spacing().ln() * turn
+  }
+
+  total
 }
