@@ -24,11 +24,11 @@ const max_peak_decibels = 20.0
 
 // A change on just one side comes from a feature outside the step. But a step that's wide isn't let
 // off for that, since the loop's own slope can cancel one side of its peak.
-const peak_side_decibels = 2.0
+pub const peak_side_decibels = 2.0
 
 // A curve that turns this fast on both sides of a step may well make a lap inside it. This is 90°,
 // with room for rounding in the shares of the steps.
-const max_side_turn = 90.0 + 1e-9
+pub const max_side_turn = 90.0 + 1e-9
 
 // Any nearer than this, rounding could decide which side of -1 a sample is on.
 const min_distance = 1e-9
@@ -57,15 +57,6 @@ fn has_fast_sides(step: Step, samples: [Sample], limits: Limits, phases: Phases)
 
   after = turn_between(step.to.frequency, step.width_above(), samples, limits, phases)
   after.abs() > max_side_turn and (after > 0.0) == (before > 0.0)
-}
-
-// Says whether the curve changes so fast just before a step that the step may be doubted for its
-// sides, however smooth it is itself. The samples needn't go past its start.
-pub fn has_fast_lead_in(step: Step, samples: [Sample], limits: Limits) -> Bool {
-  turn = turn_between(step.width_below(), step.from.frequency, samples, limits, :wrapped)
-  turn.abs() > max_side_turn or [limits.noise_floor, default_floor].any(floor => {
-    sides.around(step, samples, floor).gain().before.abs() > peak_side_decibels
-  })
 }
 
 fn is_sharp(bend: Bend, is_wide: Bool) -> Bool {

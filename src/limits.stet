@@ -17,6 +17,4 @@ pub data Limits {
 
 internal fn Limits.is_quiet(self, sample: Sample) -> Bool { sample.gain <= @noise_floor }
 
-internal fn Limits.is_quiet_step(self, step: Step) -> Bool {
-  @is_quiet(step.from) and @is_quiet(step.to)
-}
+internal fn Limits.is_quiet_step(self, step: Step) -> Bool { step.stays_at_or_below(@noise_floor) }

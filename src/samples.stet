@@ -159,3 +159,11 @@ pub fn in_order(rows: [Sample]) -> List<Sample> fails Problem {
 
   samples
 }
+
+// Samples a response that's given as a function.
+pub fn sample_at<E>(response: fn(Complex) -> Complex fails E, frequency: F64) -> Sample
+    fails Problem | E {
+  found = Sample.from_complex(frequency, response(Complex.at_frequency(frequency)))
+  found.check()
+  found
+}

@@ -52,6 +52,8 @@ pub fn Step.changes_gain_by(self, factor: F64) -> Bool {
   @to.gain > @from.gain * factor or @from.gain > @to.gain * factor
 }
 
+pub fn Step.stays_at_or_below(self, gain: F64) -> Bool { @from.gain <= gain and @to.gain <= gain }
+
 // Returns the point at this fraction of the way along. Both gains have to be above 0.
 pub fn Step.at(self, fraction: F64) -> Sample {
   Sample {
