@@ -2,9 +2,9 @@
 
 import math { pi }
 import ./crossovers { PhaseCrossover }
-import ./doubts { is_on_minus_one }
 import ./limits { Limits }
 import ./periods { is_at_the_end }
+import ./rules { is_on_minus_one }
 import ./samples { Sample }
 import ./smallest { Tolerance }
 import ./steps { Passage, Step }

@@ -1,8 +1,8 @@
 // The reasons for which a sweep halves a step and tries again.
 
 import ./complex { Complex }
-import ./doubts { max_side_turn, peak_side_decibels }
 import ./limits { Limits, default_floor }
+import ./rules { max_side_turn, peak_side_decibels }
 import ./samples { Problem, Sample, gain_rounding, sample_at }
 import ./sides
 import ./steps { Step }

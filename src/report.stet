@@ -6,14 +6,16 @@ import ./crossovers {
   phase_crossovers,
 }
 import ./delays { Delay, no_delay }
-import ./doubts { Doubt, clear_steps, follow, is_deserved, names_each_far_turn, names_each_fault }
+import ./doubts { Doubt }
 import ./ends { Start, allows_for_the_unseen, is_end_settled, reaches_the_end }
+import ./faults { clear_steps, is_deserved, names_each_far_turn, names_each_fault }
 import ./grazes
 import ./limits { Limits }
 import ./periods { are_the_most_short_of, end_frequency, is_at_the_end }
 import ./samples { Sample, delayed, is_ascending, rises_throughout }
 import ./smallest { Margins, are_smallest, margins_of, stops_short }
 import ./steps { steps_between }
+import ./trail { follow }
 
 // What the response can't show about the open loop.
 pub data Poles {
@@ -261,21 +263,21 @@ pub fn judge(
 
   low = samples[0].frequency
   high = samples[samples.size - 1].frequency
-  trail = follow(rows, limits, delay)
+  followed = follow(rows, limits, delay)
   found_start = ends.start(samples, poles.integrators, limits)
   start = found_start else Start { passages: 0, gain: 0.0 }  // This adds nothing to the lists.
   closing = ends.closing_passage(samples, limits, period)
 
   // The last step leads into a closing passage, so what it passes on the way isn't listed again.
-  is_led_in = closing is not none and trail.steps.last()?.to.frequency == high
-  inner_steps = trail.steps[..trail.steps.size - if is_led_in { 1 } else { 0 }]
+  is_led_in = closing is not none and followed.steps.last()?.to.frequency == high
+  inner_steps = followed.steps[..followed.steps.size - if is_led_in { 1 } else { 0 }]
 
   crossings = count.crossings(start, inner_steps, closing)
   turns = count.encirclements(crossings)
   closed_poles = turns + poles.unstable
 
-  spec step_doubts = trail.doubts
-  var doubts = trail.doubts
+  spec step_doubts = followed.doubts
+  var doubts = followed.doubts
   if found_start is none {
     doubts.push(Doubt { low: 0.0, high: low, reason: :unsettled_start })
   }
@@ -297,7 +299,7 @@ pub fn judge(
   prove names_each_fault(doubts, rows, limits, delay)
 
   audible = samples.filter(sample => not limits.is_quiet(sample))
-  gain_crossovers = crossovers.gain_crossovers(audible, trail.steps)
+  gain_crossovers = crossovers.gain_crossovers(audible, followed.steps)
   at_end: List<PhaseCrossover> = if closing is some(end) {
     [PhaseCrossover.at(end.point)]
   } else {
@@ -315,8 +317,8 @@ pub fn judge(
     :unstable(closed_poles)
   } else {
     seen = ends.seen_tolerance(samples, poles.integrators, limits, period)
-    grazed = grazes.find(trail.steps, samples, limits.noise_floor)
-    on_the_way_in = crossovers.phase_crossovers([], trail.steps[inner_steps.size..])
+    grazed = grazes.find(followed.steps, samples, limits.noise_floor)
+    on_the_way_in = crossovers.phase_crossovers([], followed.steps[inner_steps.size..])
     unlisted = start.expected_crossovers(samples) + grazed.phases + on_the_way_in
     clear = margins_of(grazed.gains, unlisted, seen).tolerance
     found = margins_of(gain_crossovers, phase_crossovers, clear)

@@ -1,6 +1,6 @@
 import random
-import ./doubts { follow }
 import ./helpers { steps_of }
+import ./trail { follow }
 
 const coarse = Sweep { low: 0.01, high: 100.0, per_decade: 10 }
 

@@ -1,0 +1,139 @@
+// Specifies when a step is at fault, and which doubts that calls for. This is kept apart from
+// rules.stet, and has its own numbers, so that one slip can't change both.
+
+import ./delays { Delay }
+import ./doubts { Doubt, Reason }
+import ./limits { Limits }
+import ./samples { Sample }
+import ./sides { phases_of, turn_between }
+import ./steps { Step, steps_between }
+
+// Says that this reason is true of a step. The numbers are those of NOTES.md.
+pub spec fn has_fault(
+  step: Step,
+  reason: Reason,
+  samples: [Sample],
+  limits: Limits,
+  delay: Delay,
+) -> Bool {
+  Step { from, to } = step
+  spacing = to.frequency / from.frequency
+  if not is_audible(step, limits) { return reason is :wide_gap and spacing > 2.01 }
+
+  late = step.delayed(delay)
+  given_turn = step.turn().abs()
+  turn = step.turn_with(delay).abs()
+  turn_around_minus_one = late.turn_around_minus_one().abs()
+  match reason {
+    :turns_too_far => given_turn > limits.max_turn
+      or turn > limits.max_turn
+      or (phases_of(samples) is :unwrapped and (to.phase - from.phase).abs() > limits.max_turn)
+      or {
+        phases = phases_of(samples)
+        before = turn_between(from.frequency / spacing, from.frequency, samples, limits, phases)
+        after = turn_between(to.frequency, to.frequency * spacing, samples, limits, phases)
+        most = 90.0 + 1e-9
+        (before > most and after > most) or (before < -most and after < -most)
+      }
+    :near_minus_one => turn_around_minus_one > limits.max_turn
+      or late.from.seen_from_minus_one().abs() < 1e-9
+      or late.to.seen_from_minus_one().abs() < 1e-9
+    :gain_jumps => to.gain > from.gain * 10.0 or from.gain > to.gain * 10.0
+    :wide_gap => spacing > 2.01
+      or (spacing > 1.3
+        and max(max(given_turn, turn), turn_around_minus_one) > 0.25 * limits.max_turn)
+    :sharp_peak => {
+      bend = sides.around(step, samples, limits.noise_floor).gain()
+      uncut = sides.around(step, samples, 1e-6).gain()
+      (bend.height().abs() > 20.0 and (spacing > 1.3 or bend.reverses_by(2.0)))
+        or (limits.noise_floor > 1e-6
+          and uncut.height() > 20.0
+          and (spacing > 1.3 or uncut.reverses_by(2.0)))
+    }
+    :unsettled_start | :unsettled_end | :out_of_samples | :impossible_count => false
+  }
+}
+
+pub spec fn is_faultless(step: Step, samples: [Sample], limits: Limits, delay: Delay) -> Bool {
+  not (has_fault(step, :turns_too_far, samples, limits, delay)
+    or has_fault(step, :near_minus_one, samples, limits, delay)
+    or has_fault(step, :gain_jumps, samples, limits, delay)
+    or has_fault(step, :wide_gap, samples, limits, delay)
+    or has_fault(step, :sharp_peak, samples, limits, delay))
+}
+
+pub spec fn is_audible(step: Step, limits: Limits) -> Bool {
+  not (step.from.gain <= limits.noise_floor and step.to.gain <= limits.noise_floor)
+}
+
+pub spec fn blames_a_step(reason: Reason) -> Bool {
+  reason is :turns_too_far | :near_minus_one | :gain_jumps | :wide_gap | :sharp_peak
+}
+
+// Says that a step above the noise turns by more than `max_turn`, around the origin or around -1.
+// It may be doubted for either `turns_too_far` or `near_minus_one`.
+pub spec fn exceeds_max_turn(step: Step, limits: Limits, delay: Delay) -> Bool {
+  (step.from.gain > limits.noise_floor or step.to.gain > limits.noise_floor)
+    and (step.turn().abs() > limits.max_turn
+      or step.turn_with(delay).abs() > limits.max_turn
+      or step.delayed(delay).turn_around_minus_one().abs() > limits.max_turn)
+}
+
+// Says that wherever neighboring samples turn too far, one of the doubts has both in its band.
+pub spec fn names_each_far_turn(
+  doubts: [Doubt],
+  samples: [Sample],
+  limits: Limits,
+  delay: Delay,
+) -> Bool {
+  every i in 1..samples.size {
+    if exceeds_max_turn(Step { from: samples[i - 1], to: samples[i] }, limits, delay) {
+      any doubt in doubts {
+        doubt.low <= samples[i - 1].frequency and samples[i].frequency <= doubt.high
+      }
+    }
+  }
+}
+
+// Says that each step that has a fault of any kind is inside one of the bands.
+pub spec fn names_each_fault(
+  doubts: [Doubt],
+  samples: [Sample],
+  limits: Limits,
+  delay: Delay,
+) -> Bool {
+  every i in 1..samples.size {
+    is_faultless(Step { from: samples[i - 1], to: samples[i] }, samples, limits, delay)
+      or any doubt in doubts {
+        doubt.low <= samples[i - 1].frequency and samples[i].frequency <= doubt.high
+      }
+  }
+}
+
+// Says that a band runs from one sample to a later one, and that its reason is true of every step
+// on the way.
+pub spec fn is_deserved(doubt: Doubt, samples: [Sample], limits: Limits, delay: Delay) -> Bool {
+  opaque
+  doubt.low < doubt.high
+    and (any sample in samples { sample.frequency == doubt.low })
+    and (any sample in samples { sample.frequency == doubt.high })
+    and every i in 1..samples.size {
+      if doubt.low < samples[i].frequency <= doubt.high {
+        has_fault(
+          Step { from: samples[i - 1], to: samples[i] },
+          doubt.reason,
+          samples,
+          limits,
+          delay,
+        )
+      }
+    }
+}
+
+// Returns the steps between neighbors that have no fault and aren't in the noise, with the delay
+// in them.
+pub spec fn clear_steps(samples: [Sample], limits: Limits, delay: Delay) -> [Step] {
+  steps_between(samples)
+    .filter(step => is_audible(step, limits) and is_faultless(step, samples, limits, delay))
+    .map(step => step.delayed(delay))
+}
