@@ -8,7 +8,7 @@ pub module
 import ./src/complex
 import ./src/count
 import ./src/crossovers
-import ./src/delays { Delay, is_delay, is_whole_periods, no_delay }
+import ./src/delays { DeadTime, delayed, is_delay, is_whole_periods, no_dead_time }
 import ./src/doubts
 import ./src/limits as limit_types
 import ./src/periods { end_frequency, fits_period }
@@ -17,7 +17,7 @@ import ./src/report {
   lists_all_it_can, moves_no_gain_crossover, promises_only_the_seen, refuses_far_turns,
   rests_on_a_signal, stays_below_the_end,
 }
-import ./src/samples { delayed, in_order, is_table }
+import ./src/samples { in_order, is_table }
 import ./src/smallest
 import ./src/steps
 import ./src/sweep as sweeps
@@ -53,11 +53,11 @@ pub fn of_table(rows: [Sample], poles: Poles, limits: Limits = Limits {}) -> Rep
   claim if succeeds { is_backed(result, poles) and has_smallest_margins(result) }
   claim succeeds == is_table(rows)
   claim if succeeds {
-    refuses_far_turns(result.verdict, in_order(rows), limits, no_delay)
+    refuses_far_turns(result.verdict, in_order(rows), limits, no_dead_time)
   }
 
   claim if succeeds {
-    has_the_right_doubts(result, in_order(rows), poles, limits, none, no_delay)
+    has_the_right_doubts(result, in_order(rows), poles, limits, none, no_dead_time)
   }
 
   claim if succeeds {
@@ -66,7 +66,7 @@ pub fn of_table(rows: [Sample], poles: Poles, limits: Limits = Limits {}) -> Rep
 
   claim if succeeds { rests_on_a_signal(result.verdict, rows, limits) }
   claim if succeeds {
-    lists_all_it_can(result, in_order(rows), poles, limits, none, no_delay)
+    lists_all_it_can(result, in_order(rows), poles, limits, none, no_dead_time)
   }
 
   claim if succeeds {
@@ -84,16 +84,16 @@ pub fn of_delayed_table(
   poles: Poles,
   limits: Limits = Limits {},
 ) -> Report fails Problem | DelayProblem {
-  spec late = Delay { time: delay }
+  spec dead_time = DeadTime { delay }
 
   claim if succeeds { is_backed(result, poles) and has_smallest_margins(result) }
   claim succeeds == (is_table(rows) and is_delay(delay))
   claim if succeeds {
-    refuses_far_turns(result.verdict, in_order(rows), limits, late)
+    refuses_far_turns(result.verdict, in_order(rows), limits, dead_time)
   }
 
   claim if succeeds {
-    has_the_right_doubts(result, in_order(rows), poles, limits, none, late)
+    has_the_right_doubts(result, in_order(rows), poles, limits, none, dead_time)
   }
 
   claim if succeeds {
@@ -102,19 +102,19 @@ pub fn of_delayed_table(
 
   claim if succeeds { rests_on_a_signal(result.verdict, rows, limits) }
   claim if succeeds {
-    lists_all_it_can(result, in_order(rows), poles, limits, none, late)
+    lists_all_it_can(result, in_order(rows), poles, limits, none, dead_time)
   }
 
   claim if succeeds {
-    promises_only_the_seen(result.verdict, delayed(in_order(rows), late), poles, limits, none)
+    promises_only_the_seen(result.verdict, delayed(in_order(rows), dead_time), poles, limits, none)
   }
 
   claim if succeeds { moves_no_gain_crossover(result, in_order(rows)) }
   claim if succeeds and identical(delay, 0.0) { identical(result, of_table(rows, poles, limits)) }
 
   delays.check_delay(delay)
-  found = report.judge(in_order(rows), poles, limits, none, Delay { time: delay })
-  proof report.gain_crossovers_stay(found, in_order(rows), poles, limits, none, late)
+  found = report.judge(in_order(rows), poles, limits, none, DeadTime { delay })
+  proof report.gain_crossovers_stay(found, in_order(rows), poles, limits, none, dead_time)
   found
 }
 
@@ -128,7 +128,7 @@ pub fn of_function<E>(
 ) -> Report fails Problem | E {
   claim if succeeds { is_backed(result, poles) and has_smallest_margins(result) }
   claim if succeeds and sweeps.sample(response, sweep, limits) returns swept {
-    refuses_far_turns(result.verdict, in_order(swept), limits, no_delay)
+    refuses_far_turns(result.verdict, in_order(swept), limits, no_dead_time)
       and rests_on_a_signal(result.verdict, swept, limits)
   }
 
@@ -162,11 +162,11 @@ pub fn of_sampled_table(
   claim if succeeds { is_backed(result, poles) and has_smallest_margins(result) }
   claim succeeds == (is_table(rows) and fits_period(rows, period))
   claim if succeeds {
-    refuses_far_turns(result.verdict, in_order(rows), limits, no_delay)
+    refuses_far_turns(result.verdict, in_order(rows), limits, no_dead_time)
   }
 
   claim if succeeds {
-    has_the_right_doubts(result, in_order(rows), poles, limits, period, no_delay)
+    has_the_right_doubts(result, in_order(rows), poles, limits, period, no_dead_time)
   }
 
   claim if succeeds {
@@ -175,7 +175,7 @@ pub fn of_sampled_table(
 
   claim if succeeds { rests_on_a_signal(result.verdict, rows, limits) }
   claim if succeeds {
-    lists_all_it_can(result, in_order(rows), poles, limits, period, no_delay)
+    lists_all_it_can(result, in_order(rows), poles, limits, period, no_dead_time)
   }
 
   claim if succeeds {
@@ -200,17 +200,17 @@ pub fn of_delayed_sampled_table(
 ) -> Report fails Problem | PeriodProblem | DelayProblem {
   // This is the delay that's judged.
   spec exact = (delay / period).round() * period
-  spec late = Delay.for_sampled(exact, in_order(rows), period)
+  spec dead_time = DeadTime.new(exact, in_order(rows), period)
 
   claim if succeeds { is_backed(result, poles) and has_smallest_margins(result) }
   claim succeeds
     == (is_table(rows) and fits_period(rows, period) and is_whole_periods(delay, period))
   claim if succeeds {
-    refuses_far_turns(result.verdict, in_order(rows), limits, late)
+    refuses_far_turns(result.verdict, in_order(rows), limits, dead_time)
   }
 
   claim if succeeds {
-    has_the_right_doubts(result, in_order(rows), poles, limits, period, late)
+    has_the_right_doubts(result, in_order(rows), poles, limits, period, dead_time)
   }
 
   claim if succeeds {
@@ -219,11 +219,17 @@ pub fn of_delayed_sampled_table(
 
   claim if succeeds { rests_on_a_signal(result.verdict, rows, limits) }
   claim if succeeds {
-    lists_all_it_can(result, in_order(rows), poles, limits, period, late)
+    lists_all_it_can(result, in_order(rows), poles, limits, period, dead_time)
   }
 
   claim if succeeds {
-    promises_only_the_seen(result.verdict, delayed(in_order(rows), late), poles, limits, period)
+    promises_only_the_seen(
+      result.verdict,
+      delayed(in_order(rows), dead_time),
+      poles,
+      limits,
+      period,
+    )
   }
 
   claim if succeeds { moves_no_gain_crossover(result, in_order(rows)) }
@@ -236,7 +242,7 @@ pub fn of_delayed_sampled_table(
   periods.check_rows(rows, period)
   time = delays.to_whole_periods(delay, period)
   ordered = in_order(rows)
-  whole_delay = Delay.for_sampled(time, ordered, period)
+  whole_delay = DeadTime.new(time, ordered, period)
   found = report.judge(ordered, poles, limits, period, whole_delay)
   proof report.gain_crossovers_stay(found, ordered, poles, limits, period, whole_delay)
   found
@@ -253,7 +259,7 @@ pub fn of_sampled_function<E>(
 ) -> Report fails Problem | PeriodProblem | E {
   claim if succeeds { is_backed(result, poles) and has_smallest_margins(result) }
   claim if succeeds and sweeps.sample_in_z(response, period, sweep, limits) returns swept {
-    refuses_far_turns(result.verdict, in_order(swept), limits, no_delay)
+    refuses_far_turns(result.verdict, in_order(swept), limits, no_dead_time)
       and rests_on_a_signal(result.verdict, swept, limits)
   }
 

@@ -1,7 +1,7 @@
 // Specifies when a step is at fault, and which doubts that calls for. This is kept apart from
 // rules.stet, and has its own numbers, so that one slip can't change both.
 
-import ./delays { Delay }
+import ./delays { DeadTime }
 import ./doubts { Doubt, Reason }
 import ./limits { Limits }
 import ./samples { Sample }
@@ -12,39 +12,39 @@ import ./steps { Step, steps_between }
 pub spec fn has_fault(
   step: Step,
   reason: Reason,
-  samples: [Sample],
+  rows: [Sample],
   limits: Limits,
-  delay: Delay,
+  dead_time: DeadTime,
 ) -> Bool {
   Step { from, to } = step
   spacing = to.frequency / from.frequency
   if not is_audible(step, limits) { return reason is :wide_gap and spacing > 2.01 }
 
-  late = step.delayed(delay)
+  delayed_step = dead_time.delayed_step(step)
   given_turn = step.turn().abs()
-  turn = step.turn_with(delay).abs()
-  turn_around_minus_one = late.turn_around_minus_one().abs()
+  delayed_turn = dead_time.delayed_turn(step).abs()
+  turn_around_minus_one = delayed_step.turn_around_minus_one().abs()
   match reason {
     :turns_too_far => given_turn > limits.max_turn
-      or turn > limits.max_turn
-      or (phases_of(samples) is :unwrapped and (to.phase - from.phase).abs() > limits.max_turn)
+      or delayed_turn > limits.max_turn
+      or (phases_of(rows) is :unwrapped and (to.phase - from.phase).abs() > limits.max_turn)
       or {
-        phases = phases_of(samples)
-        before = turn_between(from.frequency / spacing, from.frequency, samples, limits, phases)
-        after = turn_between(to.frequency, to.frequency * spacing, samples, limits, phases)
+        phases = phases_of(rows)
+        before = turn_between(from.frequency / spacing, from.frequency, rows, limits, phases)
+        after = turn_between(to.frequency, to.frequency * spacing, rows, limits, phases)
         most = 90.0 + 1e-9
         (before > most and after > most) or (before < -most and after < -most)
       }
     :near_minus_one => turn_around_minus_one > limits.max_turn
-      or late.from.seen_from_minus_one().abs() < 1e-9
-      or late.to.seen_from_minus_one().abs() < 1e-9
+      or delayed_step.from.seen_from_minus_one().abs() < 1e-9
+      or delayed_step.to.seen_from_minus_one().abs() < 1e-9
     :gain_jumps => to.gain > from.gain * 10.0 or from.gain > to.gain * 10.0
     :wide_gap => spacing > 2.01
       or (spacing > 1.3
-        and max(max(given_turn, turn), turn_around_minus_one) > 0.25 * limits.max_turn)
+        and max(max(given_turn, delayed_turn), turn_around_minus_one) > 0.25 * limits.max_turn)
     :sharp_peak => {
-      bend = sides.around(step, samples, limits.noise_floor).gain()
-      uncut = sides.around(step, samples, 1e-6).gain()
+      bend = sides.around(step, rows, limits.noise_floor).gain()
+      uncut = sides.around(step, rows, 1e-6).gain()
       (bend.height().abs() > 20.0 and (spacing > 1.3 or bend.reverses_by(2.0)))
         or (limits.noise_floor > 1e-6
           and uncut.height() > 20.0
@@ -54,12 +54,12 @@ pub spec fn has_fault(
   }
 }
 
-pub spec fn is_faultless(step: Step, samples: [Sample], limits: Limits, delay: Delay) -> Bool {
-  not (has_fault(step, :turns_too_far, samples, limits, delay)
-    or has_fault(step, :near_minus_one, samples, limits, delay)
-    or has_fault(step, :gain_jumps, samples, limits, delay)
-    or has_fault(step, :wide_gap, samples, limits, delay)
-    or has_fault(step, :sharp_peak, samples, limits, delay))
+pub spec fn is_faultless(step: Step, rows: [Sample], limits: Limits, dead_time: DeadTime) -> Bool {
+  not (has_fault(step, :turns_too_far, rows, limits, dead_time)
+    or has_fault(step, :near_minus_one, rows, limits, dead_time)
+    or has_fault(step, :gain_jumps, rows, limits, dead_time)
+    or has_fault(step, :wide_gap, rows, limits, dead_time)
+    or has_fault(step, :sharp_peak, rows, limits, dead_time))
 }
 
 pub spec fn is_audible(step: Step, limits: Limits) -> Bool {
@@ -72,24 +72,24 @@ pub spec fn blames_a_step(reason: Reason) -> Bool {
 
 // Says that a step above the noise turns by more than `max_turn`, around the origin or around -1.
 // It may be doubted for either `turns_too_far` or `near_minus_one`.
-pub spec fn exceeds_max_turn(step: Step, limits: Limits, delay: Delay) -> Bool {
+pub spec fn exceeds_max_turn(step: Step, limits: Limits, dead_time: DeadTime) -> Bool {
   (step.from.gain > limits.noise_floor or step.to.gain > limits.noise_floor)
     and (step.turn().abs() > limits.max_turn
-      or step.turn_with(delay).abs() > limits.max_turn
-      or step.delayed(delay).turn_around_minus_one().abs() > limits.max_turn)
+      or dead_time.delayed_turn(step).abs() > limits.max_turn
+      or dead_time.delayed_step(step).turn_around_minus_one().abs() > limits.max_turn)
 }
 
 // Says that wherever neighboring samples turn too far, one of the doubts has both in its band.
 pub spec fn names_each_far_turn(
   doubts: [Doubt],
-  samples: [Sample],
+  rows: [Sample],
   limits: Limits,
-  delay: Delay,
+  dead_time: DeadTime,
 ) -> Bool {
-  every i in 1..samples.size {
-    if exceeds_max_turn(Step { from: samples[i - 1], to: samples[i] }, limits, delay) {
+  every i in 1..rows.size {
+    if exceeds_max_turn(Step { from: rows[i - 1], to: rows[i] }, limits, dead_time) {
       any doubt in doubts {
-        doubt.low <= samples[i - 1].frequency and samples[i].frequency <= doubt.high
+        doubt.low <= rows[i - 1].frequency and rows[i].frequency <= doubt.high
       }
     }
   }
@@ -98,42 +98,36 @@ pub spec fn names_each_far_turn(
 // Says that each step that has a fault of any kind is inside one of the bands.
 pub spec fn names_each_fault(
   doubts: [Doubt],
-  samples: [Sample],
+  rows: [Sample],
   limits: Limits,
-  delay: Delay,
+  dead_time: DeadTime,
 ) -> Bool {
-  every i in 1..samples.size {
-    is_faultless(Step { from: samples[i - 1], to: samples[i] }, samples, limits, delay)
+  every i in 1..rows.size {
+    is_faultless(Step { from: rows[i - 1], to: rows[i] }, rows, limits, dead_time)
       or any doubt in doubts {
-        doubt.low <= samples[i - 1].frequency and samples[i].frequency <= doubt.high
+        doubt.low <= rows[i - 1].frequency and rows[i].frequency <= doubt.high
       }
   }
 }
 
 // Says that a band runs from one sample to a later one, and that its reason is true of every step
 // on the way.
-pub spec fn is_deserved(doubt: Doubt, samples: [Sample], limits: Limits, delay: Delay) -> Bool {
+pub spec fn is_deserved(doubt: Doubt, rows: [Sample], limits: Limits, dead_time: DeadTime) -> Bool {
   opaque
   doubt.low < doubt.high
-    and (any sample in samples { sample.frequency == doubt.low })
-    and (any sample in samples { sample.frequency == doubt.high })
-    and every i in 1..samples.size {
-      if doubt.low < samples[i].frequency <= doubt.high {
-        has_fault(
-          Step { from: samples[i - 1], to: samples[i] },
-          doubt.reason,
-          samples,
-          limits,
-          delay,
-        )
+    and (any row in rows { row.frequency == doubt.low })
+    and (any row in rows { row.frequency == doubt.high })
+    and every i in 1..rows.size {
+      if doubt.low < rows[i].frequency <= doubt.high {
+        has_fault(Step { from: rows[i - 1], to: rows[i] }, doubt.reason, rows, limits, dead_time)
       }
     }
 }
 
 // Returns the steps between neighbors that have no fault and aren't in the noise, with the delay
 // in them.
-pub spec fn clear_steps(samples: [Sample], limits: Limits, delay: Delay) -> [Step] {
-  steps_between(samples)
-    .filter(step => is_audible(step, limits) and is_faultless(step, samples, limits, delay))
-    .map(step => step.delayed(delay))
+pub spec fn clear_steps(rows: [Sample], limits: Limits, dead_time: DeadTime) -> [Step] {
+  steps_between(rows)
+    .filter(step => is_audible(step, limits) and is_faultless(step, rows, limits, dead_time))
+    .map(step => dead_time.delayed_step(step))
 }

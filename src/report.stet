@@ -5,14 +5,14 @@ import ./crossovers {
   GainCrossover, PhaseCrossover, are_the_gain_crossovers, are_the_phase_crossovers, gain_crossovers,
   phase_crossovers,
 }
-import ./delays { Delay, no_delay }
+import ./delays { DeadTime, delayed, no_dead_time }
 import ./doubts { Doubt }
 import ./ends { Start, allows_for_the_unseen, is_end_settled, reaches_the_end }
 import ./faults { clear_steps, is_deserved, names_each_far_turn, names_each_fault }
 import ./grazes
 import ./limits { Limits }
 import ./periods { are_the_most_short_of, end_frequency, is_at_the_end }
-import ./samples { Sample, delayed, is_ascending, rises_throughout }
+import ./samples { Sample, is_ascending, rises_throughout }
 import ./smallest { Margins, are_smallest, margins_of, stops_short }
 import ./steps { steps_between }
 import ./trail { follow }
@@ -65,11 +65,11 @@ pub spec fn refuses_far_turns(
   verdict: Verdict,
   rows: [Sample],
   limits: Limits,
-  delay: Delay,
+  dead_time: DeadTime,
 ) -> Bool {
   match verdict {
-    :undecided(doubts) => names_each_far_turn(doubts, rows, limits, delay)
-    :stable(_) | :unstable(_) => names_each_far_turn([], rows, limits, delay)
+    :undecided(doubts) => names_each_far_turn(doubts, rows, limits, dead_time)
+    :stable(_) | :unstable(_) => names_each_far_turn([], rows, limits, dead_time)
   }
 }
 
@@ -105,16 +105,16 @@ pub spec fn has_the_right_doubts(
   poles: Poles,
   limits: Limits,
   period: F64?,
-  delay: Delay,
+  dead_time: DeadTime,
 ) -> Bool {
-  samples = delayed(rows, delay)
+  samples = delayed(rows, dead_time)
   low = samples.first()?.frequency else return false
   high = samples.last()?.frequency else return false
   doubts: [Doubt] = if report.verdict is :undecided(found) { found } else { [] }
   is_start_open = ends.start(samples, poles.integrators, limits) is none
   is_end_open = not is_end_settled(samples, limits, period)
   open_until = if reaches_the_end(samples, period) { high } else { end_frequency(period) }
-  names_each_fault(doubts, rows, limits, delay)
+  names_each_fault(doubts, rows, limits, dead_time)
     and (if is_start_open {
       any doubt in doubts { doubt.reason is :unsettled_start }
     })
@@ -124,11 +124,11 @@ pub spec fn has_the_right_doubts(
     and every doubt in doubts {
       match doubt.reason {
         :turns_too_far | :near_minus_one | :gain_jumps | :wide_gap | :sharp_peak =>
-          is_deserved(doubt, rows, limits, delay)
+          is_deserved(doubt, rows, limits, dead_time)
         :unsettled_start => is_start_open and doubt.low == 0.0 and doubt.high == low
         :unsettled_end => is_end_open and doubt.low == high and identical(doubt.high, open_until)
         :impossible_count => doubts.size == 1
-          and names_each_fault([], rows, limits, delay)
+          and names_each_fault([], rows, limits, dead_time)
           and net_clockwise(report.crossings) + poles.unstable < 0
           and doubt.low == low
           and doubt.high == high
@@ -146,12 +146,12 @@ pub spec fn lists_all_it_can(
   poles: Poles,
   limits: Limits,
   period: F64?,
-  delay: Delay,
+  dead_time: DeadTime,
 ) -> Bool {
-  samples = delayed(rows, delay)
+  samples = delayed(rows, dead_time)
   start = ends.start(samples, poles.integrators, limits) else Start { passages: 0, gain: 0.0 }
   audible = samples.filter(sample => not (sample.gain <= limits.noise_floor))
-  steps = clear_steps(rows, limits, delay)
+  steps = clear_steps(rows, limits, dead_time)
   at_zero = start.phase_crossovers()
   closing = ends.closing_passage(samples, limits, period)
   at_end: [PhaseCrossover] = if closing is some(end) { [PhaseCrossover.at(end.point)] } else { [] }
@@ -222,19 +222,19 @@ pub proof fn gain_crossovers_stay(
   poles: Poles,
   limits: Limits,
   period: F64?,
-  delay: Delay,
+  dead_time: DeadTime,
 ) {
-  require lists_all_it_can(report, rows, poles, limits, period, delay)
+  require lists_all_it_can(report, rows, poles, limits, period, dead_time)
   claim moves_no_gain_crossover(report, rows)
 
   prove every step in steps_between(rows) {
-    if step.delayed(delay).at_unit_gain() is some(late) {
-      step.at_unit_gain() is some(point) and identical(late.frequency, point.frequency)
+    if dead_time.delayed_step(step).at_unit_gain() is some(delayed_point) {
+      step.at_unit_gain() is some(point) and identical(delayed_point.frequency, point.frequency)
     }
   }
 
-  prove every late in clear_steps(rows, limits, delay) {
-    any step in steps_between(rows) { identical(late, step.delayed(delay)) }
+  prove every clear in clear_steps(rows, limits, dead_time) {
+    any step in steps_between(rows) { identical(clear, dead_time.delayed_step(step)) }
   }
 }
 
@@ -244,26 +244,31 @@ pub fn judge(
   poles: Poles,
   limits: Limits,
   period: F64?,
-  delay: Delay = no_delay,
+  dead_time: DeadTime = no_dead_time,
 ) -> Report {
   proved require rows.size >= 2, is_ascending(rows)
   claim is_backed(result, poles), has_smallest_margins(result)
-  claim refuses_far_turns(result.verdict, rows, limits, delay)
-  claim has_the_right_doubts(result, rows, poles, limits, period, delay)
+  claim refuses_far_turns(result.verdict, rows, limits, dead_time)
+  claim has_the_right_doubts(result, rows, poles, limits, period, dead_time)
   claim doubts_a_quiet_start(result.verdict, rows, poles, limits)
-  claim lists_all_it_can(result, rows, poles, limits, period, delay)
-  claim promises_only_the_seen(result.verdict, delayed(rows, delay), poles, limits, period)
+  claim lists_all_it_can(result, rows, poles, limits, period, dead_time)
+  claim promises_only_the_seen(result.verdict, delayed(rows, dead_time), poles, limits, period)
   claim counts_whole_periods(result.verdict, period)
   claim stays_below_the_end(result.verdict, rows, period)
 
   // With no delay, a sweep's million samples aren't copied.
-  late: List<Sample> = if delay.time == 0.0 { [] } else { rows.map(row => row.delayed(delay)) }
-  samples: [Sample] = if delay.time == 0.0 { rows } else { late }
-  prove identical(samples, delayed(rows, delay))
+  delayed_rows: List<Sample> = if dead_time.delay == 0.0 {
+    []
+  } else {
+    rows.map(row => dead_time.delayed_row(row))
+  }
+
+  samples: [Sample] = if dead_time.delay == 0.0 { rows } else { delayed_rows }
+  prove identical(samples, delayed(rows, dead_time))
 
   low = samples[0].frequency
   high = samples[samples.size - 1].frequency
-  followed = follow(rows, limits, delay)
+  followed = follow(rows, limits, dead_time)
   found_start = ends.start(samples, poles.integrators, limits)
   start = found_start else Start { passages: 0, gain: 0.0 }  // This adds nothing to the lists.
   closing = ends.closing_passage(samples, limits, period)
@@ -296,7 +301,7 @@ pub fn judge(
   // The steps' doubts are all still there. Saying so keeps the proof quick.
   prove doubts.size >= step_doubts.size
   prove every i, doubt in step_doubts { identical(doubts[i], doubt) }
-  prove names_each_fault(doubts, rows, limits, delay)
+  prove names_each_fault(doubts, rows, limits, dead_time)
 
   audible = samples.filter(sample => not limits.is_quiet(sample))
   gain_crossovers = crossovers.gain_crossovers(audible, followed.steps)
@@ -370,8 +375,8 @@ pub proof fn cutting_keeps_far_turns(
   period: F64?,
 ) {
   require is_ascending(samples), keeps_step_doubts(report.verdict, cut.verdict)
-  require has_the_right_doubts(report, samples, poles, limits, period, no_delay)
-  claim refuses_far_turns(cut.verdict, samples, limits, no_delay)
+  require has_the_right_doubts(report, samples, poles, limits, period, no_dead_time)
+  claim refuses_far_turns(cut.verdict, samples, limits, no_dead_time)
 
   rises_throughout(samples)
 }

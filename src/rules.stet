@@ -1,6 +1,6 @@
 // The rules for whether a step can be followed. faults.stet specifies them.
 
-import ./delays { Delay, no_delay }
+import ./delays { DeadTime, no_dead_time }
 import ./doubts { Reason }
 import ./faults { blames_a_step, exceeds_max_turn, has_fault, is_faultless }
 import ./limits { Limits, default_floor }
@@ -34,50 +34,54 @@ pub const max_side_turn = 90.0 + 1e-9
 // Any nearer than this, rounding could decide which side of -1 a sample is on.
 const min_distance = 1e-9
 
-pub fn is_on_minus_one(sample: Sample) -> Bool { sample.seen_from_minus_one().abs() < min_distance }
+pub fn is_on_minus_one(row: Sample) -> Bool { row.seen_from_minus_one().abs() < min_distance }
 
 // Returns why a step between two of these samples can't be followed, or none if it can.
 pub fn reason_to_doubt(
   step: Step,
-  samples: [Sample],
+  rows: [Sample],
   limits: Limits,
   phases: Phases,
-  delay: Delay = no_delay,
+  dead_time: DeadTime = no_dead_time,
 ) -> Reason? {
-  proved require phases == phases_of(samples)
-  claim if exceeds_max_turn(step, limits, delay) { result is not none }
-  claim (result is none) == is_faultless(step, samples, limits, delay)
+  proved require phases == phases_of(rows)
+  claim if exceeds_max_turn(step, limits, dead_time) { result is not none }
+  claim (result is none) == is_faultless(step, rows, limits, dead_time)
   claim if result is some(reason) {
-    blames_a_step(reason) and has_fault(step, reason, samples, limits, delay)
+    blames_a_step(reason) and has_fault(step, reason, rows, limits, dead_time)
   }
 
   if not limits.is_quiet_step(step) {
     // A delay's lag mustn't cancel a lead, which may be all that shows of a lap the other way.
     given_turn = step.turn().abs()
-    turn = step.turn_with(delay).abs()
-    if given_turn > limits.max_turn or turn > limits.max_turn { return :turns_too_far }
+    delayed_turn = dead_time.delayed_turn(step).abs()
+    if given_turn > limits.max_turn or delayed_turn > limits.max_turn { return :turns_too_far }
     if phases is :unwrapped and (step.to.phase - step.from.phase).abs() > limits.max_turn {
       return :turns_too_far
     }
 
-    if has_fast_sides(step, samples, limits, phases) { return :turns_too_far }
+    if has_fast_sides(step, rows, limits, phases) { return :turns_too_far }
 
-    late = step.delayed(delay)
-    turn_around_minus_one = late.turn_around_minus_one().abs()
+    delayed_step = dead_time.delayed_step(step)
+    turn_around_minus_one = delayed_step.turn_around_minus_one().abs()
     if turn_around_minus_one > limits.max_turn { return :near_minus_one }
-    if is_on_minus_one(late.from) or is_on_minus_one(late.to) { return :near_minus_one }
+    if is_on_minus_one(delayed_step.from) or is_on_minus_one(delayed_step.to) {
+      return :near_minus_one
+    }
+
     if step.changes_gain_by(max_gain_factor) { return :gain_jumps }
 
     is_wide = step.spacing() > close_spacing
-    is_bent = max(max(given_turn, turn), turn_around_minus_one) > wide_share * limits.max_turn
+    is_bent =
+      max(max(given_turn, delayed_turn), turn_around_minus_one) > wide_share * limits.max_turn
     if is_wide and is_bent { return :wide_gap }
 
-    bend = sides.around(step, samples, limits.noise_floor).gain()
+    bend = sides.around(step, rows, limits.noise_floor).gain()
     if is_sharp(bend, is_wide) { return :sharp_peak }
 
     // A raised floor cuts off a peak's sides, which may be all that shows of it.
     if limits.noise_floor > default_floor {
-      uncut = sides.around(step, samples, default_floor).gain()
+      uncut = sides.around(step, rows, default_floor).gain()
       if uncut.height() > 0.0 and is_sharp(uncut, is_wide) { return :sharp_peak }
     }
   }
@@ -86,11 +90,11 @@ pub fn reason_to_doubt(
 }
 
 // Says whether the curve turns fast and the same way on both sides of a step.
-fn has_fast_sides(step: Step, samples: [Sample], limits: Limits, phases: Phases) -> Bool {
-  before = turn_between(step.width_below(), step.from.frequency, samples, limits, phases)
+fn has_fast_sides(step: Step, rows: [Sample], limits: Limits, phases: Phases) -> Bool {
+  before = turn_between(step.width_below(), step.from.frequency, rows, limits, phases)
   if not (before.abs() > max_side_turn) { return false }
 
-  after = turn_between(step.to.frequency, step.width_above(), samples, limits, phases)
+  after = turn_between(step.to.frequency, step.width_above(), rows, limits, phases)
   after.abs() > max_side_turn and (after > 0.0) == (before > 0.0)
 }
 
@@ -102,17 +106,17 @@ fn is_sharp(bend: Bend, is_wide: Bool) -> Bool {
 // one of its samples is above.
 pub proof fn raising_the_floor_keeps_a_peak(
   step: Step,
-  samples: [Sample],
+  rows: [Sample],
   limits: Limits,
-  delay: Delay,
+  dead_time: DeadTime,
 ) {
   spec usual = Limits { max_turn: limits.max_turn }
-  spec phases = phases_of(samples)
+  spec phases = phases_of(rows)
 
   require limits.noise_floor >= usual.noise_floor
   require step.from.gain > limits.noise_floor or step.to.gain > limits.noise_floor
-  require reason_to_doubt(step, samples, usual, phases, delay) is some(:sharp_peak)
-  require sides.around(step, samples, usual.noise_floor).gain().height() > 0.0
+  require reason_to_doubt(step, rows, usual, phases, dead_time) is some(:sharp_peak)
+  require sides.around(step, rows, usual.noise_floor).gain().height() > 0.0
 
-  claim reason_to_doubt(step, samples, limits, phases, delay) is not none
+  claim reason_to_doubt(step, rows, limits, phases, dead_time) is not none
 }

@@ -1,7 +1,6 @@
 // Samples of a frequency response, and the checks that they pass on the way in.
 
 import ./complex { Complex }
-import ./delays { Delay }
 
 // Rounding alone can change a gain by this share, as it does in a polynomial that's multiplied out.
 pub const gain_rounding = 1e-10
@@ -27,32 +26,11 @@ internal fn Sample.angle(self) -> F64 { wrapped(@phase) }
 // Returns the arrow from -1 to this point of the curve.
 internal fn Sample.seen_from_minus_one(self) -> Complex { Complex.from_polar(@gain, @angle()) + 1 }
 
-// Returns this sample with the lag of a delay in it. Only the direction of its phase is meaningful,
-// so the rows as they were given are still needed to tell how far the curve turns.
-internal fn Sample.delayed(self, delay: Delay) -> Sample {
-  if delay.time == 0.0 { return self }
-
-  // A lag that overflows has no direction. The steps on each side turn too far to be followed.
-  lag = (delay.frequency_for(self) * delay.time).to_degrees()
-  if not lag.is_finite() { return self }
-
-  Sample { ..self, phase: @angle() - lag }
-}
-
 // Returns the same direction as an angle above -180 and up to 180.
 pub fn wrapped(degrees: F64) -> F64 {
   if -180.0 < degrees <= 180.0 { return degrees }
   angle = degrees.floor_mod(360.0)
   if angle > 180.0 { angle - 360.0 } else { angle }
-}
-
-pub spec fn delayed(rows: [Sample], delay: Delay) -> [Sample] {
-  claim result.size == rows.size
-  claim every i, row in rows {
-    identical(result[i].frequency, row.frequency) and identical(result[i].gain, row.gain)
-  }
-
-  if delay.time == 0.0 { rows } else { rows.map(row => row.delayed(delay)) }
 }
 
 // Why some input was refused. Each number is the frequency at fault.
@@ -132,32 +110,32 @@ pub fn in_order(rows: [Sample]) -> List<Sample> fails Problem {
 
   for sample in rows { sample.check() }
 
-  var samples = rows.sorted_by(sample => sample.frequency)
-  prove every sample in samples { is_sound(sample) }
-  prove every j in 0..samples.size {
-    every i in 0..j { samples[i].frequency <= samples[j].frequency }
+  var ordered = rows.sorted_by(sample => sample.frequency)
+  prove every sample in ordered { is_sound(sample) }
+  prove every j in 0..ordered.size {
+    every i in 0..j { ordered[i].frequency <= ordered[j].frequency }
   }
 
-  samples.dedup()
-  prove every sample in samples { is_sound(sample) }
-  prove every sample in samples {
+  ordered.dedup()
+  prove every sample in ordered { is_sound(sample) }
+  prove every sample in ordered {
     any row in rows { identical(row, sample) }
   }
 
-  prove every row in rows { samples.has(row) }
-  prove every i in 1..samples.size { samples[i - 1].frequency <= samples[i].frequency }
-  if samples.size < 2 { fail :too_few_samples }
-  for i in 1..samples.size {
-    frequency = samples[i].frequency
-    if not (samples[i - 1].frequency < frequency) { fail :conflicting_samples(frequency) }
+  prove every row in rows { ordered.has(row) }
+  prove every i in 1..ordered.size { ordered[i - 1].frequency <= ordered[i].frequency }
+  if ordered.size < 2 { fail :too_few_samples }
+  for i in 1..ordered.size {
+    frequency = ordered[i].frequency
+    if not (ordered[i - 1].frequency < frequency) { fail :conflicting_samples(frequency) }
   }
 
-  proof rises_throughout(samples)
-  prove every i, one in samples {
-    every j, other in samples { one.frequency != other.frequency or i == j }
+  proof rises_throughout(ordered)
+  prove every i, one in ordered {
+    every j, other in ordered { one.frequency != other.frequency or i == j }
   }
 
-  samples
+  ordered
 }
 
 // Samples a response that's given as a function.

@@ -1,7 +1,6 @@
 // The curve between two neighboring samples. It's taken to be a straight line on a Bode plot, and
 // to turn the short way round.
 
-import ./delays { Delay }
 import ./samples { Sample, wrapped }
 
 pub data Step { from: Sample, to: Sample }
@@ -27,18 +26,6 @@ pub fn Step.turn_around_minus_one(self) -> F64 {
 
 // Returns the size of the larger of the two turns.
 pub fn Step.most_turn(self) -> F64 { max(@turn().abs(), @turn_around_minus_one().abs()) }
-
-pub fn Step.delayed(self, delay: Delay) -> Step {
-  Step { from: @from.delayed(delay), to: @to.delayed(delay) }
-}
-
-// Returns the degrees that the curve turns around the origin once it's delayed. Unlike the turn of
-// the delayed step, this keeps any whole laps that the delay adds.
-pub fn Step.turn_with(self, delay: Delay) -> F64 {
-  if delay.time == 0.0 { return @turn() }
-  span = delay.frequency_for(@to) - delay.frequency_for(@from)
-  @turn() - (span * delay.time).to_degrees()
-}
 
 pub fn Step.spacing(self) -> F64 { @to.frequency / @from.frequency }
 

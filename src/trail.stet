@@ -1,6 +1,6 @@
 // Follows the curve from step to step, and names the bands in which that can't be done.
 
-import ./delays { Delay, no_delay }
+import ./delays { DeadTime, no_dead_time }
 import ./doubts { Doubt, add_band }
 import ./faults {
   blames_a_step, clear_steps, has_fault, is_audible, is_deserved, is_faultless, names_each_far_turn,
@@ -16,41 +16,41 @@ import ./steps { Step, steps_between }
 // steps have the delay in them.
 pub data Trail { steps: List<Step>, doubts: List<Doubt> }
 
-pub fn follow(samples: [Sample], limits: Limits, delay: Delay = no_delay) -> Trail {
-  proved require samples.size >= 2, is_ascending(samples)
-  claim names_each_far_turn(result.doubts, samples, limits, delay)
-  claim names_each_fault(result.doubts, samples, limits, delay)
-  claim every doubt in result.doubts { is_deserved(doubt, samples, limits, delay) }
+pub fn follow(rows: [Sample], limits: Limits, dead_time: DeadTime = no_dead_time) -> Trail {
+  proved require rows.size >= 2, is_ascending(rows)
+  claim names_each_far_turn(result.doubts, rows, limits, dead_time)
+  claim names_each_fault(result.doubts, rows, limits, dead_time)
+  claim every doubt in result.doubts { is_deserved(doubt, rows, limits, dead_time) }
   claim every doubt in result.doubts { blames_a_step(doubt.reason) }
-  claim identical(result.steps, clear_steps(samples, limits, delay))
+  claim identical(result.steps, clear_steps(rows, limits, dead_time))
 
-  proof rises_throughout(samples)
-  phases = phases_of(samples)
+  proof rises_throughout(rows)
+  phases = phases_of(rows)
   var steps = List<Step>(), doubts = List<Doubt>()
-  for i in 1..samples.size {
+  for i in 1..rows.size {
     invariant every j in 1..i {
-      is_faultless(Step { from: samples[j - 1], to: samples[j] }, samples, limits, delay)
+      is_faultless(Step { from: rows[j - 1], to: rows[j] }, rows, limits, dead_time)
         or any doubt in doubts {
-          doubt.low <= samples[j - 1].frequency and samples[j].frequency <= doubt.high
+          doubt.low <= rows[j - 1].frequency and rows[j].frequency <= doubt.high
         }
     }
 
     invariant every doubt in doubts { blames_a_step(doubt.reason) }
-    invariant every doubt in doubts { is_deserved(doubt, samples, limits, delay) }
+    invariant every doubt in doubts { is_deserved(doubt, rows, limits, dead_time) }
     invariant identical(
       steps,
-      steps_between(samples)[..i - 1]
-        .filter(step => is_audible(step, limits) and is_faultless(step, samples, limits, delay))
-        .map(step => step.delayed(delay)),
+      steps_between(rows)[..i - 1]
+        .filter(step => is_audible(step, limits) and is_faultless(step, rows, limits, dead_time))
+        .map(step => dead_time.delayed_step(step)),
     )
 
-    step = Step { from: samples[i - 1], to: samples[i] }
-    if reason_to_doubt(step, samples, limits, phases, delay) is some(reason) {
+    step = Step { from: rows[i - 1], to: rows[i] }
+    if reason_to_doubt(step, rows, limits, phases, dead_time) is some(reason) {
       band = Doubt { low: step.from.frequency, high: step.to.frequency, reason }
-      proof deserves_its_band(band, i, doubts, samples, limits, delay)
+      proof deserves_its_band(band, i, doubts, rows, limits, dead_time)
       add_band(edit doubts, band)
     } else if not limits.is_quiet_step(step) {
-      steps.push(step.delayed(delay))
+      steps.push(dead_time.delayed_step(step))
     }
   }
 
@@ -62,25 +62,19 @@ proof fn deserves_its_band(
   band: Doubt,
   i: Int,
   doubts: [Doubt],
-  samples: [Sample],
+  rows: [Sample],
   limits: Limits,
-  delay: Delay,
+  dead_time: DeadTime,
 ) {
-  require is_ascending(samples), 1 <= i < samples.size <= Size.max_items()
-  require band.low == samples[i - 1].frequency and band.high == samples[i].frequency
-  require has_fault(
-    Step { from: samples[i - 1], to: samples[i] },
-    band.reason,
-    samples,
-    limits,
-    delay,
-  )
-  require every doubt in doubts { is_deserved(doubt, samples, limits, delay) }
-  claim is_deserved(band, samples, limits, delay)
+  require is_ascending(rows), 1 <= i < rows.size <= Size.max_items()
+  require band.low == rows[i - 1].frequency and band.high == rows[i].frequency
+  require has_fault(Step { from: rows[i - 1], to: rows[i] }, band.reason, rows, limits, dead_time)
+  require every doubt in doubts { is_deserved(doubt, rows, limits, dead_time) }
+  claim is_deserved(band, rows, limits, dead_time)
   claim if doubts.last() is some(last) and last.reason == band.reason and last.high == band.low {
-    is_deserved(Doubt { ..last, high: band.high }, samples, limits, delay)
+    is_deserved(Doubt { ..last, high: band.high }, rows, limits, dead_time)
   }
 
-  rises_throughout(samples)
-  prove every j in 1..samples.size { (band.low < samples[j].frequency <= band.high) == (j == i) }
+  rises_throughout(rows)
+  prove every j in 1..rows.size { (band.low < rows[j].frequency <= band.high) == (j == i) }
 }
