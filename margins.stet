@@ -8,8 +8,9 @@ pub module
 import ./src/complex
 import ./src/count
 import ./src/crossovers
-import ./src/delays { DeadTime, delayed, is_delay, is_whole_periods, no_dead_time }
+import ./src/delays { is_delay, is_whole_periods }
 import ./src/doubts
+import ./src/given { Given }
 import ./src/limits as limit_types
 import ./src/periods { end_frequency, fits_period }
 import ./src/report {
@@ -28,7 +29,7 @@ pub type Sweep = sweeps.Sweep
 pub type SampledSweep = sweeps.SampledSweep
 pub type Density = sweeps.Density
 pub type Count = sweeps.Count
-pub type Poles = report.Poles
+pub type Poles = given.Poles
 pub type Limits = limit_types.Limits
 pub type Turn = limit_types.Turn
 pub type SmallGain = limit_types.SmallGain
@@ -53,27 +54,30 @@ pub fn of_table(rows: [Sample], poles: Poles, limits: Limits = Limits {}) -> Rep
   claim if succeeds { is_backed(result, poles) and has_smallest_margins(result) }
   claim succeeds == is_table(rows)
   claim if succeeds {
-    refuses_far_turns(result.verdict, in_order(rows), limits, no_dead_time)
+    refuses_far_turns(result.verdict, Given(in_order(rows), poles, limits))
   }
 
   claim if succeeds {
-    has_the_right_doubts(result, in_order(rows), poles, limits, none, no_dead_time)
+    has_the_right_doubts(result, Given(in_order(rows), poles, limits))
   }
 
   claim if succeeds {
-    doubts_a_quiet_start(result.verdict, in_order(rows), poles, limits)
-  }
-
-  claim if succeeds { rests_on_a_signal(result.verdict, rows, limits) }
-  claim if succeeds {
-    lists_all_it_can(result, in_order(rows), poles, limits, none, no_dead_time)
+    doubts_a_quiet_start(result.verdict, Given(in_order(rows), poles, limits))
   }
 
   claim if succeeds {
-    promises_only_the_seen(result.verdict, in_order(rows), poles, limits, none)
+    rests_on_a_signal(result.verdict, Given(in_order(rows), poles, limits))
   }
 
-  report.judge(in_order(rows), poles, limits, none)
+  claim if succeeds {
+    lists_all_it_can(result, Given(in_order(rows), poles, limits))
+  }
+
+  claim if succeeds {
+    promises_only_the_seen(result.verdict, Given(in_order(rows), poles, limits))
+  }
+
+  report.judge(Given(in_order(rows), poles, limits))
 }
 
 // Judges a loop by a table of its response and a dead time, `delay`, that isn't in the table. This
@@ -84,37 +88,39 @@ pub fn of_delayed_table(
   poles: Poles,
   limits: Limits = Limits {},
 ) -> Report fails Problem | DelayProblem {
-  spec dead_time = DeadTime { delay }
-
   claim if succeeds { is_backed(result, poles) and has_smallest_margins(result) }
   claim succeeds == (is_table(rows) and is_delay(delay))
   claim if succeeds {
-    refuses_far_turns(result.verdict, in_order(rows), limits, dead_time)
+    refuses_far_turns(result.verdict, Given(in_order(rows), poles, limits, none, delay))
   }
 
   claim if succeeds {
-    has_the_right_doubts(result, in_order(rows), poles, limits, none, dead_time)
+    has_the_right_doubts(result, Given(in_order(rows), poles, limits, none, delay))
   }
 
   claim if succeeds {
-    doubts_a_quiet_start(result.verdict, in_order(rows), poles, limits)
-  }
-
-  claim if succeeds { rests_on_a_signal(result.verdict, rows, limits) }
-  claim if succeeds {
-    lists_all_it_can(result, in_order(rows), poles, limits, none, dead_time)
+    doubts_a_quiet_start(result.verdict, Given(in_order(rows), poles, limits, none, delay))
   }
 
   claim if succeeds {
-    promises_only_the_seen(result.verdict, delayed(in_order(rows), dead_time), poles, limits, none)
+    rests_on_a_signal(result.verdict, Given(in_order(rows), poles, limits, none, delay))
+  }
+
+  claim if succeeds {
+    lists_all_it_can(result, Given(in_order(rows), poles, limits, none, delay))
+  }
+
+  claim if succeeds {
+    promises_only_the_seen(result.verdict, Given(in_order(rows), poles, limits, none, delay))
   }
 
   claim if succeeds { moves_no_gain_crossover(result, in_order(rows)) }
   claim if succeeds and identical(delay, 0.0) { identical(result, of_table(rows, poles, limits)) }
 
   delays.check_delay(delay)
-  found = report.judge(in_order(rows), poles, limits, none, DeadTime { delay })
-  proof report.gain_crossovers_stay(found, in_order(rows), poles, limits, none, dead_time)
+  checked = Given(in_order(rows), poles, limits, none, delay)
+  found = report.judge(checked)
+  proof report.gain_crossovers_stay(found, checked)
   found
 }
 
@@ -128,8 +134,8 @@ pub fn of_function<E>(
 ) -> Report fails Problem | E {
   claim if succeeds { is_backed(result, poles) and has_smallest_margins(result) }
   claim if succeeds and sweeps.sample(response, sweep, limits) returns swept {
-    refuses_far_turns(result.verdict, in_order(swept), limits, no_dead_time)
-      and rests_on_a_signal(result.verdict, swept, limits)
+    refuses_far_turns(result.verdict, Given(in_order(swept), poles, limits))
+      and rests_on_a_signal(result.verdict, Given(in_order(swept), poles, limits))
   }
 
   // A sweep that gets to the end of its band is judged just as a table of its samples is.
@@ -147,7 +153,7 @@ pub fn of_function<E>(
   if reached >= sweep.high { return found }
 
   cut = report.cut_short(found, reached, sweep.high)
-  proof report.cutting_keeps_far_turns(found, cut, in_order(rows), poles, limits, none)
+  proof report.cutting_keeps_far_turns(found, cut, Given(in_order(rows), poles, limits))
   cut
 }
 
@@ -162,31 +168,36 @@ pub fn of_sampled_table(
   claim if succeeds { is_backed(result, poles) and has_smallest_margins(result) }
   claim succeeds == (is_table(rows) and fits_period(rows, period))
   claim if succeeds {
-    refuses_far_turns(result.verdict, in_order(rows), limits, no_dead_time)
+    refuses_far_turns(result.verdict, Given(in_order(rows), poles, limits, period))
   }
 
   claim if succeeds {
-    has_the_right_doubts(result, in_order(rows), poles, limits, period, no_dead_time)
+    has_the_right_doubts(result, Given(in_order(rows), poles, limits, period))
   }
 
   claim if succeeds {
-    doubts_a_quiet_start(result.verdict, in_order(rows), poles, limits)
-  }
-
-  claim if succeeds { rests_on_a_signal(result.verdict, rows, limits) }
-  claim if succeeds {
-    lists_all_it_can(result, in_order(rows), poles, limits, period, no_dead_time)
+    doubts_a_quiet_start(result.verdict, Given(in_order(rows), poles, limits, period))
   }
 
   claim if succeeds {
-    promises_only_the_seen(result.verdict, in_order(rows), poles, limits, period)
+    rests_on_a_signal(result.verdict, Given(in_order(rows), poles, limits, period))
+  }
+
+  claim if succeeds {
+    lists_all_it_can(result, Given(in_order(rows), poles, limits, period))
+  }
+
+  claim if succeeds {
+    promises_only_the_seen(result.verdict, Given(in_order(rows), poles, limits, period))
   }
 
   claim if succeeds { counts_whole_periods(result.verdict, period) }
-  claim if succeeds { stays_below_the_end(result.verdict, in_order(rows), period) }
+  claim if succeeds {
+    stays_below_the_end(result.verdict, Given(in_order(rows), poles, limits, period))
+  }
 
   periods.check_rows(rows, period)
-  report.judge(in_order(rows), poles, limits, period)
+  report.judge(Given(in_order(rows), poles, limits, period))
 }
 
 // Judges a loop that acts once every `period` by a table of its response and a dead time, `delay`,
@@ -200,51 +211,48 @@ pub fn of_delayed_sampled_table(
 ) -> Report fails Problem | PeriodProblem | DelayProblem {
   // This is the delay that's judged.
   spec exact = (delay / period).round() * period
-  spec dead_time = DeadTime.new(exact, in_order(rows), period)
-
   claim if succeeds { is_backed(result, poles) and has_smallest_margins(result) }
   claim succeeds
     == (is_table(rows) and fits_period(rows, period) and is_whole_periods(delay, period))
   claim if succeeds {
-    refuses_far_turns(result.verdict, in_order(rows), limits, dead_time)
+    refuses_far_turns(result.verdict, Given(in_order(rows), poles, limits, period, exact))
   }
 
   claim if succeeds {
-    has_the_right_doubts(result, in_order(rows), poles, limits, period, dead_time)
+    has_the_right_doubts(result, Given(in_order(rows), poles, limits, period, exact))
   }
 
   claim if succeeds {
-    doubts_a_quiet_start(result.verdict, in_order(rows), poles, limits)
-  }
-
-  claim if succeeds { rests_on_a_signal(result.verdict, rows, limits) }
-  claim if succeeds {
-    lists_all_it_can(result, in_order(rows), poles, limits, period, dead_time)
+    doubts_a_quiet_start(result.verdict, Given(in_order(rows), poles, limits, period, exact))
   }
 
   claim if succeeds {
-    promises_only_the_seen(
-      result.verdict,
-      delayed(in_order(rows), dead_time),
-      poles,
-      limits,
-      period,
-    )
+    rests_on_a_signal(result.verdict, Given(in_order(rows), poles, limits, period, exact))
+  }
+
+  claim if succeeds {
+    lists_all_it_can(result, Given(in_order(rows), poles, limits, period, exact))
+  }
+
+  claim if succeeds {
+    promises_only_the_seen(result.verdict, Given(in_order(rows), poles, limits, period, exact))
   }
 
   claim if succeeds { moves_no_gain_crossover(result, in_order(rows)) }
   claim if succeeds { counts_whole_periods(result.verdict, period) }
-  claim if succeeds { stays_below_the_end(result.verdict, in_order(rows), period) }
+  claim if succeeds {
+    stays_below_the_end(result.verdict, Given(in_order(rows), poles, limits, period, exact))
+  }
+
   claim if succeeds and identical(exact, 0.0) {
     identical(result, of_sampled_table(rows, period, poles, limits))
   }
 
   periods.check_rows(rows, period)
   time = delays.to_whole_periods(delay, period)
-  ordered = in_order(rows)
-  whole_delay = DeadTime.new(time, ordered, period)
-  found = report.judge(ordered, poles, limits, period, whole_delay)
-  proof report.gain_crossovers_stay(found, ordered, poles, limits, period, whole_delay)
+  checked = Given(in_order(rows), poles, limits, period, time)
+  found = report.judge(checked)
+  proof report.gain_crossovers_stay(found, checked)
   found
 }
 
@@ -259,8 +267,8 @@ pub fn of_sampled_function<E>(
 ) -> Report fails Problem | PeriodProblem | E {
   claim if succeeds { is_backed(result, poles) and has_smallest_margins(result) }
   claim if succeeds and sweeps.sample_in_z(response, period, sweep, limits) returns swept {
-    refuses_far_turns(result.verdict, in_order(swept), limits, no_dead_time)
-      and rests_on_a_signal(result.verdict, swept, limits)
+    refuses_far_turns(result.verdict, Given(in_order(swept), poles, limits, period))
+      and rests_on_a_signal(result.verdict, Given(in_order(swept), poles, limits, period))
   }
 
   claim if succeeds and sweeps.sample_in_z(response, period, sweep, limits) returns swept {
@@ -279,6 +287,6 @@ pub fn of_sampled_function<E>(
   // Neither number is a NaN, so the sweep did stop short. Saying so keeps the proof quick.
   prove reached.is_finite() and end_frequency(period).is_finite()
   cut = report.cut_short(found, reached, end_frequency(period))
-  proof report.cutting_keeps_far_turns(found, cut, in_order(rows), poles, limits, period)
+  proof report.cutting_keeps_far_turns(found, cut, Given(in_order(rows), poles, limits, period))
   cut
 }

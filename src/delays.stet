@@ -13,8 +13,6 @@ pub data DeadTime { delay: F64, last_row: LastRow? = none }
 // A row that counts as the end of a sampled loop's curve, though its frequency may be a little off.
 pub data LastRow { frequency: F64, end: F64 }
 
-pub const no_dead_time = DeadTime { delay: 0.0 }
-
 pub fn DeadTime.new(delay: F64, rows: [Sample], period: F64?) -> DeadTime {
   proved require rows.size >= 2, is_ascending(rows)
   claim identical(result.delay, delay)
@@ -58,15 +56,6 @@ pub fn DeadTime.delayed_step(self, step: Step) -> Step {
 pub fn DeadTime.delayed_turn(self, step: Step) -> F64 {
   if @delay == 0.0 { return step.turn() }
   step.turn() - @lag_over(@frequency_for(step.to) - @frequency_for(step.from))
-}
-
-pub spec fn delayed(rows: [Sample], dead_time: DeadTime) -> [Sample] {
-  claim result.size == rows.size
-  claim every i, row in rows {
-    identical(result[i].frequency, row.frequency) and identical(result[i].gain, row.gain)
-  }
-
-  if dead_time.delay == 0.0 { rows } else { rows.map(row => dead_time.delayed_row(row)) }
 }
 
 // A delay may have been rounded, so it can be off a whole number of periods by this share of one.

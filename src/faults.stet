@@ -1,22 +1,16 @@
 // Specifies when a step is at fault, and which doubts that calls for. This is kept apart from
 // rules.stet, and has its own numbers, so that one slip can't change both.
 
-import ./delays { DeadTime }
 import ./doubts { Doubt, Reason }
+import ./given { Given }
 import ./limits { Limits }
-import ./samples { Sample }
-import ./sides { phases_of, turn_between }
+import ./sides { turn_between }
 import ./steps { Step, steps_between }
 
 // Says that this reason is true of a step. The numbers are those of NOTES.md.
-pub spec fn has_fault(
-  step: Step,
-  reason: Reason,
-  rows: [Sample],
-  limits: Limits,
-  dead_time: DeadTime,
-) -> Bool {
+pub spec fn has_fault(step: Step, reason: Reason, given: Given) -> Bool {
   Step { from, to } = step
+  Given { rows, phases, limits, dead_time, .. } = given
   spacing = to.frequency / from.frequency
   if not is_audible(step, limits) { return reason is :wide_gap and spacing > 2.01 }
 
@@ -27,9 +21,8 @@ pub spec fn has_fault(
   match reason {
     :turns_too_far => given_turn > limits.max_turn
       or delayed_turn > limits.max_turn
-      or (phases_of(rows) is :unwrapped and (to.phase - from.phase).abs() > limits.max_turn)
+      or (phases is :unwrapped and (to.phase - from.phase).abs() > limits.max_turn)
       or {
-        phases = phases_of(rows)
         before = turn_between(from.frequency / spacing, from.frequency, rows, limits, phases)
         after = turn_between(to.frequency, to.frequency * spacing, rows, limits, phases)
         most = 90.0 + 1e-9
@@ -54,12 +47,12 @@ pub spec fn has_fault(
   }
 }
 
-pub spec fn is_faultless(step: Step, rows: [Sample], limits: Limits, dead_time: DeadTime) -> Bool {
-  not (has_fault(step, :turns_too_far, rows, limits, dead_time)
-    or has_fault(step, :near_minus_one, rows, limits, dead_time)
-    or has_fault(step, :gain_jumps, rows, limits, dead_time)
-    or has_fault(step, :wide_gap, rows, limits, dead_time)
-    or has_fault(step, :sharp_peak, rows, limits, dead_time))
+pub spec fn is_faultless(step: Step, given: Given) -> Bool {
+  not (has_fault(step, :turns_too_far, given)
+    or has_fault(step, :near_minus_one, given)
+    or has_fault(step, :gain_jumps, given)
+    or has_fault(step, :wide_gap, given)
+    or has_fault(step, :sharp_peak, given))
 }
 
 pub spec fn is_audible(step: Step, limits: Limits) -> Bool {
@@ -72,7 +65,8 @@ pub spec fn blames_a_step(reason: Reason) -> Bool {
 
 // Says that a step above the noise turns by more than `max_turn`, around the origin or around -1.
 // It may be doubted for either `turns_too_far` or `near_minus_one`.
-pub spec fn exceeds_max_turn(step: Step, limits: Limits, dead_time: DeadTime) -> Bool {
+pub spec fn exceeds_max_turn(step: Step, given: Given) -> Bool {
+  Given { limits, dead_time, .. } = given
   (step.from.gain > limits.noise_floor or step.to.gain > limits.noise_floor)
     and (step.turn().abs() > limits.max_turn
       or dead_time.delayed_turn(step).abs() > limits.max_turn
@@ -80,54 +74,44 @@ pub spec fn exceeds_max_turn(step: Step, limits: Limits, dead_time: DeadTime) ->
 }
 
 // Says that wherever neighboring samples turn too far, one of the doubts has both in its band.
-pub spec fn names_each_far_turn(
-  doubts: [Doubt],
-  rows: [Sample],
-  limits: Limits,
-  dead_time: DeadTime,
-) -> Bool {
-  every i in 1..rows.size {
-    if exceeds_max_turn(Step { from: rows[i - 1], to: rows[i] }, limits, dead_time) {
+pub spec fn names_each_far_turn(doubts: [Doubt], given: Given) -> Bool {
+  every i in 1..given.rows.size {
+    if exceeds_max_turn(Step { from: given.rows[i - 1], to: given.rows[i] }, given) {
       any doubt in doubts {
-        doubt.low <= rows[i - 1].frequency and rows[i].frequency <= doubt.high
+        doubt.low <= given.rows[i - 1].frequency and given.rows[i].frequency <= doubt.high
       }
     }
   }
 }
 
 // Says that each step that has a fault of any kind is inside one of the bands.
-pub spec fn names_each_fault(
-  doubts: [Doubt],
-  rows: [Sample],
-  limits: Limits,
-  dead_time: DeadTime,
-) -> Bool {
-  every i in 1..rows.size {
-    is_faultless(Step { from: rows[i - 1], to: rows[i] }, rows, limits, dead_time)
+pub spec fn names_each_fault(doubts: [Doubt], given: Given) -> Bool {
+  every i in 1..given.rows.size {
+    is_faultless(Step { from: given.rows[i - 1], to: given.rows[i] }, given)
       or any doubt in doubts {
-        doubt.low <= rows[i - 1].frequency and rows[i].frequency <= doubt.high
+        doubt.low <= given.rows[i - 1].frequency and given.rows[i].frequency <= doubt.high
       }
   }
 }
 
 // Says that a band runs from one sample to a later one, and that its reason is true of every step
 // on the way.
-pub spec fn is_deserved(doubt: Doubt, rows: [Sample], limits: Limits, dead_time: DeadTime) -> Bool {
+pub spec fn is_deserved(doubt: Doubt, given: Given) -> Bool {
   opaque
   doubt.low < doubt.high
-    and (any row in rows { row.frequency == doubt.low })
-    and (any row in rows { row.frequency == doubt.high })
-    and every i in 1..rows.size {
-      if doubt.low < rows[i].frequency <= doubt.high {
-        has_fault(Step { from: rows[i - 1], to: rows[i] }, doubt.reason, rows, limits, dead_time)
+    and (any row in given.rows { row.frequency == doubt.low })
+    and (any row in given.rows { row.frequency == doubt.high })
+    and every i in 1..given.rows.size {
+      if doubt.low < given.rows[i].frequency <= doubt.high {
+        has_fault(Step { from: given.rows[i - 1], to: given.rows[i] }, doubt.reason, given)
       }
     }
 }
 
 // Returns the steps between neighbors that have no fault and aren't in the noise, with the delay
 // in them.
-pub spec fn clear_steps(rows: [Sample], limits: Limits, dead_time: DeadTime) -> [Step] {
-  steps_between(rows)
-    .filter(step => is_audible(step, limits) and is_faultless(step, rows, limits, dead_time))
-    .map(step => dead_time.delayed_step(step))
+pub spec fn clear_steps(given: Given) -> [Step] {
+  steps_between(given.rows)
+    .filter(step => is_audible(step, given.limits) and is_faultless(step, given))
+    .map(step => given.dead_time.delayed_step(step))
 }

@@ -1,3 +1,5 @@
+import ./given { Given, Poles }
+import ./limits { Limits }
 import ./samples { Sample }
 import ./steps { Step }
 
@@ -17,4 +19,9 @@ pub fn steps_of(samples: [Sample]) -> List<Step> {
 // Makes samples from (gain, phase) pairs, at the frequencies 10, 11, 12 and so on.
 pub fn closely(rows: [(F64, F64)]) -> List<Sample> {
   by_octaves(rows).map(sample => Sample { ..sample, frequency: 10.0 + sample.frequency.log2() })
+}
+
+// The poles play no part in whether a step can be followed.
+pub fn given_of(rows: [Sample], limits: Limits = Limits {}) -> Given {
+  Given(rows, Poles { unstable: 0 }, limits)
 }

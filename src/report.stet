@@ -2,30 +2,18 @@
 
 import ./count { Crossing, are_the_crossings, net_clockwise }
 import ./crossovers {
-  GainCrossover, PhaseCrossover, are_the_gain_crossovers, are_the_phase_crossovers, gain_crossovers,
-  phase_crossovers,
+  GainCrossover, PhaseCrossover, are_the_gain_crossovers, are_the_phase_crossovers,
 }
-import ./delays { DeadTime, delayed, no_dead_time }
 import ./doubts { Doubt }
 import ./ends { Start, allows_for_the_unseen, is_end_settled, reaches_the_end }
 import ./faults { clear_steps, is_deserved, names_each_far_turn, names_each_fault }
+import ./given { Given, Poles }
 import ./grazes
-import ./limits { Limits }
 import ./periods { are_the_most_short_of, end_frequency, is_at_the_end }
-import ./samples { Sample, is_ascending, rises_throughout }
+import ./samples { Sample, rises_throughout }
 import ./smallest { Margins, are_smallest, margins_of, stops_short }
 import ./steps { steps_between }
 import ./trail { follow }
-
-// What the response can't show about the open loop.
-pub data Poles {
-  // How many poles have a positive real part, or for a sampled loop are outside the unit circle. A
-  // complex pair is two.
-  unstable: Size,
-  // How many poles are at the origin, or for a sampled loop at z = 1, less any zeros there. They
-  // don't count as unstable.
-  integrators: Int = 0,
-}
 
 pub type Verdict =
   | stable(Margins)
@@ -61,60 +49,45 @@ pub spec fn has_smallest_margins(report: Report) -> Bool {
 }
 
 // Says that there's no verdict if neighboring samples turn too far, and that their band is named.
-pub spec fn refuses_far_turns(
-  verdict: Verdict,
-  rows: [Sample],
-  limits: Limits,
-  dead_time: DeadTime,
-) -> Bool {
+pub spec fn refuses_far_turns(verdict: Verdict, given: Given) -> Bool {
   match verdict {
-    :undecided(doubts) => names_each_far_turn(doubts, rows, limits, dead_time)
-    :stable(_) | :unstable(_) => names_each_far_turn([], rows, limits, dead_time)
+    :undecided(doubts) => names_each_far_turn(doubts, given)
+    :stable(_) | :unstable(_) => names_each_far_turn([], given)
   }
 }
 
 // Says that there's no verdict unless some sample is above the noise.
-pub spec fn rests_on_a_signal(verdict: Verdict, samples: [Sample], limits: Limits) -> Bool {
-  verdict is :undecided(_) or any sample in samples { sample.gain > limits.noise_floor }
+pub spec fn rests_on_a_signal(verdict: Verdict, given: Given) -> Bool {
+  verdict is :undecided(_) or any row in given.rows { row.gain > given.limits.noise_floor }
 }
 
 // Says that a start in the noise is doubted, except where zeros at the origin are stated and the
 // curve is seen to rise out of it.
-pub spec fn doubts_a_quiet_start(
-  verdict: Verdict,
-  samples: [Sample],
-  poles: Poles,
-  limits: Limits,
-) -> Bool {
-  first = samples.first() else return false
+pub spec fn doubts_a_quiet_start(verdict: Verdict, given: Given) -> Bool {
+  Given { rows, limits, .. } = given
+  first = rows.first() else return false
   if not (first.gain <= limits.noise_floor) { return true }
 
-  rises = any sample in samples { not (sample.gain <= limits.noise_floor) }
+  rises = any row in rows { not (row.gain <= limits.noise_floor) }
   is_doubted = verdict is :undecided(doubts)
     and any doubt in doubts { doubt.reason is :unsettled_start }
 
-  is_doubted == not (poles.integrators < 0 and rises)
+  is_doubted == not (given.poles.integrators < 0 and rises)
 }
 
 // Says that there's a doubt for each step that's at fault and each end that hasn't settled, and
 // that every doubt is true of its whole band. So samples with no such fault get a verdict, if their
 // count is possible.
-pub spec fn has_the_right_doubts(
-  report: Report,
-  rows: [Sample],
-  poles: Poles,
-  limits: Limits,
-  period: F64?,
-  dead_time: DeadTime,
-) -> Bool {
-  samples = delayed(rows, dead_time)
+pub spec fn has_the_right_doubts(report: Report, given: Given) -> Bool {
+  Given { poles, limits, period, .. } = given
+  samples = given.samples()
   low = samples.first()?.frequency else return false
   high = samples.last()?.frequency else return false
   doubts: [Doubt] = if report.verdict is :undecided(found) { found } else { [] }
   is_start_open = ends.start(samples, poles.integrators, limits) is none
   is_end_open = not is_end_settled(samples, limits, period)
   open_until = if reaches_the_end(samples, period) { high } else { end_frequency(period) }
-  names_each_fault(doubts, rows, limits, dead_time)
+  names_each_fault(doubts, given)
     and (if is_start_open {
       any doubt in doubts { doubt.reason is :unsettled_start }
     })
@@ -124,11 +97,11 @@ pub spec fn has_the_right_doubts(
     and every doubt in doubts {
       match doubt.reason {
         :turns_too_far | :near_minus_one | :gain_jumps | :wide_gap | :sharp_peak =>
-          is_deserved(doubt, rows, limits, dead_time)
+          is_deserved(doubt, given)
         :unsettled_start => is_start_open and doubt.low == 0.0 and doubt.high == low
         :unsettled_end => is_end_open and doubt.low == high and identical(doubt.high, open_until)
         :impossible_count => doubts.size == 1
-          and names_each_fault([], rows, limits, dead_time)
+          and names_each_fault([], given)
           and net_clockwise(report.crossings) + poles.unstable < 0
           and doubt.low == low
           and doubt.high == high
@@ -140,18 +113,12 @@ pub spec fn has_the_right_doubts(
 // Says that the report lists what the curve does at its start, at each sample that's above the
 // noise, and in each step that can be followed. A closing passage stands for the last sample and
 // the last step, in the crossings and the phase crossovers.
-pub spec fn lists_all_it_can(
-  report: Report,
-  rows: [Sample],
-  poles: Poles,
-  limits: Limits,
-  period: F64?,
-  dead_time: DeadTime,
-) -> Bool {
-  samples = delayed(rows, dead_time)
+pub spec fn lists_all_it_can(report: Report, given: Given) -> Bool {
+  Given { poles, limits, period, .. } = given
+  samples = given.samples()
   start = ends.start(samples, poles.integrators, limits) else Start { passages: 0, gain: 0.0 }
   audible = samples.filter(sample => not (sample.gain <= limits.noise_floor))
-  steps = clear_steps(rows, limits, dead_time)
+  steps = clear_steps(given)
   at_zero = start.phase_crossovers()
   closing = ends.closing_passage(samples, limits, period)
   at_end: [PhaseCrossover] = if closing is some(end) { [PhaseCrossover.at(end.point)] } else { [] }
@@ -173,15 +140,10 @@ pub spec fn lists_all_it_can(
 }
 
 // Says that a stable loop's tolerance goes no further than the samples can show.
-pub spec fn promises_only_the_seen(
-  verdict: Verdict,
-  samples: [Sample],
-  poles: Poles,
-  limits: Limits,
-  period: F64?,
-) -> Bool {
+pub spec fn promises_only_the_seen(verdict: Verdict, given: Given) -> Bool {
   :stable(margins) = verdict else return true
-  allows_for_the_unseen(margins.tolerance, samples, poles.integrators, limits, period)
+  Given { poles, limits, period, .. } = given
+  allows_for_the_unseen(margins.tolerance, given.samples(), poles.integrators, limits, period)
 }
 
 // Says that a stable loop is told its whole periods of delay just if it has a period, and that they
@@ -194,11 +156,11 @@ pub spec fn counts_whole_periods(verdict: Verdict, period: F64?) -> Bool {
 }
 
 // Says that no band goes above the end of the curve, unless a sample does.
-pub spec fn stays_below_the_end(verdict: Verdict, samples: [Sample], period: F64?) -> Bool {
+pub spec fn stays_below_the_end(verdict: Verdict, given: Given) -> Bool {
   :undecided(doubts) = verdict else return true
   every doubt in doubts {
-    not (doubt.high > end_frequency(period))
-      or any sample in samples { sample.frequency == doubt.high }
+    not (doubt.high > end_frequency(given.period))
+      or any row in given.rows { row.frequency == doubt.high }
   }
 }
 
@@ -216,45 +178,33 @@ pub spec fn moves_no_gain_crossover(report: Report, rows: [Sample]) -> Bool {
 }
 
 // Where a step's gain passes 1 depends only on its frequencies and gains, which a delay keeps.
-pub proof fn gain_crossovers_stay(
-  report: Report,
-  rows: [Sample],
-  poles: Poles,
-  limits: Limits,
-  period: F64?,
-  dead_time: DeadTime,
-) {
-  require lists_all_it_can(report, rows, poles, limits, period, dead_time)
-  claim moves_no_gain_crossover(report, rows)
+pub proof fn gain_crossovers_stay(report: Report, given: Given) {
+  require lists_all_it_can(report, given)
+  claim moves_no_gain_crossover(report, given.rows)
 
-  prove every step in steps_between(rows) {
-    if dead_time.delayed_step(step).at_unit_gain() is some(delayed_point) {
+  prove every step in steps_between(given.rows) {
+    if given.dead_time.delayed_step(step).at_unit_gain() is some(delayed_point) {
       step.at_unit_gain() is some(point) and identical(delayed_point.frequency, point.frequency)
     }
   }
 
-  prove every clear in clear_steps(rows, limits, dead_time) {
-    any step in steps_between(rows) { identical(clear, dead_time.delayed_step(step)) }
+  prove every clear in clear_steps(given) {
+    any step in steps_between(given.rows) { identical(clear, given.dead_time.delayed_step(step)) }
   }
 }
 
-// Judges the loop that these rows make once the delay is added. Only a sampled loop has a period.
-pub fn judge(
-  rows: [Sample],
-  poles: Poles,
-  limits: Limits,
-  period: F64?,
-  dead_time: DeadTime = no_dead_time,
-) -> Report {
-  proved require rows.size >= 2, is_ascending(rows)
-  claim is_backed(result, poles), has_smallest_margins(result)
-  claim refuses_far_turns(result.verdict, rows, limits, dead_time)
-  claim has_the_right_doubts(result, rows, poles, limits, period, dead_time)
-  claim doubts_a_quiet_start(result.verdict, rows, poles, limits)
-  claim lists_all_it_can(result, rows, poles, limits, period, dead_time)
-  claim promises_only_the_seen(result.verdict, delayed(rows, dead_time), poles, limits, period)
-  claim counts_whole_periods(result.verdict, period)
-  claim stays_below_the_end(result.verdict, rows, period)
+// Judges the loop that the rows make once the delay is added.
+pub fn judge(given: Given) -> Report {
+  claim is_backed(result, given.poles), has_smallest_margins(result)
+  claim refuses_far_turns(result.verdict, given)
+  claim has_the_right_doubts(result, given)
+  claim doubts_a_quiet_start(result.verdict, given)
+  claim lists_all_it_can(result, given)
+  claim promises_only_the_seen(result.verdict, given)
+  claim counts_whole_periods(result.verdict, given.period)
+  claim stays_below_the_end(result.verdict, given)
+
+  Given { rows, poles, limits, period, dead_time, .. } = given
 
   // With no delay, a sweep's million samples aren't copied.
   delayed_rows: List<Sample> = if dead_time.delay == 0.0 {
@@ -264,11 +214,11 @@ pub fn judge(
   }
 
   samples: [Sample] = if dead_time.delay == 0.0 { rows } else { delayed_rows }
-  prove identical(samples, delayed(rows, dead_time))
+  prove identical(samples, given.samples())
 
   low = samples[0].frequency
   high = samples[samples.size - 1].frequency
-  followed = follow(rows, limits, dead_time)
+  followed = follow(given)
   found_start = ends.start(samples, poles.integrators, limits)
   start = found_start else Start { passages: 0, gain: 0.0 }  // This adds nothing to the lists.
   closing = ends.closing_passage(samples, limits, period)
@@ -301,7 +251,7 @@ pub fn judge(
   // The steps' doubts are all still there. Saying so keeps the proof quick.
   prove doubts.size >= step_doubts.size
   prove every i, doubt in step_doubts { identical(doubts[i], doubt) }
-  prove names_each_fault(doubts, rows, limits, dead_time)
+  prove names_each_fault(doubts, given)
 
   audible = samples.filter(sample => not limits.is_quiet(sample))
   gain_crossovers = crossovers.gain_crossovers(audible, followed.steps)
@@ -366,17 +316,10 @@ pub fn cut_short(report: Report, reached: F64, high: F64) -> Report {
 }
 
 // The doubts that `cut_short` drops are never the ones that name a step.
-pub proof fn cutting_keeps_far_turns(
-  report: Report,
-  cut: Report,
-  samples: [Sample],
-  poles: Poles,
-  limits: Limits,
-  period: F64?,
-) {
-  require is_ascending(samples), keeps_step_doubts(report.verdict, cut.verdict)
-  require has_the_right_doubts(report, samples, poles, limits, period, no_dead_time)
-  claim refuses_far_turns(cut.verdict, samples, limits, no_dead_time)
+pub proof fn cutting_keeps_far_turns(report: Report, cut: Report, given: Given) {
+  require keeps_step_doubts(report.verdict, cut.verdict)
+  require has_the_right_doubts(report, given)
+  claim refuses_far_turns(cut.verdict, given)
 
-  rises_throughout(samples)
+  rises_throughout(given.rows)
 }

@@ -1,11 +1,11 @@
 // The rules for whether a step can be followed. faults.stet specifies them.
 
-import ./delays { DeadTime, no_dead_time }
 import ./doubts { Reason }
 import ./faults { blames_a_step, exceeds_max_turn, has_fault, is_faultless }
+import ./given { Given }
 import ./limits { Limits, default_floor }
 import ./samples { Sample }
-import ./sides { Bend, Phases, phases_of, turn_between }
+import ./sides { Bend, turn_between }
 import ./steps { Step }
 
 // A whole extra turn between two samples can't be seen in their phases. These limits refuse the
@@ -34,23 +34,15 @@ pub const max_side_turn = 90.0 + 1e-9
 // Any nearer than this, rounding could decide which side of -1 a sample is on.
 const min_distance = 1e-9
 
-pub fn is_on_minus_one(row: Sample) -> Bool { row.seen_from_minus_one().abs() < min_distance }
+pub fn is_on_minus_one(sample: Sample) -> Bool { sample.seen_from_minus_one().abs() < min_distance }
 
-// Returns why a step between two of these samples can't be followed, or none if it can.
-pub fn reason_to_doubt(
-  step: Step,
-  rows: [Sample],
-  limits: Limits,
-  phases: Phases,
-  dead_time: DeadTime = no_dead_time,
-) -> Reason? {
-  proved require phases == phases_of(rows)
-  claim if exceeds_max_turn(step, limits, dead_time) { result is not none }
-  claim (result is none) == is_faultless(step, rows, limits, dead_time)
-  claim if result is some(reason) {
-    blames_a_step(reason) and has_fault(step, reason, rows, limits, dead_time)
-  }
+// Returns why a step between two of the rows can't be followed, or none if it can.
+pub fn reason_to_doubt(step: Step, given: Given) -> Reason? {
+  claim if exceeds_max_turn(step, given) { result is not none }
+  claim (result is none) == is_faultless(step, given)
+  claim if result is some(reason) { blames_a_step(reason) and has_fault(step, reason, given) }
 
+  Given { rows, phases, limits, dead_time, .. } = given
   if not limits.is_quiet_step(step) {
     // A delay's lag mustn't cancel a lead, which may be all that shows of a lap the other way.
     given_turn = step.turn().abs()
@@ -60,7 +52,7 @@ pub fn reason_to_doubt(
       return :turns_too_far
     }
 
-    if has_fast_sides(step, rows, limits, phases) { return :turns_too_far }
+    if has_fast_sides(step, given) { return :turns_too_far }
 
     delayed_step = dead_time.delayed_step(step)
     turn_around_minus_one = delayed_step.turn_around_minus_one().abs()
@@ -90,7 +82,8 @@ pub fn reason_to_doubt(
 }
 
 // Says whether the curve turns fast and the same way on both sides of a step.
-fn has_fast_sides(step: Step, rows: [Sample], limits: Limits, phases: Phases) -> Bool {
+fn has_fast_sides(step: Step, given: Given) -> Bool {
+  Given { rows, phases, limits, .. } = given
   before = turn_between(step.width_below(), step.from.frequency, rows, limits, phases)
   if not (before.abs() > max_side_turn) { return false }
 
@@ -103,20 +96,15 @@ fn is_sharp(bend: Bend, is_wide: Bool) -> Bool {
 }
 
 // A step that's doubted for a peak at the default floor is still doubted at any higher floor that
-// one of its samples is above.
-pub proof fn raising_the_floor_keeps_a_peak(
-  step: Step,
-  rows: [Sample],
-  limits: Limits,
-  dead_time: DeadTime,
-) {
-  spec usual = Limits { max_turn: limits.max_turn }
-  spec phases = phases_of(rows)
+// one of its rows is above.
+pub proof fn raising_the_floor_keeps_a_peak(step: Step, usual: Given, raised: Given) {
+  spec floor = raised.limits.noise_floor
 
-  require limits.noise_floor >= usual.noise_floor
-  require step.from.gain > limits.noise_floor or step.to.gain > limits.noise_floor
-  require reason_to_doubt(step, rows, usual, phases, dead_time) is some(:sharp_peak)
-  require sides.around(step, rows, usual.noise_floor).gain().height() > 0.0
+  require identical(usual.rows, raised.rows) and identical(usual.dead_time, raised.dead_time)
+  require identical(usual.limits, Limits { max_turn: raised.limits.max_turn })
+  require floor >= usual.limits.noise_floor and (step.from.gain > floor or step.to.gain > floor)
+  require reason_to_doubt(step, usual) is some(:sharp_peak)
+  require sides.around(step, usual.rows, usual.limits.noise_floor).gain().height() > 0.0
 
-  claim reason_to_doubt(step, rows, limits, phases, dead_time) is not none
+  claim reason_to_doubt(step, raised) is not none
 }

@@ -1,10 +1,10 @@
-import ./helpers { closely }
+import ./helpers { closely, given_of }
 
 // Judges a step that starts at a frequency of 1, a gain of 1/16 and a phase of 0.
 fn reason_for(frequency: F64, gain: F64, phase: F64, limits: Limits = Limits {}) -> Reason? {
   from = Sample { frequency: 1.0, gain: 0.0625, phase: 0.0 }
   to = Sample { frequency, gain, phase }
-  reason_to_doubt(Step { from, to }, [from, to], limits, :wrapped)
+  reason_to_doubt(Step { from, to }, given_of([from, to], limits))
 }
 
 test "a step is wide once it spans more than a factor of 1.3" {
@@ -26,7 +26,7 @@ fn reason_between(before: F64, after: F64, spacing: F64, limits: Limits = Limits
     Sample.from_decibels(spacing.powi(i - 1), [-before, 0.0, 0.0, after][i] - 40.0, 0.0)
   })
 
-  reason_to_doubt(Step { from: samples[1], to: samples[2] }, samples, limits, :wrapped)
+  reason_to_doubt(Step { from: samples[1], to: samples[2] }, given_of(samples, limits))
 }
 
 test "a peak or a dip may be 20 dB high, counting both sides" {
@@ -54,9 +54,9 @@ test "the part of a peak that's under a raised floor counts, unless the whole st
 test "the part of a peak that's under the default floor doesn't count, unless the floor is lower" {
   samples = closely([(1e-7, 0.0), (2e-6, 0.0), (2e-6, 0.0), (1e-7, 0.0)])
   step = Step { from: samples[1], to: samples[2] }
-  expect reason_to_doubt(step, samples, Limits { noise_floor: each(1e-6, 1.5e-6) }, :wrapped)
+  expect reason_to_doubt(step, given_of(samples, Limits { noise_floor: each(1e-6, 1.5e-6) }))
     is none
-  expect reason_to_doubt(step, samples, Limits { noise_floor: 1e-7 }, :wrapped) == :sharp_peak
+  expect reason_to_doubt(step, given_of(samples, Limits { noise_floor: 1e-7 })) == :sharp_peak
 }
 
 test "the part of a dip that's in the noise doesn't count" {
@@ -64,8 +64,8 @@ test "the part of a dip that's in the noise doesn't count" {
 
   samples = closely([(0.05, 0.0), (0.02, 0.0), (0.004, 0.0), (0.05, 0.0)])
   step = Step { from: samples[1], to: samples[2] }
-  expect reason_to_doubt(step, samples, Limits {}, :wrapped) == :sharp_peak
-  expect reason_to_doubt(step, samples, Limits { noise_floor: 0.019 }, :wrapped) is none
+  expect reason_to_doubt(step, given_of(samples)) == :sharp_peak
+  expect reason_to_doubt(step, given_of(samples, Limits { noise_floor: 0.019 })) is none
 }
 
 // Judges a level step from a frequency of 1 to 1.21. On each side are two steps that are half as
@@ -74,7 +74,7 @@ fn reason_beside(before: F64, after: F64) -> Reason? {
   rows = [(-2, -before), (-1, -before / 2.0), (0, 0.0), (2, 0.0), (3, after / 2.0), (4, after)]
   samples = rows.map(((power, phase)) => Sample { frequency: 1.1.powi(power), gain: 0.1, phase })
   step = Step { from: samples[2], to: samples[3] }
-  reason_to_doubt(step, samples, Limits {}, phases_of(samples))
+  reason_to_doubt(step, given_of(samples))
 }
 
 test "a step's sides may turn by 90° each, or by more if they go opposite ways" {

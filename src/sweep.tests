@@ -1,5 +1,5 @@
 import random
-import ./helpers { steps_of }
+import ./helpers { given_of, steps_of }
 import ./trail { follow }
 
 const coarse = Sweep { low: 0.01, high: 100.0, per_decade: 10 }
@@ -84,5 +84,5 @@ test "no step of a smooth function is doubted, however its sharp modes crowd tog
     response
   }, Sweep { low: 0.9, high: 1.5 }, limits)
 
-  expect follow(samples, limits).doubts == []
+  expect follow(given_of(samples, limits)).doubts == []
 }

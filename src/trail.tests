@@ -1,7 +1,9 @@
-import ./helpers { by_octaves, closely }
+import ./helpers { by_octaves, closely, given_of }
+import ./limits { Limits }
+import ./samples { Sample }
 
 fn doubts_of(rows: [(F64, F64)], limits: Limits = Limits {}) -> List<Doubt> {
-  follow(closely(rows), limits).doubts
+  follow(given_of(closely(rows), limits)).doubts
 }
 
 test "a turn of up to the limit is followed, and one past it names its band" {
@@ -38,27 +40,27 @@ test "a wrap isn't a turn, but a lap in unwrapped phases is" {
 
 test "a wide gap isn't followed, even if its ends agree" {
   sample = Sample { frequency: 1.0, gain: each(0.0, 0.5), phase: 0.0 }
-  expect follow([sample, Sample { ..sample, frequency: 2.0 }], Limits {}).doubts.is_empty()
-  expect follow([sample, Sample { ..sample, frequency: 2.1 }], Limits {}).doubts
+  expect follow(given_of([sample, Sample { ..sample, frequency: 2.0 }])).doubts.is_empty()
+  expect follow(given_of([sample, Sample { ..sample, frequency: 2.1 }])).doubts
     == [Doubt { low: 1.0, high: 2.1, reason: :wide_gap }]
 }
 
 test "a wide step may only turn a little" {
-  expect follow(by_octaves([(0.1, 0.0), (0.1, -15.0), (0.1, -31.0)]), Limits {}).doubts
+  expect follow(given_of(by_octaves([(0.1, 0.0), (0.1, -15.0), (0.1, -31.0)]))).doubts
     == [Doubt { low: 2.0, high: 4.0, reason: :wide_gap }]
 }
 
 test "phases in the noise are neither doubted nor followed" {
   samples = closely([(0.02, 0.0), (0.01, -10.0), (0.001, 170.0), (0.0, -100.0)])
-  trail = follow(samples, Limits { noise_floor: 0.01 })
+  trail = follow(given_of(samples, Limits { noise_floor: 0.01 }))
   expect trail.doubts.is_empty()
   expect trail.steps == [Step { from: samples[0], to: samples[1] }]
-  expect follow(samples, Limits {}).doubts
+  expect follow(given_of(samples)).doubts
     == [Doubt { low: 11.0, high: 13.0, reason: :turns_too_far }]
 }
 
 test "a wide step may only turn a little around -1 too" {
-  expect follow(by_octaves([(0.8, -170.0), (0.8, -176.0)]), Limits {}).doubts
+  expect follow(given_of(by_octaves([(0.8, -170.0), (0.8, -176.0)]))).doubts
     == [Doubt { low: 1.0, high: 2.0, reason: :wide_gap }]
 }
 
