@@ -2,6 +2,10 @@
 //
 // The response is that of the open loop L, in a loop with negative feedback, so that the closed
 // loop is L / (1 + L).
+//
+// src/promises.stet spells out the calls' claims. Every call's report `is_safe`, which includes
+// `refuses_far_turns`: if neighboring samples turn too far to follow, the verdict is undecided and
+// names their band. A table's report `is_right`, which says that and more.
 
 pub module
 
@@ -13,11 +17,8 @@ import ./src/doubts
 import ./src/given { Given }
 import ./src/limits as limit_types
 import ./src/periods { end_frequency, fits_period }
-import ./src/report {
-  counts_whole_periods, doubts_a_quiet_start, has_smallest_margins, has_the_right_doubts, is_backed,
-  lists_all_it_can, moves_no_gain_crossover, promises_only_the_seen, refuses_far_turns,
-  rests_on_a_signal, stays_below_the_end,
-}
+import ./src/promises { has_smallest_margins, is_as_tabled, is_backed, is_right, is_safe }
+import ./src/report
 import ./src/samples { in_order, is_table }
 import ./src/smallest
 import ./src/steps
@@ -51,31 +52,8 @@ pub type PhaseCrossover = crossovers.PhaseCrossover
 
 // Judges a loop by a table of its response, whose rows may be in any order.
 pub fn of_table(rows: [Sample], poles: Poles, limits: Limits = Limits {}) -> Report fails Problem {
-  claim if succeeds { is_backed(result, poles) and has_smallest_margins(result) }
   claim succeeds == is_table(rows)
-  claim if succeeds {
-    refuses_far_turns(result.verdict, Given(in_order(rows), poles, limits))
-  }
-
-  claim if succeeds {
-    has_the_right_doubts(result, Given(in_order(rows), poles, limits))
-  }
-
-  claim if succeeds {
-    doubts_a_quiet_start(result.verdict, Given(in_order(rows), poles, limits))
-  }
-
-  claim if succeeds {
-    rests_on_a_signal(result.verdict, Given(in_order(rows), poles, limits))
-  }
-
-  claim if succeeds {
-    lists_all_it_can(result, Given(in_order(rows), poles, limits))
-  }
-
-  claim if succeeds {
-    promises_only_the_seen(result.verdict, Given(in_order(rows), poles, limits))
-  }
+  claim if succeeds { is_right(result, Given(in_order(rows), poles, limits)) }
 
   report.judge(Given(in_order(rows), poles, limits))
 }
@@ -88,40 +66,15 @@ pub fn of_delayed_table(
   poles: Poles,
   limits: Limits = Limits {},
 ) -> Report fails Problem | DelayProblem {
-  claim if succeeds { is_backed(result, poles) and has_smallest_margins(result) }
   claim succeeds == (is_table(rows) and is_delay(delay))
   claim if succeeds {
-    refuses_far_turns(result.verdict, Given(in_order(rows), poles, limits, none, delay))
+    is_right(result, Given(in_order(rows), poles, limits, none, delay))
   }
 
-  claim if succeeds {
-    has_the_right_doubts(result, Given(in_order(rows), poles, limits, none, delay))
-  }
-
-  claim if succeeds {
-    doubts_a_quiet_start(result.verdict, Given(in_order(rows), poles, limits, none, delay))
-  }
-
-  claim if succeeds {
-    rests_on_a_signal(result.verdict, Given(in_order(rows), poles, limits, none, delay))
-  }
-
-  claim if succeeds {
-    lists_all_it_can(result, Given(in_order(rows), poles, limits, none, delay))
-  }
-
-  claim if succeeds {
-    promises_only_the_seen(result.verdict, Given(in_order(rows), poles, limits, none, delay))
-  }
-
-  claim if succeeds { moves_no_gain_crossover(result, in_order(rows)) }
   claim if succeeds and identical(delay, 0.0) { identical(result, of_table(rows, poles, limits)) }
 
   delays.check_delay(delay)
-  checked = Given(in_order(rows), poles, limits, none, delay)
-  found = report.judge(checked)
-  proof report.gain_crossovers_stay(found, checked)
-  found
+  report.judge(Given(in_order(rows), poles, limits, none, delay))
 }
 
 // Judges a loop by its transfer function, which is called with s = jω for each frequency ω that's
@@ -134,27 +87,12 @@ pub fn of_function<E>(
 ) -> Report fails Problem | E {
   claim if succeeds { is_backed(result, poles) and has_smallest_margins(result) }
   claim if succeeds and sweeps.sample(response, sweep, limits) returns swept {
-    refuses_far_turns(result.verdict, Given(in_order(swept), poles, limits))
-      and rests_on_a_signal(result.verdict, Given(in_order(swept), poles, limits))
-  }
-
-  // A sweep that gets to the end of its band is judged just as a table of its samples is.
-  claim if succeeds and sweeps.sample(response, sweep, limits) returns swept {
-    if swept[swept.size - 1].frequency < sweep.high {
-      result.verdict is :undecided(_)
-    } else {
-      identical(result, of_table(swept, poles, limits))
-    }
+    is_safe(result, Given(in_order(swept), poles, limits))
+      and is_as_tabled(result, of_table(swept, poles, limits), swept, sweep.high)
   }
 
   rows = sweeps.sample(response, sweep, limits)
-  found = of_table(rows, poles, limits)
-  reached = rows[rows.size - 1].frequency
-  if reached >= sweep.high { return found }
-
-  cut = report.cut_short(found, reached, sweep.high)
-  proof report.cutting_keeps_far_turns(found, cut, Given(in_order(rows), poles, limits))
-  cut
+  report.for_sweep(of_table(rows, poles, limits), rows, sweep.high)
 }
 
 // Judges a loop that acts once every `period` by a table of its response, whose rows may be in any
@@ -165,35 +103,9 @@ pub fn of_sampled_table(
   poles: Poles,
   limits: Limits = Limits {},
 ) -> Report fails Problem | PeriodProblem {
-  claim if succeeds { is_backed(result, poles) and has_smallest_margins(result) }
   claim succeeds == (is_table(rows) and fits_period(rows, period))
   claim if succeeds {
-    refuses_far_turns(result.verdict, Given(in_order(rows), poles, limits, period))
-  }
-
-  claim if succeeds {
-    has_the_right_doubts(result, Given(in_order(rows), poles, limits, period))
-  }
-
-  claim if succeeds {
-    doubts_a_quiet_start(result.verdict, Given(in_order(rows), poles, limits, period))
-  }
-
-  claim if succeeds {
-    rests_on_a_signal(result.verdict, Given(in_order(rows), poles, limits, period))
-  }
-
-  claim if succeeds {
-    lists_all_it_can(result, Given(in_order(rows), poles, limits, period))
-  }
-
-  claim if succeeds {
-    promises_only_the_seen(result.verdict, Given(in_order(rows), poles, limits, period))
-  }
-
-  claim if succeeds { counts_whole_periods(result.verdict, period) }
-  claim if succeeds {
-    stays_below_the_end(result.verdict, Given(in_order(rows), poles, limits, period))
+    is_right(result, Given(in_order(rows), poles, limits, period))
   }
 
   periods.check_rows(rows, period)
@@ -211,37 +123,11 @@ pub fn of_delayed_sampled_table(
 ) -> Report fails Problem | PeriodProblem | DelayProblem {
   // This is the delay that's judged.
   spec exact = (delay / period).round() * period
-  claim if succeeds { is_backed(result, poles) and has_smallest_margins(result) }
+
   claim succeeds
     == (is_table(rows) and fits_period(rows, period) and is_whole_periods(delay, period))
   claim if succeeds {
-    refuses_far_turns(result.verdict, Given(in_order(rows), poles, limits, period, exact))
-  }
-
-  claim if succeeds {
-    has_the_right_doubts(result, Given(in_order(rows), poles, limits, period, exact))
-  }
-
-  claim if succeeds {
-    doubts_a_quiet_start(result.verdict, Given(in_order(rows), poles, limits, period, exact))
-  }
-
-  claim if succeeds {
-    rests_on_a_signal(result.verdict, Given(in_order(rows), poles, limits, period, exact))
-  }
-
-  claim if succeeds {
-    lists_all_it_can(result, Given(in_order(rows), poles, limits, period, exact))
-  }
-
-  claim if succeeds {
-    promises_only_the_seen(result.verdict, Given(in_order(rows), poles, limits, period, exact))
-  }
-
-  claim if succeeds { moves_no_gain_crossover(result, in_order(rows)) }
-  claim if succeeds { counts_whole_periods(result.verdict, period) }
-  claim if succeeds {
-    stays_below_the_end(result.verdict, Given(in_order(rows), poles, limits, period, exact))
+    is_right(result, Given(in_order(rows), poles, limits, period, exact))
   }
 
   claim if succeeds and identical(exact, 0.0) {
@@ -249,11 +135,8 @@ pub fn of_delayed_sampled_table(
   }
 
   periods.check_rows(rows, period)
-  time = delays.to_whole_periods(delay, period)
-  checked = Given(in_order(rows), poles, limits, period, time)
-  found = report.judge(checked)
-  proof report.gain_crossovers_stay(found, checked)
-  found
+  whole_delay = delays.to_whole_periods(delay, period)
+  report.judge(Given(in_order(rows), poles, limits, period, whole_delay))
 }
 
 // Judges a loop that acts once every `period` by its transfer function, which is called with z =
@@ -265,28 +148,14 @@ pub fn of_sampled_function<E>(
   sweep: SampledSweep,
   limits: Limits = Limits {},
 ) -> Report fails Problem | PeriodProblem | E {
+  spec high = end_frequency(period)
+
   claim if succeeds { is_backed(result, poles) and has_smallest_margins(result) }
   claim if succeeds and sweeps.sample_in_z(response, period, sweep, limits) returns swept {
-    refuses_far_turns(result.verdict, Given(in_order(swept), poles, limits, period))
-      and rests_on_a_signal(result.verdict, Given(in_order(swept), poles, limits, period))
-  }
-
-  claim if succeeds and sweeps.sample_in_z(response, period, sweep, limits) returns swept {
-    if swept[swept.size - 1].frequency < end_frequency(period) {
-      result.verdict is :undecided(_)
-    } else {
-      identical(result, of_sampled_table(swept, period, poles, limits))
-    }
+    is_safe(result, Given(in_order(swept), poles, limits, period))
+      and is_as_tabled(result, of_sampled_table(swept, period, poles, limits), swept, high)
   }
 
   rows = sweeps.sample_in_z(response, period, sweep, limits)
-  found = of_sampled_table(rows, period, poles, limits)
-  reached = rows[rows.size - 1].frequency
-  if reached >= end_frequency(period) { return found }
-
-  // Neither number is a NaN, so the sweep did stop short. Saying so keeps the proof quick.
-  prove reached.is_finite() and end_frequency(period).is_finite()
-  cut = report.cut_short(found, reached, end_frequency(period))
-  proof report.cutting_keeps_far_turns(found, cut, Given(in_order(rows), poles, limits, period))
-  cut
+  report.for_sweep(of_sampled_table(rows, period, poles, limits), rows, end_frequency(period))
 }

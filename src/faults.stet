@@ -73,12 +73,15 @@ pub spec fn exceeds_max_turn(step: Step, given: Given) -> Bool {
       or dead_time.delayed_step(step).turn_around_minus_one().abs() > limits.max_turn)
 }
 
-// Says that wherever neighboring samples turn too far, one of the doubts has both in its band.
+// Says that wherever neighboring samples turn too far, one of the doubts about steps has both in
+// its band.
 pub spec fn names_each_far_turn(doubts: [Doubt], given: Given) -> Bool {
   every i in 1..given.rows.size {
     if exceeds_max_turn(Step { from: given.rows[i - 1], to: given.rows[i] }, given) {
       any doubt in doubts {
-        doubt.low <= given.rows[i - 1].frequency and given.rows[i].frequency <= doubt.high
+        blames_a_step(doubt.reason)
+          and doubt.low <= given.rows[i - 1].frequency
+          and given.rows[i].frequency <= doubt.high
       }
     }
   }
