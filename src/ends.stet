@@ -1,13 +1,15 @@
 // Completes the curve below the first sample and above the last, where the samples allow that.
+// The samples have any delay in them.
 
 import math { pi }
 import ./crossovers { PhaseCrossover }
+import ./doubts { Doubt }
 import ./limits { Limits }
-import ./periods { is_at_the_end }
+import ./periods { end_frequency, is_at_the_end }
 import ./rules { is_on_minus_one }
 import ./samples { Sample }
 import ./smallest { Tolerance }
-import ./steps { Passage, Step }
+import ./steps { Step }
 
 // How near to its asymptote the curve has to start, in degrees and in powers of the frequency. A
 // sampled loop's curve has to end as near to the real axis.
@@ -29,6 +31,9 @@ pub data Start {
   // The gain as the frequency goes to 0.
   gain: F64,
 }
+
+// This stands in for a start that hasn't settled, and adds nothing to a report's lists.
+pub const unknown_start = Start { passages: 0, gain: 0.0 }
 
 // A curve that starts on the negative real axis has a phase crossover at frequency 0.
 pub fn Start.phase_crossovers(self) -> List<PhaseCrossover> {
@@ -168,26 +173,20 @@ pub fn has_settled_end(samples: [Sample], limits: Limits, period: F64?) -> Bool 
     or (is_nearly_real(last.angle()) and is_nearly_real(last.seen_from_minus_one().degrees()))
 }
 
-// Returns where a sampled loop's curve meets its mirror image, if that's on the negative real axis.
-pub fn closing_passage(samples: [Sample], limits: Limits, period: F64?) -> Passage? {
-  claim (result is not none)
-    == (reaches_the_end(samples, period)
-      and is_end_settled(samples, limits, period)
-      and not (samples[samples.size - 1].gain <= limits.noise_floor)
-      and samples[samples.size - 1].angle().abs() > 90.0)
-  claim if result is some(passage) { identical(passage.point, samples[samples.size - 1]) }
-
-  last = samples[samples.size - 1]
-  is_negative = not limits.is_quiet(last) and last.angle().abs() > 90.0
-  if not (is_at_the_end(last, period)
-      and is_negative
-      and has_settled_end(samples, limits, period)) {
-    return none
+// Returns a doubt for each end that hasn't settled. Its band has the frequencies that are missing.
+pub fn doubts_on(samples: [Sample], has_start: Bool, limits: Limits, period: F64?) -> List<Doubt> {
+  var found = List<Doubt>()
+  if not has_start {
+    found.push(Doubt { low: 0.0, high: samples[0].frequency, reason: :unsettled_start })
   }
 
-  // Only error puts the last sample to one side of the axis, so the one before it gives the way.
-  is_from_below = samples[samples.size - 2].angle() < 0.0
-  Passage { point: last, direction: if is_from_below { :clockwise } else { :counterclockwise } }
+  if not has_settled_end(samples, limits, period) {
+    last = samples[samples.size - 1]
+    high = if is_at_the_end(last, period) { last.frequency } else { end_frequency(period) }
+    found.push(Doubt { low: last.frequency, high, reason: :unsettled_end })
+  }
+
+  found
 }
 
 // Says that no tolerable gain takes a part of the curve that wasn't followed past a gain of 1, and

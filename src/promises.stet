@@ -1,6 +1,7 @@
 // Specifies what the calls in margins.stet promise of a report. This is kept apart from the code
 // that makes the report, so that one slip can't change both.
 
+import ./axis
 import ./count { are_the_crossings, net_clockwise }
 import ./crossovers { PhaseCrossover, are_the_gain_crossovers, are_the_phase_crossovers }
 import ./doubts { Doubt }
@@ -130,7 +131,7 @@ pub spec fn lists_all_it_can(report: Report, given: Given) -> Bool {
   audible = samples.filter(sample => not (sample.gain <= limits.noise_floor))
   steps = clear_steps(given)
   at_zero = start.phase_crossovers()
-  closing = ends.closing_passage(samples, limits, period)
+  closing = axis.closing_passage(samples, limits, period)
   at_end: [PhaseCrossover] = if closing is some(end) { [PhaseCrossover.at(end.point)] } else { [] }
   inner_samples = if closing is none { audible } else { audible[..max(audible.size - 1, 0)] }
   inner_steps = if closing is some(end) and steps.last()?.to.frequency == end.point.frequency {

@@ -1,17 +1,17 @@
 // Applies the Nyquist criterion to samples.
 
+import ./axis { Meetings }
 import ./count { Crossing }
 import ./crossovers { GainCrossover, PhaseCrossover }
 import ./doubts { Doubt }
-import ./ends { Start, allows_for_the_unseen, reaches_the_end }
-import ./faults { names_each_fault }
+import ./ends { unknown_start }
 import ./given { Given }
 import ./grazes
-import ./periods { end_frequency, is_at_the_end }
 import ./promises { gain_crossovers_stay, is_as_tabled, is_right, is_safe }
 import ./samples { Sample }
-import ./smallest { Margins, margins_of }
-import ./trail { follow }
+import ./smallest { Margins, Tolerance, margins_of }
+import ./steps { Step }
+import ./trail { Trail, follow }
 
 pub type Verdict =
   | stable(Margins)
@@ -32,88 +32,58 @@ pub data Report {
 pub fn judge(given: Given) -> Report {
   claim is_right(result, given)
 
-  Given { rows, poles, limits, period, dead_time, .. } = given
+  // With no delay, a sweep's million rows aren't copied.
+  if given.dead_time.delay == 0.0 { return judge_samples(given.rows, given) }
+  judge_samples(given.rows.map(row => given.dead_time.delayed_row(row)), given)
+}
 
-  // With no delay, a sweep's million samples aren't copied.
-  delayed_rows: List<Sample> = if dead_time.delay == 0.0 {
-    []
-  } else {
-    rows.map(row => dead_time.delayed_row(row))
-  }
+fn judge_samples(samples: [Sample], given: Given) -> Report {
+  proved require identical(samples, given.samples())
+  claim is_right(result, given)
 
-  samples: [Sample] = if dead_time.delay == 0.0 { rows } else { delayed_rows }
-  prove identical(samples, given.samples())
+  Given { poles, limits, period, .. } = given
+  Trail { steps, doubts: step_doubts } = follow(given)
+  settled_start = ends.start(samples, poles.integrators, limits)
+  start = settled_start else unknown_start
+  audible = samples.filter(sample => not limits.is_quiet(sample))
+  gain_crossovers = crossovers.gain_crossovers(audible, steps)
+  Meetings { crossings, phase_crossovers, unlisted } =
+    axis.meetings(start, audible, steps, axis.closing_passage(samples, limits, period))
 
-  low = samples[0].frequency
-  high = samples[samples.size - 1].frequency
-  followed = follow(given)
-  found_start = ends.start(samples, poles.integrators, limits)
-  start = found_start else Start { passages: 0, gain: 0.0 }  // This adds nothing to the lists.
-  closing = ends.closing_passage(samples, limits, period)
-
-  // The last step leads into a closing passage, so what it passes on the way isn't listed again.
-  is_led_in = closing is not none and followed.steps.last()?.to.frequency == high
-  inner_steps = followed.steps[..followed.steps.size - if is_led_in { 1 } else { 0 }]
-
-  crossings = count.crossings(start, inner_steps, closing)
   turns = count.encirclements(crossings)
   closed_poles = turns + poles.unstable
-
-  spec step_doubts = followed.doubts
-  var doubts = followed.doubts
-  if found_start is none {
-    doubts.push(Doubt { low: 0.0, high: low, reason: :unsettled_start })
-  }
-
-  if not ends.has_settled_end(samples, limits, period) {
-    is_whole = is_at_the_end(samples[samples.size - 1], period)
-    prove is_whole == reaches_the_end(samples, period)
-    open_until = if is_whole { high } else { end_frequency(period) }
-    doubts.push(Doubt { low: high, high: open_until, reason: :unsettled_end })
-  }
-
-  if doubts.is_empty() and closed_poles < 0 {
-    doubts.push(Doubt { low, high, reason: :impossible_count })
-  }
-
-  // The steps' doubts are all still there. Saying so keeps the proof quick.
-  prove doubts.size >= step_doubts.size
-  prove every i, doubt in step_doubts { identical(doubts[i], doubt) }
-  prove names_each_fault(doubts, given)
-
-  audible = samples.filter(sample => not limits.is_quiet(sample))
-  gain_crossovers = crossovers.gain_crossovers(audible, followed.steps)
-  at_end: List<PhaseCrossover> = if closing is some(end) {
-    [PhaseCrossover.at(end.point)]
-  } else {
-    []
-  }
-
-  phase_crossovers = start.phase_crossovers()
-    + crossovers.phase_crossovers(audible[..audible.size - at_end.size], inner_steps)
-    + at_end
-
-  encirclements: Int? = if doubts.is_empty() { turns } else { none }
+  doubts = step_doubts + ends.doubts_on(samples, settled_start is not none, limits, period)
   verdict: Verdict = if not doubts.is_empty() {
     :undecided(doubts)
+  } else if closed_poles < 0 {
+    high = samples[samples.size - 1].frequency
+    :undecided([Doubt { low: samples[0].frequency, high, reason: :impossible_count }])
   } else if closed_poles > 0 {
     :unstable(closed_poles)
   } else {
-    seen = ends.seen_tolerance(samples, poles.integrators, limits, period)
-    grazed = grazes.find(followed.steps, samples, limits.noise_floor)
-    on_the_way_in = crossovers.phase_crossovers([], followed.steps[inner_steps.size..])
-    unlisted = start.expected_crossovers(samples) + grazed.phases + on_the_way_in
-    clear = margins_of(grazed.gains, unlisted, seen).tolerance
-    found = margins_of(gain_crossovers, phase_crossovers, clear)
-    prove allows_for_the_unseen(clear, samples, poles.integrators, limits, period)
-    prove allows_for_the_unseen(found.tolerance, samples, poles.integrators, limits, period)
-    whole_periods = period.map(time => periods.short_of(found.tolerance.most_delay, time))
-    :stable(Margins { ..found, whole_periods })
+    room = room_left(samples, steps, start.expected_crossovers(samples) + unlisted, given)
+    :stable(margins_of(gain_crossovers, phase_crossovers, room).with_periods(period))
   }
 
+  encirclements: Int? = if verdict is :undecided(_) { none } else { turns }
   report = Report { verdict, encirclements, crossings, gain_crossovers, phase_crossovers }
   proof gain_crossovers_stay(report, given)
   report
+}
+
+// Returns the tolerance that's left by what a report doesn't list: the curve beyond the samples and
+// in the noise, the crossovers that may lie between two samples, and those that are `unlisted`.
+// None of these is a margin, since a margin belongs to a listed crossover.
+fn room_left(
+  samples: [Sample],
+  steps: [Step],
+  unlisted: [PhaseCrossover],
+  given: Given,
+) -> Tolerance {
+  Given { poles, limits, period, .. } = given
+  grazed = grazes.find(steps, samples, limits.noise_floor)
+  seen = ends.seen_tolerance(samples, poles.integrators, limits, period)
+  seen.short_of(grazed.gains, grazed.phases + unlisted)
 }
 
 // Takes the report on a sweep's samples, and withdraws its verdict if they stop short of `high`.

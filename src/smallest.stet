@@ -96,3 +96,14 @@ pub fn margins_of(gains: [GainCrossover], phases: [PhaseCrossover], seen: Tolera
 
   Margins { gain_up, gain_down, phase, delay, tolerance }
 }
+
+// Cuts a tolerance back so that it reaches none of these crossovers.
+pub fn Tolerance.short_of(self, gains: [GainCrossover], phases: [PhaseCrossover]) -> Tolerance {
+  margins_of(gains, phases, self).tolerance
+}
+
+// Adds the whole periods of delay that a loop can take, if it has a period.
+pub fn Margins.with_periods(self, period: F64?) -> Margins {
+  whole_periods = period.map(time => periods.short_of(@tolerance.most_delay, time))
+  Margins { ..self, whole_periods }
+}
