@@ -9,6 +9,7 @@ import ./crossovers { PhaseCrossover }
 import ./ends { Start, has_settled_end, is_end_settled, reaches_the_end }
 import ./limits { Limits }
 import ./periods { is_at_the_end }
+import ./promises { are_the_meetings }
 import ./samples { Sample }
 import ./steps { Passage, Step }
 
@@ -22,6 +23,8 @@ pub data Meetings {
 
 // `audible` has the samples that are above the noise, and `steps` the steps that can be followed.
 pub fn meetings(start: Start, audible: [Sample], steps: [Step], closing: Passage?) -> Meetings {
+  claim are_the_meetings(result.crossings, result.phase_crossovers, start, audible, steps, closing)
+
   end = closing else return Meetings {
     crossings: count.crossings(start, steps),
     phase_crossovers: start.phase_crossovers() + crossovers.phase_crossovers(audible, steps),

@@ -175,6 +175,35 @@ pub fn has_settled_end(samples: [Sample], limits: Limits, period: F64?) -> Bool 
 
 // Returns a doubt for each end that hasn't settled. Its band has the frequencies that are missing.
 pub fn doubts_on(samples: [Sample], has_start: Bool, limits: Limits, period: F64?) -> List<Doubt> {
+  spec last_frequency = samples[samples.size - 1].frequency
+  spec is_end_open = not is_end_settled(samples, limits, period)
+  spec open_until = if reaches_the_end(samples, period) {
+    last_frequency
+  } else {
+    end_frequency(period)
+  }
+
+  claim if not has_start {
+    any doubt in result { doubt.reason is :unsettled_start }
+  }
+
+  claim if is_end_open {
+    any doubt in result { doubt.reason is :unsettled_end }
+  }
+
+  claim every doubt in result {
+    (not has_start and identical(doubt, Doubt {
+      low: 0.0,
+      high: samples[0].frequency,
+      reason: :unsettled_start,
+    }))
+      or (is_end_open and identical(doubt, Doubt {
+        low: last_frequency,
+        high: open_until,
+        reason: :unsettled_end,
+      }))
+  }
+
   var found = List<Doubt>()
   if not has_start {
     found.push(Doubt { low: 0.0, high: samples[0].frequency, reason: :unsettled_start })

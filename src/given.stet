@@ -5,7 +5,7 @@
 
 import ./delays { DeadTime }
 import ./limits { Limits }
-import ./samples { Sample, is_ascending }
+import ./samples { Sample, is_ascending, is_sound }
 import ./sides { Phases, phases_of }
 
 // What the response can't show about the open loop.
@@ -27,6 +27,7 @@ pub type Given {
   pub readonly dead_time: DeadTime,
 }
   claim @rows.size >= 2 and is_ascending(@rows)
+  claim every row in @rows { is_sound(row) }
   claim @phases == phases_of(@rows)
 
 pub fn Given.new(
@@ -36,7 +37,7 @@ pub fn Given.new(
   period: F64? = none,
   delay: F64 = 0.0,
 ) -> Given {
-  proved require rows.size >= 2, is_ascending(rows)
+  proved require rows.size >= 2, is_ascending(rows), every row in rows { is_sound(row) }
   claim identical(result.rows, rows) and result.poles == poles
   claim identical(result.limits, limits) and identical(result.period, period)
   claim identical(result.dead_time, DeadTime(delay, rows, period))

@@ -2,7 +2,7 @@
 // that makes the report, so that one slip can't change both.
 
 import ./axis
-import ./count { are_the_crossings, net_clockwise }
+import ./count { Crossing, are_the_crossings, net_clockwise }
 import ./crossovers { PhaseCrossover, are_the_gain_crossovers, are_the_phase_crossovers }
 import ./doubts { Doubt }
 import ./ends { Start, allows_for_the_unseen, is_end_settled, reaches_the_end }
@@ -12,7 +12,7 @@ import ./periods { are_the_most_short_of, end_frequency }
 import ./report { Report, Verdict }
 import ./samples { Sample }
 import ./smallest { are_smallest, stops_short }
-import ./steps { steps_between }
+import ./steps { Passage, Step, steps_between }
 
 // All six calls promise this. The first three parts are SPEC.md's rules.
 pub spec fn is_safe(report: Report, given: Given) -> Bool {
@@ -122,16 +122,29 @@ pub spec fn doubts_a_quiet_start(verdict: Verdict, given: Given) -> Bool {
 }
 
 // Says that the report lists what the curve does at its start, at each sample that's above the
-// noise, and in each step that can be followed. A closing passage stands for the last sample and
-// the last step, in the crossings and the phase crossovers.
+// noise, and in each step that can be followed.
 pub spec fn lists_all_it_can(report: Report, given: Given) -> Bool {
   Given { poles, limits, period, .. } = given
   samples = given.samples()
   start = ends.start(samples, poles.integrators, limits) else Start { passages: 0, gain: 0.0 }
   audible = samples.filter(sample => not (sample.gain <= limits.noise_floor))
   steps = clear_steps(given)
-  at_zero = start.phase_crossovers()
   closing = axis.closing_passage(samples, limits, period)
+  are_the_gain_crossovers(report.gain_crossovers, audible, steps)
+    and are_the_meetings(report.crossings, report.phase_crossovers, start, audible, steps, closing)
+}
+
+// Says that these are the crossings and the phase crossovers of the start, the samples and the
+// steps. A closing passage stands for the last sample and the last step.
+pub spec fn are_the_meetings(
+  crossings: [Crossing],
+  phases: [PhaseCrossover],
+  start: Start,
+  audible: [Sample],
+  steps: [Step],
+  closing: Passage?,
+) -> Bool {
+  at_zero = start.phase_crossovers()
   at_end: [PhaseCrossover] = if closing is some(end) { [PhaseCrossover.at(end.point)] } else { [] }
   inner_samples = if closing is none { audible } else { audible[..max(audible.size - 1, 0)] }
   inner_steps = if closing is some(end) and steps.last()?.to.frequency == end.point.frequency {
@@ -140,10 +153,8 @@ pub spec fn lists_all_it_can(report: Report, given: Given) -> Bool {
     steps
   }
 
-  phases = report.phase_crossovers
   inner_end = phases.size - at_end.size
-  are_the_crossings(report.crossings, start, inner_steps, closing)
-    and are_the_gain_crossovers(report.gain_crossovers, audible, steps)
+  are_the_crossings(crossings, start, inner_steps, closing)
     and at_zero.size <= inner_end
     and identical(phases[..at_zero.size], at_zero)
     and are_the_phase_crossovers(phases[at_zero.size..inner_end], inner_samples, inner_steps)

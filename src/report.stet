@@ -4,10 +4,15 @@ import ./axis { Meetings }
 import ./count { Crossing }
 import ./crossovers { GainCrossover, PhaseCrossover }
 import ./doubts { Doubt }
-import ./ends { unknown_start }
+import ./ends { allows_for_the_unseen, unknown_start }
+import ./faults { names_each_fault }
 import ./given { Given }
 import ./grazes
-import ./promises { gain_crossovers_stay, is_as_tabled, is_right, is_safe }
+import ./promises {
+  counts_whole_periods, doubts_a_quiet_start, gain_crossovers_stay, has_smallest_margins,
+  has_the_right_doubts, is_as_tabled, is_backed, is_right, is_safe, lists_all_it_can,
+  promises_only_the_seen, refuses_far_turns, rests_on_a_signal, stays_below_the_end,
+}
 import ./samples { Sample }
 import ./smallest { Margins, Tolerance, margins_of }
 import ./steps { Step }
@@ -53,6 +58,7 @@ fn judge_samples(samples: [Sample], given: Given) -> Report {
   turns = count.encirclements(crossings)
   closed_poles = turns + poles.unstable
   doubts = step_doubts + ends.doubts_on(samples, settled_start is not none, limits, period)
+  prove names_each_fault(doubts, given)
   verdict: Verdict = if not doubts.is_empty() {
     :undecided(doubts)
   } else if closed_poles < 0 {
@@ -62,11 +68,23 @@ fn judge_samples(samples: [Sample], given: Given) -> Report {
     :unstable(closed_poles)
   } else {
     room = room_left(samples, steps, start.expected_crossovers(samples) + unlisted, given)
-    :stable(margins_of(gain_crossovers, phase_crossovers, room).with_periods(period))
+    found = margins_of(gain_crossovers, phase_crossovers, room)
+    prove allows_for_the_unseen(found.tolerance, samples, poles.integrators, limits, period)
+    :stable(found.with_periods(period))
   }
 
   encirclements: Int? = if verdict is :undecided(_) { none } else { turns }
   report = Report { verdict, encirclements, crossings, gain_crossovers, phase_crossovers }
+  prove is_backed(report, poles)
+  prove has_smallest_margins(report)
+  prove refuses_far_turns(report.verdict, given)
+  prove rests_on_a_signal(report.verdict, given)
+  prove has_the_right_doubts(report, given)
+  prove doubts_a_quiet_start(report.verdict, given)
+  prove lists_all_it_can(report, given)
+  prove promises_only_the_seen(report.verdict, given)
+  prove counts_whole_periods(report.verdict, period)
+  prove stays_below_the_end(report.verdict, given)
   proof gain_crossovers_stay(report, given)
   report
 }
@@ -80,6 +98,8 @@ fn room_left(
   unlisted: [PhaseCrossover],
   given: Given,
 ) -> Tolerance {
+  claim allows_for_the_unseen(result, samples, given.poles.integrators, given.limits, given.period)
+
   Given { poles, limits, period, .. } = given
   grazed = grazes.find(steps, samples, limits.noise_floor)
   seen = ends.seen_tolerance(samples, poles.integrators, limits, period)
