@@ -9,6 +9,7 @@ import ./steps { Step, steps_between }
 
 // Says that this reason is true of a step. The numbers are those of NOTES.md.
 pub spec fn has_fault(step: Step, reason: Reason, given: Given) -> Bool {
+  opaque
   Step { from, to } = step
   Given { rows, phases, limits, dead_time, .. } = given
   spacing = to.frequency / from.frequency

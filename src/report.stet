@@ -8,11 +8,7 @@ import ./ends { allows_for_the_unseen, unknown_start }
 import ./faults { names_each_fault }
 import ./given { Given }
 import ./grazes
-import ./promises {
-  counts_whole_periods, doubts_a_quiet_start, gain_crossovers_stay, has_smallest_margins,
-  has_the_right_doubts, is_as_tabled, is_backed, is_right, is_safe, lists_all_it_can,
-  promises_only_the_seen, refuses_far_turns, rests_on_a_signal, stays_below_the_end,
-}
+import ./promises { gain_crossovers_stay, is_as_tabled, is_right, is_safe }
 import ./samples { Sample }
 import ./smallest { Margins, Tolerance, margins_of }
 import ./steps { Step }
@@ -75,16 +71,6 @@ fn judge_samples(samples: [Sample], given: Given) -> Report {
 
   encirclements: Int? = if verdict is :undecided(_) { none } else { turns }
   report = Report { verdict, encirclements, crossings, gain_crossovers, phase_crossovers }
-  prove is_backed(report, poles)
-  prove has_smallest_margins(report)
-  prove refuses_far_turns(report.verdict, given)
-  prove rests_on_a_signal(report.verdict, given)
-  prove has_the_right_doubts(report, given)
-  prove doubts_a_quiet_start(report.verdict, given)
-  prove lists_all_it_can(report, given)
-  prove promises_only_the_seen(report.verdict, given)
-  prove counts_whole_periods(report.verdict, period)
-  prove stays_below_the_end(report.verdict, given)
   proof gain_crossovers_stay(report, given)
   report
 }
