@@ -159,7 +159,7 @@ curve if its last row is within 0.01% of π/T. One that stops short is judged as
 you're only told to go on as far as π/T. If `unsettled_end` names just one frequency, you're there
 already, but the response isn't real, as it has to be there. Check the period, and measure that row
 again. If it's right, the curve may end on -1. A table that ends at a gain of 0 is doubted in its last
-step, so leave that row out, or measure more closely until the rows are in the noise.
+step, so leave that row out, or measure more closely until the gain is at or below `noise_floor`.
 
 Both calls fail with a `PeriodProblem` if the period isn't finite and above 0, if `low` isn't below π/T,
 or if a row is more than 0.01% above π/T. A pole at z = -1 is a `Problem`, since the response isn't finite
@@ -297,9 +297,9 @@ phases are taken as unwrapped.
 - There's no verdict if every row is in the noise. The end, and a start in the noise, are doubted just
   when NOTES.md says so. Raising the floor doesn't clear a peak that's doubted at the default floor,
   while one of its rows is above it.
-- No doubt is needless. A band's reason is true of every step in it, and no band goes above both π/T and
-  the last row. A table gets a verdict if no step is at fault, both ends are found to have settled, and
-  the count is possible.
+- No doubt is needless. If a band blames steps, its reason is true of every step in it. No band goes above
+  both π/T and the last row. A table gets a verdict if no step is at fault, both ends are found to have
+  settled, and the count is possible.
 - The lists have just the crossings and crossovers that are found where the curve can be followed, or on
   a row above the noise. The exceptions are those in NOTES.md, for frequency 0, a flat start and a
   sampled loop's end.

@@ -1,4 +1,5 @@
-// How the curve leads into a step and out of it, which hints at what it does in between.
+// How the curve leads into a step and out of it, which hints at what it does in between. This
+// measures whichever curve it's passed, so its samples may be the rows as they were given.
 
 import ./limits { Limits }
 import ./samples { Sample, wrapped }
