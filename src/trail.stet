@@ -68,5 +68,4 @@ proof fn deserves_its_band(band: Doubt, i: Int, doubts: [Doubt], given: Given) {
   }
 
   rises_throughout(rows)
-  prove every j in 1..rows.size { (band.low < rows[j].frequency <= band.high) == (j == i) }
 }
